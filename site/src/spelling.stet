@@ -1,0 +1,79 @@
+// Compares the ways that people write a name. A Spelling is only ever used for matching, and never
+// takes the place of what was written.
+import text_search
+import unicode
+
+// These say nothing about which language is meant.
+const filler_words: List<Text> = ["the", "language", "languages", "dialect"]
+
+// In a shorter name, one changed letter is often another language, as with Dari and Duri.
+const shortest_with_slip = 5
+
+// Case, accents, spaces, punctuation and filler words are left out of both fields.
+pub type Spelling { pub readonly letters: Text, sorted_words: List<Text> }
+
+pub fn Spelling.new(name: Str) -> Spelling {
+  items = list_items(name).map(item => plain_words(item))
+
+  // A list keeps its commas, so that "French, Creole" isn't taken for "French Creole".
+  Spelling {
+    letters: items.map(words => words.join("")).join(","),
+    sorted_words: items.map(words => words.sorted().join(" ")).sorted(),
+  }
+}
+
+fn plain_words(name: Str) -> List<Text> {
+  var spaced = ""
+  for char in text_search.fold(unicode.nfkc(name)).chars {
+    spaced.push_char(if unicode.is_word_char(char) { char } else { ' ' })
+  }
+
+  var words = List<Text>()
+  for word in spaced.words() {
+    if not filler_words.has(word) { words.push(word) }
+  }
+
+  words
+}
+
+// The order of the words doesn't matter, so "Chinese (Mandarin)" matches "Mandarin Chinese".
+pub fn Spelling.matches(self, other: Spelling) -> Bool {
+  not @letters.is_empty() and (@letters == other.letters or @sorted_words == other.sorted_words)
+}
+
+// A slip is one letter that's added, dropped or changed, or two neighbors that are swapped. People
+// seldom slip on the first letter, so Mongo isn't taken for Kongo.
+pub fn Spelling.is_one_slip_from(self, other: Spelling) -> Bool {
+  if @letters.bytes.first() != other.letters.bytes.first() { return false }
+
+  (ours, theirs) = (@letters.chars.list(), other.letters.chars.list())
+  start = ours.common_prefix(theirs).size
+  if start == 0 or max(ours.size, theirs.size) < shortest_with_slip { return false }
+
+  ending = ours[start..].common_suffix(theirs[start..]).size
+  match (ours[start..ours.size - ending], theirs[start..theirs.size - ending]) {
+    ([_], []) | ([], [_]) | ([_], [_]) => true
+    ([a, b], [c, d]) => a == d and b == c
+    else => false
+  }
+}
+
+// Splits a list such as "Tamil, Malay and English". Each item is a piece of the text, as written.
+pub fn list_items(text: Str) -> List<Text> {
+  var items = List<Text>()
+  for piece in unicode.split_where(text, char => is_separator(char)) {
+    var rest = piece
+    while rest.lower_ascii().find_bytes(" and ") is some(at) {
+      items.push(unicode.trim(rest[..at]))
+      rest = rest[at + " and".size..]
+    }
+
+    items.push(unicode.trim(rest))
+  }
+
+  items.filter(item => not item.is_empty())
+}
+
+fn is_separator(char: Char) -> Bool {
+  char is ',' | ';' | '/' | '&' | '+' | '،' | '؛' | '、' | '，' | '；'
+}

@@ -1,0 +1,41 @@
+fn are_same(a: Str, b: Str) -> Bool { Spelling(a).matches(Spelling(b)) }
+fn are_near(a: Str, b: Str) -> Bool { Spelling(a).is_one_slip_from(Spelling(b)) }
+
+test "case, accents, punctuation and filler words don't matter" {
+  expect are_same("Español", each("espanol", " ESPAÑOL. ", "Espan\u{303}ol", "Ｅｓｐａｎｏｌ"))
+  expect are_same("Tiếng Việt", "tiengviet")
+  expect are_same("Kʼicheʼ", each("K'iche'", "K’iche", "Kiche"))
+  expect are_same("Русский", "РУССКИЙ")
+  expect are_same("Welsh", "the Welsh language")
+  expect are_same("Mandarin Chinese", "Chinese (Mandarin)")
+}
+
+test "an extra word or a comma makes another name" {
+  expect not are_same("Spanish", "Spanish Sign Language")
+  expect not are_same("French Creole", each("French, Creole", "French and Creole"))
+  expect not are_same("???", "the language")
+}
+
+test "one slip is near, and two aren't" {
+  expect are_near("Spanish", each("Spanich", "Spansh", "Spannish", "Spainsh", "Spanis"))
+  expect not are_near("Spanish", each("Spanish", "Spannich", "Sanpish", ""))
+  expect are_near("Русский", "руский")
+}
+
+test "a short name or a first letter has to be right" {
+  expect not are_near("Dari", "Duri")
+  expect not are_near("Kongo", "Mongo")
+  expect not are_near("Русский", "Тусский")
+  expect are_near("Dutch", "Duch")
+}
+
+test "a list is split into its items, as they were written" {
+  expect list_items("Tamil,  MALAY, and  english ") == ["Tamil", "MALAY", "english"]
+  expect list_items("Urdu/Hindi AND Sandawe") == ["Urdu", "Hindi", "Sandawe"]
+  expect list_items("中文、英语") == ["中文", "英语"]
+  expect list_items(" , ").is_empty()
+}
+
+test "any text splits into pieces of itself" (text: Text) {
+  expect list_items("{text} and {text}").all(item => "{text} and {text}".contains(item))
+}
