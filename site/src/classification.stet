@@ -1,0 +1,129 @@
+// The languages and groups that answers are coded to, and the ways to edit them.
+import json { Json }
+import unicode
+import ./codes { Code }
+import ./spelling { Spelling }
+
+pub table NameKind | title: Str {
+  other            | "Other names and spellings"
+  local            | "Local names"
+  dialect          | "Dialects and varieties"
+}
+
+// A language or a group. Its code changes if it's moved, so answers refer to it by its id.
+pub data Entry {
+  key id: Text,
+  code: Code,
+  label: Text,
+  is_group: Bool = false,
+  other_names: List<Text> = [],
+  local_names: List<Text> = [],
+  dialects: List<Text> = [],
+}
+
+pub fn Entry.names(self, kind: NameKind) -> edit List<Text> {
+  match kind {
+    :other => @other_names
+    :local => @local_names
+    :dialect => @dialects
+  }
+}
+
+pub table Problem | message: Str {
+  blank_label     | "A name needs at least one letter."
+  label_taken     | "Another entry already has that name."
+  no_group        | "There's no such group to put it in."
+  clash           | "Another entry already has that code or id."
+}
+
+pub type Classification { pub readonly entries: List<Entry> = [] }
+  // allow(slow-guard): a classification is edited by hand, and has a few hundred entries.
+  claim every i, a in @entries {
+    every j, b in @entries { i == j or are_distinct(a, b) }
+  }
+
+pub Classification is Json
+
+// Nothing is filed under a language, so a language's code stands for that language alone.
+fn are_distinct(a: Entry, b: Entry) -> Bool {
+  a.id != b.id and a.code != b.code and (a.is_group or not codes.contains(a.code, b.code))
+}
+
+pub fn Classification.new() -> Classification { Classification {} }
+
+pub fn Classification.find(self, id: Str) -> Entry? {
+  @entries.first_where(entry => entry.id == id)
+}
+
+pub fn Classification.at(self, code: [Int]) -> Entry? {
+  @entries.first_where(entry => entry.code == code)
+}
+
+pub fn Classification.label_at(self, code: [Int]) -> Text { @at(code)?.label else "All languages" }
+
+pub fn Classification.in_order(self) -> List<Entry> { @entries.sorted_by(entry => entry.code) }
+
+pub fn Classification.insert(edit self, take entry: Entry) {
+  claim if fails { identical(self, old self) } else { @entries == old @entries + [entry] }
+
+  @check_label(entry.id, entry.label)
+  @check_group(codes.parent(entry.code))
+  if not @entries.all(other => are_distinct(entry, other) and are_distinct(other, entry)) {
+    fail Problem.clash
+  }
+
+  @entries.push(entry)
+}
+
+// Adds an entry at the end of a group.
+pub fn Classification.add(edit self, id: Str, label: Str, group: [Int], is_group: Bool = false) {
+  @insert(Entry { id, code: @next_code(group), label: unicode.trim(label), is_group })
+}
+
+pub fn Classification.rename(edit self, id: Str, label: Str) {
+  @check_label(id, label)
+  at = @entries.find_where(entry => entry.id == id) else return
+  @entries[at].label = unicode.trim(label)
+}
+
+pub fn Classification.set_names(edit self, id: Str, kind: NameKind, names: [Text]) {
+  at = @entries.find_where(entry => entry.id == id) else return
+  @entries[at].names(kind) = names.list()
+}
+
+// Gives a language the next code in another group. A group can't be moved.
+pub fn Classification.move(edit self, id: Str, group: [Int]) {
+  claim if fails { identical(self, old self) }
+
+  entry = @find(id) else return
+  if entry.is_group or codes.parent(entry.code) == group { return }
+
+  var moved = self
+  moved.remove(id)
+  moved.insert(Entry { ..entry, code: @next_code(group) })
+  self = moved
+}
+
+// Removes an entry, along with all that's in it.
+pub fn Classification.remove(edit self, id: Str) {
+  removed = @find(id) else return
+  @entries.retain(entry => not codes.contains(removed.code, entry.code))
+}
+
+fn Classification.next_code(self, group: [Int]) -> Code {
+  numbers = @entries.filter_map(entry => (try entry.code.strip_prefix(group)).first())
+  group + [(numbers.max() else 0) + 1]
+}
+
+// A follow-up offers languages by their labels, so no two can have the same one.
+fn Classification.check_label(self, id: Str, label: Str) {
+  if Spelling(label).letters.is_empty() { fail Problem.blank_label }
+  trimmed = unicode.trim(label)
+  if @entries.any(other => other.id != id and unicode.equals_no_case(other.label, trimmed)) {
+    fail Problem.label_taken
+  }
+}
+
+fn Classification.check_group(self, code: [Int]) {
+  if not code.is_empty() and @at(code)?.is_group != true { fail Problem.no_group }
+}

@@ -1,0 +1,52 @@
+fn small() -> Classification {
+  var made = Classification()
+  made.add("celtic", "Celtic", [], is_group: true)
+  made.add("irish", "Irish", [1])
+  made.add("welsh", " Welsh ", [1])
+  made.add("basque", "Basque", [])
+  made
+}
+
+fn outline(shown: Classification) -> List<Text> {
+  shown.in_order().map(entry => "{codes.text(entry.code)} {entry.label}")
+}
+
+expect outline(small()) == ["1 Celtic", "1.1 Irish", "1.2 Welsh", "2 Basque"]
+
+test "a removal leaves the other codes as they were" {
+  var edited = small()
+  edited.remove("irish")
+  edited.add("manx", "Manx", [1])
+  expect outline(edited) == ["1 Celtic", "1.2 Welsh", "1.3 Manx", "2 Basque"]
+  edited.remove("celtic")
+  expect outline(edited) == ["2 Basque"]
+}
+
+test "a language that's moved keeps its id and its names" {
+  var edited = small()
+  edited.set_names("basque", :local, ["Euskara"])
+  edited.move("basque", [1])
+  edited.move("irish", [1])
+  edited.move("celtic", [1])
+  expect outline(edited) == ["1 Celtic", "1.1 Irish", "1.2 Welsh", "1.3 Basque"]
+  expect edited.find("basque")?.local_names == some(["Euskara"])
+}
+
+test "an edit that would spoil the classification is refused" {
+  var edited = small()
+  expect edited.add("new", " ? ", []) fails Problem.blank_label
+  expect edited.add("new", "IRISH ", []) fails Problem.label_taken
+  expect edited.add("new", "Munster", [1, 1]) fails Problem.no_group
+  expect edited.add("irish", "Manx", [1]) fails Problem.clash
+  expect edited.rename("welsh", "Irish") fails Problem.label_taken
+  expect edited.move("welsh", [7]) fails Problem.no_group
+  expect edited == small()
+  edited.rename("welsh", "WELSH")
+  expect edited.label_at([1, 2]) == "WELSH"
+}
+
+test "a saved classification that files something under a language isn't loaded" {
+  saved = json.encode(small())
+  expect json.try_decode<Classification>(saved) == small()
+  expect json.try_decode<Classification>(saved.replace("[1,2]", "[1,1,1]")) is none
+}
