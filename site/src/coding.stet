@@ -1,0 +1,93 @@
+// Decides a name's code, and whether to ask about it. This starts from the entries that have the
+// name, so its rules hold however spellings are matched.
+import json { Json }
+import ./classification { Classification, Entry }
+import ./codes { Code }
+
+// What the respondent said about a name. Languages are given by their ids.
+pub type Reply = means(Text) | unsure | none_of(List<Text>)
+pub Reply is Json
+
+pub type Outcome =
+  | identified  // The name means one language.
+  | clarified   // The respondent chose the language.
+  | asking      // The name could mean several, and the follow-up is open.
+  | broad       // Only its group is known, and there's nothing more to ask.
+  | rejected    // The respondent meant none of the languages that the name is listed for.
+  | unlisted    // The classification doesn't have the name.
+
+// `meanings` has the languages that the name could mean, whatever the reply was.
+pub data Coding { outcome: Outcome, code: Code?, meanings: List<Entry> }
+
+pub fn Coding.is_language(self) -> Bool { @outcome is :identified | :clarified }
+
+// A group's name could mean any language in the group.
+spec fn could_mean(named: [Entry], entry: Entry) -> Bool {
+  not entry.is_group and named.any(holder => codes.contains(holder.code, entry.code))
+}
+
+// `named` has the entries that the name is listed for.
+pub fn code_name(known: Classification, named: [Entry], reply: Reply?) -> Coding {
+  spec is_ambiguous = known.entries.count(entry => could_mean(named, entry)) > 1
+  spec is_clarified = reply is some(:means(_))
+
+  claim result.meanings == known.entries.filter(entry => could_mean(named, entry))
+
+  // Until a name is clarified, its code contains every language that it could mean.
+  claim if not is_clarified and result.code is some(code) {
+    every entry in known.entries {
+      if could_mean(named, entry) { codes.contains(code, entry.code) }
+    }
+  }
+
+  // So nobody is put down as the speaker of a language on the strength of an ambiguous name.
+  claim if is_ambiguous and not is_clarified {
+    not result.is_language()
+      and every entry in known.entries { entry.is_group or result.code != entry.code }
+  }
+
+  // Nor is any detail thrown away. A listed name gets the narrowest code that holds its entries.
+  claim if not named.is_empty() and reply is none | some(:unsure) {
+    result.code == codes.smallest_group(named.map(entry => entry.code))
+  }
+
+  // Only an ambiguous name has a follow-up, and it has one until there's a reply.
+  claim if result.outcome == :asking { is_ambiguous }
+  claim if is_ambiguous and reply is none { result.outcome == :asking }
+
+  // The respondent's choice stands for as long as the classification has that language.
+  claim every entry in known.entries {
+    if reply == some(:means(entry.id)) and not entry.is_group {
+      result.outcome == :clarified and result.code == entry.code
+    }
+  }
+
+  meanings = known.entries.filter(entry => {
+    not entry.is_group and named.any(holder => entry.code.starts_with(holder.code))
+  })
+
+  if reply is some(:means(id)) and known.find(id) is some(chosen) and not chosen.is_group {
+    return Coding { outcome: :clarified, code: chosen.code, meanings }
+  }
+
+  if named.is_empty() { return Coding { outcome: :unlisted, code: none, meanings } }
+  if rules_out(reply, meanings) { return Coding { outcome: :rejected, code: none, meanings } }
+
+  group = codes.smallest_group(named.map(entry => entry.code))
+  outcome: Outcome = match meanings {
+    [only] if only.code == group => :identified
+    [_, _, ..] if reply != some(:unsure) => :asking
+    else => :broad
+  }
+
+  Coding { outcome, code: group, meanings }
+}
+
+fn rules_out(reply: Reply?, meanings: [Entry]) -> Bool {
+  match reply {
+    some(:none_of(ids)) => meanings.all(entry => ids.has(entry.id))
+    // The chosen language has since been removed. If one is left, it's not the one that was meant.
+    some(:means(_)) => meanings.size <= 1
+    else => false
+  }
+}
