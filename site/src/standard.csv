@@ -151,7 +151,7 @@ code,kind,label,other_names,local_names,dialects
 10.4,language,Indian Sign Language,ISL,,
 10.5,language,French Sign Language,LSF,Langue des signes française,
 10.6,language,Auslan,Australian Sign Language,,
-11,group,Other languages,,,
+11,group,Languages of other families,,,
 11.1,language,Japanese,,日本語; Nihongo,Kansai-ben
 11.2,language,Korean,,한국어; Hangugeo; 조선말,
 11.3,language,Vietnamese,Viet,Tiếng Việt,

@@ -1,0 +1,59 @@
+import ./classification { NameKind }
+import ./codebook { standard }
+
+const names = Lexicon(standard)
+
+fn found(name: Str) -> Text {
+  hit = names.look_up(name) else return "nothing"
+  "{hit.basis.name}: {hit.entries.map(entry => entry.label).join(", ")}"
+}
+
+test "spellings, local names and dialects are recognized" {
+  expect found(" spanish ") == "standard: Spanish"
+  expect found("Panjabi") == "other: Punjabi"
+  expect found("tieng viet") == "local: Vietnamese"
+  expect found("廣東話") == "local: Cantonese"
+  expect found("Flemish") == "dialect: Dutch"
+  expect found("sign language") == "standard: Sign languages"
+}
+
+test "a name finds every entry that has it, once" {
+  expect found("Ladino") == "other: Judeo-Spanish, Ladin"
+  expect found("Pinjabi") == "near: Punjabi"  // It is near Panjabi too.
+}
+
+test "a slip finds all that it's near, unless it's a name itself" {
+  expect found("Portugese") == "near: Portuguese"
+  expect found("Romania") == "near: Romanian, Romani"
+  expect found("Tongan") == "standard: Tongan"
+}
+
+test "two names together mean what they have in common" {
+  expect found("Chinese (Hokkien)") == "combined: Min Nan"
+  expect found("Afghan Farsi") == "combined: Dari"
+  expect found("Castilian Spanish") == "combined: Spanish"
+}
+
+test "a language isn't taken for another that's part of its name" {
+  expect found(each("Spanish Sign Language", "Old English", "Spanish Creole", "?")) == "nothing"
+}
+
+test "every standard name finds its own entry" {
+  set_time_limit(2m)
+
+  for entry in standard.entries {
+    for name in NameKind.all.flat_map(kind => entry.names(kind)) + [entry.label] {
+      expect names.look_up(name) is some(hit) and hit.entries.has(entry) and hit.basis != :near
+    }
+  }
+}
+
+test "a list is split, unless it's one name or nothing in it is known" {
+  expect names.names_in("Urdu, Burushaski and English") == ["Urdu", "Burushaski", "English"]
+  expect names.names_in("Turks and Caicos Creole") == ["Turks and Caicos Creole"]
+
+  var edited = standard
+  edited.add("mix", "Hindi/Urdu", [1, 5])
+  expect names.names_in("hindi / urdu") == ["hindi", "urdu"]
+  expect Lexicon(edited).names_in("hindi / urdu") == ["hindi / urdu"]
+}
