@@ -1,0 +1,127 @@
+// What the respondent has told us. It holds no codes: those are worked out from the words.
+import json { Json }
+import ./coding { Reply }
+
+pub const max_age = 130
+
+pub type Age = Int where 0 <= it <= max_age
+
+// Each question is asked from the age in its row. Anyone too young for all of them is an infant.
+pub table Question | title: Str       | from_age: Int {
+  first            | "First learned"  | 2
+  home             | "Spoken at home" | 2
+  work             | "Used at work"   | 15
+}
+
+pub data Resident { key id: Int, name: Text, age: Age, has_no_work: Bool = false }
+
+pub fn Resident.is_asked(self, question: Question) -> Bool { @age >= question.from_age }
+
+pub fn Resident.is_infant(self) -> Bool {
+  claim result == (@age < 2)
+
+  not Question.all.any(question => @is_asked(question))
+}
+
+// What the respondent added about one name: a reply to its follow-up, and whether they've confirmed
+// that it's spoken at home though nobody else speaks it there.
+pub data Note { reply: Reply? = none, is_confirmed: Bool = false }
+
+// One thing that was written in. It may list several names, so its notes are kept by name.
+pub data Answer {
+  key id: Int,
+  resident: Int,
+  question: Question,
+  words: Text,
+  notes: Map<Text, Note> = Map(),
+}
+
+pub type Household {
+  pub readonly residents: List<Resident> = [],
+  pub readonly answers: List<Answer> = [],
+  pub readonly next_id: Int = 1,
+}
+
+pub Household is Json
+
+pub fn Household.new() -> Household { Household {} }
+
+pub fn Household.resident(self, id: Int) -> Resident? {
+  @residents.first_where(resident => resident.id == id)
+}
+
+pub fn Household.has_answered(self, resident: Resident, question: Question) -> Bool {
+  (question == :work and resident.has_no_work)
+    or @answers.any(answer => answer.resident == resident.id and answer.question == question)
+}
+
+pub type Change =
+  | add_resident(name: Text, age: Age)
+  | correct_resident(id: Int, name: Text, age: Age)
+  | remove_resident(id: Int)
+  | set_no_work(id: Int, has_no_work: Bool)
+  | write(resident: Int, question: Question, words: Text)
+  | erase(answer: Int)
+  | note(answer: Int, name: Text, note: Note)
+  | start_over
+
+// This is the only way to change a household. A change to something that has gone, as another tab
+// may cause, does nothing.
+pub fn Household.apply(edit self, change: Change) {
+  // What's written is stored letter for letter.
+  claim if change is :write(resident, question, words)
+      and (old self).resident(resident) is not none {
+    @answers == old @answers + [Answer { id: old @next_id, resident, question, words }]
+  }
+
+  // It then stays as it is, until the respondent takes it away.
+  claim every before in old @answers {
+    takes_away(change, before) or any after in @answers { is_same_wording(before, after) }
+  }
+
+  match change {
+    :add_resident(name, age) => @residents.push(Resident { id: @take_id(), name, age })
+    :correct_resident(id, name, age) => for edit resident in @residents {
+      if resident.id == id { resident = Resident { ..resident, name, age } }
+    }
+    :remove_resident(id) => {
+      @residents.retain(resident => resident.id != id)
+      @answers.retain(answer => answer.resident != id)
+    }
+    :set_no_work(id, has_no_work) => @set_no_work(id, has_no_work)
+    :write(resident, question, words) => @write(resident, question, words)
+    :erase(id) => @answers.retain(answer => answer.id != id)
+    :note(id, name, note) => if @answers.find_where(answer => answer.id == id) is some(at) {
+      @answers[at].notes[name] = note
+    }
+    :start_over => self = Household { next_id: @next_id }
+  }
+}
+
+spec fn takes_away(change: Change, answer: Answer) -> Bool {
+  change == :erase(answer.id)
+    or change == :remove_resident(answer.resident)
+    or change == :start_over
+}
+
+spec fn is_same_wording(a: Answer, b: Answer) -> Bool {
+  a.id == b.id and a.resident == b.resident and a.question == b.question and a.words == b.words
+}
+
+fn Household.write(edit self, resident: Int, question: Question, words: Str) {
+  if @resident(resident) is none { return }
+  @answers.push(Answer { id: @take_id(), resident, question, words })
+  if question == :work { @set_no_work(resident, false) }
+}
+
+// Someone who has a language at work can't also be put down as not working.
+fn Household.set_no_work(edit self, id: Int, has_no_work: Bool) {
+  at = @residents.find_where(resident => resident.id == id) else return
+  works = @answers.any(answer => answer.resident == id and answer.question == :work)
+  @residents[at].has_no_work = has_no_work and not works
+}
+
+fn Household.take_id(edit self) -> Int {
+  @next_id += 1
+  @next_id - 1
+}
