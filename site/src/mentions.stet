@@ -1,0 +1,122 @@
+// Codes a household's answers, and counts the languages in them.
+import ./codes { Code }
+import ./coding { Coding }
+import ./household { Answer, Household, Note }
+import ./lexicon { Basis, Lexicon }
+import ./spelling { Spelling }
+
+// What's made of one name. `label` is that of its code.
+pub data Reading { name: Text, basis: Basis?, coding: Coding, label: Text }
+
+// A name in someone's answer.
+pub data Mention { answer: Answer, reading: Reading, note: Note }
+
+// Two names that have the same subject are counted as one.
+pub type Subject = language(Code) | one_of(group: Code, ids: List<Text>) | unknown(Text)
+
+pub fn read_name(names: Lexicon, name: Str, note: Note = Note {}) -> Reading {
+  found = names.look_up(name)
+  coded = coding.code_name(names.known, found?.entries else [], note.reply)
+  label = coded.code.map(code => names.known.label_at(code)) else "Not coded"
+  Reading { name, basis: found?.basis, coding: coded, label }
+}
+
+pub fn Reading.code_text(self) -> Text { @coding.code.map(code => codes.text(code)) else "" }
+
+pub fn Reading.subject(self) -> Subject {
+  if @coding.code is some(code) {
+    if @coding.is_language() { return :language(code) }
+    return :one_of(code, @coding.meanings.map(entry => entry.id))
+  }
+
+  letters = Spelling(@name).letters
+  :unknown(if letters.is_empty() { @name } else { letters })
+}
+
+// An answer is left out if its question is no longer asked, as when an age has been corrected.
+pub fn in_household(home: Household, names: Lexicon) -> List<Mention> {
+  claim every mention in result { home.answers.has(mention.answer) }
+  claim every answer in home.answers {
+    if is_wanted(home, answer) { result.any(mention => identical(mention.answer, answer)) }
+  }
+
+  claim every mention in result {
+    home.resident(mention.answer.resident) is some(resident) and not resident.is_infant()
+  }
+
+  var found = List<Mention>()
+  for answer in home.answers {
+    if not is_wanted(home, answer) { continue }
+    spec first = found.size
+    found += in_answer(answer, names)
+    prove identical(found[first].answer, answer)
+  }
+
+  found
+}
+
+fn is_wanted(home: Household, answer: Answer) -> Bool {
+  claim result
+    == (home.resident(answer.resident) is some(person)
+      and person.age >= if answer.question == :work { 15 } else { 2 })
+
+  home.resident(answer.resident) is some(resident) and resident.is_asked(answer.question)
+}
+
+fn in_answer(answer: Answer, names: Lexicon) -> List<Mention> {
+  claim not result.is_empty() and every mention in result { identical(mention.answer, answer) }
+
+  names.names_in(answer.words).map(name => {
+    note = answer.notes.get(name) else Note {}
+    Mention { answer, reading: read_name(names, name, note), note }
+  })
+}
+
+// Keeps the first mention of each subject.
+pub fn distinct(all: [Mention]) -> List<Mention> {
+  var kept = List<Mention>()
+  for mention in all {
+    subject = mention.reading.subject()
+    if not kept.any(other => other.reading.subject() == subject) { kept.push(mention) }
+  }
+
+  kept
+}
+
+// Returns the codes of the languages that these mentions name. A name that's still ambiguous or
+// unknown isn't counted, since it may be another name for a language that is.
+pub fn languages(all: [Mention]) -> List<Code> {
+  claim every later in 0..result.size {
+    every earlier in 0..later { result[earlier] != result[later] }
+  }
+
+  claim every code: Code {
+    result.has(code) == all.any(mention => {
+      mention.reading.coding.outcome is :identified | :clarified
+        and mention.reading.coding.code == code
+    })
+  }
+
+  var found = List<Code>()
+  for mention in all {
+    coded = mention.reading.coding
+    if coded.is_language() and coded.code is some(code) and not found.has(code) { found.push(code) }
+  }
+
+  found
+}
+
+// Counts the different names that haven't been tied to one language.
+pub fn count_unidentified(all: [Mention]) -> Int {
+  distinct(all).count(mention => not mention.reading.coding.is_language())
+}
+
+// Returns an earlier name for the same thing, given for the same person and question.
+pub fn repeated(all: [Mention], position: Int) -> Mention? {
+  mention = all[position]
+  all[..position].first_where(other => {
+    other.answer.resident == mention.answer.resident
+      and other.answer.question == mention.answer.question
+      and other.reading.subject() == mention.reading.subject()
+  })
+}

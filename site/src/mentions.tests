@@ -1,0 +1,55 @@
+import ./codebook { standard }
+
+const names = Lexicon(standard)
+
+// Ana has the id 1, and her answers have the ids from 2 up.
+fn ana_learned(answers: [Text]) -> Household {
+  var home = Household()
+  home.apply(:add_resident("Ana", 40))
+  for words in answers { home.apply(:write(1, :first, words)) }
+
+  home
+}
+
+// Gives the number of languages, and the number of names that aren't identified.
+fn counts(home: Household) -> (Int, Int) {
+  all = in_household(home, names)
+  (languages(all).size, count_unidentified(all))
+}
+
+test "two names for the same language count once" {
+  expect counts(ana_learned(["Dutch", "Vlaams", "nederlands, Spanich", "Castellano"])) == (2, 0)
+}
+
+test "an ambiguous name isn't counted until it's known to be another language" {
+  var home = ana_learned(["Chinese", "Mandarin"])
+  expect counts(home) == (1, 1)
+  home.apply(:note(2, "Chinese", Note { reply: :means("Mandarin") }))
+  expect counts(home) == (1, 0)
+  home.apply(:note(2, "Chinese", Note { reply: :means("Cantonese") }))
+  expect counts(home) == (2, 0)
+}
+
+test "unidentified names are told apart by their meanings or their spelling" {
+  expect counts(ana_learned(["Chinese", "中文"])) == (0, 1)
+  expect counts(ana_learned(["Swiss", "Scottish"])) == (0, 2)  // Both have the code 1.
+  expect counts(ana_learned(["Burushaski", "burushaski ", "Wakhi"])) == (0, 2)
+}
+
+test "a repeat is only within one person's answers to one question" {
+  var home = ana_learned(["Dutch", "Welsh", "Flemish"])
+  home.apply(:write(1, :home, "Dutch"))
+  home.apply(:add_resident("Bo", 9))
+  home.apply(:write(6, :first, "Dutch"))
+  all = in_household(home, names)
+  repeats = List.filled_by(all.size, at => repeated(all, at)?.reading.name else "")
+  expect repeats == ["", "", "Dutch", "", ""]
+}
+
+test "an infant's answers are left out, and come back if the age is corrected" {
+  var home = ana_learned(["Dutch"])
+  home.apply(:correct_resident(1, "Ana", 1))
+  expect in_household(home, names).is_empty()
+  home.apply(:correct_resident(1, "Ana", 41))
+  expect counts(home) == (1, 0)
+}
