@@ -1,0 +1,100 @@
+// The first step, which asks who lives here.
+import avatar { Avatar }
+import icons { Icon }
+import widgets/dialog
+import /site/src/household { Question, Resident }
+import /site/src/saved
+import ./resident_form { DetailFields, Details, Problem }
+
+// This is outside the view, so that a half-filled form is still there after a look elsewhere.
+var newcomer = Details {}
+
+// Returns false if the form has a mistake.
+fn add_newcomer() -> Bool {
+  Window.focus("new-name")
+  (name, age) = @newcomer.check() else return false
+  saved.apply(:add_resident(name, age))
+  @newcomer = Details {}
+  true
+}
+
+action remove(resident: Resident) {
+  skip if running
+
+  detail = "Their answers will be removed too."
+  if await dialog.confirm(
+    "Remove {resident.name}?",
+    detail: detail,
+    accept: "Remove",
+    is_destructive: true,
+  ) {
+    saved.apply(:remove_resident(resident.id))
+  }
+}
+
+pub view Residents() {
+  <section class="sheet">
+    <hgroup>
+      <h2 id="step-title" tabindex="-1">"Who lives here?"</h2>
+      <p>"List everyone who usually lives in this home, including yourself and any babies."</p>
+    </hgroup>
+    <ul class="residents" tabindex="-1">
+      for resident in saved.home.residents { <ResidentRow resident={resident}/> }
+    </ul>
+    <form class="newcomer" on.submit={_ = add_newcomer()}>
+      <DetailFields details={edit @newcomer} name_id="new-name"/>
+      <button><Icon name={icons.plus}/>"Add person"</button>
+    </form>
+    <Problem text={@newcomer.problem}/>
+  </section>
+}
+
+fn describe(resident: Resident) -> Text {
+  age = if resident.age == 0 { "Under 1" } else { "Age {resident.age}" }
+  asked = Question.all.count(question => resident.is_asked(question))
+  if resident.is_infant() {
+    "{age} · no questions for infants"
+  } else {
+    "{age} · {asked} questions"
+  }
+}
+
+view ResidentRow(resident: Resident) {
+  var is_editing = false
+
+  <li>
+    <Avatar name={resident.name}/>
+    <div class="who"><strong>{resident.name}</strong><small>{describe(resident)}</small></div>
+    <button class="ghost icon" aria-label="Edit {resident.name}" on.click={@is_editing = true}>
+      <Icon name={icons.pencil}/>
+    </button>
+    <button class="ghost icon" aria-label="Remove {resident.name}" on.click={remove(resident)}>
+      <Icon name={icons.x}/>
+    </button>
+    if @is_editing {
+      <Correction resident={resident} on.close={@is_editing = false}/>
+    }
+  </li>
+}
+
+view Correction(resident: Resident, on.close) {
+  var details = Details { name: resident.name, age: "{resident.age}" }
+
+  fn save() {
+    (name, age) = @details.check() else return
+    saved.apply(:correct_resident(resident.id, name, age))
+    on.close()
+  }
+
+  <dialog.Dialog aria-label="Correct a name or an age" on.close={on.close()}>
+    <form on.submit={save()}>
+      <h2>"Correct a name or an age"</h2>
+      <DetailFields details={edit @details} name_id="corrected-name"/>
+      <Problem text={@details.problem}/>
+      <footer>
+        <button type="button" on.click={on.close()}>"Cancel"</button>
+        <button class="primary">"Save"</button>
+      </footer>
+    </form>
+  </dialog.Dialog>
+}
