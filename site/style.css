@@ -9,12 +9,30 @@
 
   --desk: light-dark(#f5f0e6, #151412);
   --paper: light-dark(#fffdf9, #201e1b);
+  --ink: light-dark(#1d3a8f, #a9c1ff);
+  --query: light-dark(#8a5200, #f2bd63);
 }
+
+/* Each question has the same color wherever it appears. */
+.on-first { --tone: light-dark(#b8492a, #f09372) }
+.on-home { --tone: light-dark(#14796c, #5fcbb9) }
+.on-work { --tone: light-dark(#6a4fb3, #b6a3f2) }
 
 body { background: var(--desk); overflow-wrap: anywhere }
 h1, h2, h3 { font-family: var(--font-heading); font-weight: 600; letter-spacing: -0.01em }
 h2 { font-size: 1.85rem }
 h3 { font-size: 1.3rem }
+
+code {
+  padding: 0.1rem 0.4rem;
+  color: var(--primary-text);
+  background: color-mix(in srgb, var(--primary) 11%, transparent);
+  border: 1px solid transparent;
+  border-radius: 5px;
+  font-size: 0.8rem;
+  white-space: nowrap;
+}
+
 [tabindex="-1"]:focus { outline: none }
 
 /* The frame */

@@ -1,8 +1,24 @@
 // Steps that the page tests share.
-import test_tabs { BrowserTab }
+import test_tabs { BrowserTab, css, open_tab }
 
 pub fn add_person(tab: BrowserTab, name: Str, age: Int) {
   tab.type("Name", name)
   tab.type("Age", "{age}")
   tab.click("Add person")
 }
+
+// Opens the page, lists these people, and goes on to the first one's questions.
+pub fn start_with(people: [(Text, Int)]) -> BrowserTab {
+  tab = open_tab("/")
+  for (name, age) in people { add_person(tab, name, age) }
+
+  tab.click("That's everyone")
+  tab
+}
+
+pub fn write(tab: BrowserTab, question: Str, words: Str) {
+  tab.type(question, words)
+  tab.press_in(question, "enter")
+}
+
+pub fn open_step(tab: BrowserTab, title: Str) { tab.click(css(".step strong", text: title)) }

@@ -120,3 +120,26 @@ pub fn repeated(all: [Mention], position: Int) -> Mention? {
       and other.reading.subject() == mention.reading.subject()
   })
 }
+
+// Says how a mention came by its code, for a person to read.
+pub fn remarks(all: [Mention], position: Int) -> List<Text> {
+  mention = all[position]
+  var said = List<Text>()
+  match mention.reading.coding.outcome {
+    :identified => if mention.reading.basis is some(basis) and basis != :standard {
+      said.push(basis.label)
+    }
+    :clarified => said.push("clarified")
+    :asking => said.push("not yet clarified")
+    :broad => said.push("group only")
+    :rejected => said.push("not what we suggested")
+    :unlisted => said.push("not on our list")
+  }
+
+  if repeated(all, position) is some(first) {
+    said.push("counted once, with “{first.reading.name}”")
+  }
+
+  if mention.note.is_confirmed { said.push("confirmed") }
+  said
+}

@@ -3,6 +3,7 @@ import avatar { Avatar }
 import icons { Icon }
 import widgets/dialog
 import /site/src/household { Question, Resident }
+import /site/src/navigation
 import /site/src/saved
 import ./resident_form { DetailFields, Details, Problem }
 
@@ -11,11 +12,17 @@ var newcomer = Details {}
 
 // Returns false if the form has a mistake.
 fn add_newcomer() -> Bool {
-  Window.focus("new-name")
   (name, age) = @newcomer.check() else return false
   saved.apply(:add_resident(name, age))
   @newcomer = Details {}
   true
+}
+
+// Someone whose details are still in the form is added first.
+fn go_on() {
+  if (saved.home.residents.is_empty() or not @newcomer.is_blank()) and not add_newcomer() { return }
+  @newcomer = Details {}
+  if navigation.step_after(1) is some(next) { navigation.go_to(next) }
 }
 
 action remove(resident: Resident) {
@@ -41,11 +48,16 @@ pub view Residents() {
     <ul class="residents" tabindex="-1">
       for resident in saved.home.residents { <ResidentRow resident={resident}/> }
     </ul>
-    <form class="newcomer" on.submit={_ = add_newcomer()}>
+    <form class="newcomer" on.submit={if add_newcomer() { Window.focus("new-name") }}>
       <DetailFields details={edit @newcomer} name_id="new-name"/>
       <button><Icon name={icons.plus}/>"Add person"</button>
     </form>
     <Problem text={@newcomer.problem}/>
+    <footer class="row">
+      <button class="primary end" on.click={go_on()}>
+        "That's everyone"<Icon name={icons.arrow_right}/>
+      </button>
+    </footer>
   </section>
 }
 

@@ -1,0 +1,52 @@
+// Where the respondent is, and what they've typed there but not yet added.
+import unicode
+import ./household { Question }
+import ./saved
+
+pub type Step = residents | person(Int)
+
+var wanted = Step.residents
+var drafts = Map<(Int, Question), Text>()
+
+// An infant has no step.
+pub live steps: List<Step> = [Step.residents]
+  + saved.home.residents
+    .filter(resident => not resident.is_infant())
+    .map(resident => Step.person(resident.id))
+
+// Another tab may remove the person whose step this is.
+pub live step = if @steps.has(@wanted) { @wanted } else { Step.residents }
+
+// Many people type an answer and move on without pressing Add, so leaving a step adds it.
+pub fn go_to(next: Step) {
+  add_drafts()
+  @wanted = next
+  Window.scroll_to("top")
+  Window.focus("step-title")
+}
+
+pub fn step_after(distance: Int) -> Step? { @steps.get((try @steps.find(@step)) + distance) }
+
+pub fn title(of: Step) -> Text {
+  match of {
+    :residents => "Who lives here"
+    :person(id) => saved.home.resident(id)?.name else ""
+  }
+}
+
+pub fn draft(resident: Int, question: Question) -> Text {
+  @drafts.get((resident, question)) else ""
+}
+
+pub fn set_draft(resident: Int, question: Question, words: Str) {
+  @drafts[(resident, question)] = words
+}
+
+pub fn add_draft(resident: Int, question: Question) {
+  words = @drafts.swap_remove((resident, question)) else return
+  if not unicode.trim(words).is_empty() { saved.apply(:write(resident, question, words)) }
+}
+
+fn add_drafts() {
+  for (resident, question) in @drafts.keys() { add_draft(resident, question) }
+}

@@ -1,0 +1,98 @@
+// One resident's questions.
+import icons { Icon }
+import /site/src/household { Question, Resident }
+import /site/src/navigation
+import /site/src/saved
+import ./answer { AnswerRow }
+import ./step_footer { StepFooter }
+import ./wording
+
+fn ask(question: Question, name: Str) -> Text {
+  match question {
+    :first => "Which language did {name} first learn?"
+    :home => "Which languages does {name} speak at home?"
+    :work => "Which languages does {name} use at work?"
+  }
+}
+
+table hint(question: Question) -> Str {
+  :first => "If they grew up with more than one, give them all."
+  :home  => "Dialects and sign languages count too."
+  :work  => "Think of any job, paid or not, in the past year."
+}
+
+pub view Person(resident: Resident) {
+  <section class="sheet">
+    <hgroup>
+      <h2 id="step-title" tabindex="-1">{resident.name}</h2>
+      <p>"Write each language as you'd name it yourself, in any spelling or script."</p>
+    </hgroup>
+    for question in Question.all {
+      if resident.is_asked(question) {
+        <QuestionBlock resident={resident} question={question}/>
+      } else {
+        <p class="skipped muted">
+          "“{question.title}” is skipped for anyone under {question.from_age}."
+        </p>
+      }
+    }
+    <StepFooter/>
+  </section>
+}
+
+view QuestionBlock(resident: Resident, question: Question) {
+  live answers = saved.home.answers.filter(
+    answer => answer.resident == resident.id and answer.question == question
+  )
+  live is_empty = @answers.is_empty() and navigation.draft(resident.id, question).is_blank()
+
+  <section class="question on-{question.name}">
+    <span class="numeral" aria-hidden="true">{Int(question) + 1}</span>
+    <hgroup><h3>{ask(question, resident.name)}</h3><p>{hint(question)}</p></hgroup>
+    if not @answers.is_empty() {
+      <ul class="answers">
+        for answer in @answers { <AnswerRow answer={answer}/> }
+      </ul>
+    }
+    <WriteIn resident={resident.id} question={question}/>
+    if question == :work and @is_empty {
+      <label>
+        <input
+          type="checkbox"
+          checked={resident.has_no_work}
+          on.change={saved.apply(:set_no_work(resident.id, checked))}
+        />
+        "{resident.name} hasn't worked in the past year"
+      </label>
+    }
+  </section>
+}
+
+// The browser is told not to correct anything, since the wording is the respondent's own.
+view WriteIn(resident: Int, question: Question) {
+  live draft = navigation.draft(resident, question)
+  live id: HtmlName = "write-{question.name}"
+
+  <form
+    class="write-in"
+    on.submit={
+      navigation.add_draft(resident, question)
+      Window.focus(@id)
+    }
+  >
+    <input
+      id={@id}
+      aria-label={question.title}
+      placeholder="Write a language"
+      dir="auto"
+      autocomplete="off"
+      autocapitalize="off"
+      autocorrect="off"
+      spellcheck="false"
+      value={@draft}
+      on.input={navigation.set_draft(resident, question, value)}
+    />
+    <button aria-label="Add to {question.title}"><Icon name={icons.plus}/>"Add"</button>
+    if not @draft.is_blank() { <small class="preview">{wording.preview(@draft)}</small> }
+  </form>
+}

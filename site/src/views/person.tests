@@ -1,0 +1,90 @@
+import test_tabs { css, open_tab }
+import /site/src/helpers { open_step, start_with, write }
+
+with test_tabs
+
+test "each answer is shown beside its code, and how it was recognized" {
+  tab = start_with([("Ana", 40)])
+  for words in ["nederlands", "Flemish and Portugese", "Wakhi"] {
+    write(tab, "First learned", words)
+  }
+
+  expect tab.texts(css(".on-first .written")) == ["nederlands", "Flemish and Portugese", "Wakhi"]
+  expect tab.texts(css(".reading .coded"))
+    == ["1.1.6 Dutch", "1.1.6 Dutch", "1.2.3 Portuguese", "Not coded"]
+  expect tab.texts(css(".reading small")) == [
+    "local name",
+    "dialect · counted once, with “nederlands”",
+    "near spelling",
+    "not on our list",
+  ]
+  tab.click("Remove nederlands from First learned")
+  expect tab.texts(css(".reading small")) == ["dialect", "near spelling", "not on our list"]
+}
+
+test "a name is read as it's typed, and the field is left alone" {
+  tab = start_with([("Ana", 40)])
+  tab.type("Spoken at home", "espanol, gaelic, wakhi")
+  expect tab.texts(css(".preview"))
+    == ["Reads as Spanish, one of 3 languages, a name that we don't know"]
+  expect tab.value("Spoken at home") == "espanol, gaelic, wakhi"
+}
+
+test "a blank answer isn't added" {
+  tab = start_with([("Ana", 40)])
+  write(tab, "First learned", each("", " \u{a0}"))
+  expect tab.count(css(".answer")) == 0
+}
+
+test "what's typed but not added is kept, for the right person" {
+  tab = start_with([("Ana", 40), ("Bo", 41)])
+  tab.type("First learned", "Welsh")
+  tab.type("Used at work", "Greek")
+  tab.click("Next: Bo")
+  expect tab.count(css(".answer")) == 0 and tab.value("First learned") == ""
+  expect tab.is_focused(css("h2", text: "Bo"))
+  tab.click("Back")
+  expect tab.texts(css(".on-first .written")) == ["Welsh"]
+  expect tab.texts(css(".on-work .written")) == ["Greek"]
+}
+
+test "someone who's still in the form is added before going on" {
+  tab = open_tab("/")
+  tab.type("Name", "Ana")
+  tab.click("That's everyone")
+  expect tab.has_text(css(".problem"), "Give an age")
+  tab.type("Age", "40")
+  tab.click("That's everyone")
+  expect tab.texts(css("h2")) == ["Ana"]
+}
+
+test "an infant is skipped, and a child isn't asked about work" {
+  tab = start_with([("Cy", 1), ("Bo", 2)])
+  expect tab.texts(css(".question h3"))
+    == ["Which language did Bo first learn?", "Which languages does Bo speak at home?"]
+  expect tab.texts(css(".step:disabled small")) == ["Infant, skipped"]
+}
+
+test "a person is complete once each question has an answer" {
+  tab = start_with([("Ana", 70)])
+  write(tab, "First learned", "Welsh")
+  write(tab, "Spoken at home", "Welsh")
+  expect tab.texts(css("[aria-current] small")) == ["1 to answer"]
+  tab.click("Ana hasn't worked in the past year")
+  expect tab.texts(css("[aria-current] small")) == ["Complete"]
+}
+
+test "a person who's removed in another tab leaves nothing behind in this one" {
+  tab = start_with([("Ana", 40), ("Bo", 41)])
+  tab.type("First learned", "Welsh")
+  other = open_tab("/")
+  other.click("Remove Ana")
+  other.click("Remove")
+  expect tab.is_visible("Who lives here?")
+  open_step(tab, "Bo")
+  open_step(other, "Bo")
+  write(tab, "First learned", "Urdu")
+  write(other, "First learned", "Greek")
+  expect tab.texts(css(".written")) == ["Urdu", "Greek"]
+  expect tab.stored(:local, "household") is some(text) and not text.contains("Welsh")
+}

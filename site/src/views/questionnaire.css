@@ -1,0 +1,42 @@
+.questionnaire {
+  display: grid;
+  grid-template-columns: 15.5rem minmax(0, 1fr);
+  align-items: start;
+  gap: 1rem 2rem;
+}
+
+.steps { display: grid; gap: 0.25rem }
+
+.step {
+  display: flex;
+  align-items: center;
+  gap: 0.75rem;
+  padding: 0.55rem 0.75rem;
+  border: 1px solid transparent;
+  border-radius: 10px;
+  text-align: start;
+}
+
+.step:hover:enabled { background: color-mix(in srgb, var(--paper) 60%, transparent) }
+.step[aria-current] { background: var(--paper); border-color: var(--primary) }
+.step:disabled { opacity: 0.65 }
+
+.step-words { display: grid; line-height: 1.3 }
+.step-words small { color: var(--muted-foreground) }
+
+.mark {
+  display: grid;
+  flex: none;
+  place-items: center;
+  width: 2rem;
+  height: 2rem;
+  color: var(--primary-foreground);
+  background: var(--primary);
+  border-radius: 50%;
+}
+
+@media (max-width: 52rem) {
+  .questionnaire { grid-template-columns: minmax(0, 1fr) }
+  .steps { display: flex; overflow-x: auto }
+  .step { flex: none; width: auto; max-width: 14rem }
+}

@@ -1,0 +1,51 @@
+// The questionnaire's steps, and the one that's open.
+import avatar { Avatar }
+import icons { Icon }
+import /site/src/household { Resident }
+import /site/src/navigation { Step }
+import /site/src/saved
+import ./person { Person }
+import ./residents { Residents }
+
+pub view Questionnaire() {
+  <div class="questionnaire">
+    <aside><Steps/></aside>
+    match navigation.step {
+      :residents => <Residents/>
+      :person(id) => if saved.home.resident(id) is some(resident) {
+        <Person key={id} resident={resident}/>
+      }
+    }
+  </div>
+}
+
+view Steps() {
+  <nav class="steps" aria-label="Steps">
+    <StepButton step={:residents} detail={saved.home.residents.size.with_noun("person", "people")}>
+      <span class="mark"><Icon name={icons.house}/></span>
+    </StepButton>
+    for resident in saved.home.residents {
+      <StepButton step={:person(resident.id)} detail={progress(resident)}>
+        <Avatar name={resident.name}/>
+      </StepButton>
+    }
+  </nav>
+}
+
+fn progress(resident: Resident) -> Text {
+  if resident.is_infant() { return "Infant, skipped" }
+  open = saved.checks_for(resident).size
+  if open == 0 { "Complete" } else { "{open} to answer" }
+}
+
+view StepButton(step: Step, detail: Str, children: view()) {
+  <button
+    class="plain step"
+    aria-current={if navigation.step == step { "step" }}
+    disabled={not navigation.steps.has(step)}
+    on.click={navigation.go_to(step)}
+  >
+    children()
+    <span class="step-words"><strong>{navigation.title(step)}</strong><small>{detail}</small></span>
+  </button>
+}

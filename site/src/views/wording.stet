@@ -1,0 +1,30 @@
+// How a respondent's words and their codes look, wherever they're shown.
+import /site/src/mentions { Reading }
+import /site/src/saved
+
+pub view Words(text: Str) { <bdi class="words" translate="no">{text}</bdi> }
+
+pub view Coded(reading: Reading) {
+  <span class="coded" class.unsettled={not reading.coding.is_language()}>
+    if reading.coding.code is not none { <code>{reading.code_text()}</code> " " }
+    {reading.label}
+  </span>
+}
+
+// Says what would be made of some words, while they're being typed.
+pub fn preview(words: Str) -> Text {
+  readings = saved.names.names_in(words).map(name => mentions.read_name(saved.names, name))
+  if readings.all(reading => reading.coding.outcome == :unlisted) {
+    return "Not on our list so far. You can add it all the same."
+  }
+
+  "Reads as {readings.map(reading => describe(reading)).join(", ")}"
+}
+
+fn describe(reading: Reading) -> Text {
+  match reading.coding.outcome {
+    :asking => "one of {reading.coding.meanings.size} languages"
+    :unlisted => "a name that we don't know"
+    else => reading.label
+  }
+}
