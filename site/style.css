@@ -19,6 +19,7 @@
 .on-work { --tone: light-dark(#6a4fb3, #b6a3f2) }
 
 body { background: var(--desk); overflow-wrap: anywhere }
+h1, h2, h3, p { margin: 0 }
 h1, h2, h3 { font-family: var(--font-heading); font-weight: 600; letter-spacing: -0.01em }
 h2 { font-size: 1.85rem }
 h3 { font-size: 1.3rem }

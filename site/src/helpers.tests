@@ -22,3 +22,5 @@ pub fn write(tab: BrowserTab, question: Str, words: Str) {
 }
 
 pub fn open_step(tab: BrowserTab, title: Str) { tab.click(css(".step strong", text: title)) }
+
+pub fn choose(tab: BrowserTab, language: Str) { tab.click(css(".meaning strong", text: language)) }

@@ -2,9 +2,9 @@
 import storage
 import ./checks { Check }
 import ./codebook
-import ./household { Change, Household, Resident }
+import ./household { Change, Household, Note, Question, Resident }
 import ./lexicon { Lexicon }
-import ./mentions
+import ./mentions { Mention }
 
 live household_slot = storage.slot("household", Household())
 
@@ -19,3 +19,16 @@ pub live open_checks = Map.of(@home.residents, resident => {
 pub fn apply(change: Change) { @household_slot.change(it => it.apply(change)) }
 
 pub fn checks_for(resident: Resident) -> List<Check> { @open_checks.get(resident.id) else [] }
+
+pub fn note(mention: Mention, added: Note) {
+  apply(:note(mention.answer.id, mention.reading.name, added))
+}
+
+// Gives a name that's already been written as another answer, along with what it was said to mean.
+pub fn write_again(mention: Mention, resident: Int, question: Question) {
+  @household_slot.change(it => {
+    id = it.next_id
+    it.apply(:write(resident, question, mention.reading.name))
+    it.apply(:note(id, mention.reading.name, Note { reply: mention.note.reply }))
+  })
+}

@@ -1,8 +1,10 @@
 // Something that was written in, beside what's been made of it.
 import icons { Icon }
+import /site/src/checks
 import /site/src/household { Answer }
 import /site/src/mentions
 import /site/src/saved
+import ./prompts { Prompt, SecondThoughts }
 import ./wording { Coded, Words }
 
 pub view AnswerRow(answer: Answer) {
@@ -11,13 +13,14 @@ pub view AnswerRow(answer: Answer) {
     Window.focus("write-{answer.question.name}")
   }
 
-  <li class="answer">
+  <li class="answer" tabindex="-1">
     <div class="written"><Words text={answer.words}/></div>
     <div class="readings">
       for position, mention in saved.mentioned if mention.answer.id == answer.id key position {
         <div class="reading">
           <Coded reading={mention.reading}/>
           <small>{mentions.remarks(saved.mentioned, position).join(" · ")}</small>
+          <SecondThoughts mention={mention}/>
         </div>
       }
     </div>
@@ -28,5 +31,10 @@ pub view AnswerRow(answer: Answer) {
     >
       <Icon name={icons.x}/>
     </button>
+    for position, mention in saved.mentioned if mention.answer.id == answer.id key position {
+      if checks.for_mention(saved.home, saved.mentioned, position) is some(check) {
+        <Prompt check={check}/>
+      }
+    }
   </li>
 }

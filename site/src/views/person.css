@@ -20,8 +20,10 @@
 }
 
 .answers { display: grid; gap: 0.5rem; margin: 0; padding: 0; list-style: none }
+.answers:empty { margin-top: -0.75rem }
 
 .write-in { display: grid; grid-template-columns: minmax(0, 1fr) auto; gap: 0.35rem 0.5rem; max-width: none }
+.write-in input, .write-in button { height: 2.6rem }
 .write-in input { color: var(--ink); font: 500 1.15rem var(--font-heading) }
 .preview { grid-column: 1 / -1; color: var(--muted-foreground) }
 

@@ -49,11 +49,10 @@ view QuestionBlock(resident: Resident, question: Question) {
   <section class="question on-{question.name}">
     <span class="numeral" aria-hidden="true">{Int(question) + 1}</span>
     <hgroup><h3>{ask(question, resident.name)}</h3><p>{hint(question)}</p></hgroup>
-    if not @answers.is_empty() {
-      <ul class="answers">
-        for answer in @answers { <AnswerRow answer={answer}/> }
-      </ul>
-    }
+    // A screen reader announces each answer, and any follow-up, as it's added.
+    <ul class="answers" aria-live="polite">
+      for answer in @answers { <AnswerRow answer={answer}/> }
+    </ul>
     <WriteIn resident={resident.id} question={question}/>
     if question == :work and @is_empty {
       <label>

@@ -10,6 +10,7 @@
 .step {
   display: flex;
   align-items: center;
+  justify-content: start;
   gap: 0.75rem;
   padding: 0.55rem 0.75rem;
   border: 1px solid transparent;

@@ -1,0 +1,97 @@
+// The questions that an answer can lead to.
+import /site/src/checks { Check }
+import /site/src/classification { Entry }
+import /site/src/coding { Reply }
+import /site/src/household { Note }
+import /site/src/mentions { Mention }
+import /site/src/saved
+
+pub view Prompt(check: Check) {
+  match check {
+    :follow_up(mention) => <FollowUp mention={mention}/>
+    :unshared(mention) => <UnsharedQuery mention={mention}/>
+    :unanswered(_) => {}
+  }
+}
+
+view FollowUp(mention: Mention) {
+  fn answer(reply: Reply) { saved.note(mention, Note { reply }) }
+
+  reading = mention.reading
+
+  <div class="prompt follow-up" role="group" aria-label="Follow-up on {reading.name}">
+    <p class="asked">
+      "“" <bdi>{reading.name}</bdi> "” can mean more than one language. Which is it?"
+    </p>
+    <div class="meanings">
+      for entry in reading.coding.meanings {
+        <button class="plain meaning" on.click={answer(:means(entry.id))}>
+          <strong>{entry.label}</strong>
+          <small>{familiar_names(entry, reading.coding.meanings)}</small>
+        </button>
+      }
+    </div>
+    <div class="row">
+      <button class="small" on.click={answer(:unsure)}>"I'm not sure"</button>
+      <button class="small" on.click={answer(reading.coding.rejection())}>"None of these"</button>
+      <small class="meanwhile">
+        "For now it's coded as {reading.code_text()} {reading.label}."
+      </small>
+    </div>
+  </div>
+}
+
+// Someone may know their language only by a local name or a dialect's. One that's shared with
+// another choice wouldn't help them.
+fn familiar_names(entry: Entry, choices: [Entry]) -> Text {
+  own = entry.local_names.filter(name => choices.count(other => other.local_names.has(name)) == 1)
+  (own.first_items(1) + entry.dialects).first_items(3).join(", ")
+}
+
+view UnsharedQuery(mention: Mention) {
+  speaker = saved.home.resident(mention.answer.resident) else return
+  others = saved.home.residents.filter(other => other.id != speaker.id and other.is_asked(:home))
+
+  <div class="prompt unshared" role="group" aria-label="Query on {mention.reading.name}">
+    <p class="asked">
+      "Nobody else here speaks “" <bdi>{mention.reading.name}</bdi> "” at home. Is that right?"
+    </p>
+    <small>
+      "It may well be, if {speaker.name} speaks it with a baby, with visitors or on the phone."
+    </small>
+    <div class="row">
+      <button
+        class="small"
+        on.click={saved.note(mention, Note { ..mention.note, is_confirmed: true })}
+      >
+        "Yes, only {speaker.name}"
+      </button>
+      for other in others {
+        <button class="small" on.click={saved.write_again(mention, other.id, :home)}>
+          "{other.name} does too"
+        </button>
+      }
+    </div>
+  </div>
+}
+
+// Lets the respondent take back a reply, or turn down a guess at what they meant.
+pub view SecondThoughts(mention: Mention) {
+  (name, coding) = (mention.reading.name, mention.reading.coding)
+
+  if coding.outcome == :asking { return }
+
+  if mention.note != Note {} {
+    <button
+      class="link small"
+      aria-label="Change reply on {name}"
+      on.click={saved.note(mention, Note {})}
+    >
+      "Change reply"
+    </button>
+  } else if mention.reading.basis is some(:near | :combined) {
+    <button class="link small" on.click={saved.note(mention, Note { reply: coding.rejection() })}>
+      "Not {mention.reading.label}"
+    </button>
+  }
+}

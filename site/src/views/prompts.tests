@@ -1,0 +1,74 @@
+import test_tabs { BrowserTab, css }
+import /site/src/helpers { choose, open_step, start_with, write }
+
+with test_tabs
+
+fn shown_codes(tab: BrowserTab) -> List<Text> { tab.texts(css(".reading .coded")) }
+
+test "an ambiguous name has its group's code until it's clarified, and again if that's undone" {
+  tab = start_with([("Ana", 40)])
+  write(tab, "First learned", "gaelic")
+  expect tab.texts(css(".meaning strong")) == ["Irish", "Scottish Gaelic", "Manx"]
+  expect shown_codes(tab) == ["1.3.1 Gaelic languages"]
+  choose(tab, "Manx")
+  expect shown_codes(tab) == ["1.3.1.3 Manx"] and tab.count(css(".prompt")) == 0
+  expect tab.texts(css(".written")) == ["gaelic"] and tab.is_focused(css(".answer"))
+  tab.click("Change reply on gaelic")
+  expect shown_codes(tab) == ["1.3.1 Gaelic languages"] and tab.count(css(".prompt")) == 1
+}
+
+test "the respondent doesn't have to choose" {
+  tab = start_with([("Ana", 40)])
+  write(tab, "First learned", "Hindustani")
+  tab.click("I'm not sure")
+  write(tab, "First learned", "Patois")
+  tab.click("None of these")
+  expect shown_codes(tab) == ["1.5 Indo-Aryan languages", "Not coded"]
+  expect tab.count(css(".prompt")) == 0
+}
+
+test "the same name can mean one language at home and another at work" {
+  tab = start_with([("Ana", 40)])
+  write(tab, "Spoken at home", "Chinese")
+  choose(tab, "Hakka")
+  write(tab, "Used at work", "Chinese, Tonga")
+  choose(tab, "Mandarin")
+  expect shown_codes(tab) == ["2.1.4 Hakka", "2.1.1 Mandarin", "0 All languages"]
+}
+
+test "a near spelling gets no follow-up, but can be turned down" {
+  tab = start_with([("Ana", 40)])
+  write(tab, "First learned", "Latin")
+  expect shown_codes(tab) == ["1.2.9 Ladin"] and tab.count(css(".prompt")) == 0
+  tab.click("Not Ladin")
+  expect shown_codes(tab) == ["Not coded"]
+}
+
+fn with_unshared_manx() -> BrowserTab {
+  tab = start_with([("Bo", 9), ("Ana", 40), ("Cy", 0)])
+  write(tab, "Spoken at home", "English")
+  tab.click("Next: Ana")
+  write(tab, "Spoken at home", "inglés, Gaelic")
+  choose(tab, "Manx")
+  expect tab.texts(css(".asked")) == ["Nobody else here speaks “Gaelic” at home. Is that right?"]
+  expect tab.texts(css(".prompt button")) == ["Yes, only Ana", "Bo does too"]
+  tab
+}
+
+test "an unshared home language can be confirmed, but that doesn't carry over to another" {
+  tab = with_unshared_manx()
+  tab.click("Yes, only Ana")
+  expect tab.count(css(".prompt")) == 0 and tab.is_visible("clarified · confirmed")
+  tab.click("Change reply on Gaelic")
+  choose(tab, "Irish")
+  expect tab.is_visible("Yes, only Ana")
+}
+
+test "an unshared home language can be added for someone else, with its meaning" {
+  tab = with_unshared_manx()
+  tab.click("Bo does too")
+  expect tab.count(css(".prompt")) == 0
+  open_step(tab, "Bo")
+  expect tab.texts(css(".on-home .written")) == ["English", "Gaelic"]
+  expect shown_codes(tab) == ["1.1.1 English", "1.3.1.3 Manx"]
+}
