@@ -83,3 +83,5 @@ main { padding-block: clamp(1rem, 3vw, 2rem) }
   border-radius: 14px;
   box-shadow: 0 1px 2px #0000000a, 0 12px 32px -20px #3b2a0a40;
 }
+
+.topic { color: var(--tone); font-weight: 600 }

@@ -5,6 +5,13 @@ import ./mentions { Mention, Reading }
 
 pub type Check = unanswered(Question) | follow_up(Mention) | unshared(Mention)
 
+pub fn Check.question(self) -> Question {
+  match self {
+    :unanswered(question) => question
+    :follow_up(mention) | :unshared(mention) => mention.answer.question
+  }
+}
+
 pub fn for_resident(resident: Resident, home: Household, all: [Mention]) -> List<Check> {
   claim if resident.is_infant() { result.is_empty() }
 

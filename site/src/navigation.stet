@@ -1,21 +1,27 @@
 // Where the respondent is, and what they've typed there but not yet added.
 import unicode
-import ./household { Question }
+import ./household { Question, Resident }
 import ./saved
 
-pub type Step = residents | person(Int)
+pub type Step = residents | person(Int) | review
 
 var wanted = Step.residents
 var drafts = Map<(Int, Question), Text>()
 
-// An infant has no step.
-pub live steps: List<Step> = [Step.residents]
-  + saved.home.residents
-    .filter(resident => not resident.is_infant())
-    .map(resident => Step.person(resident.id))
+pub live steps = steps_for(saved.home.residents)
 
 // Another tab may remove the person whose step this is.
 pub live step = if @steps.has(@wanted) { @wanted } else { Step.residents }
+
+fn steps_for(residents: [Resident]) -> List<Step> {
+  var all: List<Step> = [:residents]
+  for resident in residents {
+    if not resident.is_infant() { all.push(:person(resident.id)) }
+  }
+
+  if not residents.is_empty() { all.push(:review) }
+  all
+}
 
 // Many people type an answer and move on without pressing Add, so leaving a step adds it.
 pub fn go_to(next: Step) {
@@ -31,6 +37,7 @@ pub fn title(of: Step) -> Text {
   match of {
     :residents => "Who lives here"
     :person(id) => saved.home.resident(id)?.name else ""
+    :review => "Final check"
   }
 }
 

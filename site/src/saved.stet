@@ -16,6 +16,8 @@ pub live open_checks = Map.of(@home.residents, resident => {
   (resident.id, checks.for_resident(resident, @home, @mentioned))
 })
 
+pub live open_count = @open_checks.values().sum(open => open.size)
+
 pub fn apply(change: Change) { @household_slot.change(it => it.apply(change)) }
 
 pub fn checks_for(resident: Resident) -> List<Check> { @open_checks.get(resident.id) else [] }

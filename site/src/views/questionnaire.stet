@@ -6,12 +6,14 @@ import /site/src/navigation { Step }
 import /site/src/saved
 import ./person { Person }
 import ./residents { Residents }
+import ./review { Review }
 
 pub view Questionnaire() {
   <div class="questionnaire">
     <aside><Steps/></aside>
     match navigation.step {
       :residents => <Residents/>
+      :review => <Review/>
       :person(id) => if saved.home.resident(id) is some(resident) {
         <Person key={id} resident={resident}/>
       }
@@ -29,6 +31,9 @@ view Steps() {
         <Avatar name={resident.name}/>
       </StepButton>
     }
+    <StepButton step={:review} detail="Anything left open">
+      <span class="mark"><Icon name={icons.list_checks}/></span>
+    </StepButton>
   </nav>
 }
 

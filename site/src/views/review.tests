@@ -1,0 +1,33 @@
+import test_tabs { css }
+import /site/src/helpers { choose, start_with, write }
+
+with test_tabs
+
+test "the final check gathers what's open, until nothing is" {
+  tab = start_with([("Ana", 40), ("Bo", 9)])
+  write(tab, "First learned", "Kurdish")
+  write(tab, "Spoken at home", "Türkçe, German")
+  expect tab.count(css(".unshared")) == 0
+  tab.click("Next: Bo")
+  write(tab, "First learned", "German")
+  tab.type("Spoken at home", "Deutsch")
+  tab.click("Next: Final check")
+  expect tab.is_visible("3 questions left to answer.")
+  expect tab.texts(css(".check > p"))
+    == ["First learned", "Spoken at home", "Used at work has no answer yet."]
+  expect tab.texts(css(".unshared bdi")) == ["Türkçe"]
+
+  choose(tab, "Kurmanji")
+  tab.click("Yes, only Ana")
+  expect tab.is_visible("1 question left to answer.") and not tab.is_visible("Thank you")
+  tab.click("Go to Ana's answers")
+  write(tab, "Used at work", "German")
+  tab.click("Next: Bo")
+  tab.click("Next: Final check")
+  expect tab.is_visible("Thank you")
+}
+
+test "a household of infants has nothing to answer" {
+  tab = start_with([("Cy", 0)])
+  expect tab.is_visible("There's nothing left to answer.")
+}
