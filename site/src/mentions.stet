@@ -1,7 +1,7 @@
 // Codes a household's answers, and counts the languages in them.
 import ./codes { Code }
 import ./coding { Coding }
-import ./household { Answer, Household, Note }
+import ./household { Answer, Household, Note, Question }
 import ./lexicon { Basis, Lexicon }
 import ./spelling { Spelling }
 
@@ -142,4 +142,16 @@ pub fn remarks(all: [Mention], position: Int) -> List<Text> {
 
   if mention.note.is_confirmed { said.push("confirmed") }
   said
+}
+
+// Returns what the household has already named, other than what this person has for this question.
+// Their own wording comes first.
+pub fn reusable(all: [Mention], resident: Int, question: Question) -> List<Mention> {
+  own = all.filter(mention => mention.answer.resident == resident)
+  given = own
+    .filter(mention => mention.answer.question == question)
+    .map(mention => mention.reading.subject())
+  distinct(own + all).filter(mention => {
+    mention.reading.coding.outcome != :asking and not given.has(mention.reading.subject())
+  })
 }

@@ -27,6 +27,20 @@
 .write-in input { color: var(--ink); font: 500 1.15rem var(--font-heading) }
 .preview { grid-column: 1 / -1; color: var(--muted-foreground) }
 
+.reuse { display: flex; flex-wrap: wrap; align-items: center; gap: 0.4rem }
+.reuse small { color: var(--muted-foreground) }
+
+.reuse button {
+  max-width: 100%;
+  color: var(--ink);
+  background: none;
+  border: 1px solid var(--border);
+  border-radius: 1rem;
+  white-space: normal;
+}
+
+.reuse button:hover { border-color: var(--ink) }
+
 @media (max-width: 34rem) {
   .question, .skipped { padding-left: 0 }
   .question hgroup { padding-left: 2.5rem }

@@ -1,6 +1,7 @@
 // One resident's questions.
 import icons { Icon }
 import /site/src/household { Question, Resident }
+import /site/src/mentions
 import /site/src/navigation
 import /site/src/saved
 import ./answer { AnswerRow }
@@ -46,7 +47,7 @@ view QuestionBlock(resident: Resident, question: Question) {
   )
   live is_empty = @answers.is_empty() and navigation.draft(resident.id, question).is_blank()
 
-  <section class="question on-{question.name}">
+  <section class="question on-{question.name}" tabindex="-1">
     <span class="numeral" aria-hidden="true">{Int(question) + 1}</span>
     <hgroup><h3>{ask(question, resident.name)}</h3><p>{hint(question)}</p></hgroup>
     // A screen reader announces each answer, and any follow-up, as it's added.
@@ -54,6 +55,7 @@ view QuestionBlock(resident: Resident, question: Question) {
       for answer in @answers { <AnswerRow answer={answer}/> }
     </ul>
     <WriteIn resident={resident.id} question={question}/>
+    <Reuse resident={resident.id} question={question}/>
     if question == :work and @is_empty {
       <label>
         <input
@@ -94,4 +96,21 @@ view WriteIn(resident: Int, question: Question) {
     <button aria-label="Add to {question.title}"><Icon name={icons.plus}/>"Add"</button>
     if not @draft.is_blank() { <small class="preview">{wording.preview(@draft)}</small> }
   </form>
+}
+
+// Saves typing a name twice. These are the household's own words, and never the classification's.
+view Reuse(resident: Int, question: Question) {
+  offered = mentions.reusable(saved.mentioned, resident, question)
+
+  if offered.is_empty() { return }
+
+  <div class="reuse">
+    <small>"Named already:"</small>
+    for mention in offered key "{mention.answer.id} {mention.reading.name}" {
+      <button class="small" on.click={saved.write_again(mention, resident, question)}>
+        <bdi>{mention.reading.name}</bdi>
+        if mention.reading.coding.outcome == :clarified { " ({mention.reading.label})" }
+      </button>
+    }
+  </div>
 }

@@ -1,5 +1,5 @@
 import test_tabs { css, open_tab }
-import /site/src/helpers { open_step, start_with, write }
+import /site/src/helpers { choose, open_step, start_with, write }
 
 with test_tabs
 
@@ -87,4 +87,16 @@ test "a person who's removed in another tab leaves nothing behind in this one" {
   write(other, "First learned", "Greek")
   expect tab.texts(css(".written")) == ["Urdu", "Greek"]
   expect tab.stored(:local, "household") is some(text) and not text.contains("Welsh")
+}
+
+test "a name that's been given can be used again with one press, and isn't asked about twice" {
+  tab = start_with([("Ana", 40), ("Bo", 9)])
+  write(tab, "First learned", "cymraeg, Welsh, Chinese")
+  expect tab.texts(css(".on-home .reuse button")) == ["cymraeg"]
+  choose(tab, "Wu")
+  tab.click("Next: Bo")
+  expect tab.texts(css(".on-first .reuse button")) == ["cymraeg", "Chinese (Wu)"]
+  tab.click(css(".on-first .reuse button", text: "Chinese (Wu)"))
+  expect tab.texts(css(".written")) == ["Chinese"] and tab.texts(css(".coded")) == ["2.1.5 Wu"]
+  expect tab.texts(css(".on-first .reuse button")) == ["cymraeg"]
 }
