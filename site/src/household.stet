@@ -65,8 +65,8 @@ pub type Change =
   | note(answer: Int, name: Text, note: Note)
   | start_over
 
-// This is the only way to change a household. A change to something that has gone, as another tab
-// may cause, does nothing.
+// Every change to a household comes through here. A change to something that has gone, as another
+// tab may cause, does nothing.
 pub fn Household.apply(edit self, change: Change) {
   // What's written is stored letter for letter.
   claim if change is :write(resident, question, words)
@@ -96,6 +96,18 @@ pub fn Household.apply(edit self, change: Change) {
     }
     :start_over => self = Household { next_id: @next_id }
   }
+}
+
+pub fn Household.write_with_reply(
+  edit self,
+  resident: Int,
+  question: Question,
+  name: Str,
+  reply: Reply?,
+) {
+  id = @next_id
+  @apply(:write(resident, question, name))
+  @apply(:note(id, name, Note { reply }))
 }
 
 spec fn takes_away(change: Change, answer: Answer) -> Bool {

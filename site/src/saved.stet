@@ -28,9 +28,7 @@ pub fn note(mention: Mention, added: Note) {
 
 // Gives a name that's already been written as another answer, along with what it was said to mean.
 pub fn write_again(mention: Mention, resident: Int, question: Question) {
-  @household_slot.change(it => {
-    id = it.next_id
-    it.apply(:write(resident, question, mention.reading.name))
-    it.apply(:note(id, mention.reading.name, Note { reply: mention.note.reply }))
-  })
+  @household_slot.change(
+    it => it.write_with_reply(resident, question, mention.reading.name, mention.note.reply)
+  )
 }

@@ -1,0 +1,75 @@
+import ./codebook { standard }
+import ./example
+import ./lexicon { Lexicon }
+
+const names = Lexicon(standard)
+
+fn record_of(home: Household) -> Record { Record(home, mentions.in_household(home, names)) }
+
+fn example_record() -> Record {
+  var home = Household()
+  example.fill_in(edit home)
+  record_of(home)
+}
+
+fn brief(line: Line) -> Text {
+  "{line.question.name}|{line.words}|{line.code}|{line.status}"
+}
+
+fn lines_of(person: Int) -> List<Text> {
+  example_record().lines.filter(line => line.person == person).map(line => brief(line))
+}
+
+test "each person's total has each of their languages once" {
+  totals = example_record().totals
+  expect totals.map(it => it.languages.join(" "))
+    == ["2.1.2 1.1.1", "8.7 1.2.1 1.1.1", "1.2.1 2.1.2 1.1.1", "2.1.2", ""]
+  expect totals.map(it => it.unidentified_names) == [1, 0, 0, 1, 0]
+  expect example_record().lines.filter(line => line.is_repeat).map(line => line.words)
+    == ["cantonese"]
+}
+
+test "a list has a line for each name, with the whole of its wording" {
+  expect lines_of(2)[2..4]
+    == ["home|español, inglés|1.2.1|identified", "home|español, inglés|1.1.1|identified"]
+}
+
+test "a question with no answer has a line that says why" {
+  expect lines_of(4)
+    == ["first|Pinghua||unlisted", "home|Gwóngdūng wá|2.1.2|identified", "work|||no_work"]
+  expect lines_of(5) == ["first|||skipped", "home|||skipped", "work|||skipped"]
+}
+
+fn expect_kept(words: Str) {
+  var home = Household()
+  home.apply(:add_resident("Ana", 40))
+  home.apply(:write(1, :first, words))
+  made = record_of(home)
+  expect made.lines.last()?.status == "unanswered"
+  expect json.decode<Record>(made.json_text()).lines[0].words == words
+  expect csv.unescape_formula(csv.decode<Line>(made.csv_text(), ',')[0].words) == words
+}
+
+test "awkward wording comes back from both files letter for letter" {
+  expect_kept(
+    each(
+      "  wElSh  ",
+      "Espan\u{303}ol",
+      "\"Urdu\",  Hindi",
+      "=1+1",
+      "007",
+      "\u{200f}عربي",
+      "'Are'are",
+    )
+  )
+}
+
+test "any wording comes back from both files" (words: Text) { expect_kept(words) }
+
+test "a spreadsheet won't take the code 1.10 for 1.1" {
+  var home = Household()
+  home.apply(:add_resident("Ana", 40))
+  home.apply(:write(1, :first, "Lithuanian, English"))
+  expect csv.decode<Line>(record_of(home).csv_text(), ',')[..2].map(line => line.code)
+    == ["'1.10", "'1.1.1"]
+}
