@@ -11,6 +11,8 @@
   --paper: light-dark(#fffdf9, #201e1b);
   --ink: light-dark(#1d3a8f, #a9c1ff);
   --query: light-dark(#8a5200, #f2bd63);
+  --query-paper: light-dark(#fff6df, #33291a);
+  --query-edge: light-dark(#ecd08f, #5f4a22);
 }
 
 /* Each question has the same color wherever it appears. */
@@ -33,6 +35,8 @@ code {
   font-size: 0.8rem;
   white-space: nowrap;
 }
+
+code.group { color: var(--query); background: none; border: 1px dashed currentColor }
 
 [tabindex="-1"]:focus { outline: none }
 
@@ -61,6 +65,10 @@ code {
 
 .masthead .title svg { color: var(--primary-text) }
 
+.masthead [role="tablist"] { align-self: stretch; margin: 0; border: 0; box-shadow: none }
+.masthead [role="tab"] { height: auto; min-height: 2.75rem }
+[role="tabpanel"] { margin: 0; padding: 0 }
+
 main { padding-block: clamp(1rem, 3vw, 2rem) }
 
 .small-print {
@@ -71,6 +79,8 @@ main { padding-block: clamp(1rem, 3vw, 2rem) }
 }
 
 /* A sheet of the form */
+
+.sheets { display: grid; grid-template-columns: minmax(0, 1fr); gap: 1.25rem }
 
 .sheet {
   display: grid;

@@ -1,6 +1,9 @@
 import icons { Icon }
 import site
 import widgets/dialog
+import widgets/tabs
+import ./navigation { Section }
+import ./views/coded_record { CodedRecord }
 import ./views/questionnaire { Questionnaire }
 
 const config = site.Config { base: "./" }
@@ -8,8 +11,24 @@ const config = site.Config { base: "./" }
 view Page() {
   <header id="top" class="masthead">
     <h1 class="title"><Icon name={icons.messages_square}/>"Household Language Questionnaire"</h1>
+    <tabs.Tabs
+      id="sections"
+      aria-label="Sections"
+      items={Section.all}
+      selected={navigation.section}
+      on.select={navigation.show(value)}
+    >
+      view label(section) { {section.title} }
+    </tabs.Tabs>
   </header>
-  <main><Questionnaire/></main>
+  <main>
+    <tabs.Panel id="sections">
+      match navigation.section {
+        :questionnaire => <Questionnaire/>
+        :record => <CodedRecord/>
+      }
+    </tabs.Panel>
+  </main>
   <footer class="small-print">
     "This is a trial form, and not an official census. What you write stays in this browser."
   </footer>

@@ -2,8 +2,6 @@
 import ./household { Age, Household, Question }
 
 pub fn fill_in(edit home: Household) {
-  home.apply(:start_over)
-
   mei = add(edit home, "Mei", 41)
   home.write_with_reply(mei, :first, "Chinese", :means("Cantonese"))
   write(edit home, mei, :home, ["Toisan", "cantonese", "English"])

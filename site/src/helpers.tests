@@ -24,3 +24,10 @@ pub fn write(tab: BrowserTab, question: Str, words: Str) {
 pub fn open_step(tab: BrowserTab, title: Str) { tab.click(css(".step strong", text: title)) }
 
 pub fn choose(tab: BrowserTab, language: Str) { tab.click(css(".meaning strong", text: language)) }
+
+pub fn open_example(section: Str) -> BrowserTab {
+  tab = open_tab("/")
+  tab.click("Try an example household")
+  tab.click(section)
+  tab
+}

@@ -3,8 +3,14 @@ import unicode
 import ./household { Question, Resident }
 import ./saved
 
+pub table Section | title: Str {
+  questionnaire   | "Questionnaire"
+  record          | "Coded record"
+}
+
 pub type Step = residents | person(Int) | review
 
+pub var section = Section.questionnaire
 var wanted = Step.residents
 var drafts = Map<(Int, Question), Text>()
 
@@ -23,11 +29,16 @@ fn steps_for(residents: [Resident]) -> List<Step> {
   all
 }
 
-// Many people type an answer and move on without pressing Add, so leaving a step adds it.
-pub fn go_to(next: Step) {
+// Many people type an answer and move on without pressing Add, so moving on adds it.
+pub fn show(next: Section) {
   add_drafts()
-  @wanted = next
+  @section = next
   Window.scroll_to("top")
+}
+
+pub fn go_to(next: Step) {
+  show(:questionnaire)
+  @wanted = next
   Window.focus("step-title")
 }
 

@@ -8,6 +8,7 @@ import ./mentions { Mention }
 
 // There's a line for each name that was written, and for each question that has none.
 pub data Line {
+  number: Int = 0,
   person: Int,
   resident: Text,
   age: Int,
@@ -17,6 +18,7 @@ pub data Line {
   code: Text = "",
   label: Text = "",
   status: Text = "",
+  is_language: Bool = false,  // Whether the code is a language's, and not a group's.
   is_repeat: Bool = false,
   remarks: Text = "",
 }
@@ -38,6 +40,8 @@ pub fn Record.new(home: Household, all: [Mention]) -> Record {
     made.totals.push(total(index + 1, resident, all))
     for question in Question.all { made.lines += lines(index + 1, resident, question, all) }
   }
+
+  for index, edit line in made.lines { line.number = index + 1 }
 
   made
 }
@@ -83,6 +87,7 @@ fn coded_lines(blank: Line, given: [Mention]) -> List<Line> {
       code: reading.code_text(),
       label: reading.label,
       status: reading.coding.outcome.name,
+      is_language: reading.coding.is_language(),
       is_repeat: mentions.repeated(given, at) is not none,
       remarks: mentions.remarks(given, at).join(" · "),
     }

@@ -2,6 +2,7 @@
 import storage
 import ./checks { Check }
 import ./codebook
+import ./example
 import ./household { Change, Household, Note, Question, Resident }
 import ./lexicon { Lexicon }
 import ./mentions { Mention }
@@ -31,4 +32,9 @@ pub fn write_again(mention: Mention, resident: Int, question: Question) {
   @household_slot.change(
     it => it.write_with_reply(resident, question, mention.reading.name, mention.note.reply)
   )
+}
+
+// Another tab may have begun a real household, and the example mustn't replace it.
+pub fn fill_in_example() {
+  @household_slot.change(it => if it.residents.is_empty() { example.fill_in(edit it) })
 }

@@ -6,8 +6,8 @@
   grid-template-columns: minmax(0, 1fr);
   gap: 0.6rem;
   padding: 0.9rem 1rem;
-  background: light-dark(#fff6df, #33291a);
-  border: 1px solid light-dark(#ecd08f, #5f4a22);
+  background: var(--query-paper);
+  border: 1px solid var(--query-edge);
   border-radius: var(--radius);
 }
 

@@ -5,6 +5,7 @@ import widgets/dialog
 import /site/src/household { Question, Resident }
 import /site/src/navigation
 import /site/src/saved
+import ./household_buttons { ExampleButton, StartOverButton }
 import ./resident_form { DetailFields, Details, Problem }
 
 // This is outside the view, so that a half-filled form is still there after a look elsewhere.
@@ -54,6 +55,7 @@ pub view Residents() {
     </form>
     <Problem text={@newcomer.problem}/>
     <footer class="row">
+      if saved.home.residents.is_empty() { <ExampleButton/> } else { <StartOverButton/> }
       <button class="primary end" on.click={go_on()}>
         "That's everyone"<Icon name={icons.arrow_right}/>
       </button>

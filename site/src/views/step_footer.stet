@@ -14,6 +14,17 @@ pub view StepFooter() {
         "Next: {navigation.title(next)}"
         <Icon name={icons.arrow_right}/>
       </button>
+    } else {
+      <button
+        class="primary end"
+        on.click={
+          navigation.show(:record)
+          Window.focus("step-title")
+        }
+      >
+        "See the coded record"
+        <Icon name={icons.arrow_right}/>
+      </button>
     }
   </footer>
 }

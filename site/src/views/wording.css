@@ -7,9 +7,3 @@
 
 .coded { font-size: 0.95rem }
 .coded code { margin-inline-end: 0.15rem }
-
-.unsettled code {
-  color: var(--query);
-  background: none;
-  border: 1px dashed currentColor;
-}

@@ -5,8 +5,10 @@ import /site/src/saved
 pub view Words(text: Str) { <bdi class="words" translate="no">{text}</bdi> }
 
 pub view Coded(reading: Reading) {
-  <span class="coded" class.unsettled={not reading.coding.is_language()}>
-    if reading.coding.code is not none { <code>{reading.code_text()}</code> " " }
+  <span class="coded">
+    if reading.coding.code is not none {
+      <code class.group={not reading.coding.is_language()}>{reading.code_text()}</code> " "
+    }
     {reading.label}
   </span>
 }

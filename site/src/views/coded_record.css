@@ -1,0 +1,2 @@
+.nothing-yet { justify-items: center; padding-block: 4rem; text-align: center }
+.provisional { display: flex; flex-wrap: wrap; justify-content: space-between; gap: 0.25rem 1rem }
