@@ -6,6 +6,7 @@ import /site/src/navigation
 import /site/src/record { Line, Record }
 import /site/src/saved
 import ./household_buttons { ExampleButton }
+import ./threads { Threads }
 import ./wording { Words }
 
 const columns = [
@@ -31,9 +32,10 @@ pub view CodedRecord() {
 
   <div class="sheets">
     if saved.open_count > 0 { <Provisional/> }
+    <Threads/>
     <section class="sheet">
       <header class="row">
-        <h2 id="step-title" tabindex="-1">"The coded record"</h2>
+        <h2>"The coded record"</h2>
         <button class="end" on.click={Files.download(File([@coded.csv_text()], "record.csv"))}>
           <Icon name={icons.download}/>"CSV"
         </button>
