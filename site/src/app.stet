@@ -4,6 +4,7 @@ import widgets/dialog
 import widgets/tabs
 import ./navigation { Section }
 import ./views/coded_record { CodedRecord }
+import ./views/editor { Editor }
 import ./views/questionnaire { Questionnaire }
 
 const config = site.Config { base: "./" }
@@ -26,6 +27,7 @@ view Page() {
       match navigation.section {
         :questionnaire => <Questionnaire/>
         :record => <CodedRecord/>
+        :classification => <Editor/>
       }
     </tabs.Panel>
   </main>

@@ -29,6 +29,8 @@ pub fn Entry.names(self, kind: NameKind) -> edit List<Text> {
   }
 }
 
+pub fn Entry.all_names(self) -> List<Text> { [@label] + @other_names + @local_names + @dialects }
+
 pub table Problem | message: Str {
   blank_label     | "A name needs at least one letter."
   label_taken     | "Another entry already has that name."

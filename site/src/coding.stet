@@ -78,7 +78,8 @@ pub fn code_name(known: Classification, named: [Entry], reply: Reply?) -> Coding
   group = codes.smallest_group(named.map(entry => entry.code))
   outcome: Outcome = match meanings {
     [only] if only.code == group => :identified
-    [_, _, ..] if reply != some(:unsure) => :asking
+    // This has to be `is`. In a browser, Stet 56 finds every reply to be `== some(:unsure)`.
+    [_, _, ..] if reply is not some(:unsure) => :asking
     else => :broad
   }
 

@@ -6,6 +6,7 @@ import ./saved
 pub table Section | title: Str {
   questionnaire   | "Questionnaire"
   record          | "Coded record"
+  classification  | "Classification"
 }
 
 pub type Step = residents | person(Int) | review

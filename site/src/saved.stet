@@ -1,6 +1,8 @@
 // What's kept in the browser, and what follows from it.
 import storage
+import uuid
 import ./checks { Check }
+import ./classification { NameKind }
 import ./codebook
 import ./example
 import ./household { Change, Household, Note, Question, Resident }
@@ -8,9 +10,11 @@ import ./lexicon { Lexicon }
 import ./mentions { Mention }
 
 live household_slot = storage.slot("household", Household())
+live classification_slot = storage.slot("classification", codebook.standard)
 
 pub live home = @household_slot.value
-pub live names = Lexicon(codebook.standard)
+pub live known = @classification_slot.value
+pub live names = Lexicon(@known)
 pub live mentioned = mentions.in_household(@home, @names)
 
 pub live open_checks = Map.of(@home.residents, resident => {
@@ -38,3 +42,25 @@ pub fn write_again(mention: Mention, resident: Int, question: Question) {
 pub fn fill_in_example() {
   @household_slot.change(it => if it.residents.is_empty() { example.fill_in(edit it) })
 }
+
+// Returns the new entry's id.
+pub fn add_entry(label: Str, group: [Int], is_group: Bool) -> Text {
+  id = "{uuid.v4(Random.bytes(16))}"
+  @classification_slot.change(it => it.add(id, label, group, is_group: is_group))
+  id
+}
+
+pub fn revise_entry(id: Str, label: Str, group: [Int]) {
+  @classification_slot.change(it => {
+    it.rename(id, label)
+    it.move(id, group)
+  })
+}
+
+pub fn set_names(id: Str, kind: NameKind, given: [Text]) {
+  @classification_slot.change(it => it.set_names(id, kind, given))
+}
+
+pub fn remove_entry(id: Str) { @classification_slot.change(it => it.remove(id)) }
+
+pub fn restore_standard() { @classification_slot.set(codebook.standard) }

@@ -1,0 +1,102 @@
+import test_tabs { BrowserTab, css, role }
+import /site/src/helpers { choose, start_with, write }
+
+with test_tabs
+
+fn after_writing(words: Str) -> BrowserTab {
+  tab = start_with([("Ana", 40)])
+  write(tab, "First learned", words)
+  tab
+}
+
+fn open_entry(tab: BrowserTab, label: Str) {
+  tab.click("Classification")
+  tab.type("Find a name", label)
+  tab.click(css("[role=treeitem] span", text: label))
+}
+
+fn shown_codes(tab: BrowserTab) -> List<Text> {
+  tab.click("Questionnaire")
+  tab.texts(css(".reading .coded"))
+}
+
+test "a new name recodes an answer, and a second use of it raises a follow-up" {
+  set_time_limit(120s)
+
+  tab = after_writing("Valleys talk")
+  open_entry(tab, "Welsh")
+  write(tab, "Dialects and varieties", "Valleys Talk")
+  expect shown_codes(tab) == ["1.3.2 Welsh"]
+
+  open_entry(tab, "English")
+  write(tab, "Dialects and varieties", "Valleys Talk")
+  expect tab.texts(css(".ambiguous p")) == ["“Valleys Talk” could mean English, Welsh."]
+  expect shown_codes(tab) == ["1 Indo-European languages"]
+  expect tab.texts(css(".meaning strong")) == ["English", "Welsh"]
+  expect tab.texts(css(".written")) == ["Valleys talk"]
+}
+
+test "a name that's left half entered goes to the entry that it was typed for" {
+  set_time_limit(120s)
+
+  tab = after_writing("Cambrian")
+  open_entry(tab, "Welsh")
+  tab.type("Other names and spellings", "Cambrian")
+  open_entry(tab, "Greek")
+  expect shown_codes(tab) == ["1.3.2 Welsh"]
+}
+
+test "a clarification follows its language through a move, and lapses if that's removed" {
+  set_time_limit(120s)
+
+  tab = after_writing("Gaelic")
+  choose(tab, "Manx")
+  open_entry(tab, "Manx")
+  tab.click("Rename or move")
+  tab.type("Standard name", "Manks")
+  tab.type("Belongs to", "1.3 Celtic languages")
+  tab.click("Save")
+  expect tab.texts(css(".place")) == ["1.3.3 A language in Celtic languages"]
+  expect shown_codes(tab) == ["1.3.3 Manks"]
+
+  open_entry(tab, "Manks")
+  tab.click("Remove Manks")
+  tab.click("Remove")
+  expect shown_codes(tab) == ["1.3.1 Gaelic languages"] and tab.count(css(".meaning")) == 2
+}
+
+test "an entry is added unless its name is taken, and stays until the standard is restored" {
+  set_time_limit(120s)
+
+  tab = after_writing("Breton")
+  tab.click("Classification")
+  expect tab.is_visible("137 languages in 26 groups.") and not tab.is_visible("Restore standard")
+  tab.click("Add an entry")
+  tab.type("Standard name", "welsh")
+  tab.type("Belongs to", "1.3 Celtic languages")
+  tab.click("Save")
+  expect tab.has_text(role(:alert), "Another entry already has that name.")
+  tab.type("Standard name", "Breton")
+  tab.click("Save")
+  expect tab.texts(css(".details h3")) == ["Breton"] and shown_codes(tab) == ["1.3.3 Breton"]
+
+  tab.reload()
+  tab.click("Classification")
+  expect tab.is_visible("138 languages in 26 groups.")
+  tab.click("Codebook")
+  expect tab.downloads()[0].text().contains("Breton")
+  tab.click("Restore standard")
+  tab.click("Restore")
+  expect tab.is_visible("137 languages in 26 groups.")
+}
+
+test "a search finds an entry by any of its names" {
+  set_time_limit(120s)
+
+  tab = after_writing("Welsh")
+  tab.click("Classification")
+  tab.type("Find a name", "quebec")
+  expect tab.count(role(:treeitem)) == 3 and tab.is_visible("French")
+  tab.type("Find a name", "zzz")
+  expect tab.is_visible("No entry has such a name.")
+}

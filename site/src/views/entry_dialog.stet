@@ -1,0 +1,62 @@
+// The form that adds an entry, or renames and moves one.
+import widgets/dialog
+import /site/src/classification { Entry }
+import /site/src/codes
+import /site/src/saved
+import ./resident_form { Problem }
+
+// `entry` is none for a new one. `on.save` is given the id of the entry that was saved.
+pub view EntryDialog(entry: Entry? = none, first_label: Str = "", on.save: Text, on.close) {
+  var label: Text = entry?.label else first_label
+  var group = codes.text(codes.parent(entry?.code else []))
+  var is_group = false
+  var problem = ""
+
+  live title = if entry is some(it) { "Edit {it.label}" } else { "Add to the classification" }
+
+  fn save() {
+    place = codes.parse(@group) else []
+    id = (if entry is some(it) {
+      saved.revise_entry(it.id, @label, place)
+      it.id
+    } else {
+      saved.add_entry(@label, place, @is_group)
+    }) catch refusal {
+      @problem = refusal.message
+      return
+    }
+
+    on.save(id)
+    on.close()
+  }
+
+  <dialog.Dialog aria-label={@title} on.close={on.close()}>
+    <form on.submit={save()}>
+      <h2>{@title}</h2>
+      <label>"Standard name" <input dir="auto" autocomplete="off" value={edit @label}/></label>
+      if entry?.is_group != true { <GroupChoice code={edit @group}/> }
+      if entry is none {
+        <label>
+          <input type="checkbox" checked={edit @is_group}/>"This is a group of languages"
+        </label>
+      }
+      <Problem text={@problem}/>
+      <footer>
+        <button type="button" on.click={on.close()}>"Cancel"</button>
+        <button class="primary">"Save"</button>
+      </footer>
+    </form>
+  </dialog.Dialog>
+}
+
+view GroupChoice(edit code: Text) {
+  <label>
+    "Belongs to"
+    <select value={edit @code}>
+      <option value={codes.text([])}>{saved.known.label_at([])}</option>
+      for group in saved.known.in_order() if group.is_group {
+        <option value={codes.text(group.code)}>"{codes.text(group.code)} {group.label}"</option>
+      }
+    </select>
+  </label>
+}
