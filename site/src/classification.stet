@@ -90,7 +90,7 @@ pub fn Classification.rename(edit self, id: Str, label: Str) {
 
 pub fn Classification.set_names(edit self, id: Str, kind: NameKind, names: [Text]) {
   at = @entries.find_where(entry => entry.id == id) else return
-  @entries[at].names(kind) = names.list()
+  @entries[at].names(kind) = Set.of(names).keys()
 }
 
 // Gives a language the next code in another group. A group can't be moved.

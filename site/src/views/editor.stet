@@ -7,6 +7,7 @@ import /site/src/saved
 import ./entry_details { EntryDetails }
 import ./entry_dialog { EntryDialog }
 import ./outline { Outline }
+import ./uncoded { UncodedNames }
 
 // This entry has every kind of name, and one that's ambiguous, so it's a good first sight.
 var selected = "Dari"
@@ -30,6 +31,7 @@ pub view Editor() {
 
   <div class="sheets">
     <Heading on.add={@new_label = ""}/>
+    <UncodedNames on.add={@new_label = value} on.file={@selected = value}/>
     <div class="editor">
       <section class="sheet"><Outline selected={@selected} on.select={@selected = value}/></section>
       <section class="sheet details" tabindex="-1">
