@@ -7,8 +7,10 @@ import /site/src/saved
 import ./person { Person }
 import ./residents { Residents }
 import ./review { Review }
+import ./welcome { Welcome }
 
 pub view Questionnaire() {
+  if navigation.step == :residents { <Welcome/> }
   <div class="questionnaire">
     <aside><Steps/></aside>
     match navigation.step {

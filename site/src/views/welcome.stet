@@ -1,0 +1,55 @@
+// Introduces the questionnaire, with a field for trying a name before anyone is listed.
+import /site/src/codes
+import /site/src/mentions { Reading }
+import /site/src/saved
+import ./wording { Coded }
+
+const samples: List<Text> = ["Gaelic", "Ελληνικά", "Québécois", "Portugese", "عربي", "Tonga"]
+
+pub view Welcome() {
+  <section class="welcome">
+    <div class="pitch">
+      <h2>"Your languages, by the names that you call them"</h2>
+      <p>
+        "Tell us what each person first learned, speaks at home and uses at work. "
+        "We keep your words exactly, and ask which language you mean only when a name could be several."
+      </p>
+    </div>
+    <TryOut/>
+  </section>
+}
+
+view TryOut() {
+  var words = samples[0]
+
+  <div class="try-out">
+    <label>
+      "Try a language"
+      <input dir="auto" autocomplete="off" spellcheck="false" value={edit @words}/>
+    </label>
+    <div class="samples">
+      for sample in samples {
+        <button class="small" on.click={@words = sample}>{sample}</button>
+      }
+    </div>
+    <div class="verdicts">
+      if not @words.is_blank() {
+        for at, name in saved.names.names_in(@words) key at {
+          reading = mentions.read_name(saved.names, name)
+          <p class="verdict"><Coded reading={reading}/><small>{explain(reading)}</small></p>
+        }
+      }
+    </div>
+  </div>
+}
+
+fn explain(reading: Reading) -> Text {
+  code = reading.coding.code
+    else return "It isn't on our list, so it would be kept for a person to code."
+  labels = reading.coding.meanings.map(entry => entry.label)
+  match reading.coding.outcome {
+    :asking if labels.size > 5 => "We'd ask which of {labels.size} languages you mean."
+    :asking => "We'd ask: {labels[..labels.size - 1].join(", ")} or {labels[labels.size - 1]}?"
+    else => "Matched by {reading.basis?.label else "name"}, in {saved.known.label_at(codes.parent(code))}."
+  }
+}

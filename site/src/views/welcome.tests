@@ -1,0 +1,15 @@
+import test_tabs { css, open_tab }
+
+test "a name can be tried without being recorded" with test_tabs {
+  tab = open_tab("/")
+  expect tab.texts(css(".verdict > *"))
+    == ["1.3.1 Gaelic languages", "We'd ask: Irish, Scottish Gaelic or Manx?"]
+  tab.click("Québécois")
+  expect tab.texts(css(".verdict > *"))
+    == ["1.2.2 French", "Matched by dialect, in Romance languages."]
+  tab.type("Try a language", "عربي، ΕΛΛΗΝΙΚΑ, Creole, Wakhi")
+  expect tab.texts(css(".coded"))
+    == ["3.1.1 Arabic", "1.7 Greek", "9 Creole languages", "Not coded"]
+  expect tab.is_visible("We'd ask which of 7 languages you mean.")
+  expect tab.stored(:local, "household") is none
+}
