@@ -20,7 +20,8 @@
 .on-home { --tone: light-dark(#14796c, #5fcbb9) }
 .on-work { --tone: light-dark(#6a4fb3, #b6a3f2) }
 
-body { background: var(--desk); overflow-wrap: anywhere }
+html, body { background: var(--desk) }
+body { overflow-wrap: anywhere }
 h1, h2, h3, p { margin: 0 }
 h1, h2, h3 { font-family: var(--font-heading); font-weight: 600; letter-spacing: -0.01em }
 h2 { font-size: 1.85rem }
@@ -93,5 +94,9 @@ main { padding-block: clamp(1rem, 3vw, 2rem) }
   border-radius: 14px;
   box-shadow: 0 1px 2px #0000000a, 0 12px 32px -20px #3b2a0a40;
 }
+
+.sheet > footer { margin-top: 0.5rem }
+.sheet button { max-width: 100% }
+.sheet :is(header, footer) button { height: auto; white-space: normal }
 
 .topic { color: var(--tone); font-weight: 600 }

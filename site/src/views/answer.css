@@ -3,7 +3,7 @@
   grid-template-columns: minmax(0, 2fr) minmax(0, 3fr) auto;
   align-items: center;
   gap: 0.4rem 1rem;
-  padding: 0.55rem 0.55rem 0.55rem 0.9rem;
+  padding: 0.6rem 0.75rem;
   background: color-mix(in srgb, var(--tone) 7%, var(--paper));
   border-radius: var(--radius);
 }

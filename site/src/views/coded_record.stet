@@ -63,7 +63,7 @@ view Provisional() {
 view Lines(lines: List<Line>) {
   live table = data_table.table(lines, line => "{line.number}", columns)
 
-  <DataTable table={@table} label="Coded record">
+  <DataTable class="lines" table={@table} label="Coded record">
     view cell(line, field) {
       match field {
         "question" => <span class="topic on-{line.question.name}">{line.question.title}</span>

@@ -16,6 +16,7 @@
   border: 1px solid transparent;
   border-radius: 10px;
   text-align: start;
+  white-space: normal;
 }
 
 .step:hover:enabled { background: color-mix(in srgb, var(--paper) 60%, transparent) }
@@ -24,13 +25,14 @@
 
 .step-words { display: grid; line-height: 1.3 }
 .step-words small { color: var(--muted-foreground) }
+.open .step-words small { color: var(--query) }
 
 .mark {
   display: grid;
   flex: none;
   place-items: center;
-  width: 2rem;
-  height: 2rem;
+  width: 2.25rem;
+  height: 2.25rem;
   color: var(--primary-foreground);
   background: var(--primary);
   border-radius: 50%;
@@ -38,6 +40,7 @@
 
 @media (max-width: 52rem) {
   .questionnaire { grid-template-columns: minmax(0, 1fr) }
-  .steps { display: flex; overflow-x: auto }
-  .step { flex: none; width: auto; max-width: 14rem }
+  .steps { display: flex; flex-wrap: wrap }
+  .step { width: auto; max-width: 100%; padding: 0.35rem 0.6rem; border-color: var(--border); font-size: 0.9rem }
+  .step > :global(:first-child) { display: none }
 }

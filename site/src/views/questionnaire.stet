@@ -29,7 +29,11 @@ view Steps() {
       <span class="mark"><Icon name={icons.house}/></span>
     </StepButton>
     for resident in saved.home.residents {
-      <StepButton step={:person(resident.id)} detail={progress(resident)}>
+      <StepButton
+        step={:person(resident.id)}
+        detail={progress(resident)}
+        is_open={not saved.checks_for(resident).is_empty()}
+      >
         <Avatar name={resident.name}/>
       </StepButton>
     }
@@ -45,9 +49,10 @@ fn progress(resident: Resident) -> Text {
   if open == 0 { "Complete" } else { "{open} to answer" }
 }
 
-view StepButton(step: Step, detail: Str, children: view()) {
+view StepButton(step: Step, detail: Str, is_open: Bool = false, children: view()) {
   <button
     class="plain step"
+    class.open={is_open}
     aria-current={if navigation.step == step { "step" }}
     disabled={not navigation.steps.has(step)}
     on.click={navigation.go_to(step)}

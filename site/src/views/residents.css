@@ -20,7 +20,10 @@
   max-width: none;
 }
 
+.newcomer button { align-self: end; justify-self: stretch }
+
 @media (max-width: 34rem) {
   .newcomer { grid-template-columns: minmax(0, 1fr) 5rem }
   .newcomer button { grid-column: 1 / -1 }
+  footer :global(button) { flex: 1 0 100% }
 }

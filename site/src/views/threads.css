@@ -42,7 +42,9 @@ path {
 .faded { opacity: 0.1 }
 
 @media (max-width: 34rem) {
-  .portrait { grid-template-columns: minmax(0, 3fr) minmax(0, 2fr) minmax(0, 4fr) }
+  .portrait { grid-template-columns: minmax(0, 4fr) minmax(0, 3fr) minmax(0, 5fr) }
   .portrait li { padding: 0.45rem 0.5rem }
   .legend { margin-inline-start: 0 }
+  .names { --words-size: 0.8rem; column-gap: 0.5rem }
+  path { stroke-width: 2 }
 }

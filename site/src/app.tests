@@ -1,0 +1,30 @@
+import test_tabs { css }
+import ./helpers { open_example, open_step, start_with, write }
+
+with test_tabs
+
+test "every screen fits a phone, even with very long names" {
+  set_time_limit(120s)
+
+  long = "Llanfairpwllgwyngyll".repeat(4)
+  tab = start_with([("Ana", 40), (long, 41)])
+  tab.resize(360, 740)
+  write(tab, "Spoken at home", "Welsh, Chinese, {long}")
+  open_step(tab, long)
+  write(tab, "Spoken at home", "Greek")
+  for step in ["Who lives here", "Ana", long, "Final check"] {
+    open_step(tab, step)
+    expect not tab.overflows_horizontally(css("html"))
+  }
+
+  for section in ["Coded record", "Classification"] {
+    tab.click(section)
+    expect not tab.overflows_horizontally(css("html"))
+  }
+}
+
+test "clicking and typing at random never breaks the page" {
+  set_time_limit(120s)
+
+  open_example(each("That's everyone", "Classification")).run_random_steps(60)
+}
