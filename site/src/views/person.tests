@@ -100,3 +100,15 @@ test "a name that's been given can be used again with one press, and isn't asked
   expect tab.texts(css(".written")) == ["Chinese"] and tab.texts(css(".coded")) == ["2.1.5 Wu"]
   expect tab.texts(css(".on-first .reuse button")) == ["cymraeg"]
 }
+
+test "a double click removes one answer, and not the one below it too" {
+  set_time_limit(120s)
+
+  tab = start_with([("Ana", 9)])
+  for words in ["Welsh", "Greek"] { write(tab, "First learned", words) }
+
+  clicked = tab.bounding_box("Remove Welsh from First learned")
+  tab.double_click("Remove Welsh from First learned")
+  expect tab.texts(css(".written")) == ["Greek"]
+  expect tab.bounding_box("Remove Greek from First learned").overlaps(clicked)
+}

@@ -5,6 +5,7 @@ import /site/src/coding { Reply }
 import /site/src/household { Note }
 import /site/src/mentions { Mention }
 import /site/src/saved
+import ./single_click { SingleClick }
 
 pub view Prompt(check: Check) {
   match check {
@@ -25,18 +26,18 @@ view FollowUp(mention: Mention) {
     </p>
     <div class="meanings">
       for entry in reading.coding.meanings {
-        <button class="plain meaning" on.click={answer(:means(entry.id))}>
+        <SingleClick class="plain meaning" on.press={answer(:means(entry.id))}>
           <strong>{entry.label}</strong>
           <small>{familiar_names(entry, reading.coding.meanings)}</small>
-        </button>
+        </SingleClick>
       }
     </div>
     <div class="row">
-      <button class="small" on.click={answer(:unsure)}>"I'm not sure"</button>
-      <button class="small" on.click={answer(reading.coding.rejection())}>"None of these"</button>
-      <small class="meanwhile">
-        "For now it's coded as {reading.code_text()} {reading.label}."
-      </small>
+      <SingleClick class="small" on.press={answer(:unsure)}>"I'm not sure"</SingleClick>
+      <SingleClick class="small" on.press={answer(reading.coding.rejection())}>
+        "None of these"
+      </SingleClick>
+      <small>"For now it's coded as {reading.code_text()} {reading.label}."</small>
     </div>
   </div>
 }
@@ -60,16 +61,16 @@ view UnsharedQuery(mention: Mention) {
       "It may well be, if {speaker.name} speaks it with a baby, with visitors or on the phone."
     </small>
     <div class="row">
-      <button
+      <SingleClick
         class="small"
-        on.click={saved.note(mention, Note { ..mention.note, is_confirmed: true })}
+        on.press={saved.note(mention, Note { ..mention.note, is_confirmed: true })}
       >
         "Yes, only {speaker.name}"
-      </button>
+      </SingleClick>
       for other in others {
-        <button class="small" on.click={saved.write_again(mention, other.id, :home)}>
+        <SingleClick class="small" on.press={saved.write_again(mention, other.id, :home)}>
           "{other.name} does too"
-        </button>
+        </SingleClick>
       }
     </div>
   </div>
@@ -82,16 +83,19 @@ pub view SecondThoughts(mention: Mention) {
   if coding.outcome == :asking { return }
 
   if mention.note != Note {} {
-    <button
+    <SingleClick
       class="link small"
       aria-label="Change reply on {name}"
-      on.click={saved.note(mention, Note {})}
+      on.press={saved.note(mention, Note {})}
     >
       "Change reply"
-    </button>
+    </SingleClick>
   } else if mention.reading.basis is some(:near | :combined) {
-    <button class="link small" on.click={saved.note(mention, Note { reply: coding.rejection() })}>
+    <SingleClick
+      class="link small"
+      on.press={saved.note(mention, Note { reply: coding.rejection() })}
+    >
       "Not {mention.reading.label}"
-    </button>
+    </SingleClick>
   }
 }

@@ -31,3 +31,16 @@ test "a household of infants has nothing to answer" {
   tab = start_with([("Cy", 0)])
   expect tab.is_visible("There's nothing left to answer.")
 }
+
+test "a double click answers one follow-up, and not the next that slides under the pointer" {
+  set_time_limit(120s)
+
+  tab = start_with([("Ana", 9)])
+  tab.type("First learned", "Chinese")
+  tab.type("Spoken at home", "Chinese")
+  tab.click("Next: Final check")
+  clicked = tab.bounding_box(css(".on-first .meaning:first-child"))
+  tab.double_click(css(".on-first .meaning:first-child"))
+  expect tab.texts(css(".check > p")) == ["Spoken at home"]
+  expect tab.bounding_box(css(".on-home .meaning:first-child")).overlaps(clicked)
+}
