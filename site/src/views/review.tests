@@ -44,3 +44,15 @@ test "a double click answers one follow-up, and not the next that slides under t
   expect tab.texts(css(".check > p")) == ["Spoken at home"]
   expect tab.bounding_box(css(".on-home .meaning:first-child")).overlaps(clicked)
 }
+
+test "a guessed spelling holds nothing up, but is shown again so that it can be turned down" {
+  tab = start_with([("Ana", 9)])
+  tab.type("First learned", "Shina")
+  tab.type("Spoken at home", "Urdu")
+  tab.click("Next: Final check")
+  expect tab.is_visible("Thank you")
+  expect tab.texts(css(".guess > *"))
+    == ["Shina", "4.1.6 Shona", "Not Shona", "Ana · First learned"]
+  tab.click("Not Shona")
+  expect tab.texts(css(".guess .coded")) == ["Not coded"]
+}
