@@ -5,7 +5,6 @@ import /site/src/household { Answer }
 import /site/src/mentions
 import /site/src/saved
 import ./prompts { Prompt, SecondThoughts }
-import ./single_click { SingleClick }
 import ./wording { Coded, Words }
 
 pub view AnswerRow(answer: Answer) {
@@ -25,13 +24,13 @@ pub view AnswerRow(answer: Answer) {
         </div>
       }
     </div>
-    <SingleClick
+    <button
       class="ghost icon small"
       aria-label="Remove {answer.words} from {answer.question.title}"
-      on.press={erase()}
+      on.click={erase()}
     >
       <Icon name={icons.x}/>
-    </SingleClick>
+    </button>
     for position, mention in saved.mentioned if mention.answer.id == answer.id key position {
       if checks.for_mention(saved.home, saved.mentioned, position) is some(check) {
         <Prompt check={check}/>

@@ -30,7 +30,7 @@
 .reuse { display: flex; flex-wrap: wrap; align-items: center; gap: 0.4rem }
 .reuse small { color: var(--muted-foreground) }
 
-.reuse :global(button) {
+.reuse button {
   max-width: 100%;
   color: var(--ink);
   background: none;
@@ -39,7 +39,7 @@
   white-space: normal;
 }
 
-.reuse :global(button):hover { border-color: var(--ink) }
+.reuse button:hover { border-color: var(--ink) }
 
 @media (max-width: 34rem) {
   .question, .skipped { padding-left: 0 }

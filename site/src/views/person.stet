@@ -5,7 +5,6 @@ import /site/src/mentions
 import /site/src/navigation
 import /site/src/saved
 import ./answer { AnswerRow }
-import ./single_click { SingleClick }
 import ./step_footer { StepFooter }
 import ./wording
 
@@ -108,10 +107,10 @@ view Reuse(resident: Int, question: Question) {
   <div class="reuse">
     <small>"Named already:"</small>
     for mention in offered key "{mention.answer.id} {mention.reading.name}" {
-      <SingleClick class="small" on.press={saved.write_again(mention, resident, question)}>
+      <button class="small" on.click={saved.write_again(mention, resident, question)}>
         <bdi>{mention.reading.name}</bdi>
         if mention.reading.coding.outcome == :clarified { " ({mention.reading.label})" }
-      </SingleClick>
+      </button>
     }
   </div>
 }

@@ -12,7 +12,7 @@
 }
 
 .prompt small { color: var(--muted-foreground) }
-.prompt :global(button) { max-width: 100%; white-space: normal }
+.prompt button { max-width: 100%; white-space: normal }
 .asked { font-weight: 600 }
 
 .meanings { display: grid; grid-template-columns: repeat(auto-fill, minmax(11rem, 1fr)); gap: 0.5rem }

@@ -5,7 +5,6 @@ import /site/src/coding { Reply }
 import /site/src/household { Note }
 import /site/src/mentions { Mention }
 import /site/src/saved
-import ./single_click { SingleClick }
 
 pub view Prompt(check: Check) {
   match check {
@@ -26,18 +25,18 @@ view FollowUp(mention: Mention) {
     </p>
     <div class="meanings">
       for entry in reading.coding.meanings {
-        <SingleClick class="plain meaning" on.press={answer(:means(entry.id))}>
+        <button class="plain meaning" on.click={answer(:means(entry.id))}>
           <strong>{entry.label}</strong>
           <small>{familiar_names(entry, reading.coding.meanings)}</small>
-        </SingleClick>
+        </button>
       }
     </div>
     <div class="row">
-      <SingleClick class="small" on.press={answer(:unsure)}>"I'm not sure"</SingleClick>
-      <SingleClick class="small" on.press={answer(reading.coding.rejection())}>
-        "None of these"
-      </SingleClick>
-      <small>"For now it's coded as {reading.code_text()} {reading.label}."</small>
+      <button class="small" on.click={answer(:unsure)}>"I'm not sure"</button>
+      <button class="small" on.click={answer(reading.coding.rejection())}>"None of these"</button>
+      <small class="meanwhile">
+        "For now it's coded as {reading.code_text()} {reading.label}."
+      </small>
     </div>
   </div>
 }
@@ -61,16 +60,16 @@ view UnsharedQuery(mention: Mention) {
       "It may well be, if {speaker.name} speaks it with a baby, with visitors or on the phone."
     </small>
     <div class="row">
-      <SingleClick
+      <button
         class="small"
-        on.press={saved.note(mention, Note { ..mention.note, is_confirmed: true })}
+        on.click={saved.note(mention, Note { ..mention.note, is_confirmed: true })}
       >
         "Yes, only {speaker.name}"
-      </SingleClick>
+      </button>
       for other in others {
-        <SingleClick class="small" on.press={saved.write_again(mention, other.id, :home)}>
+        <button class="small" on.click={saved.write_again(mention, other.id, :home)}>
           "{other.name} does too"
-        </SingleClick>
+        </button>
       }
     </div>
   </div>
@@ -83,19 +82,16 @@ pub view SecondThoughts(mention: Mention) {
   if coding.outcome == :asking { return }
 
   if mention.note != Note {} {
-    <SingleClick
+    <button
       class="link small"
       aria-label="Change reply on {name}"
-      on.press={saved.note(mention, Note {})}
+      on.click={saved.note(mention, Note {})}
     >
       "Change reply"
-    </SingleClick>
+    </button>
   } else if mention.reading.basis is some(:near | :combined) {
-    <SingleClick
-      class="link small"
-      on.press={saved.note(mention, Note { reply: coding.rejection() })}
-    >
+    <button class="link small" on.click={saved.note(mention, Note { reply: coding.rejection() })}>
       "Not {mention.reading.label}"
-    </SingleClick>
+    </button>
   }
 }

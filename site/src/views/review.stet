@@ -45,7 +45,9 @@ view OpenChecks(resident: Resident) {
         "Go to {resident.name}'s answers"
       </button>
     </header>
-    for position, check in open key position {
+    // The rows are drawn afresh when one goes. Otherwise the next prompt would inherit the button
+    // that was just pressed, and a double click would answer it too.
+    for position, check in open key "{position} of {open.size}" {
       <div class="check on-{check.question().name}">
         <p>
           <span class="topic">{check.question().title}</span>
