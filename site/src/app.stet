@@ -3,6 +3,7 @@ import site
 import widgets/dialog
 import widgets/tabs
 import ./navigation { Section }
+import ./saved
 import ./views/coded_record { CodedRecord }
 import ./views/editor { Editor }
 import ./views/questionnaire { Questionnaire }
@@ -22,7 +23,12 @@ view Page() {
       view label(section) { {section.title} }
     </tabs.Tabs>
   </header>
-  <main>
+  <main class="sheets">
+    if saved.is_damaged {
+      <p class="alert danger" role="alert">
+        "Some of what was saved in this browser couldn't be read, so that part has started afresh."
+      </p>
+    }
     <tabs.Panel id="sections">
       match navigation.section {
         :questionnaire => <Questionnaire/>

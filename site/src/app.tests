@@ -28,3 +28,12 @@ test "clicking and typing at random never breaks the page" {
 
   open_example(each("That's everyone", "Classification")).run_random_steps(60)
 }
+
+test "a damaged classification is reported, and the answers are coded by the standard one" {
+  tab = open_example("Coded record")
+  tab.store(:local, "classification", "\{")
+  tab.reload()
+  tab.click("Coded record")
+  expect tab.has_text(css(".alert.danger"), "couldn't be read")
+  expect tab.texts(css(".total")) == ["4 languages, 2 names not identified"]
+}

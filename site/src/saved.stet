@@ -12,6 +12,7 @@ import ./mentions { Mention }
 live household_slot = storage.slot("household", Household())
 live classification_slot = storage.slot("classification", codebook.standard)
 
+pub live is_damaged = @household_slot.is_unreadable or @classification_slot.is_unreadable
 pub live home = @household_slot.value
 pub live known = @classification_slot.value
 pub live names = Lexicon(@known)
