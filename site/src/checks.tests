@@ -61,9 +61,9 @@ test "an ambiguous name may be shared, until it's clarified" {
 }
 
 test "a confirmed language isn't queried again" {
-  var home = speaking([(40, "Dutch, Flemish"), (9, "Welsh")])
+  var home = speaking([(40, "Dutch, Flemish, Greek"), (9, "Welsh")])
   home.apply(:note(2, each("Dutch", "Flemish"), Note { is_confirmed: true }))
-  expect queried(home).is_empty()
+  expect queried(home) == ["Greek"]
 }
 
 test "checks come in the order of the questions, with a follow-up before a query" {

@@ -29,6 +29,23 @@ test "each person's total has each of their languages once" {
     == ["cantonese"]
 }
 
+test "a line says whose it is" {
+  expect example_record().lines[6] == Line {
+    number: 7,
+    person: 2,
+    resident: "Andrés",
+    age: 43,
+    question: :first,
+    words: "runa simi",
+    name: "runa simi",
+    code: "8.7",
+    label: "Quechua",
+    status: "identified",
+    is_language: true,
+    remarks: "local name",
+  }
+}
+
 test "a list has a line for each name, with the whole of its wording" {
   expect lines_of(2)[2..4]
     == ["home|español, inglés|1.2.1|identified", "home|español, inglés|1.1.1|identified"]

@@ -26,7 +26,7 @@ test "a new name recodes an answer, and a second use of it raises a follow-up" {
   tab = after_writing("Valleys talk")
   open_entry(tab, "Welsh")
   write(tab, "Dialects and varieties", "Valleys Talk")
-  expect shown_codes(tab) == ["1.3.2 Welsh"]
+  expect shown_codes(tab) == ["1.3.2 Welsh"] and tab.texts(css(".reading small")) == ["dialect"]
 
   open_entry(tab, "English")
   write(tab, "Dialects and varieties", "Valleys Talk")
@@ -90,13 +90,25 @@ test "an entry is added unless its name is taken, and stays until the standard i
   expect tab.is_visible("137 languages in 26 groups.")
 }
 
+test "a new group takes the answers that name it, without a follow-up while it's empty" {
+  set_time_limit(120s)
+
+  tab = after_writing("Sami")
+  tab.click("Classification")
+  tab.click("Add an entry")
+  tab.type("Standard name", "Sámi languages")
+  tab.click("This is a group of languages")
+  tab.click("Save")
+  expect shown_codes(tab) == ["12 Sámi languages"] and tab.is_visible("group only")
+}
+
 test "a search finds an entry by any of its names" {
   set_time_limit(120s)
 
   tab = after_writing("Welsh")
   tab.click("Classification")
   tab.type("Find a name", "quebec")
-  expect tab.count(role(:treeitem)) == 3 and tab.is_visible("French")
+  expect tab.count(role(:treeitem)) == 3 and tab.is_visible("French") and tab.is_visible("1.2.2")
   tab.type("Find a name", "zzz")
   expect tab.is_visible("No entry has such a name.")
 }

@@ -34,9 +34,7 @@ view FollowUp(mention: Mention) {
     <div class="row">
       <button class="small" on.click={answer(:unsure)}>"I'm not sure"</button>
       <button class="small" on.click={answer(reading.coding.rejection())}>"None of these"</button>
-      <small class="meanwhile">
-        "For now it's coded as {reading.code_text()} {reading.label}."
-      </small>
+      <small>"For now it's coded as {reading.code_text()} {reading.label}."</small>
     </div>
   </div>
 }

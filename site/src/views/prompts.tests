@@ -10,6 +10,7 @@ test "an ambiguous name has its group's code until it's clarified, and again if 
   write(tab, "First learned", "gaelic")
   expect tab.texts(css(".meaning strong")) == ["Irish", "Scottish Gaelic", "Manx"]
   expect shown_codes(tab) == ["1.3.1 Gaelic languages"]
+  expect tab.is_visible("For now it's coded as 1.3.1 Gaelic languages.")
   choose(tab, "Manx")
   expect shown_codes(tab) == ["1.3.1.3 Manx"] and tab.count(css(".prompt")) == 0
   expect tab.texts(css(".written")) == ["gaelic"] and tab.is_focused(css(".answer"))
