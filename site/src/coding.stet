@@ -31,7 +31,9 @@ spec fn could_mean(named: [Entry], entry: Entry) -> Bool {
 // `named` has the entries that the name is listed for.
 pub fn code_name(known: Classification, named: [Entry], reply: Reply?) -> Coding {
   spec is_ambiguous = known.entries.count(entry => could_mean(named, entry)) > 1
-  spec is_clarified = reply is some(:means(_))
+  spec is_clarified = any entry in known.entries {
+    not entry.is_group and reply == some(:means(entry.id))
+  }
 
   claim result.meanings == known.entries.filter(entry => could_mean(named, entry))
 

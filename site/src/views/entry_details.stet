@@ -47,7 +47,7 @@ pub view EntryDetails(entry: Entry) {
   for names in NameKind.all { <NamesField entry={entry} kind={names}/> }
   <AmbiguousNames entry={entry}/>
   if @is_editing {
-    <EntryDialog entry={entry} on.close={@is_editing = false}/>
+    <EntryDialog key={entry.id} entry={copy entry} on.close={@is_editing = false}/>
   }
 }
 
