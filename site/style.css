@@ -25,7 +25,7 @@ body { overflow-wrap: anywhere }
 h1, h2, h3, p { margin: 0 }
 h1, h2, h3 { font-family: var(--font-heading); font-weight: 600; letter-spacing: -0.01em }
 h2 { font-size: 1.85rem }
-h3 { font-size: 1.3rem }
+h3, dialog h2 { font-size: 1.3rem }
 
 code {
   padding: 0.1rem 0.4rem;

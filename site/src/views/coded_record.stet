@@ -36,7 +36,7 @@ pub view CodedRecord() {
     <section class="sheet">
       <header class="row">
         <h2>"The coded record"</h2>
-        <button class="end" on.click={Files.download(File([@coded.csv_text()], "record.csv"))}>
+        <button on.click={Files.download(File([@coded.csv_text()], "record.csv"))}>
           <Icon name={icons.download}/>"CSV"
         </button>
         <button on.click={Files.download(File([@coded.json_text()], "record.json"))}>
