@@ -54,6 +54,9 @@ fn are_distinct(a: Entry, b: Entry) -> Bool {
 pub fn Classification.new() -> Classification { Classification {} }
 
 pub fn Classification.find(self, id: Str) -> Entry? {
+  claim every entry in @entries { (result == entry) == (entry.id == id) }
+  claim if result is some(found) { @entries.has(found) }
+
   @entries.first_where(entry => entry.id == id)
 }
 
@@ -61,7 +64,13 @@ pub fn Classification.at(self, code: [Int]) -> Entry? {
   @entries.first_where(entry => entry.code == code)
 }
 
-pub fn Classification.label_at(self, code: [Int]) -> Text { @at(code)?.label else "All languages" }
+pub fn Classification.label_at(self, code: [Int]) -> Text {
+  claim every entry in @entries {
+    if entry.code == code { result == entry.label }
+  }
+
+  @at(code)?.label else "All languages"
+}
 
 pub fn Classification.in_order(self) -> List<Entry> { @entries.sorted_by(entry => entry.code) }
 
@@ -79,23 +88,77 @@ pub fn Classification.insert(edit self, take entry: Entry) {
 
 // Adds an entry at the end of a group.
 pub fn Classification.add(edit self, id: Str, label: Str, group: [Int], is_group: Bool = false) {
+  claim if fails { identical(self, old self) }
+  claim if succeeds {
+    @entries.last() is some(added)
+      and @entries == old @entries + [added]
+      and added == Entry { id, code: added.code, label: unicode.trim(label), is_group }
+      and codes.parent(added.code) == group
+  }
+
   @insert(Entry { id, code: @next_code(group), label: unicode.trim(label), is_group })
 }
 
 pub fn Classification.rename(edit self, id: Str, label: Str) {
+  spec is_taken = any other in old @entries {
+    other.id != id and unicode.equals_no_case(other.label, unicode.trim(label))
+  }
+
+  claim fails == (is_taken or Spelling(label).letters.is_empty())
+  claim if fails { identical(self, old self) }
+
+  // Nothing changes but that entry's label.
+  claim @entries.size == old @entries.size
+  claim if succeeds {
+    every i, before in old @entries {
+      @entries[i]
+        == if before.id == id { Entry { ..before, label: unicode.trim(label) } } else { before }
+    }
+  }
+
   @check_label(id, label)
   at = @entries.find_where(entry => entry.id == id) else return
   @entries[at].label = unicode.trim(label)
 }
 
 pub fn Classification.set_names(edit self, id: Str, kind: NameKind, names: [Text]) {
+  // Nothing changes but that entry's names of that kind.
+  claim @entries.size == old @entries.size
+  claim every i, before in old @entries {
+    @entries[i]
+      == if before.id == id { with_names(before, kind, @entries[i].names(kind)) } else { before }
+  }
+
+  claim every entry in @entries {
+    if entry.id == id {
+      every name: Text { entry.names(kind).has(name) == names.has(name) }
+    }
+  }
+
   at = @entries.find_where(entry => entry.id == id) else return
   @entries[at].names(kind) = Set.of(names).keys()
+}
+
+spec fn with_names(entry: Entry, kind: NameKind, names: List<Text>) -> Entry {
+  match kind {
+    :other => Entry { ..entry, other_names: names }
+    :local => Entry { ..entry, local_names: names }
+    :dialect => Entry { ..entry, dialects: names }
+  }
 }
 
 // Gives a language the next code in another group. A group can't be moved.
 pub fn Classification.move(edit self, id: Str, group: [Int]) {
   claim if fails { identical(self, old self) }
+  claim @entries.filter(other => other.id != id) == (old @entries).filter(other => other.id != id)
+
+  // The language keeps all but its code.
+  claim match (old self).find(id) {
+    some(before) if succeeds and not before.is_group => any after in @entries {
+      after == Entry { ..before, code: after.code } and codes.parent(after.code) == group
+    }
+    else => identical(self, old self)
+  }
 
   entry = @find(id) else return
   if entry.is_group or codes.parent(entry.code) == group { return }
@@ -108,6 +171,12 @@ pub fn Classification.move(edit self, id: Str, group: [Int]) {
 
 // Removes an entry, along with all that's in it.
 pub fn Classification.remove(edit self, id: Str) {
+  claim @entries == match (old self).find(id) {
+    some(group) if group.is_group =>
+      (old @entries).filter(other => not codes.contains(group.code, other.code))
+    else => (old @entries).filter(other => other.id != id)
+  }
+
   removed = @find(id) else return
   @entries.retain(entry => not codes.contains(removed.code, entry.code))
 }

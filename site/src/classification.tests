@@ -50,3 +50,15 @@ test "a saved classification that files something under a language isn't loaded"
   expect json.try_decode<Classification>(saved) == small()
   expect json.try_decode<Classification>(saved.replace("[1,2]", "[1,1,1]")) is none
 }
+
+test "a language can be moved into any group, and added to any" {
+  var edited = small()
+  edited.add("gaelic", "Gaelic", [1], is_group: true)
+  group: Code = each([], [1], [1, 3])
+  id = each("irish", "welsh", "basque")
+  expect edited.move(id, group) succeeds
+  expect edited.add("manx", "Manx", group) succeeds
+  expect [id, "manx"].all(
+    it => edited.find(it) is some(entry) and codes.parent(entry.code) == group
+  )
+}

@@ -24,7 +24,11 @@ pub fn smallest_group(codes: [Code]) -> Code {
   group
 }
 
-pub fn parent(code: [Int]) -> Code { code[..max(0, code.size - 1)] }
+pub fn parent(code: [Int]) -> Code {
+  claim if code.last() is some(last) { result + [last] == code } else { result.is_empty() }
+
+  code[..max(0, code.size - 1)]
+}
 
 pub fn text(code: [Int]) -> Text {
   if code.is_empty() { "0" } else { code.map(number => "{number}").join(".") }
