@@ -28,6 +28,17 @@ spec fn could_mean(named: [Entry], entry: Entry) -> Bool {
   not entry.is_group and named.any(holder => codes.contains(holder.code, entry.code))
 }
 
+spec fn is_named(named: [Entry], entry: Entry) -> Bool { not entry.is_group and named.has(entry) }
+
+// Whether a reply neither chooses a language nor turns this one down.
+spec fn leaves_open(reply: Reply?, entry: Entry) -> Bool {
+  match reply {
+    none | some(:unsure) => true
+    some(:none_of(ids)) => not ids.has(entry.id)
+    some(:means(_)) => false
+  }
+}
+
 // `named` has the entries that the name is listed for.
 pub fn code_name(known: Classification, named: [Entry], reply: Reply?) -> Coding {
   spec is_ambiguous = known.entries.count(entry => could_mean(named, entry)) > 1
@@ -36,6 +47,20 @@ pub fn code_name(known: Classification, named: [Entry], reply: Reply?) -> Coding
   }
 
   claim result.meanings == known.entries.filter(entry => could_mean(named, entry))
+
+  // A language's name that could mean no other is identified, unless the respondent says otherwise.
+  claim every entry in known.entries {
+    if is_named(named, entry) and not is_ambiguous and leaves_open(reply, entry) {
+      result.outcome == :identified and result.code == entry.code
+    }
+  }
+
+  // No other name is. A group's name isn't, even if just one of its languages is listed.
+  claim if result.outcome == :identified {
+    not is_ambiguous and any entry in known.entries {
+      is_named(named, entry) and leaves_open(reply, entry) and result.code == entry.code
+    }
+  }
 
   // Until a name is clarified, its code contains every language that it could mean.
   claim if not is_clarified and result.code is some(code) {
@@ -50,8 +75,11 @@ pub fn code_name(known: Classification, named: [Entry], reply: Reply?) -> Coding
       and every entry in known.entries { entry.is_group or result.code != entry.code }
   }
 
-  // Nor is any detail thrown away. A listed name gets the narrowest code that holds its entries.
-  claim if not named.is_empty() and reply is none | some(:unsure) {
+  // Nor is any detail thrown away. Any other listed name gets the narrowest code that holds its
+  // entries.
+  claim if not named.is_empty()
+      and reply is none | some(:unsure)
+      and result.outcome != :identified {
     result.code == codes.smallest_group(named.map(entry => entry.code))
   }
 
@@ -76,16 +104,14 @@ pub fn code_name(known: Classification, named: [Entry], reply: Reply?) -> Coding
 
   if named.is_empty() { return Coding { outcome: :unlisted, code: none, meanings } }
   if rules_out(reply, meanings) { return Coding { outcome: :rejected, code: none, meanings } }
-
-  group = codes.smallest_group(named.map(entry => entry.code))
-  outcome: Outcome = match meanings {
-    [only] if only.code == group => :identified
-    // This has to be `is`. In a browser, Stet 56 finds every reply to be `== some(:unsure)`.
-    [_, _, ..] if reply is not some(:unsure) => :asking
-    else => :broad
+  if meanings is [only] and named.has(only) {
+    return Coding { outcome: :identified, code: only.code, meanings }
   }
 
-  Coding { outcome, code: group, meanings }
+  // This has to be `is`. In a browser, Stet 56 finds every reply to be `== some(:unsure)`.
+  is_open = meanings.size > 1 and reply is not some(:unsure)
+  group = codes.smallest_group(named.map(entry => entry.code))
+  Coding { outcome: if is_open { :asking } else { :broad }, code: group, meanings }
 }
 
 fn rules_out(reply: Reply?, meanings: [Entry]) -> Bool {

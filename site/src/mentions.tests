@@ -53,3 +53,12 @@ test "an infant's answers are left out, and come back if the age is corrected" {
   home.apply(:correct_resident(1, "Ana", 41))
   expect counts(home) == (1, 0)
 }
+
+test "a language that's alone in a group of the same name is still counted, once" {
+  var known = standard
+  known.add("family", "Basque languages", [], is_group: true)
+  if each(false, true) { known.move("Basque", [12]) }
+  all = in_household(ana_learned(["Basque", "Euskara"]), Lexicon(known))
+  expect all.map(mention => mention.reading.label) == ["Basque", "Basque"]
+  expect languages(all).size == 1 and count_unidentified(all) == 0
+}
