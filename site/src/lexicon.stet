@@ -21,8 +21,42 @@ type Listing { spelling: Spelling, basis: Basis, position: Int }
 
 // Every name of a classification, made ready for matching.
 pub type Lexicon { pub readonly known: Classification, listings: List<Listing> }
+  claim is_index_of(@known.entries, @listings)
+
+// These listings have every name of these entries, and nothing else.
+spec fn is_index_of(entries: [Entry], listings: [Listing]) -> Bool {
+  has_all = every position, entry in entries {
+    every name in names_of(entry) {
+      any listing in listings {
+        listing.position == position and listing.spelling == Spelling(name)
+      }
+    }
+  }
+
+  has_all and every listing in listings {
+    listing.basis is not (:near | :combined)
+      and 0 <= listing.position < entries.size
+      and any name in names_of(entries[listing.position]) { listing.spelling == Spelling(name) }
+  }
+}
+
+spec fn names_of(entry: Entry) -> [Text] {
+  [entry.label] + entry.other_names + entry.local_names + entry.dialects
+}
+
+// Whether an entry has a written name as its label, another name, a local name or a dialect.
+pub spec fn lists(entry: Entry, written: Str) -> Bool {
+  opaque
+  any name in names_of(entry) { Spelling(written).matches(Spelling(name)) }
+}
+
+pub spec fn nearly_lists(entry: Entry, written: Str) -> Bool {
+  any name in names_of(entry) { Spelling(written).is_one_slip_from(Spelling(name)) }
+}
 
 pub fn Lexicon.new(take known: Classification) -> Lexicon {
+  claim result.known == known
+
   var listings = List<Listing>()
   for position, entry in known.entries {
     listings += listed([entry.label], :standard, position)
@@ -41,6 +75,8 @@ fn listed(names: [Text], basis: Basis, position: Int) -> List<Listing> {
 // Returns the names in an answer. It has several if it's a list in which one is recognized.
 pub fn Lexicon.names_in(self, words: Str) -> List<Text> {
   claim not result.is_empty()
+  claim result == [words] or result == spelling.list_items(words)
+  claim if any entry in @known.entries { lists(entry, words) } { result == [words] }
 
   items = spelling.list_items(words)
   is_list =
@@ -50,17 +86,49 @@ pub fn Lexicon.names_in(self, words: Str) -> List<Text> {
 
 // A name that's listed is never also taken for a slip, so Tongan isn't a misspelled Tonga.
 pub fn Lexicon.look_up(self, name: Str) -> Match? {
+  spec is_listed = any entry in @known.entries { lists(entry, name) }
+  claim if result is some(found) {
+    every entry in found.entries { @known.entries.has(entry) }
+  }
+
+  // A listed name finds every entry that lists it, and no other.
+  claim if is_listed {
+    result is some(found)
+      and every entry in @known.entries { found.entries.has(entry) == lists(entry, name) }
+  }
+
+  // Whatever else is found is marked as a guess.
+  claim if result is some(found) { (found.basis is :near | :combined) == not is_listed }
+
+  // A slip finds every entry that it's near, and no other.
+  claim every entry in @known.entries {
+    match result {
+      some(found) => if found.basis is :near {
+        found.entries.has(entry) == nearly_lists(entry, name)
+      }
+      none => not nearly_lists(entry, name)
+    }
+  }
+
   if @exact(name) is some(found) { return found }
   if @combined(name) is some(found) { return found }
   @near(name)
 }
 
 fn Lexicon.exact(self, name: Str) -> Match? {
+  claim every entry in @known.entries {
+    (result is some(found) and found.entries.has(entry)) == lists(entry, name)
+  }
+
   written = Spelling(name)
   @matching(listing => written.matches(listing.spelling))
 }
 
 fn Lexicon.near(self, name: Str) -> Match? {
+  claim every entry in @known.entries {
+    (result is some(hit) and hit.entries.has(entry)) == nearly_lists(entry, name)
+  }
+
   written = Spelling(name)
   found = try @matching(listing => written.is_one_slip_from(listing.spelling))
   Match { ..found, basis: :near }
@@ -68,8 +136,18 @@ fn Lexicon.near(self, name: Str) -> Match? {
 
 // Two names together, as in "Chinese (Hokkien)" or "Afghan Farsi", mean what they have in common.
 fn Lexicon.combined(self, name: Str) -> Match? {
+  claim every entry in @known.entries {
+    (result is some(hit) and hit.entries.has(entry))
+      == (unicode.words(name) is [one, other]
+        and (@narrows(entry, one, other) or @narrows(entry, other, one)))
+  }
+
   [first, second] = unicode.words(name) else return none
   (left, right) = ((try @exact(first)).entries, (try @exact(second)).entries)
+  prove every entry in @known.entries { left.has(entry) == lists(entry, first) }
+  prove every entry in @known.entries { right.has(entry) == lists(entry, second) }
+  prove every entry in left { @known.entries.has(entry) }
+  prove every entry in right { @known.entries.has(entry) }
   entries = @known.entries.filter(entry => {
     (left.has(entry) and is_within(entry, right)) or (right.has(entry) and is_within(entry, left))
   })
@@ -77,11 +155,28 @@ fn Lexicon.combined(self, name: Str) -> Match? {
   if entries.is_empty() { none } else { Match { entries, basis: :combined } }
 }
 
+spec fn Lexicon.narrows(self, entry: Entry, own: Str, wider: Str) -> Bool {
+  lists(entry, own) and any holder in @known.entries {
+    lists(holder, wider) and codes.contains(holder.code, entry.code)
+  }
+}
+
 fn is_within(entry: Entry, holders: [Entry]) -> Bool {
   holders.any(holder => codes.contains(holder.code, entry.code))
 }
 
 fn Lexicon.matching(self, fits: fn(Listing) -> Bool) -> Match? {
+  claim every position, entry in @known.entries {
+    (result is some(hit) and hit.entries.has(entry))
+      == any listing in @listings { listing.position == position and fits(listing) }
+  }
+
+  claim if result is some(hit) {
+    hit.basis is not (:near | :combined)
+      and not hit.entries.is_empty()
+      and every entry in hit.entries { @known.entries.has(entry) }
+  }
+
   found = @listings.filter(listing => fits(listing))
   basis = (try found.first()).basis
   positions = found.group_by(listing => listing.position).keys()

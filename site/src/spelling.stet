@@ -38,6 +38,8 @@ fn plain_words(name: Str) -> List<Text> {
 
 // The order of the words doesn't matter, so "Chinese (Mandarin)" matches "Mandarin Chinese".
 pub fn Spelling.matches(self, other: Spelling) -> Bool {
+  claim if self == other { result == not @letters.is_empty() }
+
   not @letters.is_empty() and (@letters == other.letters or @sorted_words == other.sorted_words)
 }
 
