@@ -15,7 +15,11 @@ pub table Question | title: Str       | from_age: Int {
 
 pub data Resident { key id: Int, name: Text, age: Age, has_no_work: Bool = false }
 
-pub fn Resident.is_asked(self, question: Question) -> Bool { @age >= question.from_age }
+pub fn Resident.is_asked(self, question: Question) -> Bool {
+  claim result == (@age >= if question == :work { 15 } else { 2 })
+
+  @age >= question.from_age
+}
 
 pub fn Resident.is_infant(self) -> Bool {
   claim result == (@age < 2)
@@ -41,12 +45,28 @@ pub type Household {
   pub readonly answers: List<Answer> = [],
   pub readonly next_id: Int = 1,
 }
+  // An answer finds its person by id, and a reply its answer, so no id is ever used twice.
+  // allow(slow-guard): a household has a few people.
+  claim every i, a in @residents {
+    a.id < @next_id and every j, b in @residents { i == j or a.id != b.id }
+  }
+  // allow(slow-guard): each of them has a few answers.
+  claim every i, a in @answers {
+    a.id < @next_id and every j, b in @answers { i == j or a.id != b.id }
+  }
+  // allow(slow-guard): as above.
+  claim every answer in @answers {
+    any person in @residents { person.id == answer.resident }
+  }
 
 pub Household is Json
 
 pub fn Household.new() -> Household { Household {} }
 
 pub fn Household.resident(self, id: Int) -> Resident? {
+  claim every person in @residents { (result == person) == (person.id == id) }
+  claim if result is some(found) { @residents.has(found) }
+
   @residents.first_where(resident => resident.id == id)
 }
 
@@ -79,6 +99,30 @@ pub fn Household.apply(edit self, change: Change) {
     takes_away(change, before) or any after in @answers { is_same_wording(before, after) }
   }
 
+  // Nothing else puts words in the respondent's mouth, and a reply reaches only the answer and the
+  // name that it was given for.
+  claim change is :write(_, _, _) or every after in @answers {
+    any before in old @answers { is_same_wording(before, after) }
+  }
+
+  claim every before in old @answers {
+    every after in @answers {
+      if after.id == before.id {
+        every name: Text { after.notes.get(name) == note_after(change, before, name) }
+      }
+    }
+  }
+
+  // A resident stays until they're removed, and only a correction changes their name or age.
+  claim every before in old @residents {
+    @resident(before.id).map(after => (after.name, after.age)) == match change {
+      :remove_resident(id) if id == before.id => none
+      :start_over => none
+      :correct_resident(id, name, age) if id == before.id => some((name, age))
+      else => some((before.name, before.age))
+    }
+  }
+
   match change {
     :add_resident(name, age) => @residents.push(Resident { id: @take_id(), name, age })
     :correct_resident(id, name, age) => for edit resident in @residents {
@@ -105,6 +149,17 @@ pub fn Household.write_with_reply(
   name: Str,
   reply: Reply?,
 ) {
+  // The reply goes to the new answer alone, even if there's none because its resident has gone.
+  claim if (old self).resident(resident) is none {
+    @answers == old @answers
+  } else {
+    @answers.last() is some(added)
+      and @answers == old @answers + [added]
+      and (added.resident, added.question, added.words) == (resident, question, name)
+      and added.notes.size == 1
+      and added.notes.get(name) == Note { reply }
+  }
+
   id = @next_id
   @apply(:write(resident, question, name))
   @apply(:note(id, name, Note { reply }))
@@ -114,6 +169,13 @@ spec fn takes_away(change: Change, answer: Answer) -> Bool {
   change == :erase(answer.id)
     or change == :remove_resident(answer.resident)
     or change == :start_over
+}
+
+spec fn note_after(change: Change, answer: Answer, name: Text) -> Note? {
+  match change {
+    :note(id, about, note) if id == answer.id and about == name => note
+    else => answer.notes.get(name)
+  }
 }
 
 spec fn is_same_wording(a: Answer, b: Answer) -> Bool {

@@ -47,3 +47,18 @@ test "not working answers the question on work, until a language is written ther
   home.apply(:set_no_work(1, true))
   expect not home.residents[0].has_no_work
 }
+
+test "a saved household in which an id could be used twice isn't loaded" {
+  var home = couple()
+  home.apply(:write(1, :first, "Chinese"))
+  home.apply(:write(2, :first, "Chinese"))
+  saved = json.encode(home)
+  expect json.try_decode<Household>(saved) == home
+  (sound, damaged) = each(
+    (`"id":2`, `"id":1`),
+    (`"id":4`, `"id":3`),
+    (`"next_id":5`, `"next_id":4`),
+    (`"resident":2`, `"resident":5`),
+  )
+  expect json.try_decode<Household>(saved.replace(sound, damaged)) is none
+}
