@@ -24,7 +24,7 @@ pub fn Coding.is_language(self) -> Bool { @outcome is :identified | :clarified }
 pub fn Coding.rejection(self) -> Reply { :none_of(@meanings.map(entry => entry.id)) }
 
 // A group's name could mean any language in the group.
-spec fn could_mean(named: [Entry], entry: Entry) -> Bool {
+pub spec fn could_mean(named: [Entry], entry: Entry) -> Bool {
   not entry.is_group and named.any(holder => codes.contains(holder.code, entry.code))
 }
 

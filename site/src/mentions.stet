@@ -1,4 +1,5 @@
 // Codes a household's answers, and counts the languages in them.
+import ./classification { Entry }
 import ./codes { Code }
 import ./coding { Coding }
 import ./household { Answer, Household, Note, Question }
@@ -14,11 +15,74 @@ pub data Mention { answer: Answer, reading: Reading, note: Note }
 // Two names that have the same subject are counted as one.
 pub type Subject = language(Code) | one_of(group: Code, ids: List<Text>) | unknown(Text)
 
+// A name could mean a language that lists it, and any language in a group that does.
+pub spec fn could_mean(names: Lexicon, name: Str, entry: Entry) -> Bool {
+  not entry.is_group and any holder in names.known.entries {
+    lexicon.lists(holder, name) and codes.contains(holder.code, entry.code)
+  }
+}
+
+pub spec fn is_ambiguous(names: Lexicon, name: Str) -> Bool {
+  names.known.entries.count(entry => could_mean(names, name, entry)) > 1
+}
+
+pub spec fn only_means(names: Lexicon, name: Str, entry: Entry) -> Bool {
+  not entry.is_group and lexicon.lists(entry, name) and not is_ambiguous(names, name)
+}
+
 pub fn read_name(names: Lexicon, name: Str, note: Note = Note {}) -> Reading {
+  claim result.name == name
+  claim every entry in names.known.entries {
+    if result.coding.code == entry.code { result.label == entry.label }
+  }
+
+  // A name with one meaning is identified as that language, with no follow-up.
+  claim every entry in names.known.entries {
+    if only_means(names, name, entry) and note.reply is none | some(:unsure) {
+      result.coding.outcome == :identified and result.coding.code == entry.code
+    }
+  }
+
+  // A name with several has a follow-up that offers them all, and a code that contains them all.
+  claim if is_ambiguous(names, name) and note.reply is none | some(:unsure) {
+    result.coding.outcome == (if note.reply is none { :asking } else { :broad })
+      and result.coding.meanings
+        == names.known.entries.filter(entry => could_mean(names, name, entry))
+      and result.coding.code is some(group)
+      and every entry in names.known.entries {
+        if could_mean(names, name, entry) { codes.contains(group, entry.code) }
+      }
+  }
+
+  // Only the respondent's choice makes it a language.
+  claim if is_ambiguous(names, name) and result.coding.outcome is :identified | :clarified {
+    any entry in names.known.entries { note.reply == some(:means(entry.id)) and not entry.is_group }
+  }
+
+  claim every entry in names.known.entries {
+    if note.reply == some(:means(entry.id)) and not entry.is_group {
+      result.coding.outcome == :clarified and result.coding.code == entry.code
+    }
+  }
+
   found = names.look_up(name)
-  coded = coding.code_name(names.known, found?.entries else [], note.reply)
+  named = found?.entries else []
+  proof has_same_meanings(names, name, named)
+  coded = coding.code_name(names.known, named, note.reply)
   label = coded.code.map(code => names.known.label_at(code)) else "Not coded"
   Reading { name, basis: found?.basis, coding: coded, label }
+}
+
+// Ties the meanings of a written name to those of the entries that were found for it.
+proof fn has_same_meanings(names: Lexicon, name: Str, named: [Entry]) {
+  spec all = names.known.entries
+  claim if every it in all { could_mean(names, name, it) == coding.could_mean(named, it) } {
+    all.filter(it => could_mean(names, name, it)) == all.filter(it => coding.could_mean(named, it))
+  }
+
+  if every it in all { could_mean(names, name, it) == coding.could_mean(named, it) } {
+    filter_same(all, it => could_mean(names, name, it), it => coding.could_mean(named, it))
+  }
 }
 
 pub fn Reading.code_text(self) -> Text { @coding.code.map(code => codes.text(code)) else "" }
@@ -44,6 +108,21 @@ pub fn in_household(home: Household, names: Lexicon) -> List<Mention> {
     home.resident(mention.answer.resident) is some(resident) and not resident.is_infant()
   }
 
+  // Each name in such an answer is read by itself, with its own reply, and there's nothing else.
+  claim every answer in home.answers {
+    if is_wanted(home, answer) {
+      every name in names.names_in(answer.words) {
+        any mention in result {
+          identical(mention.answer, answer) and mention.reading.name == name
+        }
+      }
+    }
+  }
+
+  claim every mention in result {
+    is_wanted(home, mention.answer) and is_read_from_answer(mention, names)
+  }
+
   var found = List<Mention>()
   for answer in home.answers {
     if not is_wanted(home, answer) { continue }
@@ -53,6 +132,13 @@ pub fn in_household(home: Household, names: Lexicon) -> List<Mention> {
   }
 
   found
+}
+
+pub spec fn is_read_from_answer(mention: Mention, names: Lexicon) -> Bool {
+  name = mention.reading.name
+  names.names_in(mention.answer.words).has(name)
+    and mention.note == (mention.answer.notes.get(name) else Note {})
+    and mention.reading == read_name(names, name, mention.note)
 }
 
 fn is_wanted(home: Household, answer: Answer) -> Bool {
@@ -65,6 +151,8 @@ fn is_wanted(home: Household, answer: Answer) -> Bool {
 
 fn in_answer(answer: Answer, names: Lexicon) -> List<Mention> {
   claim not result.is_empty() and every mention in result { identical(mention.answer, answer) }
+  claim every mention in result { is_read_from_answer(mention, names) }
+  claim result.map(mention => mention.reading.name) == names.names_in(answer.words)
 
   names.names_in(answer.words).map(name => {
     note = answer.notes.get(name) else Note {}
