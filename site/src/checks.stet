@@ -15,21 +15,85 @@ pub fn Check.question(self) -> Question {
 pub fn for_resident(resident: Resident, home: Household, all: [Mention]) -> List<Check> {
   claim if resident.is_infant() { result.is_empty() }
 
-  var open = List<Check>()
-  for question in Question.all {
-    if not resident.is_asked(question) { continue }
-    if not home.has_answered(resident, question) { open.push(:unanswered(question)) }
-    for position, mention in all {
-      if mention.answer.resident != resident.id or mention.answer.question != question { continue }
-      if for_mention(home, all, position) is some(check) { open.push(check) }
+  // A resident is asked all that's open about their own answers, and nothing else.
+  claim every question: Question {
+    result.has(:unanswered(question))
+      == (resident.is_asked(question) and not home.has_answered(resident, question))
+  }
+
+  claim every position, mention in all {
+    if is_asked_of(resident, mention) and for_mention(home, all, position) is some(due) {
+      any check in result { identical(check, due) }
     }
+  }
+
+  claim every check in result {
+    check is :unanswered(_) or any position, mention in all {
+      is_asked_of(resident, mention) and identical(for_mention(home, all, position), some(check))
+    }
+  }
+
+  Question.all.flat_map(question => for_question(resident, question, home, all))
+}
+
+fn for_question(
+  resident: Resident,
+  question: Question,
+  home: Household,
+  all: [Mention],
+) -> List<Check> {
+  claim if not resident.is_asked(question) { result.is_empty() }
+  claim every other: Question {
+    result.has(:unanswered(other))
+      == (other == question
+        and resident.is_asked(question)
+        and not home.has_answered(resident, question))
+  }
+
+  claim every position, mention in all {
+    if is_asked_of(resident, mention)
+        and mention.answer.question == question
+        and for_mention(home, all, position) is some(due) {
+      any check in result { identical(check, due) }
+    }
+  }
+
+  claim every check in result {
+    check is :unanswered(_) or any position, mention in all {
+      is_asked_of(resident, mention) and identical(for_mention(home, all, position), some(check))
+    }
+  }
+
+  if not resident.is_asked(question) { return [] }
+
+  var open = List<Check>()
+  if not home.has_answered(resident, question) { open.push(:unanswered(question)) }
+  for position, mention in all {
+    if mention.answer.resident != resident.id or mention.answer.question != question { continue }
+    if for_mention(home, all, position) is some(check) { open.push(check) }
   }
 
   open
 }
 
+spec fn is_asked_of(resident: Resident, mention: Mention) -> Bool {
+  mention.answer.resident == resident.id and resident.is_asked(mention.answer.question)
+}
+
 // A name gets one question at a time, and two names for a language get one query between them.
 pub fn for_mention(home: Household, all: [Mention], position: Int) -> Check? {
+  require 0 <= position < all.size
+  spec own = all[position]
+  spec is_first = every earlier in 0..position { not mentions.says_the_same(all[earlier], own) }
+  spec is_asking = own.reading.coding.outcome == :asking
+  spec is_queried = is_first and is_unshared(own, home, all) and not is_confirmed(own, all)
+  claim match result {
+    some(:follow_up(about)) => identical(about, own) and is_asking
+    some(:unshared(about)) => identical(about, own) and not is_asking and is_queried
+    some(:unanswered(_)) => false
+    none => not is_asking and not is_queried
+  }
+
   mention = all[position]
   if mention.reading.coding.outcome == :asking { return :follow_up(mention) }
   if mentions.repeated(all, position) is not none or is_confirmed(mention, all) { return none }
@@ -38,6 +102,16 @@ pub fn for_mention(home: Household, all: [Mention], position: Int) -> Check? {
 
 // A confirmation holds for all of that person's names for the language.
 pub fn is_confirmed(mention: Mention, all: [Mention]) -> Bool {
+  claim every language: Code {
+    if mention.reading.is_coded_as(language) {
+      result == any other in all {
+        other.answer.resident == mention.answer.resident
+          and other.reading.is_coded_as(language)
+          and other.note.is_confirmed
+      }
+    }
+  }
+
   all.any(other => {
     other.note.is_confirmed
       and other.answer.resident == mention.answer.resident
@@ -53,6 +127,24 @@ pub fn is_unshared(mention: Mention, home: Household, all: [Mention]) -> Bool {
   // A language is never queried while another resident is put down as speaking it at home.
   claim if all.any(other => also_speaks(other, mention)) { not result }
 
+  // Once the others have answered, it's queried unless one of their names could be that language.
+  spec is_due = mention.answer.question == :home and is_ready(home, mention.answer.resident)
+  claim if result { is_due }
+  claim every language: Code {
+    if is_due and mention.reading.is_coded_as(language) {
+      result == every other in all {
+        not (is_housemates(other, mention) and could_be(other.reading, language))
+      }
+    }
+  }
+
+  // A name that isn't identified is shared by the same name, or by any language that it could be.
+  claim if is_due {
+    result == every other in all {
+      not (is_housemates(other, mention) and overlaps(mention.reading, other.reading))
+    }
+  }
+
   speaker = mention.answer.resident
   others = home.residents.filter(other => other.id != speaker and other.is_asked(:home))
   if mention.answer.question != :home or others.is_empty() { return false }
@@ -65,22 +157,51 @@ pub fn is_unshared(mention: Mention, home: Household, all: [Mention]) -> Bool {
   })
 }
 
+// Whether the speaker lives with someone who isn't an infant, and all such people have answered.
+spec fn is_ready(home: Household, speaker: Int) -> Bool {
+  has_company = any other in home.residents { other.id != speaker and other.age >= 2 }
+  has_company and every other in home.residents {
+    other.id == speaker
+      or other.age < 2
+      or any answer in home.answers { answer.resident == other.id and answer.question == :home }
+  }
+}
+
+spec fn is_housemates(other: Mention, mention: Mention) -> Bool {
+  other.answer.resident != mention.answer.resident and other.answer.question == :home
+}
+
+spec fn could_be(reading: Reading, language: Code) -> Bool {
+  coded = reading.coding
+  if coded.outcome is :identified | :clarified { return coded.code == language }
+  coded.code is not none and any entry in coded.meanings { entry.code == language }
+}
+
+spec fn overlaps(a: Reading, b: Reading) -> Bool {
+  a.subject() == b.subject()
+    or any language: Code { could_be(a, language) and could_be(b, language) }
+}
+
 spec fn also_speaks(other: Mention, mention: Mention) -> Bool {
   (theirs, ours) = (other.reading.coding, mention.reading.coding)
   is_same = theirs.is_language()
     and ours.is_language()
     and ours.code is not none
     and theirs.code == ours.code
-  is_same and other.answer.resident != mention.answer.resident and other.answer.question == :home
+  is_same and is_housemates(other, mention)
 }
 
 // One person's "Chinese" may be another's "Cantonese", until it's clarified.
 fn could_be_same(a: Reading, b: Reading) -> Bool {
+  claim result == overlaps(a, b)
+
   possible = possible_languages(b)
   a.subject() == b.subject() or possible_languages(a).any(code => possible.has(code))
 }
 
 fn possible_languages(reading: Reading) -> List<Code> {
+  claim every language: Code { result.has(language) == could_be(reading, language) }
+
   code = reading.coding.code else return []
   if reading.coding.is_language() {
     [code]

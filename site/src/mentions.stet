@@ -87,7 +87,14 @@ proof fn has_same_meanings(names: Lexicon, name: Str, named: [Entry]) {
 
 pub fn Reading.code_text(self) -> Text { @coding.code.map(code => codes.text(code)) else "" }
 
+// Whether a name has been tied to the one language that has this code.
+pub spec fn Reading.is_coded_as(self, language: Code) -> Bool {
+  @coding.outcome is :identified | :clarified and @coding.code == language
+}
+
 pub fn Reading.subject(self) -> Subject {
+  claim every code: Code { (result == :language(code)) == @is_coded_as(code) }
+
   if @coding.code is some(code) {
     if @coding.is_language() { return :language(code) }
     return :one_of(code, @coding.meanings.map(entry => entry.id))
@@ -162,6 +169,17 @@ fn in_answer(answer: Answer, names: Lexicon) -> List<Mention> {
 
 // Keeps the first mention of each subject.
 pub fn distinct(all: [Mention]) -> List<Mention> {
+  claim every mention in result { all.has(mention) }
+  claim every mention in all {
+    result.any(other => other.reading.subject() == mention.reading.subject())
+  }
+
+  claim every later in 0..result.size {
+    every earlier in 0..later {
+      result[earlier].reading.subject() != result[later].reading.subject()
+    }
+  }
+
   var kept = List<Mention>()
   for mention in all {
     subject = mention.reading.subject()
@@ -179,10 +197,7 @@ pub fn languages(all: [Mention]) -> List<Code> {
   }
 
   claim every code: Code {
-    result.has(code) == all.any(mention => {
-      mention.reading.coding.outcome is :identified | :clarified
-        and mention.reading.coding.code == code
-    })
+    result.has(code) == all.any(mention => mention.reading.is_coded_as(code))
   }
 
   var found = List<Code>()
@@ -201,12 +216,21 @@ pub fn count_unidentified(all: [Mention]) -> Int {
 
 // Returns an earlier name for the same thing, given for the same person and question.
 pub fn repeated(all: [Mention], position: Int) -> Mention? {
+  require 0 <= position < all.size
+  claim (result is not none)
+    == any earlier in 0..position { says_the_same(all[earlier], all[position]) }
+
   mention = all[position]
   all[..position].first_where(other => {
     other.answer.resident == mention.answer.resident
       and other.answer.question == mention.answer.question
       and other.reading.subject() == mention.reading.subject()
   })
+}
+
+pub spec fn says_the_same(a: Mention, b: Mention) -> Bool {
+  (a.answer.resident, a.answer.question, a.reading.subject())
+    == (b.answer.resident, b.answer.question, b.reading.subject())
 }
 
 // Says how a mention came by its code, for a person to read.
