@@ -167,6 +167,10 @@ fn in_answer(answer: Answer, names: Lexicon) -> List<Mention> {
   })
 }
 
+pub fn of_resident(all: [Mention], resident: Int) -> List<Mention> {
+  all.filter(mention => mention.answer.resident == resident)
+}
+
 // Keeps the first mention of each subject.
 pub fn distinct(all: [Mention]) -> List<Mention> {
   claim every mention in result { all.has(mention) }
@@ -259,7 +263,7 @@ pub fn remarks(all: [Mention], position: Int) -> List<Text> {
 // Returns what the household has already named, other than what this person has for this question.
 // Their own wording comes first.
 pub fn reusable(all: [Mention], resident: Int, question: Question) -> List<Mention> {
-  own = all.filter(mention => mention.answer.resident == resident)
+  own = of_resident(all, resident)
   given = own
     .filter(mention => mention.answer.question == question)
     .map(mention => mention.reading.subject())

@@ -26,7 +26,7 @@ fn tally(all: [Mention]) -> Text {
 
 fn tally_for(resident: Resident) -> Text {
   if resident.is_infant() { return "Infant, not asked" }
-  tally(saved.mentioned.filter(mention => mention.answer.resident == resident.id))
+  tally(mentions.of_resident(saved.mentioned, resident.id))
 }
 
 pub view Threads() {
