@@ -85,7 +85,11 @@ proof fn has_same_meanings(names: Lexicon, name: Str, named: [Entry]) {
   }
 }
 
-pub fn Reading.code_text(self) -> Text { @coding.code.map(code => codes.text(code)) else "" }
+pub fn Reading.code_text(self) -> Text {
+  claim if @coding.code is some(code) { result == codes.text(code) } else { result == "" }
+
+  @coding.code.map(code => codes.text(code)) else ""
+}
 
 // Whether a name has been tied to the one language that has this code.
 pub spec fn Reading.is_coded_as(self, language: Code) -> Bool {
@@ -106,7 +110,10 @@ pub fn Reading.subject(self) -> Subject {
 
 // An answer is left out if its question is no longer asked, as when an age has been corrected.
 pub fn in_household(home: Household, names: Lexicon) -> List<Mention> {
-  claim every mention in result { home.answers.has(mention.answer) }
+  claim every mention in result {
+    any answer in home.answers { identical(mention.answer, answer) }
+  }
+
   claim every answer in home.answers {
     if is_wanted(home, answer) { result.any(mention => identical(mention.answer, answer)) }
   }
@@ -143,7 +150,9 @@ pub fn in_household(home: Household, names: Lexicon) -> List<Mention> {
 
 pub spec fn is_read_from_answer(mention: Mention, names: Lexicon) -> Bool {
   name = mention.reading.name
-  names.names_in(mention.answer.words).has(name)
+  names.names_in(mention.answer.words) returns _
+    and read_name(names, name, mention.note) returns _
+    and names.names_in(mention.answer.words).has(name)
     and mention.note == (mention.answer.notes.get(name) else Note {})
     and mention.reading == read_name(names, name, mention.note)
 }

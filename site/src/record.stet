@@ -41,6 +41,10 @@ pub fn Record.new(home: Household, all: [Mention]) -> Record {
     is_total_of(result.totals[index], index + 1, resident, all)
   }
 
+  claim every index, resident in home.residents {
+    are_languages_of(result.totals[index].languages, resident, all)
+  }
+
   // Every name has a line, under the person that it was written for.
   claim every index, resident in home.residents {
     every mention in all {
@@ -88,17 +92,40 @@ spec fn is_total_of(sum: Total, person: Int, resident: Resident, all: [Mention])
     and sum.unidentified_names == mentions.count_unidentified(own)
 }
 
+spec fn are_languages_of(listed: [Text], resident: Resident, all: [Mention]) -> Bool {
+  has_all = every mention in all {
+    if mention.answer.resident == resident.id
+        and mention.reading.coding.is_language()
+        and mention.reading.coding.code is not none {
+      any code in listed { is_language_of(mention, code) }
+    }
+  }
+
+  has_all and every code in listed {
+    any mention in all {
+      mention.answer.resident == resident.id and is_language_of(mention, code)
+    }
+  }
+}
+
+spec fn is_language_of(mention: Mention, written: Str) -> Bool {
+  mention.reading.coding.code is some(code)
+    and mention.reading.is_coded_as(code)
+    and spells(written, code)
+}
+
+// `returns` lets a proof that's given this fact use it, without showing that there's memory enough.
+spec fn spells(written: Str, code: [Int]) -> Bool {
+  codes.text(code) returns _ and written == codes.text(code)
+}
+
 // Whether a line has a mention's words, and its own code beside them.
 pub spec fn shows(line: Line, mention: Mention) -> Bool {
   (answer, reading) = (mention.answer, mention.reading)
   line.question == answer.question
     and line.words == answer.words
     and line.name == reading.name
-    and (if reading.coding.code is some(code) {
-      line.code == codes.text(code)
-    } else {
-      line.code == ""
-    })
+    and (if reading.coding.code is some(code) { spells(line.code, code) } else { line.code == "" })
     and line.label == reading.label
     and line.status == reading.coding.outcome.name
     and line.is_language == (reading.coding.outcome is :identified | :clarified)
@@ -131,6 +158,9 @@ spec fn is_given_for(mention: Mention, resident: Resident, question: Question) -
 }
 
 fn total(person: Int, resident: Resident, all: [Mention]) -> Total {
+  claim is_total_of(result, person, resident, all)
+  claim are_languages_of(result.languages, resident, all)
+
   own = mentions.of_resident(all, resident.id)
   Total {
     person,
