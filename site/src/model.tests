@@ -1,0 +1,147 @@
+// A plain model of counting and sharing, written from README.md. It calls none of the rules: what
+// each sample means is written out by hand.
+import ./coding { Reply }
+import ./household { Age, Household, Note, Question }
+
+// Samples that have the same `thing` count once, and `could_be` has a letter for each language.
+pub table Sample  | words: Str  | code: Str | status: Str  | thing: Str        | could_be: Str {
+  cantonese       | "Cantonese" | "2.1.2"   | "identified" | "Cantonese"       | "c"
+  toisan          | "toisan"    | "2.1.2"   | "identified" | "Cantonese"       | "c"
+  chose_cantonese | "Chinese"   | "2.1.2"   | "clarified"  | "Cantonese"       | "c"
+  chose_hakka     | "Chinese"   | "2.1.4"   | "clarified"  | "Hakka"           | "h"
+  chinese         | "Chinese"   | "2.1"     | "asking"     | "Chinese"         | "chmnw"
+  unsure          | "中文"      | "2.1"     | "broad"      | "Chinese"         | "chmnw"
+  not_chinese     | "Chinese"   | ""        | "rejected"   | "another Chinese" | ""
+  // The replies to these two were given before the classification was edited.
+  chose_removed   | "Chinese"   | "2.1"     | "asking"     | "Chinese"         | "chmnw"
+  not_some        | "Chinese"   | "2.1"     | "asking"     | "Chinese"         | "chmnw"
+  // These two have the same code, and no meaning in common.
+  swiss           | "Swiss"     | "1"       | "broad"      | "Swiss"           | "gr"
+  scottish        | "Scottish"  | "1"       | "broad"      | "Scottish"        | "st"
+  // These two have codes with the same digits.
+  english         | "Englsh"    | "1.1.1"   | "identified" | "English"         | "e"
+  japanese        | "Nihongo"   | "11.1"    | "identified" | "Japanese"        | "j"
+  wakhi           | "Wakhi"     | ""        | "unlisted"   | "Wakhi"           | ""
+  loud_wakhi      | "WAKHI!"    | ""        | "unlisted"   | "Wakhi"           | ""
+}
+
+fn Sample.reply(self) -> Reply? {
+  match self {
+    :chose_cantonese => some(:means("Cantonese"))
+    :chose_hakka => some(:means("Hakka"))
+    :unsure | :swiss | :scottish => some(:unsure)
+    :not_chinese => some(:none_of(["Mandarin", "Cantonese", "Min Nan", "Hakka", "Wu"]))
+    :chose_removed => some(:means("Gan"))
+    :not_some => some(:none_of(["Mandarin", "Wu"]))
+    else => none
+  }
+}
+
+fn Sample.is_language(self) -> Bool { @status is "identified" | "clarified" }
+
+pub table Member | title: Str {
+  ana            | "Ana"
+  bo             | "Bo"
+  cy             | "Cy"
+}
+
+pub table Stage | age: Age {
+  infant        | 1
+  child         | 2
+  adult         | 15
+}
+
+pub data Said { who: Member, question: Question, sample: Sample, is_confirmed: Bool = false }
+
+// Ana is an adult. So that answers often meet, `at_home` has more for the question on the home.
+pub data Family { bo: Stage, cy: Stage, said: List<Said>, at_home: List<(Member, Sample)> }
+
+fn Family.age(self, who: Member) -> Age {
+  match who {
+    :ana => 40
+    :bo => @bo.age
+    :cy => @cy.age
+  }
+}
+
+fn Family.written(self) -> List<Said> {
+  @said + @at_home.map(((who, sample)) => Said { who, question: :home, sample })
+}
+
+fn Family.asked_of(self, who: Member) -> List<Said> {
+  @written().filter(it => it.who == who and @age(who) >= if it.question is :work { 15 } else { 2 })
+}
+
+fn Family.given(self, who: Member, question: Question) -> List<Said> {
+  @asked_of(who).filter(it => it.question == question)
+}
+
+pub fn Family.household(self) -> Household {
+  var home = Household()
+  for who in Member.all { home.apply(:add_resident(who.title, @age(who))) }
+  for it in @written() {
+    id = home.next_id
+    home.apply(:write(Int(it.who) + 1, it.question, it.sample.words))
+    home.apply(:note(id, it.sample.words, Note {
+      reply: it.sample.reply(),
+      is_confirmed: it.is_confirmed,
+    }))
+  }
+
+  home
+}
+
+// The record's lines, apart from the blank ones.
+pub fn Family.lines(self) -> List<Text> {
+  var lines = List<Text>()
+  for who in Member.all {
+    for question in Question.all {
+      given = @given(who, question).map(it => it.sample)
+      for at, it in given {
+        is_repeat = given[..at].any(earlier => earlier.thing == it.thing)
+        lines.push("{who.title} {question.name} {it.words} {it.code} {it.status} {is_repeat}")
+      }
+    }
+  }
+
+  lines
+}
+
+// The codes of someone's languages, and how many of their names aren't identified.
+pub fn Family.total(self, who: Member) -> (List<Text>, Int) {
+  own = @asked_of(who).map(it => it.sample)
+  var codes = Set<Text>(), others = Set<Text>()
+  for it in own {
+    if it.is_language() { codes.add(it.code) } else { others.add(it.thing) }
+  }
+
+  (codes.keys(), others.size)
+}
+
+pub fn Family.follow_ups(self, who: Member) -> List<Text> {
+  Question.all
+    .flat_map(question => @given(who, question))
+    .filter(it => it.sample.status == "asking")
+    .map(it => "{it.sample.words}")
+}
+
+pub fn Family.queries(self, who: Member) -> List<Text> {
+  others = Member.all.filter(other => other != who and @age(other) >= 2)
+  if others.is_empty() or others.any(other => @given(other, :home).is_empty()) { return [] }
+
+  heard = others.flat_map(other => @given(other, :home)).map(it => it.sample)
+  confirmed = @asked_of(who).filter(it => it.is_confirmed)
+  var settled = confirmed.map(it => it.sample.thing), queried = List<Text>()
+  for own in @given(who, :home).map(it => it.sample) {
+    is_shared = heard.any(
+      it => it.thing == own.thing or it.could_be.bytes.any(letter => own.could_be.bytes.has(letter))
+    )
+    if own.status != "asking" and not is_shared and not settled.has(own.thing) {
+      queried.push(own.words)
+    }
+
+    settled.push(own.thing)
+  }
+
+  queried
+}
