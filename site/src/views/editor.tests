@@ -112,3 +112,17 @@ test "a search finds an entry by any of its names" {
   tab.type("Find a name", "zzz")
   expect tab.is_visible("No entry has such a name.")
 }
+
+test "a language isn't moved if its new name is refused" {
+  set_time_limit(120s)
+
+  tab = after_writing("Manx")
+  open_entry(tab, "Manx")
+  tab.click("Rename or move")
+  tab.type("Standard name", "Irish")
+  tab.type("Belongs to", "1.3 Celtic languages")
+  tab.click("Save")
+  expect tab.has_text(role(:alert), "Another entry already has that name.")
+  tab.click("Cancel")
+  expect shown_codes(tab) == ["1.3.1.3 Manx"]
+}

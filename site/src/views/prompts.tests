@@ -1,4 +1,4 @@
-import test_tabs { BrowserTab, css }
+import test_tabs { BrowserTab, css, open_tab }
 import /site/src/helpers { choose, open_step, start_with, write }
 
 with test_tabs
@@ -72,4 +72,39 @@ test "an unshared home language can be added for someone else, with its meaning"
   open_step(tab, "Bo")
   expect tab.texts(css(".on-home .written")) == ["English", "Gaelic"]
   expect shown_codes(tab) == ["1.1.1 English", "1.3.1.3 Manx"]
+}
+
+test "each kind of reply reaches only its own name, and can be taken back" {
+  tab = start_with([("Ana", 40)])
+  write(tab, "First learned", "Hindustani")
+  write(tab, "Spoken at home", "Hindustani, Gaelic")
+  before: List<Text> = [
+    "1.5 Indo-Aryan languages",
+    "1.5 Indo-Aryan languages",
+    "1.3.1 Gaelic languages",
+  ]
+  expect shown_codes(tab) == before and tab.count(css(".reading button")) == 0
+
+  (reply, remark) = each(
+    ("Urdu", "clarified"),
+    ("I'm not sure", "group only"),
+    ("None of these", "not what we suggested"),
+  )
+  within = ".on-home [aria-label='Follow-up on Hindustani']"
+  tab.click(css("{within} strong, {within} .row button", text: reply))
+  expect tab.texts(css(".reading small")) == ["not yet clarified", remark, "not yet clarified"]
+  expect tab.count(css(".reading button")) == 1 and tab.count(css(".prompt")) == 2
+  tab.click("Change reply on Hindustani")
+  expect shown_codes(tab) == before and tab.count(css(".prompt")) == 3
+}
+
+test "two tabs that take turns to write and reply keep their answers apart" {
+  tab = start_with([("Ana", 40), ("Bo", 41)])
+  other = open_tab("/")
+  open_step(other, "Bo")
+  for it in [tab, other] { it.type("First learned", "Chinese") }
+  for it in [tab, other] { it.press_in("First learned", "enter") }
+  choose(other, "Wu")
+  choose(tab, "Hakka")
+  expect shown_codes(tab) == ["2.1.4 Hakka"] and shown_codes(other) == ["2.1.5 Wu"]
 }
