@@ -79,10 +79,6 @@ proof fn has_same_meanings(names: Lexicon, name: Str, named: [Entry]) {
   claim if every it in all { could_mean(names, name, it) == coding.could_mean(named, it) } {
     all.filter(it => could_mean(names, name, it)) == all.filter(it => coding.could_mean(named, it))
   }
-
-  if every it in all { could_mean(names, name, it) == coding.could_mean(named, it) } {
-    filter_same(all, it => could_mean(names, name, it), it => coding.could_mean(named, it))
-  }
 }
 
 pub fn Reading.code_text(self) -> Text {
@@ -140,9 +136,7 @@ pub fn in_household(home: Household, names: Lexicon) -> List<Mention> {
   var found = List<Mention>()
   for answer in home.answers {
     if not is_wanted(home, answer) { continue }
-    spec first = found.size
     found += in_answer(answer, names)
-    prove identical(found[first].answer, answer)
   }
 
   found

@@ -68,7 +68,6 @@ pub fn Record.new(home: Household, all: [Mention]) -> Record {
 
   var totals = List<Total>(), made = List<Line>()
   for index, resident in home.residents {
-    invariant every line in made { line.person <= index }
     invariant every done in 0..index {
       every question: Question {
         count_lines(made, done + 1, question) == lines_due(home.residents[done], question, all)
@@ -205,14 +204,7 @@ fn persons_lines(person: Int, resident: Resident, all: [Mention]) -> List<Line> 
   }
 
   var made = List<Line>()
-  for at, question in Question.all {
-    invariant every other: Question {
-      count_lines(made, person, other)
-        == if Int(other) < at { lines_due(resident, other, all) } else { 0 }
-    }
-
-    made += lines(person, resident, question, all)
-  }
+  for question in Question.all { made += lines(person, resident, question, all) }
 
   made
 }
