@@ -83,6 +83,10 @@ pub fn code_name(known: Classification, named: [Entry], reply: Reply?) -> Coding
     result.code == codes.smallest_group(named.map(entry => entry.code))
   }
 
+  claim if named.is_empty() and not is_clarified {
+    result.outcome == :unlisted and result.code is none
+  }
+
   // Only an ambiguous name has a follow-up, and it has one until there's a reply.
   claim if result.outcome == :asking { is_ambiguous }
   claim if is_ambiguous and reply is none { result.outcome == :asking }

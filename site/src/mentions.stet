@@ -65,6 +65,14 @@ pub fn read_name(names: Lexicon, name: Str, note: Note = Note {}) -> Reading {
     }
   }
 
+  // A guess, such as a near spelling, is coded by the same rules from all that it was taken for.
+  claim if names.look_up(name) is some(hit) {
+    result.basis == hit.basis
+      and result.coding == coding.code_name(names.known, hit.entries, note.reply)
+  } else {
+    result.coding.outcome is :unlisted | :clarified
+  }
+
   found = names.look_up(name)
   named = found?.entries else []
   proof has_same_meanings(names, name, named)
@@ -142,7 +150,8 @@ pub fn in_household(home: Household, names: Lexicon) -> List<Mention> {
   found
 }
 
-pub spec fn is_read_from_answer(mention: Mention, names: Lexicon) -> Bool {
+// `returns` says that these calls don't run out of memory, which a proof that uses this needs.
+spec fn is_read_from_answer(mention: Mention, names: Lexicon) -> Bool {
   name = mention.reading.name
   names.names_in(mention.answer.words) returns _
     and read_name(names, name, mention.note) returns _

@@ -113,7 +113,7 @@ spec fn is_language_of(mention: Mention, written: Str) -> Bool {
     and spells(written, code)
 }
 
-// `returns` lets a proof that's given this fact use it, without showing that there's memory enough.
+// `returns` says that the call doesn't run out of memory, which a proof that uses this needs.
 spec fn spells(written: Str, code: [Int]) -> Bool {
   codes.text(code) returns _ and written == codes.text(code)
 }
