@@ -5,6 +5,7 @@ server, and what you enter stays in your browser. It's written in Stet, whose pa
 
     stet run --watch    # serves it at http://127.0.0.1:8080
     stet test           # some of the page tests need Chromium
+    stet test --scripts # also tries the built site, with node and Chromium
     stet prove
     stet release        # writes the site to site/dist
 
@@ -23,37 +24,82 @@ Press **Try an example household** for a quick look, or fill in your own.
 
 ## The rules, and how they're checked
 
+The proofs hold for any household and any classification. They're about the rules' source code, and
+say nothing about a call that panics or runs out of memory, or about what the page draws.
+
 **The respondent's wording is kept letter for letter.**
-It's proved that a household stores the words that it's given, that no later change alters or drops
-them unless it removes that answer, its resident or the whole household, and that coding passes on
-every answer to a question that's asked. The way from the field to the household, and on to storage,
-the screen and the downloads, is only tested. The JSON file is exact. The CSV file puts a `'` before a
-cell that a spreadsheet would run or convert, such as `=1+1` or the code 1.10.
+It's proved that a household stores the words that it's given, and that no later change alters or
+drops them unless it removes that answer, its resident or the whole household. The way from the field
+to the household, and on to storage, the screen and the downloads, is only tested. The JSON file is
+exact. The CSV file puts a `'` before a cell that a spreadsheet would run or convert, such as `=1+1`
+or the code 1.10.
+
+**A name finds every entry that lists it.**
+It's proved that a name finds just the entries that have it as a label, another name, a local name or
+a dialect. If there are none, whatever it finds is marked as a guess, and is all the entries that are
+one slip away, or all that its two words have in common. Which spellings count as the same or as one
+slip apart, and when and where a list is split, are only tested.
+
+**A language's name that has just one meaning is identified, and counted.**
+It's proved that such a name gets that language's code with no follow-up, and is in the person's
+total, until the respondent says otherwise. So is a language that they chose in a follow-up.
 
 **An ambiguous name is coded no more narrowly than the group that contains all its meanings, until
 it's clarified.**
-It's proved, for any classification, that until there's a reply such a name has a follow-up and the
-code of the smallest group that holds the entries it's listed for. It never gets a language's code
-unless the respondent chose a language, their choice stands while that language is listed, and no
-other name gets a follow-up. Finding which entries a written name is listed for, and pairing it with
-its reply, is only tested.
+It's proved that until there's a reply such a name has a follow-up that offers all its meanings, and
+the code of the smallest group that holds the entries it was found under. It never gets a language's
+code unless the respondent chose a language, their choice stands while that language is listed, and
+no other name gets a follow-up.
+
+**A reply reaches only the name and the answer that it was given for.**
+It's proved that saving a reply changes no other, and that each name is coded with its own. That a
+button saves the reply for the name beside it is only tested.
 
 **Two names for the same language count once for a person.**
-It's proved that the list of languages that's counted has each identified language exactly once.
-Picking out one person's answers, and marking repeats in the record, is only tested.
+It's proved that a person's total has each language that's identified in their answers exactly once,
+and nothing from anyone else's. The number of names that aren't identified is proved to come from
+their answers alone, but its value is only tested. So are the marks on repeats in the whole record,
+and that no two codes are written alike.
+
+**The record has every answer, under the right person, beside its own code.**
+It's proved that each name in an answer to a question that's asked has a line, with its person, the
+whole answer's words and that name's code. A question has as many lines as names, or one blank line
+if it has none, and no line has any other words or code. The order of the lines, their remarks and
+the reason on a blank line are only tested.
 
 **Infants are skipped.**
 It's proved that nobody under 2 has an open question or a coded answer. That the page leaves out
 their step is only tested.
 
 **A home language that nobody else shares is queried.**
-It's proved that a language isn't found to be unshared while another resident's home language has
-been identified as the same one. That the query does appear otherwise is only tested.
+It's proved that the query is among a person's open questions exactly when it should be: they live
+with someone aged 2 or more, all such people have answered, none of their home languages is or could
+be the same, and the name has no open follow-up, isn't confirmed and isn't a repeat. Telling whether
+two names that aren't identified are the same name is only tested.
 
-The proofs are about the source code. What the page draws and does in a browser is only tested.
+**Editing an entry leaves the others as they were.**
+It's proved that adding, renaming or moving an entry, or editing its names, changes just that, and
+that a refused edit changes nothing. A removal takes the entry, and what's in it if it's a group, and
+nothing else. A label is proved to be refused in a renaming only if it's blank or taken. That a valid
+addition or move is accepted is only tested.
+
+**What's saved is checked each time that it's loaded.**
+No two people, answers or entries share an id, no two entries share a code, each answer has its
+resident, and nothing is filed under a language. It's proved that the page's own changes keep this
+true. Saved data that breaks it is reported, and that part starts afresh.
+
+**The browser gives the same answers.**
+This is only tested, and it can't be taken for granted: in Stet 56's JavaScript,
+`reply == some(:unsure)` is true of every reply, so write `is` there. model.tests is a plain model of
+counting and sharing. promises.tests compares the native build with it on generated households, and
+the page's JavaScript on those and on every pair of 15 kinds of answer. test/built_page.mjs fills in
+one household on the built site, in Chromium.
 
 ## What the brief left open
 
+- **For the owner to confirm:** a name that's listed only for a group keeps the group's code and isn't
+  counted, even if the group has just one language. With Sorani removed, "Kurdish" isn't taken for
+  Kurmanji. A name that the language has too, as "Basque" does in "Basque languages", is identified.
 - An infant is under 2. Work is asked about from 15, and "hasn't worked" is an answer. If a corrected
   age skips a question, its answers are kept but left out of the record.
 - Case, accents, punctuation and word order don't matter. Two one-word names together, such as
@@ -75,8 +121,8 @@ The proofs are about the source code. What the page draws and does in a browser 
 
 The rules are in site/src/, in files that have no vars or views. In reading order, they are `codes`,
 `spelling`, `classification`, `lexicon`, `coding`, `household`, `mentions`, `checks` and `record`.
-The state is in `saved` and `navigation`, the screens are in views/, and the starting classification
-is standard.csv.
+`promises` joins their claims into claims on the whole record. The state is in `saved` and
+`navigation`, the screens are in views/, and the starting classification is standard.csv.
 
 The page uses Stet's look, tabs, dialogs, combobox, MultiSelect, data table, tree view, avatars and
 icons. It leaves these:
