@@ -73,6 +73,10 @@ pub proof fn nothing_is_left_out(
   if found is some(mention) {
     prove mention.reading == mentions.read_name(names, name, note_on(answer, name))
     prove any line in made.lines { line.person == person and record.shows(line, mention) }
+    prove if mention.reading.coding.is_language() and mention.reading.coding.code is some(code) {
+      made.totals[person - 1].languages.has(codes.text(code))
+    }
+
     prove every entry in names.known.entries {
       if mentions.only_means(names, name, entry) and note_on(answer, name).reply is none {
         mention.reading.is_coded_as(entry.code)
