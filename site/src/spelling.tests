@@ -39,3 +39,8 @@ test "a list is split into its items, as they were written" {
 test "any text splits into pieces of itself" (text: Text) {
   expect list_items("{text} and {text}").all(item => "{text} and {text}".contains(item))
 }
+
+test "a list is split however it's spaced" {
+  expect list_items(each("Tamil,and English", "Tamil and\u{a0}English", "Tamil\u{ff0f}English"))
+    == ["Tamil", "English"]
+}
