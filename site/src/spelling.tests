@@ -44,3 +44,22 @@ test "a list is split however it's spaced" {
   expect list_items(each("Tamil,and English", "Tamil and\u{a0}English", "Tamil\u{ff0f}English"))
     == ["Tamil", "English"]
 }
+
+const gaps: List<Text> = [" ", "  ", "\t", "\u{a0}", "\u{202f}", "\u{3000}"]
+const marks: List<Text> = [",", ";", "/", "&", "+", "،", "؛", "、"]
+
+test "any way of joining two names gives back those names" {
+  (gap, mark, word) = (each(gaps), each(marks), each("and", "AND", "Ａｎｄ"))
+  joiner = each(mark, gap + mark + gap, gap + word + gap, mark + word + gap, gap + word + mark)
+  expect list_items("Thailand{joiner}Andoque") == ["Thailand", "Andoque"]
+}
+
+// A Spelling is made from the plain forms of characters, so a list has to be split by them too.
+test "every form of a mark splits a list" {
+  set_time_limit(2m)
+
+  for number in 0..0x10000 {
+    char = Char.of(number) else continue
+    if marks.has(unicode.nfkc("{char}")) { expect list_items("Urdu{char}Wu") == ["Urdu", "Wu"] }
+  }
+}
