@@ -62,20 +62,34 @@ pub fn Spelling.is_one_slip_from(self, other: Spelling) -> Bool {
 
 // Splits a list such as "Tamil, Malay and English". Each item is a piece of the text, as written.
 pub fn list_items(text: Str) -> List<Text> {
-  var items = List<Text>()
-  for piece in unicode.split_where(text, char => is_separator(char)) {
-    var rest = piece
-    while rest.lower_ascii().find_bytes(" and ") is some(at) {
-      items.push(unicode.trim(rest[..at]))
-      rest = rest[at + " and".size..]
+  var items = List<Text>(), item = ""
+  for piece in pieces(text) {
+    if is_joiner(piece) {
+      items.push(unicode.trim(replace(edit item, "")))
+    } else {
+      item.add(piece)
     }
-
-    items.push(unicode.trim(rest))
   }
 
-  items.filter(item => not item.is_empty())
+  items.push(unicode.trim(item))
+  items.filter(it => not it.is_empty())
 }
 
-fn is_separator(char: Char) -> Bool {
-  char is ',' | ';' | '/' | '&' | '+' | '،' | '؛' | '、' | '，' | '；'
+// Cuts a text into its words, and the single characters between them.
+fn pieces(text: Str) -> List<Text> {
+  var all = List<Text>(), word = ""
+  for char in text.chars {
+    if unicode.is_word_char(char) {
+      word.push_char(char)
+    } else {
+      all += [replace(edit word, ""), "{char}"]
+    }
+  }
+
+  all.push(word)
+  all.filter(piece => not piece.is_empty())
+}
+
+fn is_joiner(piece: Str) -> Bool {
+  unicode.nfkc(piece).lower_ascii() is "," | ";" | "،" | "؛" | "、" | "/" | "and" | "&" | "+"
 }
