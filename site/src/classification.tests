@@ -34,7 +34,7 @@ test "a language that's moved keeps its id and its names" {
 
 test "an edit that would spoil the classification is refused" {
   var edited = small()
-  expect edited.add("new", " ? ", []) fails Problem.blank_label
+  expect edited.add("new", each(" ? ", "?, !"), []) fails Problem.blank_label
   expect edited.add("new", "IRISH ", []) fails Problem.label_taken
   expect edited.add("new", "Munster", [1, 1]) fails Problem.no_group
   expect edited.add("irish", "Manx", [1]) fails Problem.clash
