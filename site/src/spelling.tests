@@ -63,3 +63,9 @@ test "every form of a mark splits a list" {
     if marks.has(unicode.nfkc("{char}")) { expect list_items("Urdu{char}Wu") == ["Urdu", "Wu"] }
   }
 }
+
+test "a text with no letters has no spelling, and matches nothing" (picks: List<u8>) {
+  parts = marks + gaps + ["?", "-", "🤟", " and ", " the ", " language "]
+  written = Spelling(picks.map(pick => parts[Int(pick) % parts.size]).join(""))
+  expect written.letters.is_empty() and not written.matches(written)
+}
