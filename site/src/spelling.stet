@@ -14,6 +14,7 @@ pub type Spelling { pub readonly letters: Text, sorted_words: List<Text> }
 
 pub fn Spelling.new(name: Str) -> Spelling {
   items = list_items(name).map(item => plain_words(item))
+  if items.all(words => words.is_empty()) { return Spelling { letters: "", sorted_words: [] } }
 
   // A list keeps its commas, so that "French, Creole" isn't taken for "French Creole".
   Spelling {
