@@ -33,6 +33,10 @@ test "a home language is queried if nobody else has it, under any name" {
   expect queried(speaking([(40, "Dutch, Flemish"), (9, "Welsh")])) == ["Dutch"]
 }
 
+test "a name in a list is shared even if nothing in that list is known" {
+  expect queried(speaking([(40, "Wakhi"), (9, "Burushaski, Wakhi")])).is_empty()
+}
+
 test "a language that someone else only learned first isn't shared" {
   var home = speaking([(40, "Dutch"), (9, "Welsh")])
   home.apply(:write(3, :first, "Dutch"))

@@ -63,3 +63,19 @@ test "a language that's alone in a group of the same name is still counted, once
   expect all.map(mention => mention.reading.label) == ["Basque", "Basque"]
   expect languages(all).size == 1 and count_unidentified(all) == 0
 }
+
+// Gives the labels of an answer's codes, where "Hindi/Urdu" could mean either language.
+fn labels_with_hindi_urdu(words: Text) -> List<Text> {
+  var known = standard
+  for id in ["Hindi", "Urdu"] { known.set_names(id, :other, ["Hindi/Urdu"]) }
+
+  in_household(ana_learned([words]), Lexicon(known)).map(mention => mention.reading.label)
+}
+
+test "an ambiguous name that looks like a list is still ambiguous inside one" {
+  expect labels_with_hindi_urdu("Hindi/Urdu, English") == ["Indo-Aryan languages", "English"]
+}
+
+test "a list of two languages isn't taken for a name that's joined in another way" {
+  expect labels_with_hindi_urdu(each("Hindi, Urdu", "Urdu and Hindi")).sorted() == ["Hindi", "Urdu"]
+}
