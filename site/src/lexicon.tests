@@ -57,3 +57,29 @@ test "a list is split, unless it's one name or nothing in it is known" {
   expect names.names_in("hindi / urdu") == ["hindi", "urdu"]
   expect Lexicon(edited).names_in("hindi / urdu") == ["hindi / urdu"]
 }
+
+const joined_names: List<Text> = [
+  "Bosnian/Croatian/Serbian",
+  "Turks and Caicos Creole",
+  "Karen, Sgaw",
+]
+
+fn with_joined_names() -> Lexicon {
+  var edited = standard
+  edited.set_names("Languages of other families", :other, joined_names)
+  Lexicon(edited)
+}
+
+const with_joined = with_joined_names()
+
+test "a list gives back the names that it was made of" (picks: List<u8>) {
+  pool = joined_names + ["Bosnian", "Croatian", "Serbian", "Englsh", "Wakhi", "Burushaski"]
+  given = picks.map(pick => pool[Int(pick) % pool.size])
+  if not given.is_empty() { expect with_joined.names_in(given.join(", ")) == given }
+}
+
+test "a listed name stays whole, whatever it's joined to" {
+  pair = [each(joined_names), each(joined_names + ["Welsh", "Wakhi"])]
+  given = each(pair.list(), pair.reversed())
+  expect with_joined.names_in(given.join(each(", ", " and ", "/"))) == given
+}
