@@ -2,7 +2,7 @@
 import unicode
 import ./classification { Classification, Entry }
 import ./codes
-import ./spelling { Spelling }
+import ./spelling { Item, Spelling }
 
 // How a name was recognized.
 pub table Basis | label: Str {
@@ -72,16 +72,41 @@ fn listed(names: [Text], basis: Basis, position: Int) -> List<Listing> {
   names.map(name => Listing { spelling: Spelling(name), basis, position })
 }
 
-// Returns the names in an answer. It has several if it's a list in which one is recognized.
+// Returns the names in an answer. If nothing in it is recognized, only a comma makes it a list,
+// since "Turks and Caicos Creole" may be one name.
 pub fn Lexicon.names_in(self, words: Str) -> List<Text> {
   claim not result.is_empty()
-  claim result == [words] or result == spelling.list_items(words)
+  claim result == [words]
+    or result == @runs(spelling.list_items(words)).map(run => spelling.rejoin(run))
   claim if any entry in @known.entries { lists(entry, words) } { result == [words] }
 
   items = spelling.list_items(words)
-  is_list =
-    items.size > 1 and @exact(words) is none and items.any(item => @look_up(item) is not none)
-  if is_list { items } else { [words] }
+  if items.size <= 1 or @exact(words) is not none { return [words] }
+
+  names = @runs(items).map(run => spelling.rejoin(run))
+  is_list = Spelling(words).joiners.has(:comma) or names.any(name => @look_up(name) is not none)
+  if is_list { names } else { [words] }
+}
+
+// Keeps together the items that make up one listed name, such as "Hindi/Urdu".
+fn Lexicon.runs(self, items: [Item]) -> List<List<Item>> {
+  claim result.flat_map(run => run) == items
+  claim every run in result {
+    run.size == 1
+      or (run.size > 1 and any entry in @known.entries { lists(entry, spelling.rejoin(run)) })
+  }
+
+  longest = @listings.map(listing => listing.spelling.item_count()).max() else 1
+  var runs = List<List<Item>>(), from = 0
+  while from < items.size {
+    var size = longest.clamp(1, items.size - from)
+    while size > 1 and @exact(spelling.rejoin(items[from..from + size])) is none { size -= 1 }
+
+    runs.push(items[from..from + size])
+    from += size
+  }
+
+  runs
 }
 
 // A name that's listed is never also taken for a slip, so Tongan isn't a misspelled Tonga.

@@ -48,7 +48,7 @@ test "every standard name finds its own entry" {
   }
 }
 
-test "a list is split, unless it's one name or nothing in it is known" {
+test "a list is split, unless it's one name, or has no comma and nothing that's known" {
   expect names.names_in("Urdu, Burushaski and English") == ["Urdu", "Burushaski", "English"]
   expect names.names_in("Turks and Caicos Creole") == ["Turks and Caicos Creole"]
 

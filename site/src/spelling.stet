@@ -9,19 +9,32 @@ const filler_words: List<Text> = ["the", "language", "languages", "dialect"]
 // In a shorter name, one changed letter is often another language, as with Dari and Duri.
 const shortest_with_slip = 5
 
-// Case, accents, spaces, punctuation and filler words are left out of both fields.
-pub type Spelling { pub readonly letters: Text, sorted_words: List<Text> }
+pub type Joiner = comma | slash | conjunction
+
+// Case, accents, spaces, punctuation and filler words are left out. `joiners` has the kinds that
+// stand between its items, so that the list "Hindi, Urdu" isn't taken for the name "Hindi/Urdu".
+pub type Spelling {
+  pub readonly letters: Text = "",
+  sorted_words: List<Text> = [],
+  pub readonly joiners: List<Joiner> = [],
+}
 
 pub fn Spelling.new(name: Str) -> Spelling {
-  items = list_items(name).map(item => plain_words(item))
-  if items.all(words => words.is_empty()) { return Spelling { letters: "", sorted_words: [] } }
+  items = list_items(name)
+  plain = items.map(item => plain_words(item.words))
+  if plain.all(words => words.is_empty()) { return Spelling {} }
+
+  used = items[1..].flat_map(item => pieces(item.joint).filter_map(piece => joiner(piece)))
 
   // A list keeps its commas, so that "French, Creole" isn't taken for "French Creole".
   Spelling {
-    letters: items.map(words => words.join("")).join(","),
-    sorted_words: items.map(words => words.sorted().join(" ")).sorted(),
+    letters: plain.map(words => words.join("")).join(","),
+    sorted_words: plain.map(words => words.sorted().join(" ")).sorted(),
+    joiners: Joiner.all.filter(kind => used.has(kind)),
   }
 }
+
+pub fn Spelling.item_count(self) -> Int { @sorted_words.size }
 
 fn plain_words(name: Str) -> List<Text> {
   var spaced = ""
@@ -41,7 +54,9 @@ fn plain_words(name: Str) -> List<Text> {
 pub fn Spelling.matches(self, other: Spelling) -> Bool {
   claim if self == other { result == not @letters.is_empty() }
 
-  not @letters.is_empty() and (@letters == other.letters or @sorted_words == other.sorted_words)
+  not @letters.is_empty()
+    and @joiners == other.joiners
+    and (@letters == other.letters or @sorted_words == other.sorted_words)
 }
 
 // A slip is one letter that's added, dropped or changed, or two neighbors that are swapped. People
@@ -61,19 +76,33 @@ pub fn Spelling.is_one_slip_from(self, other: Spelling) -> Bool {
   }
 }
 
-// Splits a list such as "Tamil, Malay and English". Each item is a piece of the text, as written.
-pub fn list_items(text: Str) -> List<Text> {
-  var items = List<Text>(), item = ""
+// `joint` is all that stands between an item and the one before. Both fields are as written.
+pub data Item { joint: Text = "", words: Text = "" }
+
+fn Item.is_blank(self) -> Bool { unicode.trim(@words).is_empty() }
+
+// Splits a list such as "Tamil, Malay and English".
+pub fn list_items(text: Str) -> List<Item> {
+  var items = List<Item>(), item = Item {}
   for piece in pieces(text) {
-    if is_joiner(piece) {
-      items.push(unicode.trim(replace(edit item, "")))
+    if joiner(piece) is none {
+      item.words.add(piece)
+    } else if item.is_blank() {
+      item = Item { joint: item.joint + item.words + piece }
     } else {
-      item.add(piece)
+      items.push(replace(edit item, Item { joint: piece }))
     }
   }
 
-  items.push(unicode.trim(item))
-  items.filter(it => not it.is_empty())
+  if not item.is_blank() { items.push(item) }
+  items
+}
+
+// Returns the piece of a list that has these neighboring items, as it was written.
+pub fn rejoin(items: [Item]) -> Text {
+  require not items.is_empty()
+
+  unicode.trim(items[0].words + items[1..].map(item => item.joint + item.words).join(""))
 }
 
 // Cuts a text into its words, and the single characters between them.
@@ -91,6 +120,11 @@ fn pieces(text: Str) -> List<Text> {
   all.filter(piece => not piece.is_empty())
 }
 
-fn is_joiner(piece: Str) -> Bool {
-  unicode.nfkc(piece).lower_ascii() is "," | ";" | "،" | "؛" | "、" | "/" | "and" | "&" | "+"
+fn joiner(piece: Str) -> Joiner? {
+  match unicode.nfkc(piece).lower_ascii() {
+    "," | ";" | "،" | "؛" | "、" => :comma
+    "/" => :slash
+    "and" | "&" | "+" => :conjunction
+    else => none
+  }
 }

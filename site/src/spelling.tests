@@ -1,5 +1,6 @@
 fn are_same(a: Str, b: Str) -> Bool { Spelling(a).matches(Spelling(b)) }
 fn are_near(a: Str, b: Str) -> Bool { Spelling(a).is_one_slip_from(Spelling(b)) }
+fn split(text: Str) -> List<Text> { list_items(text).map(item => rejoin([item])) }
 
 test "case, accents, punctuation and filler words don't matter" {
   expect are_same("Español", each("espanol", " ESPAÑOL. ", "Espan\u{303}ol", "Ｅｓｐａｎｏｌ"))
@@ -30,18 +31,19 @@ test "a short name or a first letter has to be right" {
 }
 
 test "a list is split into its items, as they were written" {
-  expect list_items("Tamil,  MALAY, and  english ") == ["Tamil", "MALAY", "english"]
-  expect list_items("Urdu/Hindi AND Sandawe") == ["Urdu", "Hindi", "Sandawe"]
-  expect list_items("中文、英语") == ["中文", "英语"]
-  expect list_items(" , ").is_empty()
+  expect split("Tamil,  MALAY, and  english ") == ["Tamil", "MALAY", "english"]
+  expect split("Urdu/Hindi AND Sandawe") == ["Urdu", "Hindi", "Sandawe"]
+  expect split("中文、英语") == ["中文", "英语"]
+  expect split(" , ").is_empty()
 }
 
 test "any text splits into pieces of itself" (text: Text) {
-  expect list_items("{text} and {text}").all(item => "{text} and {text}".contains(item))
+  expect split("{text} and {text}").all(item => "{text} and {text}".contains(item))
+  expect rejoin(list_items("Wu {text} and {text} Wu")) == "Wu {text} and {text} Wu"
 }
 
 test "a list is split however it's spaced" {
-  expect list_items(each("Tamil,and English", "Tamil and\u{a0}English", "Tamil\u{ff0f}English"))
+  expect split(each("Tamil,and English", "Tamil and\u{a0}English", "Tamil\u{ff0f}English"))
     == ["Tamil", "English"]
 }
 
@@ -51,7 +53,7 @@ const marks: List<Text> = [",", ";", "/", "&", "+", "،", "؛", "、"]
 test "any way of joining two names gives back those names" {
   (gap, mark, word) = (each(gaps), each(marks), each("and", "AND", "Ａｎｄ"))
   joiner = each(mark, gap + mark + gap, gap + word + gap, mark + word + gap, gap + word + mark)
-  expect list_items("Thailand{joiner}Andoque") == ["Thailand", "Andoque"]
+  expect split("Thailand{joiner}Andoque") == ["Thailand", "Andoque"]
 }
 
 // A Spelling is made from the plain forms of characters, so a list has to be split by them too.
@@ -60,7 +62,7 @@ test "every form of a mark splits a list" {
 
   for number in 0..0x10000 {
     char = Char.of(number) else continue
-    if marks.has(unicode.nfkc("{char}")) { expect list_items("Urdu{char}Wu") == ["Urdu", "Wu"] }
+    if marks.has(unicode.nfkc("{char}")) { expect split("Urdu{char}Wu") == ["Urdu", "Wu"] }
   }
 }
 
