@@ -30,6 +30,8 @@ test "a slip finds all that it's near, unless it's a name itself" {
 
 test "two names together mean what they have in common" {
   expect found("Chinese (Hokkien)") == "combined: Min Nan"
+  expect found(each("Chinese(Hokkien)", "Chinese - Hokkien", "Chinese (Hokkien dialect)"))
+    == "combined: Min Nan"
   expect found("Afghan Farsi") == "combined: Dari"
   expect found("Castilian Spanish") == "combined: Spanish"
 }
