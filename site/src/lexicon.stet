@@ -140,6 +140,16 @@ pub fn Lexicon.look_up(self, name: Str) -> Match? {
   @near(name)
 }
 
+// What a Spelling leaves out, such as spaces and punctuation, never changes what's found.
+pub proof fn only_spelling_matters(names: Lexicon, one: Str, other: Str) {
+  claim if identical(Spelling(one), Spelling(other)) {
+    every entry in names.known.entries {
+      (names.look_up(one) is some(hit) and hit.entries.has(entry))
+        == (names.look_up(other) is some(hit) and hit.entries.has(entry))
+    }
+  }
+}
+
 fn Lexicon.exact(self, name: Str) -> Match? {
   claim every entry in @known.entries {
     (result is some(found) and found.entries.has(entry)) == lists(entry, name)
