@@ -1,5 +1,4 @@
 // Finds the entries of a classification that a written name belongs to.
-import unicode
 import ./classification { Classification, Entry }
 import ./codes
 import ./spelling { Item, Spelling }
@@ -136,7 +135,7 @@ pub fn Lexicon.look_up(self, name: Str) -> Match? {
   }
 
   if @exact(name) is some(found) { return found }
-  if @combined(name) is some(found) { return found }
+  if @combined(Spelling(name).letters) is some(found) { return found }
   @near(name)
 }
 
@@ -170,34 +169,66 @@ fn Lexicon.near(self, name: Str) -> Match? {
 }
 
 // Two names together, as in "Chinese (Hokkien)" or "Afghan Farsi", mean what they have in common.
-fn Lexicon.combined(self, name: Str) -> Match? {
+fn Lexicon.combined(self, letters: Str) -> Match? {
   claim every entry in @known.entries {
     (result is some(hit) and hit.entries.has(entry))
-      == (unicode.words(name) is [one, other]
-        and (@narrows(entry, one, other) or @narrows(entry, other, one)))
+      == any first in @listings { @pair_means(letters, first, entry) }
   }
 
-  [first, second] = unicode.words(name) else return none
-  (left, right) = ((try @exact(first)).entries, (try @exact(second)).entries)
-  prove every entry in @known.entries { left.has(entry) == lists(entry, first) }
-  prove every entry in @known.entries { right.has(entry) == lists(entry, second) }
-  prove every entry in left { @known.entries.has(entry) }
-  prove every entry in right { @known.entries.has(entry) }
-  entries = @known.entries.filter(entry => {
-    (left.has(entry) and is_within(entry, right)) or (right.has(entry) and is_within(entry, left))
-  })
+  var found = List<Entry>()
+  for at, first in @listings {
+    invariant every entry in @known.entries {
+      found.has(entry) == any done in @listings[..at] { @pair_means(letters, done, entry) }
+    }
 
+    rest = letters.strip_prefix(first.spelling.letters) else continue
+    found += @in_common(first.spelling.letters, rest)
+  }
+
+  entries = @known.entries.filter(entry => found.has(entry))
   if entries.is_empty() { none } else { Match { entries, basis: :combined } }
 }
 
+// Whether the letters are `first` and then another name, and the two have this entry in common.
+spec fn Lexicon.pair_means(self, letters: Str, first: Listing, entry: Entry) -> Bool {
+  opaque
+  one = first.spelling.letters
+  letters.strip_prefix(one) is some(other)
+    and (@narrows(entry, one, other) or @narrows(entry, other, one))
+}
+
+fn Lexicon.in_common(self, one: Str, other: Str) -> List<Entry> {
+  claim every entry in @known.entries {
+    result.has(entry) == (@narrows(entry, one, other) or @narrows(entry, other, one))
+  }
+
+  (left, right) = (@spelled(one), @spelled(other))
+  @known.entries.filter(entry => {
+    (left.has(entry) and is_within(entry, right)) or (right.has(entry) and is_within(entry, left))
+  })
+}
+
 spec fn Lexicon.narrows(self, entry: Entry, own: Str, wider: Str) -> Bool {
-  lists(entry, own) and any holder in @known.entries {
-    lists(holder, wider) and codes.contains(holder.code, entry.code)
+  is_spelled(entry, own) and any holder in @known.entries {
+    is_spelled(holder, wider) and codes.contains(holder.code, entry.code)
   }
 }
 
 fn is_within(entry: Entry, holders: [Entry]) -> Bool {
   holders.any(holder => codes.contains(holder.code, entry.code))
+}
+
+fn Lexicon.spelled(self, letters: Str) -> List<Entry> {
+  claim every entry in @known.entries { result.has(entry) == is_spelled(entry, letters) }
+  claim every entry in result { @known.entries.has(entry) }
+
+  if letters.is_empty() { return [] }
+  @matching(listing => listing.spelling.letters == letters)?.entries else []
+}
+
+spec fn is_spelled(entry: Entry, letters: Str) -> Bool {
+  opaque
+  not letters.is_empty() and any name in names_of(entry) { Spelling(name).letters == letters }
 }
 
 fn Lexicon.matching(self, fits: fn(Listing) -> Bool) -> Match? {

@@ -32,12 +32,14 @@ test "two names together mean what they have in common" {
   expect found("Chinese (Hokkien)") == "combined: Min Nan"
   expect found(each("Chinese(Hokkien)", "Chinese - Hokkien", "Chinese (Hokkien dialect)"))
     == "combined: Min Nan"
+  expect found(each("Min Nan Chinese", "Chinese (Min-Nan)", "中文閩南語")) == "combined: Min Nan"
   expect found("Afghan Farsi") == "combined: Dari"
   expect found("Castilian Spanish") == "combined: Spanish"
 }
 
 test "a language isn't taken for another that's part of its name" {
   expect found(each("Spanish Sign Language", "Old English", "Spanish Creole", "?")) == "nothing"
+  expect found(each("Chinese Sign Language", "Hindi-Urdu")) == "nothing"
 }
 
 test "every standard name finds its own entry" {
