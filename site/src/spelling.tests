@@ -47,6 +47,11 @@ test "a list is split however it's spaced" {
     == ["Tamil", "English"]
 }
 
+test "and/or joins a list, but a plain or doesn't say that both are meant" {
+  expect split(each("English and/or French", "English AND/OR French")) == ["English", "French"]
+  expect split("Hindi or Urdu") == ["Hindi or Urdu"]
+}
+
 const gaps: List<Text> = [" ", "  ", "\t", "\u{a0}", "\u{202f}", "\u{3000}"]
 const marks: List<Text> = [",", ";", "/", "&", "+", "،", "؛", "、"]
 
