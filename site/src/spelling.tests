@@ -56,7 +56,7 @@ const gaps: List<Text> = [" ", "  ", "\t", "\u{a0}", "\u{202f}", "\u{3000}"]
 const marks: List<Text> = [",", ";", "/", "&", "+", "،", "؛", "、"]
 
 test "any way of joining two names gives back those names" {
-  (gap, mark, word) = (each(gaps), each(marks), each("and", "AND", "Ａｎｄ"))
+  (gap, mark, word) = (each(gaps), each(marks), each("and", "AND", "Ａｎｄ", "and/or", "And / Or"))
   joiner = each(mark, gap + mark + gap, gap + word + gap, mark + word + gap, gap + word + mark)
   expect split("Thailand{joiner}Andoque") == ["Thailand", "Andoque"]
 }
