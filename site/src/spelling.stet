@@ -85,7 +85,10 @@ fn Item.is_blank(self) -> Bool { unicode.trim(@words).is_empty() }
 pub fn list_items(text: Str) -> List<Item> {
   var items = List<Item>(), item = Item {}
   for piece in pieces(text) {
-    if joiner(piece) is none {
+    // "Or" only joins after a slash, as in "and/or".
+    is_joining_or =
+      piece.equals_no_case_ascii("or") and item.joint.ends_with("/") and item.is_blank()
+    if joiner(piece) is none and not is_joining_or {
       item.words.add(piece)
     } else if item.is_blank() {
       item = Item { joint: item.joint + item.words + piece }
