@@ -31,6 +31,7 @@ test "a home language is queried if nobody else has it, under any name" {
   expect queried(speaking([(40, "Dutch, Welsh"), (9, "Vlaams")])) == ["Welsh"]
   expect queried(speaking([(40, "Dutch, Wakhi, Shina"), (9, "wakhi")])) == ["Dutch", "Shina"]
   expect queried(speaking([(40, "Dutch, Flemish"), (9, "Welsh")])) == ["Dutch"]
+  expect queried(speaking([(40, "Sgaw Karen"), (9, "Karen (Sgaw)")])).is_empty()
 }
 
 test "a name in a list is shared even if nothing in that list is known" {

@@ -34,6 +34,7 @@ test "unidentified names are told apart by their meanings or their spelling" {
   expect counts(ana_learned(["Chinese", "中文"])) == (0, 1)
   expect counts(ana_learned(["Swiss", "Scottish"])) == (0, 2)  // Both have the code 1.
   expect counts(ana_learned(["Burushaski", "burushaski ", "Wakhi"])) == (0, 2)
+  expect counts(ana_learned(["Sgaw Karen", "Karen (Sgaw)"])) == (0, 1)
   expect counts(ana_learned(["?, !", "🤟 & 👋"])) == (0, 2)
 }
 
