@@ -127,6 +127,14 @@ pub fn is_unshared(mention: Mention, home: Household, all: [Mention]) -> Bool {
   // A language is never queried while another resident is put down as speaking it at home.
   claim if all.any(other => also_speaks(other, mention)) { not result }
 
+  // Nor is a name with no code, while another resident gives it there in any spelling that matches.
+  claim every other in all {
+    if is_housemates(other, mention)
+        and mentions.are_uncoded_twins(mention.reading, other.reading) {
+      not result
+    }
+  }
+
   // Once the others have answered, it's queried unless one of their names could be that language.
   spec is_due = mention.answer.question == :home and is_ready(home, mention.answer.resident)
   claim if result { is_due }

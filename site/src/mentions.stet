@@ -100,6 +100,11 @@ pub spec fn Reading.is_coded_as(self, language: Code) -> Bool {
   @coding.outcome is :identified | :clarified and @coding.code == language
 }
 
+// Neither has a code, and if the classification listed one, it would find the other.
+pub spec fn are_uncoded_twins(a: Reading, b: Reading) -> Bool {
+  a.coding.code is none and b.coding.code is none and Spelling(a.name).matches(Spelling(b.name))
+}
+
 pub fn Reading.subject(self) -> Subject {
   claim every code: Code { (result == :language(code)) == @is_coded_as(code) }
 
@@ -193,6 +198,12 @@ pub fn distinct(all: [Mention]) -> List<Mention> {
   claim every later in 0..result.size {
     every earlier in 0..later {
       result[earlier].reading.subject() != result[later].reading.subject()
+    }
+  }
+
+  claim every later in 0..result.size {
+    every earlier in 0..later {
+      not are_uncoded_twins(result[earlier].reading, result[later].reading)
     }
   }
 
