@@ -115,7 +115,7 @@ pub fn is_confirmed(mention: Mention, all: [Mention]) -> Bool {
   all.any(other => {
     other.note.is_confirmed
       and other.answer.resident == mention.answer.resident
-      and other.reading.subject() == mention.reading.subject()
+      and other.reading.is_same_as(mention.reading)
   })
 }
 
@@ -186,8 +186,7 @@ spec fn could_be(reading: Reading, language: Code) -> Bool {
 }
 
 spec fn overlaps(a: Reading, b: Reading) -> Bool {
-  a.subject() == b.subject()
-    or any language: Code { could_be(a, language) and could_be(b, language) }
+  a.is_same_as(b) or any language: Code { could_be(a, language) and could_be(b, language) }
 }
 
 spec fn also_speaks(other: Mention, mention: Mention) -> Bool {
@@ -204,7 +203,7 @@ fn could_be_same(a: Reading, b: Reading) -> Bool {
   claim result == overlaps(a, b)
 
   possible = possible_languages(b)
-  a.subject() == b.subject() or possible_languages(a).any(code => possible.has(code))
+  a.is_same_as(b) or possible_languages(a).any(code => possible.has(code))
 }
 
 fn possible_languages(reading: Reading) -> List<Code> {

@@ -7,13 +7,17 @@ import ./lexicon { Basis, Lexicon }
 import ./spelling { Spelling }
 
 // What's made of one name. `label` is that of its code.
-pub data Reading { name: Text, basis: Basis?, coding: Coding, label: Text }
+pub type Reading {
+  pub readonly name: Text,
+  spelling: Spelling,
+  pub readonly basis: Basis?,
+  pub readonly coding: Coding,
+  pub readonly label: Text,
+}
+  claim @spelling == Spelling(@name)
 
 // A name in someone's answer.
 pub data Mention { answer: Answer, reading: Reading, note: Note }
-
-// Two names that have the same subject are counted as one.
-pub type Subject = language(Code) | one_of(group: Code, ids: List<Text>) | unknown(Text)
 
 // A name could mean a language that lists it, and any language in a group that does.
 pub spec fn could_mean(names: Lexicon, name: Str, entry: Entry) -> Bool {
@@ -78,7 +82,7 @@ pub fn read_name(names: Lexicon, name: Str, note: Note = Note {}) -> Reading {
   proof has_same_meanings(names, name, named)
   coded = coding.code_name(names.known, named, note.reply)
   label = coded.code.map(code => names.known.label_at(code)) else "Not coded"
-  Reading { name, basis: found?.basis, coding: coded, label }
+  Reading { name, spelling: Spelling(name), basis: found?.basis, coding: coded, label }
 }
 
 // Ties the meanings of a written name to those of the entries that were found for it.
@@ -105,16 +109,22 @@ pub spec fn are_uncoded_twins(a: Reading, b: Reading) -> Bool {
   a.coding.code is none and b.coding.code is none and Spelling(a.name).matches(Spelling(b.name))
 }
 
-pub fn Reading.subject(self) -> Subject {
-  claim every code: Code { (result == :language(code)) == @is_coded_as(code) }
-
-  if @coding.code is some(code) {
-    if @coding.is_language() { return :language(code) }
-    return :one_of(code, @coding.meanings.map(entry => entry.id))
+// Whether two names are counted as one.
+pub fn Reading.is_same_as(self, other: Reading) -> Bool {
+  claim if identical(self, other) or are_uncoded_twins(self, other) { result }
+  claim every code: Code {
+    if @is_coded_as(code) or other.is_coded_as(code) {
+      result == (@is_coded_as(code) and other.is_coded_as(code))
+    }
   }
 
-  letters = Spelling(@name).letters
-  :unknown(if letters.is_empty() { @name } else { letters })
+  if @coding.code != other.coding.code { return false }
+  if @coding.code is none {
+    return @name == other.name or @spelling.matches(other.spelling)
+  }
+
+  if @coding.is_language() != other.coding.is_language() { return false }
+  @coding.is_language() or @coding.meanings == other.coding.meanings
 }
 
 // An answer is left out if its question is no longer asked, as when an age has been corrected.
@@ -188,16 +198,16 @@ pub fn of_resident(all: [Mention], resident: Int) -> List<Mention> {
   all.filter(mention => mention.answer.resident == resident)
 }
 
-// Keeps the first mention of each subject.
+// Leaves out each mention that's the same as one that it has kept.
 pub fn distinct(all: [Mention]) -> List<Mention> {
   claim every mention in result { all.has(mention) }
   claim every mention in all {
-    result.any(other => other.reading.subject() == mention.reading.subject())
+    result.any(other => other.reading.is_same_as(mention.reading))
   }
 
   claim every later in 0..result.size {
     every earlier in 0..later {
-      result[earlier].reading.subject() != result[later].reading.subject()
+      not result[earlier].reading.is_same_as(result[later].reading)
     }
   }
 
@@ -209,8 +219,7 @@ pub fn distinct(all: [Mention]) -> List<Mention> {
 
   var kept = List<Mention>()
   for mention in all {
-    subject = mention.reading.subject()
-    if not kept.any(other => other.reading.subject() == subject) { kept.push(mention) }
+    if not kept.any(other => other.reading.is_same_as(mention.reading)) { kept.push(mention) }
   }
 
   kept
@@ -251,13 +260,13 @@ pub fn repeated(all: [Mention], position: Int) -> Mention? {
   all[..position].first_where(other => {
     other.answer.resident == mention.answer.resident
       and other.answer.question == mention.answer.question
-      and other.reading.subject() == mention.reading.subject()
+      and other.reading.is_same_as(mention.reading)
   })
 }
 
 pub spec fn says_the_same(a: Mention, b: Mention) -> Bool {
-  (a.answer.resident, a.answer.question, a.reading.subject())
-    == (b.answer.resident, b.answer.question, b.reading.subject())
+  (a.answer.resident, a.answer.question) == (b.answer.resident, b.answer.question)
+    and a.reading.is_same_as(b.reading)
 }
 
 // Says how a mention came by its code, for a person to read.
@@ -287,10 +296,9 @@ pub fn remarks(all: [Mention], position: Int) -> List<Text> {
 // Their own wording comes first.
 pub fn reusable(all: [Mention], resident: Int, question: Question) -> List<Mention> {
   own = of_resident(all, resident)
-  given = own
-    .filter(mention => mention.answer.question == question)
-    .map(mention => mention.reading.subject())
+  given = own.filter(mention => mention.answer.question == question)
   distinct(own + all).filter(mention => {
-    mention.reading.coding.outcome != :asking and not given.has(mention.reading.subject())
+    mention.reading.coding.outcome != :asking
+      and not given.any(other => other.reading.is_same_as(mention.reading))
   })
 }

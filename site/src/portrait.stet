@@ -30,7 +30,7 @@ pub fn Portrait.new(residents: [Resident], all: [Mention]) -> Portrait {
 
 // Files a name under its language, and returns that language's position.
 fn Portrait.place(edit self, reading: Reading) -> Int {
-  at = @languages.find_where(it => it.reading.subject() == reading.subject()) else @languages.size
+  at = @languages.find_where(it => it.reading.is_same_as(reading)) else @languages.size
   if at == @languages.size { @languages.push(Language { reading, names: [] }) }
   if not @languages[at].names.has(reading.name) { @languages[at].names.push(reading.name) }
   at
