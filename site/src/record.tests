@@ -90,3 +90,11 @@ test "a spreadsheet won't take the code 1.10 for 1.1" {
   expect csv.decode<Line>(record_of(home).csv_text(), ',')[..2].map(line => line.code)
     == ["'1.10", "'1.1.1"]
 }
+
+test "a guess that leads to a group's code is marked as a guess" {
+  var home = Household()
+  home.apply(:add_resident("Ana", 40))
+  home.write_with_reply(1, :first, "Chin", :unsure)
+  line = record_of(home).lines[0]
+  expect line.label == "Chinese languages" and line.remarks == "near spelling · group only"
+}
