@@ -271,6 +271,18 @@ pub spec fn says_the_same(a: Mention, b: Mention) -> Bool {
 
 // Says how a mention came by its code, for a person to read.
 pub fn remarks(all: [Mention], position: Int) -> List<Text> {
+  require 0 <= position < all.size
+
+  // A code that rests on a guess always says so, unless the respondent has chosen the language.
+  spec own = all[position].reading
+  claim if own.coding.code is not none and own.coding.outcome != :clarified {
+    match own.basis {
+      some(:near) => result.has("near spelling")
+      some(:combined) => result.has("two names together")
+      else => true
+    }
+  }
+
   mention = all[position]
   var said = List<Text>()
   match mention.reading.coding.outcome {
