@@ -285,10 +285,12 @@ pub fn remarks(all: [Mention], position: Int) -> List<Text> {
 
   mention = all[position]
   var said = List<Text>()
+  if mention.reading.basis is some(basis) and is_worth_saying(basis, mention.reading.coding) {
+    said.push(basis.label)
+  }
+
   match mention.reading.coding.outcome {
-    :identified => if mention.reading.basis is some(basis) and basis != :standard {
-      said.push(basis.label)
-    }
+    :identified => {}
     :clarified => said.push("clarified")
     :asking => said.push("not yet clarified")
     :broad => said.push("group only")
@@ -302,6 +304,14 @@ pub fn remarks(all: [Mention], position: Int) -> List<Text> {
 
   if mention.note.is_confirmed { said.push("confirmed") }
   said
+}
+
+fn is_worth_saying(basis: Basis, coded: Coding) -> Bool {
+  match basis {
+    :standard => false
+    :other | :local | :dialect => coded.outcome == :identified
+    :near | :combined => coded.code is not none and coded.outcome != :clarified
+  }
 }
 
 // Returns what the household has already named, other than what this person has for this question.
