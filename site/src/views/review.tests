@@ -1,5 +1,5 @@
 import test_tabs { css }
-import /site/src/helpers { choose, start_with, write }
+import /site/src/helpers { choose, open_step, start_with, write }
 
 with test_tabs
 
@@ -55,4 +55,16 @@ test "a guessed spelling holds nothing up, but is shown again so that it can be 
     == ["Shina", "4.1.6 Shona", "Not Shona", "Ana · First learned"]
   tab.click("Not Shona")
   expect tab.texts(css(".guess .coded")) == ["Not coded"]
+}
+
+test "someone who's left in the form is an open question, until they're added" {
+  tab = start_with([("Cy", 0)])
+  tab.click("Back")
+  tab.type("Name", "Di")
+  tab.type("Age", "1")
+  open_step(tab, "Final check")
+  expect tab.is_visible("1 question left to answer.") and not tab.is_visible("Thank you")
+  tab.click("Go to who lives here")
+  tab.click("That's everyone")
+  expect tab.is_visible("Thank you") and tab.is_visible("2 people")
 }
