@@ -68,3 +68,16 @@ test "someone who's left in the form is an open question, until they're added" {
   tab.click("That's everyone")
   expect tab.is_visible("Thank you") and tab.is_visible("2 people")
 }
+
+test "no way out of a half-filled form leads to a finished record" {
+  tab = start_with([("Cy", 0)])
+  tab.click("Back")
+  (name, age) = each(("Di", "30"), ("Di", ""), ("", "30"), ("Di", "old"), (" ", ""))
+  tab.type("Name", name)
+  tab.type("Age", age)
+  tab.click(
+    css(".step strong, [role=tab]", text: each("Final check", "Coded record", "Classification"))
+  )
+  tab.click("Coded record")
+  expect tab.count(css(".provisional")) == if (name + age).is_blank() { 0 } else { 1 }
+}
