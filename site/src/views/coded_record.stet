@@ -6,6 +6,7 @@ import /site/src/navigation
 import /site/src/record { Line, Record }
 import /site/src/saved
 import ./household_buttons { ExampleButton }
+import ./review
 import ./threads { Threads }
 import ./wording { Words }
 
@@ -31,7 +32,7 @@ pub view CodedRecord() {
   }
 
   <div class="sheets">
-    if saved.open_count > 0 { <Provisional/> }
+    if review.open_count > 0 { <Provisional/> }
     <Threads/>
     <section class="sheet">
       <header class="row">
@@ -54,7 +55,7 @@ pub view CodedRecord() {
 view Provisional() {
   <p class="alert warning provisional">
     <span>
-      "This record is provisional, with {saved.open_count.with_noun("question", "questions")} left to answer."
+      "This record is provisional, with {review.open_count.with_noun("question", "questions")} left to answer."
     </span>
     <button class="link" on.click={navigation.go_to(:review)}>"Go to the final check"</button>
   </p>

@@ -10,6 +10,7 @@ import ./resident_form { DetailFields, Details, Problem }
 
 // This is outside the view, so that a half-filled form is still there after a look elsewhere.
 var newcomer = Details {}
+pub live has_newcomer = not @newcomer.is_blank()
 
 // Returns false if the form has a mistake.
 fn add_newcomer() -> Bool {
@@ -21,7 +22,7 @@ fn add_newcomer() -> Bool {
 
 // Someone whose details are still in the form is added first.
 fn go_on() {
-  if (saved.home.residents.is_empty() or not @newcomer.is_blank()) and not add_newcomer() { return }
+  if (saved.home.residents.is_empty() or @has_newcomer) and not add_newcomer() { return }
   @newcomer = Details {}
   if navigation.step_after(1) is some(next) { navigation.go_to(next) }
 }

@@ -5,24 +5,28 @@ import /site/src/household { Resident }
 import /site/src/navigation
 import /site/src/saved
 import ./prompts { Prompt, SecondThoughts }
+import ./residents
 import ./step_footer { StepFooter }
 import ./wording { Coded, Words }
+
+pub live open_count = saved.open_count + if residents.has_newcomer { 1 } else { 0 }
 
 pub view Review() {
   <section class="sheet" tabindex="-1">
     <hgroup>
       <h2 id="step-title" tabindex="-1">"Final check"</h2>
       <p role="status">
-        if saved.open_count == 0 {
+        if @open_count == 0 {
           "There's nothing left to answer."
         } else {
-          "{saved.open_count.with_noun("question", "questions")} left to answer."
+          "{@open_count.with_noun("question", "questions")} left to answer."
         }
       </p>
     </hgroup>
+    if residents.has_newcomer { <Newcomer/> }
     for resident in saved.home.residents { <OpenChecks resident={resident}/> }
     <Guesses/>
-    if saved.open_count == 0 {
+    if @open_count == 0 {
       <div class="thanks">
         <Icon name={icons.circle_check}/>
         <h3>"Thank you"</h3>
@@ -30,6 +34,18 @@ pub view Review() {
       </div>
     }
     <StepFooter/>
+  </section>
+}
+
+view Newcomer() {
+  <section class="open-checks">
+    <header class="row">
+      <h3>"Who lives here"</h3>
+      <button class="link end" on.click={navigation.go_to(:residents)}>
+        "Go to who lives here"
+      </button>
+    </header>
+    <p>"Someone's details are still in the form. Add them, or clear it."</p>
   </section>
 }
 
