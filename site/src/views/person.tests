@@ -112,3 +112,10 @@ test "a double click removes one answer, and not the one below it too" {
   expect tab.texts(css(".written")) == ["Greek"]
   expect tab.bounding_box("Remove Greek from First learned").overlaps(clicked)
 }
+
+test "the browser asks before an answer that's typed but not added is lost" {
+  tab = start_with([("Ana", 40)])
+  tab.type("First learned", "Welsh")
+  tab.reload()
+  expect tab.browser_messages() == ["Leave site?"]
+}
