@@ -37,3 +37,21 @@ test "a damaged classification is reported, and the answers are coded by the sta
   expect tab.has_text(css(".alert.danger"), "couldn't be read")
   expect tab.texts(css(".total")) == ["4 languages, 2 names not identified"]
 }
+
+test "the browser asks before leaving just while a field of the form has something to lose" {
+  tab = start_with([("Ana", 40)])
+  field = each("First learned", "Spoken at home", "Used at work", "Name", "Age")
+  if field is "Name" | "Age" { tab.click("Back") }
+  words = each("7", " ")
+  tab.type(field, words)
+  tab.reload()
+  expect tab.browser_messages().size == if words.is_blank() { 0 } else { 1 }
+}
+
+test "the browser doesn't ask once an answer has been added" {
+  tab = start_with([("Ana", 40)])
+  tab.type("First learned", "Welsh")
+  tab.click(each("Add to First learned", "Next: Final check", "Coded record"))
+  tab.reload()
+  expect tab.browser_messages().is_empty()
+}
