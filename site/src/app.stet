@@ -1,4 +1,5 @@
 import icons { Icon }
+import router
 import site
 import widgets/dialog
 import widgets/tabs
@@ -7,8 +8,16 @@ import ./saved
 import ./views/coded_record { CodedRecord }
 import ./views/editor { Editor }
 import ./views/questionnaire { Questionnaire }
+import ./views/residents
 
 const config = site.Config { base: "./" }
+
+// What's typed isn't saved until it's added.
+task ask_before_losing_typing {
+  run while navigation.has_drafts or residents.has_newcomer
+
+  await router.ask_before_leaving("Leave without adding what you've typed?")
+}
 
 view Page() {
   <header id="top" class="masthead">

@@ -15,6 +15,7 @@ pub var section = Section.questionnaire
 var wanted = Step.residents
 var drafts = Map<(Int, Question), Text>()
 
+pub live has_drafts = @drafts.any((_, words) => not words.is_blank())
 pub live steps = steps_for(saved.home.residents)
 
 // Another tab may remove the person whose step this is.

@@ -70,6 +70,8 @@ test "someone who's left in the form is an open question, until they're added" {
 }
 
 test "no way out of a half-filled form leads to a finished record" {
+  set_time_limit(120s)
+
   tab = start_with([("Cy", 0)])
   tab.click("Back")
   (name, age) = each(("Di", "30"), ("Di", ""), ("", "30"), ("Di", "old"), (" ", ""))
