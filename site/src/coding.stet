@@ -91,6 +91,12 @@ pub fn code_name(known: Classification, named: [Entry], reply: Reply?) -> Coding
   claim if result.outcome == :asking { is_ambiguous }
   claim if is_ambiguous and reply is none { result.outcome == :asking }
 
+  // A name whose meanings have all been turned down has no code, and isn't asked about again.
+  claim if reply is some(:none_of(ids))
+      and every entry in known.entries { not could_mean(named, entry) or ids.has(entry.id) } {
+    result.code is none and result.outcome is :rejected | :unlisted
+  }
+
   // The respondent's choice stands for as long as the classification has that language.
   claim every entry in known.entries {
     if reply == some(:means(entry.id)) and not entry.is_group {

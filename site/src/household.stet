@@ -71,6 +71,13 @@ pub fn Household.resident(self, id: Int) -> Resident? {
 }
 
 pub fn Household.has_answered(self, resident: Resident, question: Question) -> Bool {
+  // Only the question on work can be answered without writing something in.
+  spec is_written = any answer in @answers {
+    answer.resident == resident.id and answer.question == question
+  }
+
+  claim if question == :work and resident.has_no_work { result } else { result == is_written }
+
   (question == :work and resident.has_no_work)
     or @answers.any(answer => answer.resident == resident.id and answer.question == question)
 }
@@ -99,6 +106,13 @@ pub fn Household.apply(edit self, change: Change) {
     takes_away(change, before) or any after in @answers { is_same_wording(before, after) }
   }
 
+  // What's taken away is gone.
+  claim every before in old @answers {
+    if takes_away(change, before) {
+      every after in @answers { after.id != before.id }
+    }
+  }
+
   // Nothing else puts words in the respondent's mouth, and a reply reaches only the answer and the
   // name that it was given for.
   claim change is :write(_, _, _) or every after in @answers {
@@ -110,6 +124,15 @@ pub fn Household.apply(edit self, change: Change) {
       if after.id == before.id {
         every name: Text { after.notes.get(name) == note_after(change, before, name) }
       }
+    }
+  }
+
+  // A resident is added with the name and age that were given, and nothing else adds one.
+  claim match change {
+    :add_resident(name, age) =>
+      @residents == old @residents + [Resident { id: old @next_id, name, age }]
+    else => every after in @residents {
+      any before in old @residents { before.id == after.id }
     }
   }
 

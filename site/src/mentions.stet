@@ -15,6 +15,7 @@ pub type Reading {
   pub readonly label: Text,
 }
   claim @spelling == Spelling(@name)
+  claim if @coding.is_language() { @coding.code is not none }
 
 // A name in someone's answer.
 pub data Mention { answer: Answer, reading: Reading, note: Note }
@@ -247,6 +248,8 @@ pub fn languages(all: [Mention]) -> List<Code> {
 
 // Counts the different names that haven't been tied to one language.
 pub fn count_unidentified(all: [Mention]) -> Int {
+  claim (result == 0) == every mention in all { mention.reading.coding.is_language() }
+
   distinct(all).count(mention => not mention.reading.coding.is_language())
 }
 
