@@ -32,13 +32,15 @@ It's proved that a household stores the words that it's given, and that no later
 drops them unless it removes that answer, its resident or the whole household. The way from the field
 to the household, and on to storage, the screen and the downloads, is only tested. The JSON file is
 exact. The CSV file puts a `'` before a cell that a spreadsheet would run or convert, such as `=1+1`
-or the code 1.10.
+or the code 1.10, and before such a sign straight after a comma or a semicolon, as in `Hindi,'-Urdu`.
 
 **A name finds every entry that lists it.**
 It's proved that a name finds just the entries that have it as a label, another name, a local name or
 a dialect. If there are none, whatever it finds is marked as a guess, and is all the entries that are
-one slip away, or all that its two words have in common. Which spellings count as the same or as one
-slip apart, and when and where a list is split, are only tested.
+one slip away, or all that two names in it have in common. Names that are the same once case, accents
+and punctuation are taken out find the same entries. Taking those out, what counts as one slip, and
+when and where a list is split, are only tested. A name with no letters or digits matches nothing,
+even if it's listed.
 
 **A language's name that has just one meaning is identified, and counted.**
 It's proved that such a name gets that language's code with no follow-up, and is in the person's
@@ -49,7 +51,7 @@ it's clarified.**
 It's proved that until there's a reply such a name has a follow-up that offers all its meanings, and
 the code of the smallest group that holds the entries it was found under. It never gets a language's
 code unless the respondent chose a language, their choice stands while that language is listed, and
-no other name gets a follow-up.
+no other name gets a follow-up. If they turn down all its meanings, it has no code.
 
 **A reply reaches only the name and the answer that it was given for.**
 It's proved that saving a reply changes no other, and that each name is coded with its own. That a
@@ -58,8 +60,8 @@ button saves the reply for the name beside it is only tested.
 **Two names for the same language count once for a person.**
 It's proved that a person's total has each language that's identified in their answers exactly once,
 and nothing from anyone else's. The number of names that aren't identified is proved to come from
-their answers alone, but its value is only tested. So are the marks on repeats in the whole record,
-and that no two codes are written alike.
+their answers alone, and to be 0 just when there are none. Otherwise its value is only tested. So are
+the marks on repeats in the whole record, and that no two codes are written alike.
 
 **The record has every answer, under the right person, beside its own code.**
 It's proved that each name in an answer to a question that's asked has a line, with its person, the
@@ -74,8 +76,9 @@ their step is only tested.
 **A home language that nobody else shares is queried.**
 It's proved that the query is among a person's open questions exactly when it should be: they live
 with someone aged 2 or more, all such people have answered, none of their home languages is or could
-be the same, and the name has no open follow-up, isn't confirmed and isn't a repeat. Telling whether
-two names that aren't identified are the same name is only tested.
+be the same, and the name has no open follow-up, isn't confirmed and isn't a repeat. Two names with no
+code are proved to be shared if their spellings match. The rest of telling whether two names that
+aren't identified are the same is only tested.
 
 **Editing an entry leaves the others as they were.**
 It's proved that adding, renaming or moving an entry, or editing its names, changes just that, and
@@ -95,15 +98,39 @@ counting and sharing. promises.tests compares the native build with it on genera
 the page's JavaScript on those and on every pair of 15 kinds of answer. test/built_page.mjs fills in
 one household on the built site, in Chromium.
 
+## Questions for the owner
+
+The first two can put someone down under the wrong language, so settle them before a real trial.
+
+1. **Should a near spelling be counted before the respondent confirms it?** Today it is, so
+   "Portugese" needs no follow-up. But Sorbian is then counted as Serbian, Creek as Cree and Masai as
+   Arabic, as happens to about 30 of ISO 639-3's 7,000 living languages. Asking "Did you mean…?" would
+   stop that, but the brief allows a follow-up only for a name that could mean several languages.
+2. **Should the respondent confirm how a list was read?** Today each item is read by itself. So "Irish
+   and British Sign Language" counts spoken Irish, and "German, Pennsylvania" counts German, and
+   neither is marked as a guess.
+3. **Is "Wakhi and Burushaski" one name or two?** With no comma and nothing that's recognized, it's
+   one, for the sake of names such as "Turks and Caicos Creole". So a housemate's "Wakhi" is queried.
+   The alternative is always to split.
+4. **Should a group's name mean its only language?** Today it keeps the group's code and isn't
+   counted. With Sorani removed, "Kurdish" isn't taken for Kurmanji. A name that the language has too,
+   as "Basque" does in "Basque languages", is identified, and so is "Hindustani" once Urdu is removed.
+5. **Should someone who lives alone, or only with infants, be queried?** Nobody shares their home
+   languages, but today they aren't asked.
+6. **Is the browser's ordinary storage enough?** A browser that's killed can lose its last minute of
+   saves, and of two tabs that save in the same instant, one can lose its change. Stet has sturdier
+   storage, but what's already saved would have to be moved there.
+
 ## What the brief left open
 
-- **For the owner to confirm:** a name that's listed only for a group keeps the group's code and isn't
-  counted, even if the group has just one language. With Sorani removed, "Kurdish" isn't taken for
-  Kurmanji. A name that the language has too, as "Basque" does in "Basque languages", is identified.
 - An infant is under 2. Work is asked about from 15, and "hasn't worked" is an answer. If a corrected
   age skips a question, its answers are kept but left out of the record.
-- Case, accents, punctuation and word order don't matter. Two one-word names together, such as
-  "Afghan Farsi", mean what they have in common. A list is split into its names.
+- Case, accents, punctuation and word order don't matter. Two names together, such as
+  "Afghan Farsi", mean what they have in common.
+- A list is split into its names. If the classification has a name such as "Hindi/Urdu", that stays
+  whole inside a list, while "Hindi, Urdu" is still two names.
+- Moving on adds an answer that has been typed. A resident who's left in the form is an open question.
+  The browser asks before a reload loses either, though a phone's may not.
 - A name of five letters or more may have one slip, though not in its first letter. That can be a
   wrong guess at an unlisted language, so it's marked in the record, and can be turned down beside
   the answer or in the final check.
@@ -113,8 +140,7 @@ one household on the built site, in Chromium.
 - A name that's ambiguous or unlisted is counted apart, as "not identified", since it may be another
   name for a language that's already counted.
 - The query on a home language waits until everyone has answered, and isn't raised while someone
-  else's ambiguous name could be the same language. Someone who lives alone, or only with infants,
-  isn't queried.
+  else's ambiguous name could be the same language.
 - Editing the classification can change codes, so download the codebook along with a record.
 
 ## The code
@@ -130,5 +156,6 @@ icons. It leaves these:
 - Combobox and MultiSelect, for the respondent's answers. Suggestions would steer people to the
   classification's wording, and MultiSelect cuts what's typed at commas.
 - The tree's dragging. An entry's place is its code, so a drop between two rows would renumber others.
+- Autosave's drafts. They belong to a form that edits a draft, and here moving on adds what's typed.
 - Toasts and tooltips. Each change shows where it's made, and a follow-up has to stay until it's
   answered.
