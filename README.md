@@ -89,7 +89,8 @@ addition or move is accepted is only tested.
 **What's saved is checked each time that it's loaded.**
 No two people, answers or entries share an id, no two entries share a code, each answer has its
 resident, and nothing is filed under a language. It's proved that the page's own changes keep this
-true. Saved data that breaks it is reported, and that part starts afresh.
+true. Saved data that breaks it is reported, and that part starts afresh. Other damage by hand
+isn't caught: a group with an empty code loads, and the editor can't draw its tree.
 
 **The browser gives the same answers.**
 This is only tested, and it can't be taken for granted: in Stet 56's JavaScript,

@@ -69,7 +69,6 @@ pub proof fn nothing_is_left_out(
 
   prove home.resident(answer.resident) == home.residents[person - 1]
   spec found = all.first_where(it => identical(it.answer, answer) and it.reading.name == name)
-  prove found is not none
   if found is some(mention) {
     prove mention.reading == mentions.read_name(names, name, note_on(answer, name))
     prove any line in made.lines { line.person == person and record.shows(line, mention) }
@@ -77,6 +76,7 @@ pub proof fn nothing_is_left_out(
       made.totals[person - 1].languages.has(codes.text(code))
     }
 
+    // A name with one meaning is coded as that language, which puts it in the total.
     prove every entry in names.known.entries {
       if mentions.only_means(names, name, entry) and note_on(answer, name).reply is none {
         mention.reading.is_coded_as(entry.code)

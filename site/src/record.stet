@@ -68,6 +68,7 @@ pub fn Record.new(home: Household, all: [Mention]) -> Record {
 
   var totals = List<Total>(), made = List<Line>()
   for index, resident in home.residents {
+    // Each person so far has just the lines that are due, and a later one adds none to theirs.
     invariant every done in 0..index {
       every question: Question {
         count_lines(made, done + 1, question) == lines_due(home.residents[done], question, all)
