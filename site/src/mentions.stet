@@ -82,6 +82,10 @@ pub fn read_name(names: Lexicon, name: Str, note: Note = Note {}) -> Reading {
   named = found?.entries else []
   proof has_same_meanings(names, name, named)
   coded = coding.code_name(names.known, named, note.reply)
+
+  // An ambiguous name has several meanings to code from, so it isn't identified.
+  prove if is_ambiguous(names, name) { coded.meanings.size > 1 and coded.outcome != :identified }
+
   label = coded.code.map(code => names.known.label_at(code)) else "Not coded"
   Reading { name, spelling: Spelling(name), basis: found?.basis, coding: coded, label }
 }
