@@ -98,3 +98,12 @@ test "a guess that leads to a group's code is marked as a guess" {
   line = record_of(home).lines[0]
   expect line.label == "Chinese languages" and line.remarks == "near spelling · group only"
 }
+
+test "a language that we don't list isn't counted as one that's spelled nearly the same" {
+  var home = Household()
+  home.apply(:add_resident("Ana", 40))
+  home.apply(:write(1, :first, each("Sorbian", "Masai")))
+  made = record_of(home)
+  expect made.totals[0].languages.is_empty() and made.totals[0].unidentified_names == 1
+  expect made.lines[0].code == "" and made.lines[0].status == "asking"
+}
