@@ -39,12 +39,14 @@ spec fn leaves_open(reply: Reply?, entry: Entry) -> Bool {
   }
 }
 
+pub spec fn is_choice(known: Classification, reply: Reply?) -> Bool {
+  any entry in known.entries { not entry.is_group and reply == some(:means(entry.id)) }
+}
+
 // `named` has the entries that the name is listed for.
 pub fn code_name(known: Classification, named: [Entry], reply: Reply?) -> Coding {
   spec is_ambiguous = known.entries.count(entry => could_mean(named, entry)) > 1
-  spec is_clarified = any entry in known.entries {
-    not entry.is_group and reply == some(:means(entry.id))
-  }
+  spec is_clarified = is_choice(known, reply)
 
   claim result.meanings == known.entries.filter(entry => could_mean(named, entry))
 

@@ -20,6 +20,10 @@ pub type Reading {
 // A name in someone's answer.
 pub data Mention { answer: Answer, reading: Reading, note: Note }
 
+pub spec fn is_listed(names: Lexicon, name: Str) -> Bool {
+  any entry in names.known.entries { lexicon.lists(entry, name) }
+}
+
 // A name could mean a language that lists it, and any language in a group that does.
 pub spec fn could_mean(names: Lexicon, name: Str, entry: Entry) -> Bool {
   not entry.is_group and any holder in names.known.entries {
@@ -68,6 +72,11 @@ pub fn read_name(names: Lexicon, name: Str, note: Note = Note {}) -> Reading {
     if note.reply == some(:means(entry.id)) and not entry.is_group {
       result.coding.outcome == :clarified and result.coding.code == entry.code
     }
+  }
+
+  // Unless the respondent chose it, a code rests on a name that's listed, or on two together.
+  claim if result.coding.code is not none and not coding.is_choice(names.known, note.reply) {
+    is_listed(names, name) or result.basis is some(:combined)
   }
 
   // A guess, such as a near spelling, is coded by the same rules from all that it was taken for.
