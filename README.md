@@ -14,8 +14,9 @@ server, and what you enter stays in your browser. It's written in Stet, whose pa
 Press **Try an example household** for a quick look, or fill in your own.
 
 - **Questionnaire.** List who lives here, and write in the languages that each first learned, speaks
-  at home and uses at work. "Castellano", "廣東話", "Flemish", "Portugese" and "Urdu and English" are all
-  understood. "Chinese" or "Gaelic" gets a follow-up. A final check gathers whatever is still open.
+  at home and uses at work. "Castellano", "廣東話", "Flemish" and "Urdu and English" are all
+  understood. "Chinese", "Gaelic" or "Portugese" gets a follow-up. A final check gathers whatever is
+  still open.
 - **Coded record.** See who speaks what, with each code beside the original words, and download it
   as JSON or CSV.
 - **Classification.** Add, rename or remove languages and groups, move a language, and edit their
@@ -51,7 +52,14 @@ it's clarified.**
 It's proved that until there's a reply such a name has a follow-up that offers all its meanings, and
 the code of the smallest group that holds the entries it was found under. It never gets a language's
 code unless the respondent chose a language, their choice stands while that language is listed, and
-no other name gets a follow-up. If they turn down all its meanings, it has no code.
+no other listed name gets a follow-up. If they turn down all its meanings, it has no code.
+
+**Nobody is counted on the strength of a near spelling.**
+"Sorbian" is one slip from Serbian, but it's a language that we don't list. So a near spelling gets
+a follow-up, "Did you mean…?", which offers each language that it's near, or that's in a group it's
+near. With none to offer, it's just uncoded. It's proved that it has that follow-up until there's a
+reply, and no code, not even a group's, until a language is chosen. In the query on home languages it
+could be any that are offered, until they're turned down.
 
 **A reply reaches only the name and the answer that it was given for.**
 It's proved that saving a reply changes no other, and that each name is coded with its own. That a
@@ -101,12 +109,6 @@ one household on the built site, in Chromium.
 
 ## Questions for the owner
 
-The first two can put someone down under the wrong language, so settle them before a real trial.
-
-1. **Should a near spelling be counted before the respondent confirms it?** Today it is, so
-   "Portugese" needs no follow-up. But Sorbian is then counted as Serbian, Creek as Cree and Masai as
-   Arabic, as happens to about 30 of ISO 639-3's 7,000 living languages. Asking "Did you mean…?" would
-   stop that, but the brief allows a follow-up only for a name that could mean several languages.
 2. **Should the respondent confirm how a list was read?** Today each item is read by itself. So "Irish
    and British Sign Language" counts spoken Irish, and "German, Pennsylvania" counts German, and
    neither is marked as a guess.
@@ -127,14 +129,14 @@ The first two can put someone down under the wrong language, so settle them befo
 - An infant is under 2. Work is asked about from 15, and "hasn't worked" is an answer. If a corrected
   age skips a question, its answers are kept but left out of the record.
 - Case, accents, punctuation and word order don't matter. Two names together, such as
-  "Afghan Farsi", mean what they have in common.
+  "Afghan Farsi", mean what they have in common. That's marked in the record, and can be turned down
+  beside the answer.
 - A list is split into its names. If the classification has a name such as "Hindi/Urdu", that stays
   whole inside a list, while "Hindi, Urdu" is still two names.
 - Moving on adds an answer that has been typed. A resident who's left in the form is an open question.
   The browser asks before a reload loses either, though a phone's may not.
-- A name of five letters or more may have one slip, though not in its first letter. That can be a
-  wrong guess at an unlisted language, so it's marked in the record, and can be turned down beside
-  the answer or in the final check.
+- A name of five letters or more may have one slip, though not in its first letter. After "I'm not
+  sure", such a name has the status `unsure` in the downloads.
 - A name whose meanings share no group, such as "Tonga", has the code 0, for all languages.
 - A follow-up is about one answer, since "Chinese" at home and at work may differ. "I'm not sure"
   keeps the group's code, and "None of these" leaves the name uncoded.

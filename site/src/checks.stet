@@ -182,7 +182,8 @@ spec fn is_housemates(other: Mention, mention: Mention) -> Bool {
 spec fn could_be(reading: Reading, language: Code) -> Bool {
   coded = reading.coding
   if coded.outcome is :identified | :clarified { return coded.code == language }
-  coded.code is not none and any entry in coded.meanings { entry.code == language }
+  coded.outcome is :asking | :broad | :unsure
+    and any entry in coded.meanings { entry.code == language }
 }
 
 spec fn overlaps(a: Reading, b: Reading) -> Bool {
@@ -209,10 +210,10 @@ fn could_be_same(a: Reading, b: Reading) -> Bool {
 fn possible_languages(reading: Reading) -> List<Code> {
   claim every language: Code { result.has(language) == could_be(reading, language) }
 
-  code = reading.coding.code else return []
-  if reading.coding.is_language() {
-    [code]
-  } else {
-    reading.coding.meanings.map(entry => entry.code)
+  coded = reading.coding
+  match coded.outcome {
+    :identified | :clarified => if coded.code is some(code) { [code] } else { [] }
+    :asking | :broad | :unsure => coded.meanings.map(entry => entry.code)
+    :rejected | :unlisted => []
   }
 }

@@ -1,4 +1,5 @@
 import ./codebook { standard }
+import ./coding { Reply }
 import ./household { Age, Note }
 import ./lexicon { Lexicon }
 
@@ -29,9 +30,15 @@ fn queried(home: Household) -> List<Text> {
 
 test "a home language is queried if nobody else has it, under any name" {
   expect queried(speaking([(40, "Dutch, Welsh"), (9, "Vlaams")])) == ["Welsh"]
-  expect queried(speaking([(40, "Dutch, Wakhi, Shina"), (9, "wakhi")])) == ["Dutch", "Shina"]
   expect queried(speaking([(40, "Dutch, Flemish"), (9, "Welsh")])) == ["Dutch"]
   expect queried(speaking([(40, "Sgaw Karen"), (9, "Karen (Sgaw)")])).is_empty()
+}
+
+test "a near spelling that nobody shares is queried once its follow-up is closed" {
+  var home = speaking([(40, "Dutch, Wakhi, Shina"), (9, "wakhi")])
+  expect queried(home) == ["Dutch"]
+  home.apply(:note(2, "Shina", Note { reply: each(Reply.unsure, Reply.none_of(["Shona"])) }))
+  expect queried(home) == ["Dutch", "Shina"]
 }
 
 test "a name in a list is shared even if nothing in that list is known" {
@@ -75,4 +82,17 @@ test "checks come in the order of the questions, with a follow-up before a query
   expect first_persons_checks(speaking([(15, "Gaelic"), (9, "Welsh")]))
     is [:unanswered(:first), :follow_up(_), :unanswered(:work)]
   expect first_persons_checks(speaking([(14, "Welsh")])) == [:unanswered(:first)]
+}
+
+test "a near spelling could be any language that's offered, until they're turned down" {
+  var home = speaking([(40, "Serbian"), (40, "Sorbian")])
+  (reply, expected): (Reply?, List<Text>) = each(
+    (none, []),
+    (some(:unsure), []),
+    (some(:means("Serbian")), []),
+    (some(:none_of(["Serbian"])), ["Serbian", "Sorbian"]),
+  )
+  home.apply(:note(4, "Sorbian", Note { reply }))
+  all = mentions.in_household(home, names)
+  expect all.filter(it => is_unshared(it, home, all)).map(it => it.reading.name) == expected
 }

@@ -13,6 +13,7 @@ pub type Outcome =
   | clarified   // The respondent chose the language.
   | asking      // The name could mean several, and the follow-up is open.
   | broad       // Only its group is known, and there's nothing more to ask.
+  | unsure      // It's a near spelling, and the respondent couldn't say what was meant.
   | rejected    // The respondent meant none of the languages that the name is listed for.
   | unlisted    // The classification doesn't have the name.
 
@@ -124,6 +125,39 @@ pub fn code_name(known: Classification, named: [Entry], reply: Reply?) -> Coding
   is_open = meanings.size > 1 and reply is not some(:unsure)
   group = codes.smallest_group(named.map(entry => entry.code))
   Coding { outcome: if is_open { :asking } else { :broad }, code: group, meanings }
+}
+
+// A near spelling may be a language that isn't listed, so it's asked about even if it's near just
+// one, and no group is known to hold it. `near` has the entries that it's one slip from.
+pub fn code_near(known: Classification, near: [Entry], reply: Reply?) -> Coding {
+  spec offered = known.entries.filter(entry => could_mean(near, entry))
+  claim result.meanings == offered
+
+  // It has the code of the language that the respondent chose, and otherwise none.
+  claim every entry in known.entries {
+    if reply == some(:means(entry.id)) and not entry.is_group {
+      result.outcome == :clarified and result.code == entry.code
+    }
+  }
+
+  claim if not is_choice(known, reply) { result.code is none and not result.is_language() }
+
+  // If there's a language to offer, it has a follow-up until there's a reply.
+  claim if offered.is_empty() { result.outcome != :asking }
+  claim if not offered.is_empty() and reply is none | some(:unsure) {
+    result.outcome == if reply is none { :asking } else { :unsure }
+  }
+
+  claim if reply is some(:none_of(ids)) and offered.all(entry => ids.has(entry.id)) {
+    result.outcome is :rejected | :unlisted
+  }
+
+  if_listed = code_name(known, near, reply)
+  if if_listed.outcome is :clarified | :rejected { return if_listed }
+
+  meanings = if_listed.meanings
+  if meanings.is_empty() { return Coding { outcome: :unlisted, code: none, meanings } }
+  Coding { outcome: if reply is some(:unsure) { :unsure } else { :asking }, code: none, meanings }
 }
 
 fn rules_out(reply: Reply?, meanings: [Entry]) -> Bool {

@@ -10,7 +10,7 @@ pub fn fill_in(edit home: Household) {
   andres = add(edit home, "Andrés", 43)
   write(edit home, andres, :first, ["runa simi", "castellano"])
   write(edit home, andres, :home, ["español, inglés", "runa simi"])
-  write(edit home, andres, :work, ["Englsh"])
+  home.write_with_reply(andres, :work, "Englsh", :means("English"))
 
   lucia = add(edit home, "Lucía", 9)
   write(edit home, lucia, :first, ["Spanish and Cantonese"])

@@ -79,10 +79,15 @@ pub fn read_name(names: Lexicon, name: Str, note: Note = Note {}) -> Reading {
     is_listed(names, name) or result.basis is some(:combined)
   }
 
-  // A guess, such as a near spelling, is coded by the same rules from all that it was taken for.
+  // Any name that's recognized is coded from all the entries that it was taken for.
   claim if names.look_up(name) is some(hit) {
     result.basis == hit.basis
-      and result.coding == coding.code_name(names.known, hit.entries, note.reply)
+      and result.coding
+        == if hit.basis is :near {
+          coding.code_near(names.known, hit.entries, note.reply)
+        } else {
+          coding.code_name(names.known, hit.entries, note.reply)
+        }
   } else {
     result.coding.outcome is :unlisted | :clarified
   }
@@ -90,7 +95,11 @@ pub fn read_name(names: Lexicon, name: Str, note: Note = Note {}) -> Reading {
   found = names.look_up(name)
   named = found?.entries else []
   proof has_same_meanings(names, name, named)
-  coded = coding.code_name(names.known, named, note.reply)
+  coded = if found?.basis is some(:near) {
+    coding.code_near(names.known, named, note.reply)
+  } else {
+    coding.code_name(names.known, named, note.reply)
+  }
 
   // An ambiguous name has several meanings to code from, so it isn't identified.
   prove if is_ambiguous(names, name) { coded.meanings.size > 1 and coded.outcome != :identified }
@@ -106,6 +115,8 @@ proof fn has_same_meanings(names: Lexicon, name: Str, named: [Entry]) {
     all.filter(it => could_mean(names, name, it)) == all.filter(it => coding.could_mean(named, it))
   }
 }
+
+pub fn Reading.is_near_spelling(self) -> Bool { @basis is some(:near) }
 
 pub fn Reading.code_text(self) -> Text {
   claim if @coding.code is some(code) { result == codes.text(code) } else { result == "" }
@@ -289,14 +300,14 @@ pub spec fn says_the_same(a: Mention, b: Mention) -> Bool {
 pub fn remarks(all: [Mention], position: Int) -> List<Text> {
   require 0 <= position < all.size
 
-  // A code that rests on a guess always says so, unless the respondent has chosen the language.
+  // A guess always says so, until the respondent has chosen a language or turned it down.
   spec own = all[position].reading
+  claim if own.coding.outcome is :asking | :unsure and own.basis is some(:near) {
+    result.has("near spelling")
+  }
+
   claim if own.coding.code is not none and own.coding.outcome != :clarified {
-    match own.basis {
-      some(:near) => result.has("near spelling")
-      some(:combined) => result.has("two names together")
-      else => true
-    }
+    if own.basis is some(:combined) { result.has("two names together") }
   }
 
   mention = all[position]
@@ -310,6 +321,7 @@ pub fn remarks(all: [Mention], position: Int) -> List<Text> {
     :clarified => said.push("clarified")
     :asking => said.push("not yet clarified")
     :broad => said.push("group only")
+    :unsure => said.push("not sure")
     :rejected => said.push("not what we suggested")
     :unlisted => said.push("not on our list")
   }
@@ -326,7 +338,8 @@ fn is_worth_saying(basis: Basis, coded: Coding) -> Bool {
   match basis {
     :standard => false
     :other | :local | :dialect => coded.outcome == :identified
-    :near | :combined => coded.code is not none and coded.outcome != :clarified
+    :near => coded.outcome is :asking | :unsure
+    :combined => coded.code is not none and coded.outcome != :clarified
   }
 }
 

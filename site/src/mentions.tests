@@ -18,7 +18,10 @@ fn counts(home: Household) -> (Int, Int) {
 }
 
 test "two names for the same language count once" {
-  expect counts(ana_learned(["Dutch", "Vlaams", "nederlands, Spanich", "Castellano"])) == (2, 0)
+  var home = ana_learned(["Dutch", "Vlaams", "nederlands, Spanich", "Castellano"])
+  expect counts(home) == (2, 1)
+  home.apply(:note(4, "Spanich", Note { reply: :means("Spanish") }))
+  expect counts(home) == (2, 0)
 }
 
 test "an ambiguous name isn't counted until it's known to be another language" {
@@ -79,4 +82,19 @@ test "an ambiguous name that looks like a list is still ambiguous inside one" {
 
 test "a list of two languages isn't taken for a name that's joined in another way" {
   expect labels_with_hindi_urdu(each("Hindi, Urdu", "Urdu and Hindi")).sorted() == ["Hindi", "Urdu"]
+}
+
+test "a near spelling with no language to offer is just uncoded" {
+  var known = standard
+  known.add("sami", "Sámi languages", [], is_group: true)
+  reading = read_name(Lexicon(known), "Saami")
+  expect reading.is_near_spelling() and reading.coding.outcome == :unlisted
+  expect reading.coding.code is none
+}
+
+test "a near spelling offers each language that it's near, or that's in a group it's near" {
+  (name, offered) = each(("Romania", "Romanian, Romani"), ("Kurdsh", "Kurmanji, Sorani"))
+  coded = read_name(names, name).coding
+  expect coded.outcome == :asking and coded.code is none
+  expect coded.meanings.map(entry => entry.label).join(", ") == offered
 }

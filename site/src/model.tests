@@ -19,17 +19,23 @@ pub table Sample  | words: Str  | code: Str | status: Str  | thing: Str        |
   swiss           | "Swiss"     | "1"       | "broad"      | "Swiss"           | "gr"
   scottish        | "Scottish"  | "1"       | "broad"      | "Scottish"        | "st"
   // These two have codes with the same digits.
-  english         | "Englsh"    | "1.1.1"   | "identified" | "English"         | "e"
+  english         | "Englsh"    | "1.1.1"   | "clarified"  | "English"         | "e"
   japanese        | "Nihongo"   | "11.1"    | "identified" | "Japanese"        | "j"
   wakhi           | "Wakhi"     | ""        | "unlisted"   | "Wakhi"           | ""
   loud_wakhi      | "WAKHI!"    | ""        | "unlisted"   | "Wakhi"           | ""
+  // These are near spellings for which no language has been chosen.
+  near_english    | "Englsh"    | ""        | "asking"     | "Englsh"          | "e"
+  not_english     | "Englsh"    | ""        | "rejected"   | "Englsh"          | ""
+  chin            | "Chin"      | ""        | "unsure"     | "Chin"            | "chmnw"
 }
 
 fn Sample.reply(self) -> Reply? {
   match self {
     :chose_cantonese => some(:means("Cantonese"))
     :chose_hakka => some(:means("Hakka"))
-    :unsure | :swiss | :scottish => some(:unsure)
+    :english => some(:means("English"))
+    :not_english => some(:none_of(["English"]))
+    :unsure | :swiss | :scottish | :chin => some(:unsure)
     :not_chinese => some(:none_of(["Mandarin", "Cantonese", "Min Nan", "Hakka", "Wu"]))
     :chose_removed => some(:means("Gan"))
     :not_some => some(:none_of(["Mandarin", "Wu"]))

@@ -91,12 +91,12 @@ test "a spreadsheet won't take the code 1.10 for 1.1" {
     == ["'1.10", "'1.1.1"]
 }
 
-test "a guess that leads to a group's code is marked as a guess" {
+test "a guess at a group is marked as a guess, and doesn't get the group's code" {
   var home = Household()
   home.apply(:add_resident("Ana", 40))
   home.write_with_reply(1, :first, "Chin", :unsure)
   line = record_of(home).lines[0]
-  expect line.label == "Chinese languages" and line.remarks == "near spelling · group only"
+  expect line.label == "Not coded" and line.remarks == "near spelling · not sure"
 }
 
 test "a language that we don't list isn't counted as one that's spelled nearly the same" {

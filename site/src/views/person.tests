@@ -11,15 +11,16 @@ test "each answer is shown beside its code, and how it was recognized" {
 
   expect tab.texts(css(".on-first .written")) == ["nederlands", "Flemish and Portugese", "Wakhi"]
   expect tab.texts(css(".reading .coded"))
-    == ["1.1.6 Dutch", "1.1.6 Dutch", "1.2.3 Portuguese", "Not coded"]
+    == ["1.1.6 Dutch", "1.1.6 Dutch", "Not coded", "Not coded"]
   expect tab.texts(css(".reading small")) == [
     "local name",
     "dialect · counted once, with “nederlands”",
-    "near spelling",
+    "near spelling · not yet clarified",
     "not on our list",
   ]
   tab.click("Remove nederlands from First learned")
-  expect tab.texts(css(".reading small")) == ["dialect", "near spelling", "not on our list"]
+  expect tab.texts(css(".reading small"))
+    == ["dialect", "near spelling · not yet clarified", "not on our list"]
 }
 
 test "a name is read as it's typed, and the field is left alone" {
@@ -28,6 +29,8 @@ test "a name is read as it's typed, and the field is left alone" {
   expect tab.texts(css(".preview"))
     == ["Reads as Spanish, one of 3 languages, a name that we don't know"]
   expect tab.value("Spoken at home") == "espanol, gaelic, wakhi"
+  tab.type("Spoken at home", "Sorbian")
+  expect tab.texts(css(".preview")) == ["Reads as a spelling that we'll ask about"]
 }
 
 test "a blank answer isn't added" {

@@ -21,7 +21,12 @@ view FollowUp(mention: Mention) {
 
   <div class="prompt follow-up" role="group" aria-label="Follow-up on {reading.name}">
     <p class="asked">
-      "“" <bdi>{reading.name}</bdi> "” can mean more than one language. Which is it?"
+      "“" <bdi>{reading.name}</bdi> "” "
+      if reading.is_near_spelling() {
+        "isn't on our list. Did you mean…?"
+      } else {
+        "can mean more than one language. Which is it?"
+      }
     </p>
     <div class="meanings">
       for entry in reading.coding.meanings {
@@ -34,7 +39,11 @@ view FollowUp(mention: Mention) {
     <div class="row">
       <button class="small" on.click={answer(:unsure)}>"I'm not sure"</button>
       <button class="small" on.click={answer(reading.coding.rejection())}>"None of these"</button>
-      <small>"For now it's coded as {reading.code_text()} {reading.label}."</small>
+      if reading.coding.code is none {
+        <small>"For now it has no code."</small>
+      } else {
+        <small>"For now it's coded as {reading.code_text()} {reading.label}."</small>
+      }
     </div>
   </div>
 }
@@ -87,7 +96,7 @@ pub view SecondThoughts(mention: Mention) {
     >
       "Change reply"
     </button>
-  } else if mention.reading.basis is some(:near | :combined) {
+  } else if mention.reading.basis is some(:combined) {
     <button class="link small" on.click={saved.note(mention, Note { reply: coding.rejection() })}>
       "Not {mention.reading.label}"
     </button>

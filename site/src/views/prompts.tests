@@ -37,11 +37,48 @@ test "the same name can mean one language at home and another at work" {
   expect shown_codes(tab) == ["2.1.4 Hakka", "2.1.1 Mandarin", "0 All languages"]
 }
 
-test "a near spelling gets no follow-up, but can be turned down" {
+test "a near spelling is asked about, and can be turned down" {
   tab = start_with([("Ana", 40)])
   write(tab, "First learned", "Latin")
-  expect shown_codes(tab) == ["1.2.9 Ladin"] and tab.count(css(".prompt")) == 0
-  tab.click("Not Ladin")
+  expect tab.texts(css(".asked")) == ["“Latin” isn't on our list. Did you mean…?"]
+  expect shown_codes(tab) == ["Not coded"] and tab.is_visible("For now it has no code.")
+  tab.click("None of these")
+  expect shown_codes(tab) == ["Not coded"] and tab.count(css(".prompt")) == 0
+}
+
+test "a near spelling is coded once its language is chosen, and until that's taken back" {
+  tab = start_with([("Ana", 40)])
+  write(tab, "First learned", "Portugese")
+  write(tab, "Used at work", "Português")
+  expect shown_codes(tab) == ["Not coded", "1.2.3 Portuguese"]
+  choose(tab, "Portuguese")
+  tab.click("Coded record")
+  expect tab.texts(css("tbody tr:first-child td"))[2..]
+    == ["Portugese", "1.2.3", "Portuguese", "clarified"]
+  expect tab.texts(css(".people small")) == ["1 language"]
+  tab.click("Questionnaire")
+  tab.click("Change reply on Portugese")
+  expect shown_codes(tab)[0] == "Not coded" and tab.texts(css(".meaning strong")) == ["Portuguese"]
+}
+
+test "a near spelling of a group's name never gets the group's code, even when it's copied" {
+  tab = start_with([("Ana", 40)])
+  write(tab, "First learned", "Chin")
+  expect tab.texts(css(".meaning strong")) == ["Mandarin", "Cantonese", "Min Nan", "Hakka", "Wu"]
+  expect shown_codes(tab) == ["Not coded"]
+  tab.click("I'm not sure")
+  tab.click(css(".on-home .reuse button", text: "Chin"))
+  write(tab, "Used at work", "Chinese")
+  tab.click("I'm not sure")
+  expect shown_codes(tab) == ["Not coded", "Not coded", "2.1 Chinese languages"]
+  expect tab.count(css(".prompt")) == 0
+}
+
+test "two names together get no follow-up, but can be turned down" {
+  tab = start_with([("Ana", 40)])
+  write(tab, "First learned", "Afghan Farsi")
+  expect shown_codes(tab) == ["1.6.1.2 Dari"] and tab.count(css(".prompt")) == 0
+  tab.click("Not Dari")
   expect shown_codes(tab) == ["Not coded"]
 }
 

@@ -4,10 +4,9 @@ import icons { Icon }
 import /site/src/household { Resident }
 import /site/src/navigation
 import /site/src/saved
-import ./prompts { Prompt, SecondThoughts }
+import ./prompts { Prompt }
 import ./residents
 import ./step_footer { StepFooter }
-import ./wording { Coded, Words }
 
 pub live open_count = saved.open_count + if residents.has_newcomer { 1 } else { 0 }
 
@@ -25,7 +24,6 @@ pub view Review() {
     </hgroup>
     if residents.has_newcomer { <Newcomer/> }
     for resident in saved.home.residents { <OpenChecks resident={resident}/> }
-    <Guesses/>
     if @open_count == 0 {
       <div class="thanks">
         <Icon name={icons.circle_check}/>
@@ -70,29 +68,6 @@ view OpenChecks(resident: Resident) {
           if check is :unanswered(_) { " has no answer yet." }
         </p>
         <Prompt check={check}/>
-      </div>
-    }
-  </section>
-}
-
-// A near spelling gets no follow-up, but it may be a language that the classification lacks, as
-// Shina is beside Shona. So the respondent gets a last look at each one.
-view Guesses() {
-  guesses = saved.mentioned.filter(
-    mention => mention.reading.basis is some(:near) and mention.reading.coding.meanings.size <= 1
-  )
-
-  if guesses.is_empty() { return }
-
-  <section class="open-checks">
-    <h3>"Spellings that we've guessed at"</h3>
-    for position, mention in guesses key position {
-      speaker = saved.home.resident(mention.answer.resident) else continue
-      <div class="row guess">
-        <Words text={mention.reading.name}/>
-        <Coded reading={mention.reading}/>
-        <SecondThoughts mention={mention}/>
-        <small class="muted end">"{speaker.name} · {mention.answer.question.title}"</small>
       </div>
     }
   </section>

@@ -45,16 +45,42 @@ test "a double click answers one follow-up, and not the next that slides under t
   expect tab.bounding_box(css(".on-home .meaning:first-child")).overlaps(clicked)
 }
 
-test "a guessed spelling holds nothing up, but is shown again so that it can be turned down" {
-  tab = start_with([("Ana", 9)])
-  tab.type("First learned", "Shina")
-  tab.type("Spoken at home", "Urdu")
+test "a near spelling is an open question, and is identified once it's added as a language" {
+  set_time_limit(120s)
+
+  tab = start_with([("Ana", 40)])
+  tab.type("First learned", "Sorbian")
+  tab.type("Spoken at home", "sorbian")
+  tab.click("Ana hasn't worked in the past year")
+  tab.click("Coded record")
+  expect tab.texts(css(".people small")) == ["1 name not identified"]
+  tab.click("Go to the final check")
+  expect tab.is_visible("2 questions left to answer.")
+  expect tab.texts(css(".on-first .meaning strong")) == ["Serbian"]
+  tab.click(css(".on-first button", text: "None of these"))
+  expect tab.is_visible("1 question left to answer.")
+  open_step(tab, "Ana")
+  expect tab.texts(css(".reading .coded")) == ["Not coded", "Not coded"]
+
+  tab.click("Classification")
+  tab.click("Add Sorbian as a new language")
+  tab.click("Save")
+  tab.click("Questionnaire")
+  expect tab.texts(css(".reading .coded")) == ["12 Sorbian", "12 Sorbian"]
+  expect tab.count(css(".prompt")) == 0
+}
+
+test "nobody is queried over a near spelling of a housemate's language, until it's turned down" {
+  tab = start_with([("Ana", 40), ("Bo", 41)])
+  tab.type("Spoken at home", "Serbian")
+  tab.click("Next: Bo")
+  tab.type("Spoken at home", "Sorbian")
   tab.click("Next: Final check")
-  expect tab.is_visible("Thank you")
-  expect tab.texts(css(".guess > *"))
-    == ["Shina", "4.1.6 Shona", "Not Shona", "Ana · First learned"]
-  tab.click("Not Shona")
-  expect tab.texts(css(".guess .coded")) == ["Not coded"]
+  expect tab.texts(css(".follow-up bdi")) == ["Sorbian"] and tab.count(css(".unshared")) == 0
+  is_chosen = each(false, true)
+  if is_chosen { choose(tab, "Serbian") } else { tab.click("None of these") }
+  expect tab.count(css(".follow-up")) == 0
+  expect tab.texts(css(".unshared bdi")).join(" ") == if is_chosen { "" } else { "Serbian Sorbian" }
 }
 
 test "someone who's left in the form is an open question, until they're added" {

@@ -44,12 +44,26 @@ view TryOut() {
 }
 
 fn explain(reading: Reading) -> Text {
+  if reading.coding.outcome == :asking { return follow_up(reading) }
+
   code = reading.coding.code
     else return "It isn't on our list, so it would be kept for a person to code."
+  "Matched by {reading.basis?.label else "name"}, in {saved.known.label_at(codes.parent(code))}."
+}
+
+fn follow_up(reading: Reading) -> Text {
   labels = reading.coding.meanings.map(entry => entry.label)
-  match reading.coding.outcome {
-    :asking if labels.size > 5 => "We'd ask which of {labels.size} languages you mean."
-    :asking => "We'd ask: {labels[..labels.size - 1].join(", ")} or {labels[labels.size - 1]}?"
-    else => "Matched by {reading.basis?.label else "name"}, in {saved.known.label_at(codes.parent(code))}."
+  if labels.size > 5 { return "We'd ask which of {labels.size} languages you mean." }
+
+  choices = if labels is [only] {
+    only
+  } else {
+    "{labels[..labels.size - 1].join(", ")} or {labels[labels.size - 1]}"
+  }
+
+  if reading.is_near_spelling() {
+    "We'd ask: did you mean {choices}?"
+  } else {
+    "We'd ask: {choices}?"
   }
 }

@@ -7,6 +7,8 @@ test "a name can be tried without being recorded" with test_tabs {
   tab.click("Québécois")
   expect tab.texts(css(".verdict > *"))
     == ["1.2.2 French", "Matched by dialect, in Romance languages."]
+  tab.click("Portugese")
+  expect tab.texts(css(".verdict > *")) == ["Not coded", "We'd ask: did you mean Portuguese?"]
   tab.type("Try a language", "عربي، ΕΛΛΗΝΙΚΑ, Creole, Wakhi")
   expect tab.texts(css(".coded"))
     == ["3.1.1 Arabic", "1.7 Greek", "9 Creole languages", "Not coded"]

@@ -25,6 +25,7 @@ pub fn preview(words: Str) -> Text {
 
 fn describe(reading: Reading) -> Text {
   match reading.coding.outcome {
+    :asking if reading.is_near_spelling() => "a spelling that we'll ask about"
     :asking => "one of {reading.coding.meanings.size} languages"
     :unlisted => "a name that we don't know"
     else => reading.label
