@@ -107,3 +107,13 @@ test "a language that we don't list isn't counted as one that's spelled nearly t
   expect made.totals[0].languages.is_empty() and made.totals[0].unidentified_names == 1
   expect made.lines[0].code == "" and made.lines[0].status == "asking"
 }
+
+test "a name that may be cut short by its list isn't counted as the language that it spells alone" {
+  (words, counted): (Text, List<Text>) =
+    each(("Irish and British Sign Language", ["10.2"]), ("German, Pennsylvania", []))
+  var home = Household()
+  home.apply(:add_resident("Ana", 40))
+  home.apply(:write(1, :first, words))
+  made = record_of(home)
+  expect made.totals[0].languages == counted and made.lines[0].status == "asking"
+}
