@@ -98,3 +98,86 @@ test "a near spelling offers each language that it's near, or that's in a group 
   expect coded.outcome == :asking and coded.code is none
   expect coded.meanings.map(entry => entry.label).join(", ") == offered
 }
+
+// These include names that a later item can complete, and items that end in the words to do it.
+const list_items: List<Text> = [
+  "Irish",
+  "FRENCH",
+  "German",
+  "Indian",
+  "Spanish",
+  "Malay",
+  "Gaelic",
+  "Swiss",
+  "English",
+  "Irsh",
+  "British Sign Language",
+  "Irish Sign Language",
+  "Irsh Sign Language",
+  "Old Kentish sign",
+  "Sign Languge",
+  "sign language",
+  "BSL",
+  "Swiss German",
+  "Haitian Creole",
+  "Pennsylvania",
+  "Judeo",
+  "Alam",
+  "Scottish",
+]
+
+fn meanings_alone(name: Str) -> List<Text> {
+  read_name(names, name).coding.meanings.map(entry => entry.label)
+}
+
+// The rule on lists, the slow way: every label is tried with all the last words of every item.
+fn labels_spelled_with(name: Str, later: [Text]) -> List<Text> {
+  var labels = List<Text>()
+  if read_name(names, name).basis is none | some(:near | :combined) { return labels }
+
+  for item in later {
+    (words, own) = (item.words().list(), read_name(names, item))
+    for from in 0..words.size {
+      together = Spelling("{name} {words[from..].join(" ")}")
+      for (label, spelled) in language_labels {
+        is_items_own = own.coding.outcome == :identified and own.label == label
+        if together.matches(spelled) and not is_items_own { labels.push(label) }
+      }
+    }
+  }
+
+  labels
+}
+
+const language_labels = standard.entries
+  .filter(entry => not entry.is_group)
+  .map(entry => (entry.label, Spelling(entry.label)))
+
+fn expect_read_as_list(items: [Text]) {
+  all = in_household(ana_learned([items.join(", ")]), names)
+  expect all.map(mention => mention.reading.name) == items
+  for mention in all {
+    (name, coded) = (mention.reading.name, mention.reading.coding)
+    first = items.find(name) else panic("each name is an item")
+    alone = meanings_alone(name)
+    gained = labels_spelled_with(name, items[first + 1..]).filter(label => not alone.has(label))
+    if gained.is_empty() {
+      expect coded == read_name(names, name).coding
+    } else {
+      expect coded.outcome == :asking
+      expect coded.meanings.map(entry => entry.label).sorted()
+        == Set.of(alone + gained).keys().sorted()
+    }
+  }
+}
+
+test "in any list, a name is asked about just if a later item gives it a meaning" (
+  picks: List<u8>,
+) {
+  items = picks.first_items(6).map(pick => list_items[Int(pick) % list_items.size])
+  if not items.is_empty() { expect_read_as_list(items) }
+}
+
+test "that holds for every pair of items" {
+  expect_read_as_list([each(list_items), each(list_items)])
+}
