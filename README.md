@@ -45,7 +45,8 @@ even if it's listed.
 
 **A language's name that has just one meaning is identified, and counted.**
 It's proved that such a name gets that language's code with no follow-up, and is in the person's
-total, until the respondent says otherwise. So is a language that they chose in a follow-up.
+total, until the respondent says otherwise or its list gives it another meaning. So is a language that
+they chose in a follow-up.
 
 **An ambiguous name is coded no more narrowly than the group that contains all its meanings, until
 it's clarified.**
@@ -60,6 +61,24 @@ a follow-up, "Did you mean…?", which offers each language that it's near, or t
 near. With none to offer, it's just uncoded. It's proved that it has that follow-up until there's a
 reply, and no code, not even a group's, until a language is chosen. In the query on home languages it
 could be any that are offered, until they're turned down.
+
+**Nor on the strength of a name that's ambiguous in its list.**
+A listed name in a list could also mean any language whose label it spells together with a later
+item, whole or just its last words, with no slip. So in "Irish and British Sign Language", "Irish"
+could be Irish Sign Language, and in "German, Pennsylvania", "German" could be Pennsylvania German.
+That doesn't apply where the later item, read alone, is identified as that very language. A name that
+gains a meaning is ambiguous wherever it's written in that answer, with the usual follow-up, group
+code and replies. A copy that the page makes keeps the later items, so it's ambiguous too.
+
+It's proved that such a name offers its old meanings and its new ones, under a code that contains
+them all, that it's a language only by the respondent's choice, that any other name is read as if it
+stood alone, and that a copy of a listed name has the same later items and reply. Telling whether
+two items spell a label, and which items come later, is only tested.
+
+The rule has limits. It looks only at later items, so "British Sign Language and Irish" counts spoken
+Irish. It looks only at labels, so "English and British Sign Language" and "French and Haitian
+Creole" are taken as written, and so is "Spanish and British Sign Language" until Spanish Sign
+Language is added. A copy that was saved before there was this rule reads as a name written alone.
 
 **A reply reaches only the name and the answer that it was given for.**
 It's proved that saving a reply changes no other, and that each name is coded with its own. That a
@@ -109,9 +128,6 @@ one household on the built site, in Chromium.
 
 ## Questions for the owner
 
-2. **Should the respondent confirm how a list was read?** Today each item is read by itself. So "Irish
-   and British Sign Language" counts spoken Irish, and "German, Pennsylvania" counts German, and
-   neither is marked as a guess.
 3. **Is "Wakhi and Burushaski" one name or two?** With no comma and nothing that's recognized, it's
    one, for the sake of names such as "Turks and Caicos Creole". So a housemate's "Wakhi" is queried.
    The alternative is always to split.
@@ -139,7 +155,8 @@ one household on the built site, in Chromium.
   sure", such a name has the status `unsure` in the downloads.
 - A name whose meanings share no group, such as "Tonga", has the code 0, for all languages.
 - A follow-up is about one answer, since "Chinese" at home and at work may differ. "I'm not sure"
-  keeps the group's code, and "None of these" leaves the name uncoded.
+  keeps an ambiguous name's group code, and "None of these" leaves the name uncoded, until it comes
+  to have a meaning that wasn't on offer. Any reply can be taken back.
 - A name that's ambiguous or unlisted is counted apart, as "not identified", since it may be another
   name for a language that's already counted.
 - The query on a home language waits until everyone has answered, and isn't raised while someone

@@ -1,4 +1,4 @@
-import test_tabs { css }
+import test_tabs { css, open_tab }
 import ./helpers { open_example, open_step, start_with, write }
 
 with test_tabs
@@ -36,6 +36,31 @@ test "a damaged classification is reported, and the answers are coded by the sta
   tab.click("Coded record")
   expect tab.has_text(css(".alert.danger"), "couldn't be read")
   expect tab.texts(css(".total")) == ["4 languages, 2 names not identified"]
+}
+
+// The page saved households like this before near spellings and lists had follow-ups.
+const older_answers: List<Text> = [
+  `"words":"Latin","notes":{"Latin":{"reply":{"none_of":["Ladin"]},"is_confirmed":false}}`,
+  `"words":"Chin","notes":{"Chin":{"reply":"unsure","is_confirmed":false}}`,
+  `"words":"Romania","notes":{"Romania":{"reply":{"means":"Romani"},"is_confirmed":false}}`,
+  `"words":"Sorbian","notes":{"Sorbian":{"reply":null,"is_confirmed":true}}`,
+  `"words":"German, Pennsylvania","notes":{}`,
+]
+
+test "an older household keeps its wording and replies, and is asked what has no reply" {
+  answers = List.filled_by(older_answers.size, at => {
+    `{"resident":1,"question":"home",` + "\"id\":{at + 2},{older_answers[at]}}"
+  })
+
+  start = `{"residents":[{"id":1,"name":"Ana","age":40}],"next_id":7,"answers":[`
+  tab = open_tab("/")
+  tab.store(:local, "household", start + answers.join(",") + "]}")
+  tab.reload()
+  open_step(tab, "Ana")
+  expect tab.texts(css(".written"))
+    == ["Latin", "Chin", "Romania", "Sorbian", "German, Pennsylvania"]
+  expect tab.texts(css(".reading code")) == ["1.5.10", "1.1"]
+  expect tab.texts(css(".follow-up bdi")) == ["Sorbian", "German"]
 }
 
 test "the browser asks before leaving just while a field of the form has something to lose" {

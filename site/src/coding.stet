@@ -44,9 +44,17 @@ pub spec fn is_choice(known: Classification, reply: Reply?) -> Bool {
   any entry in known.entries { not entry.is_group and reply == some(:means(entry.id)) }
 }
 
-// `named` has the entries that the name is listed for.
-pub fn code_name(known: Classification, named: [Entry], reply: Reply?) -> Coding {
-  spec is_ambiguous = known.entries.count(entry => could_mean(named, entry)) > 1
+// `named` has the entries that the name is listed for, and any that it has gained from its list. A
+// gain makes it ambiguous even if that's its only meaning, as it is for an empty group's name.
+pub fn code_name(
+  known: Classification,
+  named: [Entry],
+  reply: Reply?,
+  has_gained: Bool = false,
+) -> Coding {
+  require not has_gained or not named.is_empty()
+  spec has_several = known.entries.count(entry => could_mean(named, entry)) > 1
+  spec is_ambiguous = has_several or has_gained
   spec is_clarified = is_choice(known, reply)
 
   claim result.meanings == known.entries.filter(entry => could_mean(named, entry))
@@ -73,9 +81,9 @@ pub fn code_name(known: Classification, named: [Entry], reply: Reply?) -> Coding
   }
 
   // So nobody is put down as the speaker of a language on the strength of an ambiguous name.
-  claim if is_ambiguous and not is_clarified {
-    not result.is_language()
-      and every entry in known.entries { entry.is_group or result.code != entry.code }
+  claim if is_ambiguous and not is_clarified { not result.is_language() }
+  claim if has_several and not is_clarified {
+    every entry in known.entries { entry.is_group or result.code != entry.code }
   }
 
   // Nor is any detail thrown away. Any other listed name gets the narrowest code that holds its
@@ -93,6 +101,7 @@ pub fn code_name(known: Classification, named: [Entry], reply: Reply?) -> Coding
   // Only an ambiguous name has a follow-up, and it has one until there's a reply.
   claim if result.outcome == :asking { is_ambiguous }
   claim if is_ambiguous and reply is none { result.outcome == :asking }
+  claim if is_ambiguous and reply is some(:unsure) { result.outcome == :broad }
 
   // A name whose meanings have all been turned down has no code, and isn't asked about again.
   claim if reply is some(:none_of(ids))
@@ -117,12 +126,12 @@ pub fn code_name(known: Classification, named: [Entry], reply: Reply?) -> Coding
 
   if named.is_empty() { return Coding { outcome: :unlisted, code: none, meanings } }
   if rules_out(reply, meanings) { return Coding { outcome: :rejected, code: none, meanings } }
-  if meanings is [only] and named.has(only) {
+  if meanings is [only] and named.has(only) and not has_gained {
     return Coding { outcome: :identified, code: only.code, meanings }
   }
 
   // This has to be `is`. In a browser, Stet 56 finds every reply to be `== some(:unsure)`.
-  is_open = meanings.size > 1 and reply is not some(:unsure)
+  is_open = (meanings.size > 1 or has_gained) and reply is not some(:unsure)
   group = codes.smallest_group(named.map(entry => entry.code))
   Coding { outcome: if is_open { :asking } else { :broad }, code: group, meanings }
 }

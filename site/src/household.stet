@@ -31,13 +31,16 @@ pub fn Resident.is_infant(self) -> Bool {
 // that it's spoken at home though nobody else speaks it there.
 pub data Note { reply: Reply? = none, is_confirmed: Bool = false }
 
-// One thing that was written in. It may list several names, so its notes are kept by name.
+// One thing that was written in. It may list several names, so its notes are kept by name. If the
+// page copied it out of a list, `followed_by` has that list's later items, which bear on its
+// meaning.
 pub data Answer {
   key id: Int,
   resident: Int,
   question: Question,
   words: Text,
   notes: Map<Text, Note> = Map(),
+  followed_by: List<Text> = [],
 }
 
 pub type Household {
@@ -156,7 +159,7 @@ pub fn Household.apply(edit self, change: Change) {
       @answers.retain(answer => answer.resident != id)
     }
     :set_no_work(id, has_no_work) => @set_no_work(id, has_no_work)
-    :write(resident, question, words) => @write(resident, question, words)
+    :write(resident, question, words) => @write(resident, question, words, [])
     :erase(id) => @answers.retain(answer => answer.id != id)
     :note(id, name, note) => if @answers.find_where(answer => answer.id == id) is some(at) {
       @answers[at].notes[name] = note
@@ -171,6 +174,7 @@ pub fn Household.write_with_reply(
   question: Question,
   name: Str,
   reply: Reply?,
+  followed_by: [Text] = [],
 ) {
   // The reply goes to the new answer alone, even if there's none because its resident has gone.
   claim if (old self).resident(resident) is none {
@@ -179,12 +183,13 @@ pub fn Household.write_with_reply(
     @answers.last() is some(added)
       and @answers == old @answers + [added]
       and (added.resident, added.question, added.words) == (resident, question, name)
+      and added.followed_by == followed_by
       and added.notes.size == 1
       and added.notes.get(name) == Note { reply }
   }
 
   id = @next_id
-  @apply(:write(resident, question, name))
+  @write(resident, question, name, followed_by)
   @apply(:note(id, name, Note { reply }))
 }
 
@@ -202,12 +207,14 @@ spec fn note_after(change: Change, answer: Answer, name: Text) -> Note? {
 }
 
 spec fn is_same_wording(a: Answer, b: Answer) -> Bool {
-  a.id == b.id and a.resident == b.resident and a.question == b.question and a.words == b.words
+  (a.id, a.resident, a.question) == (b.id, b.resident, b.question)
+    and a.words == b.words
+    and a.followed_by == b.followed_by
 }
 
-fn Household.write(edit self, resident: Int, question: Question, words: Str) {
+fn Household.write(edit self, resident: Int, question: Question, words: Str, followed_by: [Text]) {
   if @resident(resident) is none { return }
-  @answers.push(Answer { id: @take_id(), resident, question, words })
+  @answers.push(Answer { id: @take_id(), resident, question, words, followed_by })
   if question == :work { @set_no_work(resident, false) }
 }
 

@@ -19,8 +19,13 @@ pub data Match { entries: List<Entry>, basis: Basis }
 type Listing { spelling: Spelling, basis: Basis, position: Int }
 
 // Every name of a classification, made ready for matching.
-pub type Lexicon { pub readonly known: Classification, listings: List<Listing> }
+pub type Lexicon {
+  pub readonly known: Classification,
+  listings: List<Listing>,
+  labels: List<Spelling>,
+}
   claim is_index_of(@known.entries, @listings)
+  claim @labels == @known.entries.map(entry => Spelling(entry.label))
 
 // These listings have every name of these entries, and nothing else.
 spec fn is_index_of(entries: [Entry], listings: [Listing]) -> Bool {
@@ -64,7 +69,8 @@ pub fn Lexicon.new(take known: Classification) -> Lexicon {
     listings += listed(entry.dialects, :dialect, position)
   }
 
-  Lexicon { known, listings }
+  labels = known.entries.map(entry => Spelling(entry.label))
+  Lexicon { known, listings, labels }
 }
 
 fn listed(names: [Text], basis: Basis, position: Int) -> List<Listing> {
@@ -149,13 +155,41 @@ pub proof fn only_spelling_matters(names: Lexicon, one: Str, other: Str) {
   }
 }
 
-fn Lexicon.exact(self, name: Str) -> Match? {
+pub fn Lexicon.exact(self, name: Str) -> Match? {
   claim every entry in @known.entries {
     (result is some(found) and found.entries.has(entry)) == lists(entry, name)
   }
 
+  claim if result is some(found) {
+    not found.entries.is_empty() and every entry in found.entries { @known.entries.has(entry) }
+  }
+
   written = Spelling(name)
   @matching(listing => written.matches(listing.spelling))
+}
+
+// Whether a name and a later item of its list spell an entry's label.
+pub spec fn spell_label(name: Str, item: Str, entry: Entry) -> Bool {
+  label = Spelling(entry.label)
+  Spelling(name).is_part_of(label) and label.is_spelled_by(name, item)
+}
+
+// Returns the entries whose labels a name could be a part of.
+pub fn Lexicon.labels_with(self, name: Str) -> List<Entry> {
+  claim every entry in result { @known.entries.has(entry) }
+  claim every entry in @known.entries {
+    result.has(entry) == Spelling(name).is_part_of(Spelling(entry.label))
+  }
+
+  written = Spelling(name)
+  var found = List<Entry>()
+  for position, entry in @known.entries {
+    invariant every kept in found { written.is_part_of(Spelling(kept.label)) }
+
+    if written.is_part_of(@labels[position]) { found.push(entry) }
+  }
+
+  found
 }
 
 fn Lexicon.near(self, name: Str) -> Match? {

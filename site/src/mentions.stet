@@ -39,6 +39,7 @@ pub spec fn only_means(names: Lexicon, name: Str, entry: Entry) -> Bool {
   not entry.is_group and lexicon.lists(entry, name) and not is_ambiguous(names, name)
 }
 
+// Reads a name that stands alone.
 pub fn read_name(names: Lexicon, name: Str, note: Note = Note {}) -> Reading {
   claim result.name == name
   claim every entry in names.known.entries {
@@ -104,8 +105,14 @@ pub fn read_name(names: Lexicon, name: Str, note: Note = Note {}) -> Reading {
   // An ambiguous name has several meanings to code from, so it isn't identified.
   prove if is_ambiguous(names, name) { coded.meanings.size > 1 and coded.outcome != :identified }
 
+  labeled(names, name, found?.basis, coded)
+}
+
+fn labeled(names: Lexicon, name: Str, basis: Basis?, take coded: Coding) -> Reading {
+  proved require not coded.is_language() or coded.code is not none
+
   label = coded.code.map(code => names.known.label_at(code)) else "Not coded"
-  Reading { name, spelling: Spelling(name), basis: found?.basis, coding: coded, label }
+  Reading { name, spelling: Spelling(name), basis, coding: coded, label }
 }
 
 // Ties the meanings of a written name to those of the entries that were found for it.
@@ -114,6 +121,147 @@ proof fn has_same_meanings(names: Lexicon, name: Str, named: [Entry]) {
   claim if every it in all { could_mean(names, name, it) == coding.could_mean(named, it) } {
     all.filter(it => could_mean(names, name, it)) == all.filter(it => coding.could_mean(named, it))
   }
+}
+
+// Whether a listed name gains a meaning from the later items of its list, as "Irish" does in "Irish
+// and British Sign Language".
+pub spec fn gains(names: Lexicon, name: Str, later: [Text], entry: Entry) -> Bool {
+  is_listed(names, name)
+    and not entry.is_group
+    and not could_mean(names, name, entry)
+    and any item in later {
+      lexicon.spell_label(name, item, entry) and not is_read_as(names, item, entry)
+    }
+}
+
+pub spec fn is_ambiguous_in_list(names: Lexicon, name: Str, later: [Text]) -> Bool {
+  any entry in names.known.entries { gains(names, name, later, entry) }
+}
+
+// The name is listed with one meaning that its list doesn't add to, or else it's two names
+// together.
+pub spec fn is_beyond_doubt(names: Lexicon, name: Str, later: [Text], basis: Basis?) -> Bool {
+  if not is_listed(names, name) { return basis is some(:combined) }
+  not is_ambiguous(names, name) and not is_ambiguous_in_list(names, name, later)
+}
+
+// Whether a name means just this language, when it stands alone and has no reply.
+fn is_read_as(names: Lexicon, name: Str, entry: Entry) -> Bool {
+  coded = read_name(names, name).coding
+  coded.outcome == :identified and coded.code == entry.code
+}
+
+// `later` has the items that come after the name in its list.
+pub fn read_in_list(names: Lexicon, name: Str, later: [Text], note: Note) -> Reading {
+  spec has_gained = is_ambiguous_in_list(names, name, later)
+  claim result.name == name
+  claim every entry in names.known.entries {
+    if result.coding.code == entry.code { result.label == entry.label }
+  }
+
+  // A name that gains nothing is read as if it stood alone.
+  claim if not has_gained { result == read_name(names, name, note) }
+  claim every entry in names.known.entries {
+    if only_means(names, name, entry) and not has_gained and note.reply is none {
+      result.coding.outcome == :identified and result.coding.code == entry.code
+    }
+  }
+
+  // Any other has a follow-up that offers its old meanings and its new ones, and a code that
+  // contains them all.
+  claim if has_gained and note.reply is none | some(:unsure) {
+    result.coding.outcome == (if note.reply is none { :asking } else { :broad })
+      and result.coding.code is some(group)
+      and every entry in names.known.entries {
+        result.coding.meanings.has(entry)
+            == (could_mean(names, name, entry) or gains(names, name, later, entry))
+          and (not result.coding.meanings.has(entry) or codes.contains(group, entry.code))
+      }
+  }
+
+  // Where there's any doubt, only the respondent's choice makes a name a language.
+  claim if result.coding.is_language() {
+    is_beyond_doubt(names, name, later, result.basis) or coding.is_choice(names.known, note.reply)
+  }
+
+  claim every entry in names.known.entries {
+    if note.reply == some(:means(entry.id)) and not entry.is_group {
+      result.coding.outcome == :clarified and result.coding.code == entry.code
+    }
+  }
+
+  if not later.is_empty() and names.exact(name) is some(found) {
+    gained = gained_meanings(names, name, found.entries, later)
+    prove if gained.first() is some(entry) { gains(names, name, later, entry) }
+    prove has_gained == not gained.is_empty()
+    if not gained.is_empty() {
+      prove every entry in names.known.entries {
+        coding.could_mean(found.entries + gained, entry)
+          == (could_mean(names, name, entry) or gained.has(entry))
+      }
+
+      coded = coding.code_name(names.known, found.entries + gained, note.reply, has_gained: true)
+      return labeled(names, name, found.basis, coded)
+    }
+  }
+
+  read_name(names, name, note)
+}
+
+// `named` has the entries that list the name.
+fn gained_meanings(names: Lexicon, name: Str, named: [Entry], later: [Text]) -> List<Entry> {
+  proved require is_listed(names, name)
+  proved require every entry in names.known.entries {
+    could_mean(names, name, entry) == coding.could_mean(named, entry)
+  }
+
+  claim every entry in names.known.entries { result.has(entry) == gains(names, name, later, entry) }
+  claim every entry in result { names.known.entries.has(entry) }
+
+  names.labels_with(name).filter(entry => {
+    if entry.is_group or named.any(holder => codes.contains(holder.code, entry.code)) {
+      return false
+    }
+
+    label = Spelling(entry.label)
+    later.any(item => label.is_spelled_by(name, item) and not is_read_as(names, item, entry))
+  })
+}
+
+// A name that's written twice in a list has one reply, so both are read from the first one's place.
+fn items_after(items: [Text], name: Str) -> List<Text> {
+  at = items.find(name) else return []
+  items[at + 1..]
+}
+
+// The items that follow a name in its answer, or in the list that the answer was copied from.
+pub fn later_items(names: Lexicon, answer: Answer, name: Str) -> List<Text> {
+  items_after(names.names_in(answer.words), name) + answer.followed_by
+}
+
+// Gives a name that's already been written as another answer, along with all that its meaning rests
+// on.
+pub fn write_again(
+  edit home: Household,
+  names: Lexicon,
+  mention: Mention,
+  resident: Int,
+  question: Question,
+) {
+  // A listed name has the same later items in the copy, so it's just as ambiguous there.
+  spec own = mention.reading.name
+  claim if (old home).resident(resident) is not none {
+    home.answers.last() is some(added)
+      and added.words == own
+      and added.notes.get(own) == Note { reply: mention.note.reply }
+      and (not is_listed(names, own)
+        or (names.names_in(added.words) == [own]
+          and later_items(names, added, own) == later_items(names, mention.answer, own)))
+  }
+
+  name = mention.reading.name
+  later = later_items(names, mention.answer, name)
+  home.write_with_reply(resident, question, name, mention.note.reply, followed_by: later)
 }
 
 pub fn Reading.is_near_spelling(self) -> Bool { @basis is some(:near) }
@@ -166,7 +314,7 @@ pub fn in_household(home: Household, names: Lexicon) -> List<Mention> {
     home.resident(mention.answer.resident) is some(resident) and not resident.is_infant()
   }
 
-  // Each name in such an answer is read by itself, with its own reply, and there's nothing else.
+  // Each name in such an answer is read in its list, with its own reply, and there's nothing else.
   claim every answer in home.answers {
     if is_wanted(home, answer) {
       every name in names.names_in(answer.words) {
@@ -194,10 +342,12 @@ pub fn in_household(home: Household, names: Lexicon) -> List<Mention> {
 spec fn is_read_from_answer(mention: Mention, names: Lexicon) -> Bool {
   name = mention.reading.name
   names.names_in(mention.answer.words) returns _
-    and read_name(names, name, mention.note) returns _
+    and later_items(names, mention.answer, name) returns _
+    and read_in_list(names, name, later_items(names, mention.answer, name), mention.note) returns _
     and names.names_in(mention.answer.words).has(name)
     and mention.note == (mention.answer.notes.get(name) else Note {})
-    and mention.reading == read_name(names, name, mention.note)
+    and mention.reading
+      == read_in_list(names, name, later_items(names, mention.answer, name), mention.note)
 }
 
 fn is_wanted(home: Household, answer: Answer) -> Bool {
@@ -213,10 +363,24 @@ fn in_answer(answer: Answer, names: Lexicon) -> List<Mention> {
   claim every mention in result { is_read_from_answer(mention, names) }
   claim result.map(mention => mention.reading.name) == names.names_in(answer.words)
 
-  names.names_in(answer.words).map(name => {
-    note = answer.notes.get(name) else Note {}
-    Mention { answer, reading: read_name(names, name, note), note }
-  })
+  items = names.names_in(answer.words)
+  var found = List<Mention>()
+  for name in items {
+    // Reading a name may take a pass over its list, so a repeat isn't read again.
+    found.push(found.first_where(earlier => earlier.reading.name == name) else {
+      note = answer.notes.get(name) else Note {}
+      later = items_after(items, name) + copy answer.followed_by
+      Mention { answer, reading: read_in_list(names, name, later, note), note }
+    })
+  }
+
+  found
+}
+
+// Says how some words would be read, if they were given as an answer.
+pub fn read_words(names: Lexicon, words: Str) -> List<Reading> {
+  draft = Answer { id: 0, resident: 0, question: :first, words }
+  in_answer(draft, names).map(mention => mention.reading)
 }
 
 pub fn of_resident(all: [Mention], resident: Int) -> List<Mention> {

@@ -1,4 +1,5 @@
 import ./codebook { standard }
+import ./coding { Reply }
 
 const names = Lexicon(standard)
 
@@ -180,4 +181,57 @@ test "in any list, a name is asked about just if a later item gives it a meaning
 
 test "that holds for every pair of items" {
   expect_read_as_list([each(list_items), each(list_items)])
+}
+
+fn brief(mention: Mention) -> Text {
+  coded = mention.reading.coding
+  offered = coded.meanings.map(entry => entry.label).join(" or ")
+  code = if coded.code is none { "uncoded" } else { mention.reading.code_text() }
+  if coded.outcome == :asking { "{code} ({offered})" } else { code }
+}
+
+fn coded_list(words: Text, lexicon: Lexicon = names) -> Text {
+  in_household(ana_learned([words]), lexicon).map(mention => brief(mention)).join(", ")
+}
+
+const irish: Text = "0 (Irish or Irish Sign Language)"
+
+test "a name that spells a label with a later item is ambiguous in that answer" {
+  expect coded_list("Irish and British Sign Language") == "{irish}, 10.2"
+  expect coded_list("Irish, English and British Sign Language") == "{irish}, 1.1.1, 10.2"
+  expect coded_list("German, Pennsylvania") == "1.1 (German or Pennsylvania German), uncoded"
+  expect coded_list("irish/(British-Sign-Language)") == "{irish}, 10.2"
+  expect coded_list("Irish, British Sign Language, Irish") == "{irish}, 10.2, {irish}"
+}
+
+test "other lists are read as they're written" {
+  expect coded_list("English and British Sign Language") == "1.1.1, 10.2"
+  expect coded_list("French and Haitian Creole") == "1.2.2, 9.1"
+  expect coded_list("Irish and Irish Sign Language") == "1.3.1.1, 10.3"
+  expect coded_list("British Sign Language and Irish") == "10.2, 1.3.1.1"
+  expect coded_list("Irish and BSL") == "1.3.1.1, 10.2"
+}
+
+test "a list never narrows a group's name to one language" {
+  var known = standard
+  known.remove("Sorani")
+  known.rename("Kurmanji", "Northern Kurdish")
+  expect coded_list("Kurdish, Northern", lexicon: Lexicon(known)) == "1.6.2, uncoded"
+  known.move("Kurmanji", [1])
+  expect coded_list("Kurdish, Northern", lexicon: Lexicon(known)) == "1 (Northern Kurdish), uncoded"
+}
+
+test "a copy of a name, or of a copy, is coded as the name is in its list" (picks: List<u8>) {
+  items = picks.first_items(4).map(pick => list_items[Int(pick) % list_items.size])
+  var home = ana_learned([(["Irish"] + items).join(", ")])
+  note = Note { reply: each(none, some(Reply.unsure), some(Reply.means("Irish Sign Language"))) }
+  home.apply(:note(2, "Irish", note))
+  for original in in_household(home, names) {
+    var copied = copy home, latest = original
+    for question in [Question.home, Question.work] {
+      write_again(edit copied, names, latest, 1, question)
+      latest = in_household(copied, names).last() else panic("there's a copy")
+      expect latest.answer.question == question and latest.reading == original.reading
+    }
+  }
 }

@@ -1,9 +1,10 @@
 // What the whole record promises, from the words that were written to the codes beside them. These
 // join up the claims of the other files, and are never run.
 import ./codes
+import ./coding
 import ./household { Answer, Household, Note }
 import ./lexicon { Lexicon }
-import ./mentions
+import ./mentions { Reading }
 import ./record { Line, Record }
 
 // People are numbered from 1.
@@ -19,10 +20,19 @@ spec fn is_about(line: Line, answer: Answer, name: Str) -> Bool {
 
 spec fn note_on(answer: Answer, name: Str) -> Note { answer.notes.get(name) else Note {} }
 
-// This depends on nothing but the name, the reply to it in this answer, and the classification.
+// This depends on nothing but the name, its list, the reply to it there, and the classification.
+spec fn own_reading(names: Lexicon, answer: Answer, name: Str) -> Reading {
+  later = mentions.later_items(names, answer, name)
+  mentions.read_in_list(names, name, later, note_on(answer, name))
+}
+
 spec fn own_code(names: Lexicon, answer: Answer, name: Str) -> Text {
-  code = mentions.read_name(names, name, note_on(answer, name)).coding.code else return ""
+  code = own_reading(names, answer, name).coding.code else return ""
   codes.text(code)
+}
+
+spec fn has_gained(names: Lexicon, answer: Answer, name: Str) -> Bool {
+  mentions.is_ambiguous_in_list(names, name, mentions.later_items(names, answer, name))
 }
 
 pub proof fn nothing_is_left_out(
@@ -53,9 +63,11 @@ pub proof fn nothing_is_left_out(
       and line.code == own_code(names, answer, name)
   }
 
-  // If it has one meaning, then that language is in the person's total.
+  // If it has one meaning, and gains none from its list, that language is in the person's total.
   claim every entry in names.known.entries {
-    if mentions.only_means(names, name, entry) and note_on(answer, name).reply is none {
+    if mentions.only_means(names, name, entry)
+        and not has_gained(names, answer, name)
+        and note_on(answer, name).reply is none {
       made.totals[person - 1].languages.has(codes.text(entry.code))
     }
   }
@@ -70,7 +82,7 @@ pub proof fn nothing_is_left_out(
   prove home.resident(answer.resident) == home.residents[person - 1]
   spec found = all.first_where(it => identical(it.answer, answer) and it.reading.name == name)
   if found is some(mention) {
-    prove mention.reading == mentions.read_name(names, name, note_on(answer, name))
+    prove mention.reading == own_reading(names, answer, name)
     prove any line in made.lines { line.person == person and record.shows(line, mention) }
     prove if mention.reading.coding.is_language() and mention.reading.coding.code is some(code) {
       made.totals[person - 1].languages.has(codes.text(code))
@@ -78,7 +90,9 @@ pub proof fn nothing_is_left_out(
 
     // A name with one meaning is coded as that language, which puts it in the total.
     prove every entry in names.known.entries {
-      if mentions.only_means(names, name, entry) and note_on(answer, name).reply is none {
+      if mentions.only_means(names, name, entry)
+          and not has_gained(names, answer, name)
+          and note_on(answer, name).reply is none {
         mention.reading.is_coded_as(entry.code)
       }
     }
@@ -110,6 +124,22 @@ pub proof fn nothing_is_made_up(home: Household, names: Lexicon) {
       any line in made.lines {
         line.person == total.person and line.is_language and line.code == code
       }
+    }
+  }
+}
+
+pub proof fn nobody_is_counted_on_a_guess(home: Household, names: Lexicon) {
+  require mentions.in_household(home, names) returns _
+
+  spec all = mentions.in_household(home, names)
+
+  // Totals are made of these mentions, whether their answers were typed or copied.
+  claim every mention in all {
+    (answer, name) = (mention.answer, mention.reading.name)
+    later = mentions.later_items(names, answer, name)
+    if mention.reading.coding.is_language() {
+      mentions.is_beyond_doubt(names, name, later, mention.reading.basis)
+        or coding.is_choice(names.known, note_on(answer, name).reply)
     }
   }
 }

@@ -32,11 +32,9 @@ pub fn note(mention: Mention, added: Note) {
   apply(:note(mention.answer.id, mention.reading.name, added))
 }
 
-// Gives a name that's already been written as another answer, along with what it was said to mean.
 pub fn write_again(mention: Mention, resident: Int, question: Question) {
-  @household_slot.change(
-    it => it.write_with_reply(resident, question, mention.reading.name, mention.note.reply)
-  )
+  current = @names
+  @household_slot.change(it => mentions.write_again(edit it, current, mention, resident, question))
 }
 
 // Another tab may have begun a real household, and the example mustn't replace it.

@@ -76,6 +76,32 @@ pub fn Spelling.is_one_slip_from(self, other: Spelling) -> Bool {
   }
 }
 
+// Whether a name spells this together with a later item of its list, whole or just its last words.
+pub fn Spelling.is_spelled_by(self, name: Str, item: Str) -> Bool {
+  var ending = ""
+  for piece in reverse pieces(item) {
+    ending = piece + ending
+    if not piece.chars.all(char => unicode.is_word_char(char)) { continue }
+
+    together = Spelling("{name} {ending}")
+    if together.matches(self) { return true }
+    if together.letters.size > @letters.size { break }
+  }
+
+  false
+}
+
+// A name can only help to spell something that has each of its words. This is far quicker to tell.
+pub fn Spelling.is_part_of(self, whole: Spelling) -> Bool {
+  for item in @sorted_words {
+    for word in item.words() {
+      if not whole.letters.contains(word) { return false }
+    }
+  }
+
+  true
+}
+
 // `joint` is all that stands between an item and the one before. Both fields are as written.
 pub data Item { joint: Text = "", words: Text = "" }
 

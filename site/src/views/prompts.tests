@@ -82,6 +82,48 @@ test "two names together get no follow-up, but can be turned down" {
   expect shown_codes(tab) == ["Not coded"]
 }
 
+test "a name that may share words with a later item is asked about, and counted as what's chosen" {
+  tab = start_with([("Ana", 40)])
+  tab.type("First learned", "Irish and British Sign Language")
+  expect tab.texts(css(".preview")) == ["Reads as one of 2 languages, British Sign Language"]
+  tab.press_in("First learned", "enter")
+  expect shown_codes(tab) == ["0 All languages", "10.2 British Sign Language"]
+  expect tab.texts(css(".meaning strong")) == ["Irish", "Irish Sign Language"]
+  choose(tab, "Irish Sign Language")
+  tab.click("Coded record")
+  expect tab.texts(css(".languages code")) == ["10.3", "10.2"]
+  expect tab.texts(css(".people small")) == ["2 languages"]
+}
+
+test "a name that's ambiguous in its list stays so when it's copied, even if the original goes" {
+  tab = start_with([("Bo", 41), ("Ana", 40)])
+  write(tab, "Spoken at home", "BSL")
+  tab.click("Next: Ana")
+  write(tab, "Spoken at home", "Irish and British Sign Language")
+  (reply, code) = each(
+    ("I'm not sure", "0 All languages"),
+    ("None of these", "Not coded"),
+    ("Irish Sign Language", "10.3 Irish Sign Language"),
+  )
+  tab.click(css(".follow-up strong, .follow-up .row button", text: reply))
+  is_by_query = each(false, true)
+  if is_by_query {
+    tab.click("Bo does too")
+  } else {
+    open_step(tab, "Bo")
+    tab.click(css(".on-work .reuse button:last-child"))
+  }
+
+  open_step(tab, "Ana")
+  tab.click("Remove Irish and British Sign Language from Spoken at home")
+  tab.reload()
+  open_step(tab, "Bo")
+  expect tab.texts(css(".written")) == ["BSL", "Irish"] and shown_codes(tab)[1] == code
+  tab.click("Change reply on Irish")
+  expect shown_codes(tab)[1] == "0 All languages"
+  expect tab.texts(css(".meaning strong")) == ["Irish", "Irish Sign Language"]
+}
+
 fn with_unshared_manx() -> BrowserTab {
   tab = start_with([("Bo", 9), ("Ana", 40), ("Cy", 0)])
   write(tab, "Spoken at home", "English")

@@ -34,8 +34,7 @@ view TryOut() {
     </div>
     <div class="verdicts">
       if not @words.is_blank() {
-        for at, name in saved.names.names_in(@words) key at {
-          reading = mentions.read_name(saved.names, name)
+        for at, reading in mentions.read_words(saved.names, @words) key at {
           <p class="verdict"><Coded reading={reading}/><small>{explain(reading)}</small></p>
         }
       }

@@ -13,5 +13,7 @@ test "a name can be tried without being recorded" with test_tabs {
   expect tab.texts(css(".coded"))
     == ["3.1.1 Arabic", "1.7 Greek", "9 Creole languages", "Not coded"]
   expect tab.is_visible("We'd ask which of 7 languages you mean.")
+  tab.type("Try a language", "German, Pennsylvania")
+  expect tab.is_visible("We'd ask: German or Pennsylvania German?")
   expect tab.stored(:local, "household") is none
 }

@@ -15,7 +15,7 @@ pub view Coded(reading: Reading) {
 
 // Says what would be made of some words, while they're being typed.
 pub fn preview(words: Str) -> Text {
-  readings = saved.names.names_in(words).map(name => mentions.read_name(saved.names, name))
+  readings = mentions.read_words(saved.names, words)
   if readings.all(reading => reading.coding.outcome == :unlisted) {
     return "Not on our list so far. You can add it all the same."
   }
