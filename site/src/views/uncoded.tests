@@ -21,3 +21,17 @@ test "an uncoded name can become a language, or another name for one" {
   expect tab.texts(css(".coded"))
     == ["12 Wakhi", "1.3.2 Welsh", "12 Wakhi", "1.3.1 Gaelic languages"]
 }
+
+test "a name with no letters can't be filed, since it would never match" {
+  set_time_limit(120s)
+
+  tab = start_with([("Ana", 40)])
+  write(tab, "First learned", "🤟")
+  tab.click("Classification")
+  tab.type("🤟 is another name for", "American Sign")
+  tab.click(role(:option, "American Sign Language"))
+  expect tab.stored(:local, "classification") is none
+  expect tab.texts(css(".uncoded .problem")) == ["A name needs at least one letter."]
+  tab.click("Questionnaire")
+  expect tab.texts(css(".written")) == ["🤟"] and tab.texts(css(".coded")) == ["Not coded"]
+}
