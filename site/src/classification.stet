@@ -135,6 +135,13 @@ pub fn Classification.set_names(edit self, id: Str, kind: NameKind, names: [Text
     }
   }
 
+  // Any name that an entry gains is one that an answer can match.
+  claim every i, before in old @entries {
+    every name in @entries[i].names(kind) {
+      before.names(kind).has(name) or Spelling(name).matches(Spelling(name))
+    }
+  }
+
   at = @entries.find_where(entry => entry.id == id) else return
   @entries[at].names(kind) = Set.of(names).keys()
 }
