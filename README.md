@@ -40,8 +40,11 @@ It's proved that a name finds just the entries that have it as a label, another 
 a dialect. If there are none, whatever it finds is marked as a guess, and is all the entries that are
 one slip away, or all that two names in it have in common. Names that are the same once case, accents
 and punctuation are taken out find the same entries. Taking those out, what counts as one slip, and
-when and where a list is split, are only tested. A name with no letters or digits matches nothing,
-even if it's listed.
+when and where a list is split, are only tested.
+
+A name with no letters or digits, apart from words such as "the" and "language", matches nothing. So
+the editor refuses it, with a message. It's proved that no entry gains such a name, and that no other
+is refused. A saved classification that already has one still opens.
 
 **A language's name that has just one meaning is identified, and counted.**
 It's proved that such a name gets that language's code with no follow-up, and is in the person's

@@ -32,7 +32,7 @@ pub fn Entry.names(self, kind: NameKind) -> edit List<Text> {
 pub fn Entry.all_names(self) -> List<Text> { [@label] + @other_names + @local_names + @dialects }
 
 pub table Problem | message: Str {
-  blank_label     | "A name needs at least one letter."
+  blank_name      | "A name needs at least one letter."
   label_taken     | "Another entry already has that name."
   no_group        | "There's no such group to put it in."
   clash           | "Another entry already has that code or id."
@@ -122,6 +122,15 @@ pub fn Classification.rename(edit self, id: Str, label: Str) {
 }
 
 pub fn Classification.set_names(edit self, id: Str, kind: NameKind, names: [Text]) {
+  // Adding a name with no letters is refused. An older classification's can stay, or be removed.
+  claim fails == any entry in old @entries {
+    entry.id == id and any name in names {
+      Spelling(name).letters.is_empty() and is_added(name, entry.names(kind), names)
+    }
+  }
+
+  claim if fails { identical(self, old self) }
+
   // Nothing changes but that entry's names of that kind.
   claim @entries.size == old @entries.size
   claim every i, before in old @entries {
@@ -130,7 +139,7 @@ pub fn Classification.set_names(edit self, id: Str, kind: NameKind, names: [Text
   }
 
   claim every entry in @entries {
-    if entry.id == id {
+    if succeeds and entry.id == id {
       every name: Text { entry.names(kind).has(name) == names.has(name) }
     }
   }
@@ -143,7 +152,16 @@ pub fn Classification.set_names(edit self, id: Str, kind: NameKind, names: [Text
   }
 
   at = @entries.find_where(entry => entry.id == id) else return
+  for name in names {
+    if is_added(name, @entries[at].names(kind), names) { check_name(name) }
+  }
+
   @entries[at].names(kind) = Set.of(names).keys()
+}
+
+// Giving a name that's already there once more is adding it too.
+fn is_added(name: Str, before: [Text], after: [Text]) -> Bool {
+  after.count(it => it == name) > before.count(it => it == name)
 }
 
 spec fn with_names(entry: Entry, kind: NameKind, names: List<Text>) -> Entry {
@@ -193,9 +211,14 @@ fn Classification.next_code(self, group: [Int]) -> Code {
   group + [(numbers.max() else 0) + 1]
 }
 
+// No answer could match a name with no letters.
+fn check_name(name: Str) {
+  if Spelling(name).letters.is_empty() { fail Problem.blank_name }
+}
+
 // A follow-up offers languages by their labels, so no two can have the same one.
 fn Classification.check_label(self, id: Str, label: Str) {
-  if Spelling(label).letters.is_empty() { fail Problem.blank_label }
+  check_name(label)
   trimmed = unicode.trim(label)
   if @entries.any(other => other.id != id and unicode.equals_no_case(other.label, trimmed)) {
     fail Problem.label_taken

@@ -126,3 +126,19 @@ test "a language isn't moved if its new name is refused" {
   tab.click("Cancel")
   expect shown_codes(tab) == ["1.3.1.3 Manx"]
 }
+
+test "a name with no letters is refused in each of an entry's fields, with a message" {
+  set_time_limit(120s)
+
+  tab = after_writing("Ameslan")
+  open_entry(tab, "American Sign Language")
+  for field in ["Other names and spellings", "Local names", "Dialects and varieties"] {
+    write(tab, field, "?!")
+  }
+
+  expect tab.texts(css(".details .problem")) == List.filled(3, "A name needs at least one letter.")
+  expect tab.stored(:local, "classification") is none and not tab.is_visible("Remove: ?!")
+  write(tab, "Dialects and varieties", "Ameslan")
+  expect tab.count(css(".names-dialect .problem")) == 0 and tab.is_visible("Remove: Ameslan")
+  expect shown_codes(tab) == ["10.1 American Sign Language"]
+}

@@ -7,6 +7,7 @@ import /site/src/codes
 import /site/src/mentions
 import /site/src/saved
 import ./entry_dialog { EntryDialog }
+import ./resident_form { Problem }
 
 action remove(entry: Entry) {
   skip if running
@@ -52,6 +53,13 @@ pub view EntryDetails(entry: Entry) {
 }
 
 view NamesField(entry: Entry, kind: NameKind) {
+  var problem = ""
+
+  fn save(given: [Text]) {
+    @problem = ""
+    saved.set_names(entry.id, kind, given) catch refusal { @problem = refusal.message }
+  }
+
   <div class="stack names-{kind.name}">
     <label for="names-{kind.name}">{kind.title}</label>
     <combobox.MultiSelect
@@ -61,8 +69,9 @@ view NamesField(entry: Entry, kind: NameKind) {
       options={[]}
       no_options=""
       chosen={entry.names(kind).map(name => Option { value: name, label: name })}
-      on.change={saved.set_names(entry.id, kind, value.map(option => option.label))}
+      on.change={save(value.map(option => option.label))}
     />
+    <Problem text={@problem}/>
   </div>
 }
 

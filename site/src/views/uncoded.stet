@@ -5,6 +5,7 @@ import widgets/combobox
 import /site/src/classification { Entry }
 import /site/src/mentions
 import /site/src/saved
+import ./resident_form { Problem }
 import ./wording { Words }
 
 // `on.add` is given a name that should be a new language, and `on.file` the id of an entry that has
@@ -18,26 +19,37 @@ pub view UncodedNames(on.add: Text, on.file: Text) {
   <section class="sheet uncoded">
     <h3>"Written in, but not coded"</h3>
     for mention in uncoded key mention.reading.name {
-      name: Text = unicode.trim(mention.reading.name)
-      <div class="row">
-        <Words text={mention.reading.name}/>
-        <div class="end"><EntryPicker name={name} on.file={on.file(value)}/></div>
-        <button aria-label="Add {name} as a new language" on.click={on.add(name)}>
-          "Add as a new language"
-        </button>
-      </div>
+      <UncodedName written={mention.reading.name} on.add={on.add(value)} on.file={on.file(value)}/>
     }
   </section>
 }
 
-view EntryPicker(name: Str, on.file: Text) {
-  var query = ""
-  live offered = saved.known.in_order().filter(entry => text_search.contains(entry.label, @query))
+view UncodedName(written: Str, on.add: Text, on.file: Text) {
+  var problem = ""
+  live name: Text = unicode.trim(written)
 
   fn file_under(entry: Entry) {
+    saved.set_names(entry.id, :other, entry.other_names + [@name]) catch refusal {
+      @problem = refusal.message
+      return
+    }
+
     on.file(entry.id)
-    saved.set_names(entry.id, :other, entry.other_names + [name])
   }
+
+  <div class="row">
+    <Words text={written}/>
+    <div class="end"><EntryPicker name={@name} on.pick={file_under(value)}/></div>
+    <button aria-label="Add {@name} as a new language" on.click={on.add(@name)}>
+      "Add as a new language"
+    </button>
+  </div>
+  <Problem text={@problem}/>
+}
+
+view EntryPicker(name: Str, on.pick: Entry) {
+  var query = ""
+  live offered = saved.known.in_order().filter(entry => text_search.contains(entry.label, @query))
 
   <combobox.Combobox
     aria-label="{name} is another name for"
@@ -45,7 +57,7 @@ view EntryPicker(name: Str, on.file: Text) {
     text={@query}
     options={@offered}
     on.input={@query = value}
-    on.pick={file_under(value)}
+    on.pick={on.pick(value)}
   >
     view row(entry) { {entry.label} }
   </combobox.Combobox>

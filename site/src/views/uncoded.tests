@@ -13,6 +13,7 @@ test "an uncoded name can become a language, or another name for one" {
   expect tab.texts(css(".uncoded .words")) == ["Wakhi", "Cambrian"]
   tab.type("Cambrian is another name for", "wel")
   tab.click(role(:option, "Welsh"))
+  expect tab.texts(css(".details h3")) == ["Welsh"]
   tab.click("Add Wakhi as a new language")
   tab.click("Save")
   expect tab.count(css(".uncoded")) == 0
