@@ -1,4 +1,4 @@
-import test_tabs { css, open_tab }
+import test_tabs { css, open_tab, role }
 import ./helpers { open_example, open_step, start_with, write }
 
 with test_tabs
@@ -79,4 +79,18 @@ test "the browser doesn't ask once an answer has been added" {
   tab.click(each("Add to First learned", "Next: Final check", "Coded record"))
   tab.reload()
   expect tab.browser_messages().is_empty()
+}
+
+test "a saved group with an empty code is reported as damage, and the household is kept" {
+  set_time_limit(120s)
+
+  tab = open_example("Coded record")
+  broken = `{"entries":[{"id":"x","code":[],"label":"Broken","is_group":true}]}`
+  tab.store(:local, "classification", broken)
+  tab.reload()
+  tab.click("Classification")
+  expect tab.is_visible("137 languages in 26 groups.") and tab.count(role(:treeitem)) == 11
+  expect tab.has_text(css(".alert.danger"), "couldn't be read")
+  tab.click("Coded record")
+  expect tab.texts(css(".total")) == ["4 languages, 2 names not identified"]
 }
