@@ -142,3 +142,23 @@ test "a name with no letters is refused in each of an entry's fields, with a mes
   expect tab.count(css(".names-dialect .problem")) == 0 and tab.is_visible("Remove: Ameslan")
   expect shown_codes(tab) == ["10.1 American Sign Language"]
 }
+
+const odd_codes: List<Text> = ["", "0", "-1", "1", "1,0", "1,1", "2", "2,1", "1,1,1", "4294967296"]
+
+test "whatever code a saved entry has, the editor draws a tree, and says if it started afresh" {
+  set_time_limit(120s)
+
+  tab = after_writing("Welsh")
+  (is_group, beside) =
+    (each(false, true), each("", `,{"id":"g","code":[1],"label":"G","is_group":true}`))
+  for code in odd_codes {
+    odd = `{"id":"x","label":"Odd",` + "\"code\":[{code}],\"is_group\":{is_group}}"
+    tab.store(:local, "classification", `{"entries":[` + odd + beside + "]}")
+    tab.reload()
+    tab.click("Classification")
+    is_standard = tab.is_visible("137 languages in 26 groups.")
+    expect tab.count(css(".alert.danger")) == if is_standard { 1 } else { 0 }
+    expect tab.count(css(".editor [role=tree]")) == 1
+    if not is_standard { expect tab.is_visible("Restore standard") }
+  }
+}
