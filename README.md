@@ -117,10 +117,11 @@ nothing else. A label is proved to be refused in a renaming only if it's blank o
 addition or move is accepted is only tested.
 
 **What's saved is checked each time that it's loaded.**
-No two people, answers or entries share an id, no two entries share a code, each answer has its
-resident, and nothing is filed under a language. It's proved that the page's own changes keep this
-true. Saved data that breaks it is reported, and that part starts afresh. Other damage by hand
-isn't caught: a group with an empty code loads, and the editor can't draw its tree.
+No two people, answers or entries share an id, each entry has a code of its own that isn't empty,
+each answer has its resident, and nothing is filed under a language. It's proved that the page's own
+changes keep this true. Saved data that breaks it is reported, and that part starts afresh, while the
+other is kept. Other damage by hand isn't caught: an entry whose group is missing still codes answers,
+but isn't in the editor's tree.
 
 **The browser gives the same answers.**
 This is only tested, and it can't be taken for granted: in Stet 56's JavaScript,

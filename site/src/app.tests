@@ -89,7 +89,9 @@ test "a saved group with an empty code is reported as damage, and the household 
   tab.store(:local, "classification", broken)
   tab.reload()
   tab.click("Classification")
-  expect tab.is_visible("137 languages in 26 groups.") and tab.count(role(:treeitem)) == 11
+
+  // The tree has 11 families, and is open down to Dari, which shows 10, 3 and 3 more entries.
+  expect tab.is_visible("137 languages in 26 groups.") and tab.count(role(:treeitem)) == 27
   expect tab.has_text(css(".alert.danger"), "couldn't be read")
   tab.click("Coded record")
   expect tab.texts(css(".total")) == ["4 languages, 2 names not identified"]

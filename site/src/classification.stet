@@ -39,7 +39,10 @@ pub table Problem | message: Str {
 }
 
 pub type Classification { pub readonly entries: List<Entry> = [] }
+  // The empty code is for all languages. An entry that had it would be filed under itself.
   // allow(slow-guard): a classification is edited by hand, and has a few hundred entries.
+  claim every entry in @entries { not entry.code.is_empty() }
+  // allow(slow-guard): as above.
   claim every i, a in @entries {
     every j, b in @entries { i == j or are_distinct(a, b) }
   }
@@ -75,6 +78,7 @@ pub fn Classification.label_at(self, code: [Int]) -> Text {
 pub fn Classification.in_order(self) -> List<Entry> { @entries.sorted_by(entry => entry.code) }
 
 pub fn Classification.insert(edit self, take entry: Entry) {
+  require not entry.code.is_empty()
   claim if fails { identical(self, old self) } else { @entries == old @entries + [entry] }
 
   @check_label(entry.id, entry.label)
