@@ -49,7 +49,7 @@ is refused. A saved classification that already has one still opens.
 **A language's name that has just one meaning is identified, and counted.**
 It's proved that such a name gets that language's code with no follow-up, and is in the person's
 total, until the respondent says otherwise or its list gives it another meaning. So is a language that
-they chose in a follow-up.
+they chose in a follow-up. Written alone, such a name never gets a follow-up, whatever reply is saved.
 
 **An ambiguous name is coded no more narrowly than the group that contains all its meanings, until
 it's clarified.**

@@ -53,6 +53,8 @@ pub fn read_name(names: Lexicon, name: Str, note: Note = Note {}) -> Reading {
     }
   }
 
+  claim if is_listed(names, name) and result.coding.outcome == :asking { is_ambiguous(names, name) }
+
   // A name with several has a follow-up that offers them all, and a code that contains them all.
   claim if is_ambiguous(names, name) and note.reply is none | some(:unsure) {
     result.coding.outcome == (if note.reply is none { :asking } else { :broad })
@@ -167,8 +169,12 @@ pub fn read_in_list(names: Lexicon, name: Str, later: [Text], note: Note) -> Rea
     }
   }
 
-  // Any other has a follow-up that offers its old meanings and its new ones, and a code that
-  // contains them all.
+  claim if is_listed(names, name) and result.coding.outcome == :asking {
+    has_gained or is_ambiguous(names, name)
+  }
+
+  // A name that gains a meaning has a follow-up that offers its old meanings and its new ones, and
+  // a code that contains them all.
   claim if has_gained and note.reply is none | some(:unsure) {
     result.coding.outcome == (if note.reply is none { :asking } else { :broad })
       and result.coding.code is some(group)
@@ -366,12 +372,17 @@ fn in_answer(answer: Answer, names: Lexicon) -> List<Mention> {
   items = names.names_in(answer.words)
   var found = List<Mention>()
   for name in items {
+    invariant every mention in found { is_read_from_answer(mention, names) }
+
     // Reading a name may take a pass over its list, so a repeat isn't read again.
-    found.push(found.first_where(earlier => earlier.reading.name == name) else {
-      note = answer.notes.get(name) else Note {}
-      later = items_after(items, name) + copy answer.followed_by
-      Mention { answer, reading: read_in_list(names, name, later, note), note }
-    })
+    if found.first_where(it => it.reading.name == name) is some(earlier) {
+      found.push(earlier)
+      continue
+    }
+
+    note = answer.notes.get(name) else Note {}
+    later = items_after(items, name) + copy answer.followed_by
+    found.push(Mention { answer, reading: read_in_list(names, name, later, note), note })
   }
 
   found

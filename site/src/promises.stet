@@ -143,3 +143,18 @@ pub proof fn nobody_is_counted_on_a_guess(home: Household, names: Lexicon) {
     }
   }
 }
+
+pub proof fn a_plain_answer_has_no_follow_up(home: Household, names: Lexicon) {
+  require mentions.in_household(home, names) returns _
+
+  spec all = mentions.in_household(home, names)
+
+  // This holds for a name with one meaning that's written alone, whatever reply is saved for it.
+  claim every mention in all {
+    words = mention.answer.words
+    is_plain = mentions.is_listed(names, words) and not mentions.is_ambiguous(names, words)
+    if is_plain and mention.answer.followed_by.is_empty() {
+      mention.reading.coding.outcome != :asking
+    }
+  }
+}
