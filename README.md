@@ -43,8 +43,8 @@ and punctuation are taken out find the same entries. Taking those out, what coun
 when and where a list is split, are only tested.
 
 A name with no letters or digits, apart from words such as "the" and "language", matches nothing. So
-the editor refuses it, with a message. It's proved that no entry gains such a name, and that no other
-is refused. A saved classification that already has one still opens.
+the editor refuses it, with a message. It's proved that editing an entry's names never adds such a name,
+and is refused for no other. A saved classification that already has one still opens.
 
 **A language's name that has just one meaning is identified, and counted.**
 It's proved that such a name gets that language's code with no follow-up, and is in the person's
@@ -76,7 +76,7 @@ code and replies. A copy that the page makes keeps the later items, so it's ambi
 It's proved that such a name offers its old meanings and its new ones, under a code that contains
 them all, that it's a language only by the respondent's choice, that any other name is read as if it
 stood alone, and that a copy of a listed name has the same later items and reply. Telling whether
-two items spell a label, and which items come later, is only tested.
+two items spell a label, what the later item means, and which items come later, is only tested.
 
 The rule has limits. It looks only at later items, so "British Sign Language and Irish" counts spoken
 Irish. It looks only at labels, so "English and British Sign Language" and "French and Haitian
@@ -127,25 +127,19 @@ but isn't in the editor's tree.
 This is only tested, and it can't be taken for granted: in Stet 56's JavaScript,
 `reply == some(:unsure)` is true of every reply, so write `is` there. model.tests is a plain model of
 counting and sharing. promises.tests compares the native build with it on generated households, and
-the page's JavaScript on those and on every pair of 15 kinds of answer. test/built_page.mjs fills in
+the page's JavaScript on those and on every pair of 18 kinds of answer. test/built_page.mjs fills in
 one household on the built site, in Chromium.
 
-## Questions for the owner
+## Other rules and limits
 
-3. **Is "Wakhi and Burushaski" one name or two?** With no comma and nothing that's recognized, it's
-   one, for the sake of names such as "Turks and Caicos Creole". So a housemate's "Wakhi" is queried.
-   The alternative is always to split.
-4. **Should a group's name mean its only language?** Today it keeps the group's code and isn't
-   counted. With Sorani removed, "Kurdish" isn't taken for Kurmanji. A name that the language has too,
-   as "Basque" does in "Basque languages", is identified, and so is "Hindustani" once Urdu is removed.
-5. **Should someone who lives alone, or only with infants, be queried?** Nobody shares their home
-   languages, but today they aren't asked.
-6. **Is the browser's ordinary storage enough?** A browser that's killed can lose its last minute of
-   saves, and of two tabs that save in the same instant, one can lose its change. Stet has sturdier
-   storage, but what's already saved would have to be moved there.
-
-## What the brief left open
-
+- With no comma and nothing that's recognized, "Wakhi and Burushaski" is one name, for the sake of
+  names such as "Turks and Caicos Creole". So a housemate's "Wakhi" is queried.
+- A name that's listed only for a group keeps the group's code, even if it has one language. With
+  Sorani removed, "Kurdish" isn't taken for Kurmanji. A name that the language has too, as "Basque"
+  does in "Basque languages", is identified.
+- Someone who lives alone, or only with infants, isn't queried.
+- One household is kept in the browser's ordinary storage. A browser that's killed can lose its last
+  minute of saves, and of two tabs that save in the same instant, one can lose its change.
 - An infant is under 2. Work is asked about from 15, and "hasn't worked" is an answer. If a corrected
   age skips a question, its answers are kept but left out of the record.
 - Case, accents, punctuation and word order don't matter. Two names together, such as
@@ -158,13 +152,13 @@ one household on the built site, in Chromium.
 - A name of five letters or more may have one slip, though not in its first letter. After "I'm not
   sure", such a name has the status `unsure` in the downloads.
 - A name whose meanings share no group, such as "Tonga", has the code 0, for all languages.
-- A follow-up is about one answer, since "Chinese" at home and at work may differ. "I'm not sure"
-  keeps an ambiguous name's group code, and "None of these" leaves the name uncoded, until it comes
-  to have a meaning that wasn't on offer. Any reply can be taken back.
-- A name that's ambiguous or unlisted is counted apart, as "not identified", since it may be another
-  name for a language that's already counted.
+- A follow-up is about one answer, since "Chinese" at home and at work may differ, and "Chinese and
+  Chinese" has one reply. "I'm not sure" keeps an ambiguous name's group code. "None of these" leaves
+  the name uncoded, until it has a meaning that wasn't on offer. Any reply can be taken back.
+- A name that's ambiguous, unlisted or a near spelling is counted apart, as "not identified", since it
+  may be another name for a language that's already counted.
 - The query on a home language waits until everyone has answered, and isn't raised while someone
-  else's ambiguous name could be the same language.
+  else's ambiguous name or near spelling could be the same language.
 - Editing the classification can change codes, so download the codebook along with a record.
 
 ## The code
