@@ -130,6 +130,24 @@ counting and sharing. promises.tests compares the native build with it on genera
 the page's JavaScript on those and on every pair of 18 kinds of answer. test/built_page.mjs fills in
 one household on the built site, in Chromium.
 
+## The trial's rules
+
+- A household gets the next number with its first resident, and keeps it even if they're all removed.
+  No number is used twice. A household that was saved before there were trials becomes number 1.
+- Each tab has its own open household. A new tab starts on the one that was last opened in any.
+- On leaving a household, a typed answer is added to it, and a resident who's left in the form is
+  dropped, after asking. The example starts left out of the counts.
+- The counts cover each household that isn't left out or damaged, finished or not. A person counts
+  once in a cell, however many of their names belong there, and so does a household. Answers that the
+  record leaves out aren't counted.
+- A language counts the names that are identified or clarified as it. A group counts its own code and
+  any inside it, "not further specified" just its own code, and "Not coded" the names that have none.
+- All households share the classification. "Written in, but not coded" covers those that are left out
+  too, with the most people first, and then in the order that the names were written, by household.
+- A damaged household is reported, keeps its number, and stays in storage until it's removed.
+- If the browser can't save, the page says so, keeps the changes in that tab, and tries again with each
+  later change.
+
 ## Other rules and limits
 
 - With no comma and nothing that's recognized, "Wakhi and Burushaski" is one name, for the sake of
