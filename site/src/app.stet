@@ -4,9 +4,10 @@ import site
 import widgets/dialog
 import widgets/tabs
 import ./navigation { Section }
-import ./saved
+import ./shelf
 import ./views/coded_record { CodedRecord }
 import ./views/editor { Editor }
+import ./views/notices { OpenHousehold, StorageAlerts }
 import ./views/questionnaire { Questionnaire }
 import ./views/residents
 
@@ -14,7 +15,7 @@ const config = site.Config { base: "./" }
 
 // What's typed isn't saved until it's added.
 task ask_before_losing_typing {
-  run while navigation.has_drafts or residents.has_newcomer
+  run while navigation.has_drafts or residents.has_newcomer or shelf.has_unsaved
 
   await router.ask_before_leaving("Leave without adding what you've typed?")
 }
@@ -33,11 +34,8 @@ view Page() {
     </tabs.Tabs>
   </header>
   <main class="sheets">
-    if saved.is_damaged {
-      <p class="alert danger" role="alert">
-        "Some of what was saved in this browser couldn't be read, so that part has started afresh."
-      </p>
-    }
+    <StorageAlerts/>
+    if navigation.section is :questionnaire | :record { <OpenHousehold/> }
     <tabs.Panel id="sections">
       match navigation.section {
         :questionnaire => <Questionnaire/>

@@ -25,6 +25,12 @@ pub fn open_step(tab: BrowserTab, title: Str) { tab.click(css(".step strong", te
 
 pub fn choose(tab: BrowserTab, language: Str) { tab.click(css(".meaning strong", text: language)) }
 
+// The key under which the page has saved a household.
+pub fn key_of(tab: BrowserTab, number: Int) -> Text {
+  tab.stored_keys(:local).first_where(key => key.starts_with("household/{number}/"))
+    else panic("that household isn't saved")
+}
+
 pub fn open_example(section: Str) -> BrowserTab {
   tab = open_tab("/")
   tab.click("Try an example household")

@@ -62,7 +62,7 @@ pub type Household {
     any person in @residents { person.id == answer.resident }
   }
 
-pub Household is Json
+pub Household is Json { is_saved = true }
 
 pub fn Household.new() -> Household { Household {} }
 
@@ -93,7 +93,6 @@ pub type Change =
   | write(resident: Int, question: Question, words: Text)
   | erase(answer: Int)
   | note(answer: Int, name: Text, note: Note)
-  | start_over
 
 // Every change to a household comes through here. A change to something that has gone, as another
 // tab may cause, does nothing.
@@ -143,7 +142,6 @@ pub fn Household.apply(edit self, change: Change) {
   claim every before in old @residents {
     @resident(before.id).map(after => (after.name, after.age)) == match change {
       :remove_resident(id) if id == before.id => none
-      :start_over => none
       :correct_resident(id, name, age) if id == before.id => some((name, age))
       else => some((before.name, before.age))
     }
@@ -164,7 +162,6 @@ pub fn Household.apply(edit self, change: Change) {
     :note(id, name, note) => if @answers.find_where(answer => answer.id == id) is some(at) {
       @answers[at].notes[name] = note
     }
-    :start_over => self = Household { next_id: @next_id }
   }
 }
 
@@ -194,9 +191,7 @@ pub fn Household.write_with_reply(
 }
 
 spec fn takes_away(change: Change, answer: Answer) -> Bool {
-  change == :erase(answer.id)
-    or change == :remove_resident(answer.resident)
-    or change == :start_over
+  change == :erase(answer.id) or change == :remove_resident(answer.resident)
 }
 
 spec fn note_after(change: Change, answer: Answer, name: Text) -> Note? {

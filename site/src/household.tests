@@ -29,9 +29,10 @@ test "removing a resident removes their answers, and no more can be written" {
   expect home.answers.map(answer => answer.words) == ["Urdu"]
 }
 
-test "an id isn't used again after starting over" {
+test "an id isn't used again after everyone has been removed" {
   var home = couple()
-  home.apply(:start_over)
+  for id in [1, 2] { home.apply(:remove_resident(id)) }
+
   home.apply(:add_resident("Cy", 9))
   expect home.residents.map(resident => resident.id) == [3]
 }

@@ -2,6 +2,7 @@
 import unicode
 import ./household { Question, Resident }
 import ./saved
+import ./shelf
 
 pub table Section | title: Str {
   questionnaire   | "Questionnaire"
@@ -12,14 +13,21 @@ pub table Section | title: Str {
 pub type Step = residents | person(Int) | review
 
 pub var section = Section.questionnaire
-var wanted = Step.residents
-var drafts = Map<(Int, Question), Text>()
+
+// Every household has a resident with the id 1, so these also have the id of their household.
+// Otherwise, if another tab removed it, they'd pass to the next one that's started here.
+var wanted: (Text, Step) = ("", :residents)
+var drafts = Map<(Text, Int, Question), Text>()
 
 pub live has_drafts = @drafts.any((_, words) => not words.is_blank())
 pub live steps = steps_for(saved.home.residents)
 
 // Another tab may remove the person whose step this is.
-pub live step = if @steps.has(@wanted) { @wanted } else { Step.residents }
+pub live step = if @wanted.0 == shelf.open_id and @steps.has(@wanted.1) {
+  @wanted.1
+} else {
+  Step.residents
+}
 
 fn steps_for(residents: [Resident]) -> List<Step> {
   var all: List<Step> = [:residents]
@@ -40,8 +48,15 @@ pub fn show(next: Section) {
 
 pub fn go_to(next: Step) {
   show(:questionnaire)
-  @wanted = next
+  @wanted = (shelf.open_id, next)
   Window.focus("step-title")
+}
+
+// With the id "", this gives an empty questionnaire.
+pub fn open_household(id: Str) {
+  add_drafts()
+  shelf.open_household(id)
+  go_to(:residents)
 }
 
 pub fn step_after(distance: Int) -> Step? { @steps.get((try @steps.find(@step)) + distance) }
@@ -55,18 +70,20 @@ pub fn title(of: Step) -> Text {
 }
 
 pub fn draft(resident: Int, question: Question) -> Text {
-  @drafts.get((resident, question)) else ""
+  @drafts.get((shelf.open_id, resident, question)) else ""
 }
 
 pub fn set_draft(resident: Int, question: Question, words: Str) {
-  @drafts[(resident, question)] = words
+  @drafts[(shelf.open_id, resident, question)] = words
 }
 
 pub fn add_draft(resident: Int, question: Question) {
-  words = @drafts.swap_remove((resident, question)) else return
+  words = @drafts.swap_remove((shelf.open_id, resident, question)) else return
   if not unicode.trim(words).is_empty() { saved.apply(:write(resident, question, words)) }
 }
 
 fn add_drafts() {
-  for (resident, question) in @drafts.keys() { add_draft(resident, question) }
+  for (_, resident, question) in @drafts.keys() { add_draft(resident, question) }
+
+  @drafts.clear()
 }

@@ -1,10 +1,10 @@
 // The proofs are about the source, and Stet 56's JavaScript has been seen to compare values in a
 // different way. So the page is held to the same model as the native build.
 import json
-import test_tabs { BrowserTab, css, open_tab, wait }
+import test_tabs { BrowserTab, css, wait }
 import ./checks
 import ./codebook { standard }
-import ./helpers { open_step }
+import ./helpers { open_step, start_with }
 import ./model { Family, Member, Said, Sample }
 
 const standard_names = Lexicon(standard)
@@ -45,7 +45,7 @@ fn tally(languages: Int, others: Int) -> Text {
 }
 
 fn expect_page(tab: BrowserTab, family: Family) {
-  tab.store(:local, "household", json.encode(family.household()))
+  tab.store(:local, helpers.key_of(tab, 1), json.encode(family.household()))
   tab.click("Questionnaire")
   open_step(tab, "Final check")
   expect tab.texts(css(".follow-up .asked bdi"))
@@ -67,7 +67,7 @@ test "the page counts and shares every pair of samples as the model says" with t
   set_time_limit(120s)
 
   one = Sample.all[each(0..Sample.all.size)]
-  tab = open_tab("/")
+  tab = start_with([("Ana", 40)])
   for other in Sample.all {
     said = [one, other].map(sample => Said { who: :ana, question: :first, sample })
     expect_page(tab, Family { bo: :child, cy: :infant, said, at_home: [(:ana, one), (:bo, other)] })
@@ -78,5 +78,5 @@ test "the page counts and shares every pair of samples as the model says" with t
 test "the page treats any household as the model says" (family: Family) with test_tabs {
   set_time_limit(120s)
 
-  expect_page(open_tab("/"), family)
+  expect_page(start_with([("Ana", 40)]), family)
 }

@@ -5,15 +5,15 @@ import ./checks { Check }
 import ./classification { NameKind }
 import ./codebook
 import ./example
-import ./household { Change, Household, Note, Question, Resident }
+import ./household { Change, Note, Question, Resident }
 import ./lexicon { Lexicon }
 import ./mentions { Mention }
+import ./shelf
 
-live household_slot = storage.slot("household", Household())
 live classification_slot = storage.slot("classification", codebook.standard)
 
-pub live is_damaged = @household_slot.is_unreadable or @classification_slot.is_unreadable
-pub live home = @household_slot.value
+pub live is_classification_damaged = @classification_slot.is_unreadable
+pub live home = shelf.home
 pub live known = @classification_slot.value
 pub live names = Lexicon(@known)
 pub live mentioned = mentions.in_household(@home, @names)
@@ -24,7 +24,7 @@ pub live open_checks = Map.of(@home.residents, resident => {
 
 pub live open_count = @open_checks.values().sum(open => open.size)
 
-pub fn apply(change: Change) { @household_slot.change(it => it.apply(change)) }
+pub fn apply(change: Change) { shelf.change(it => it.apply(change)) }
 
 pub fn checks_for(resident: Resident) -> List<Check> { @open_checks.get(resident.id) else [] }
 
@@ -33,13 +33,12 @@ pub fn note(mention: Mention, added: Note) {
 }
 
 pub fn write_again(mention: Mention, resident: Int, question: Question) {
-  current = @names
-  @household_slot.change(it => mentions.write_again(edit it, current, mention, resident, question))
+  shelf.change(it => mentions.write_again(edit it, @names, mention, resident, question))
 }
 
 // Another tab may have begun a real household, and the example mustn't replace it.
 pub fn fill_in_example() {
-  @household_slot.change(it => if it.residents.is_empty() { example.fill_in(edit it) })
+  shelf.change(it => if it.residents.is_empty() { example.fill_in(edit it) })
 }
 
 // Returns the new entry's id.

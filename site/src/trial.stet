@@ -9,14 +9,15 @@ import ./household { Household }
 pub const key_prefix = "household/"
 const removed_text = "removed"
 
-pub type Contents = kept(Household) | damaged | removed
+// A damaged household's text is kept as it is, since someone may be able to mend it.
+pub type Contents = kept(Household) | damaged(Text) | removed
 
 pub fn Contents.read(text: Str) -> Contents {
   if text == removed_text { return :removed }
-  home = json.decode_saved<Household>(text) catch _ { return :damaged }
+  home = json.decode_saved<Household>(text) catch _ { return :damaged(text) }
 
   // "{}" reads as a household too, but as one that has never had a resident.
-  if home.next_id > 1 { :kept(home) } else { :damaged }
+  if home.next_id > 1 { :kept(home) } else { :damaged(text) }
 }
 
 pub data Stored { key: Text, text: Text }
@@ -38,13 +39,13 @@ pub fn Folder.home(self) -> Household? {
 pub fn Folder.unsaved(self) -> Stored? {
   if @is_saved { return none }
 
-  text = match @contents {
+  written = match @contents {
     :kept(home) => json.encode(home)
     :removed => removed_text
-    :damaged => return none
+    :damaged(text) => text
   }
 
-  Stored { key: @stored?.key else "{key_prefix}{@number}/{@id}", text }
+  Stored { key: @stored?.key else "{key_prefix}{@number}/{@id}", text: written }
 }
 
 pub type Trial { pub readonly folders: List<Folder> = [] }

@@ -17,7 +17,7 @@ fn loaded(all: [Stored]) -> Trial {
 fn brief(trial: Trial) -> List<Text> {
   trial.folders.map(folder => match folder.contents {
     :kept(home) => "{folder.number} {home.residents[0].name}"
-    :damaged => "{folder.number} damaged"
+    :damaged(_) => "{folder.number} damaged"
     :removed => "{folder.number} removed"
   })
 }

@@ -46,13 +46,11 @@ test "what's typed reaches both downloads letter for letter, after a reload" {
   expect csv.decode<Line>(files[1].text(), ',')[0].words == words
 }
 
-test "starting a new household has to be confirmed, and leaves no record" {
-  tab = open_example("Questionnaire")
+test "a new household has no record yet" {
+  tab = open_example("Coded record")
+  expect tab.texts(css(".open-household")) == ["Household 1"]
+  tab.click("Questionnaire")
   tab.click("Start a new household")
-  tab.click("Cancel")
-  expect tab.count(css(".who")) == 5
-  tab.click("Start a new household")
-  tab.click("Erase")
   tab.click("Coded record")
   expect tab.is_visible("There's no record yet")
 }

@@ -1,8 +1,10 @@
-// The buttons that replace the whole household.
+// The buttons that go on to another household.
 import icons { Icon }
 import widgets/dialog
 import /site/src/navigation
 import /site/src/saved
+import /site/src/shelf
+import ./residents
 
 // This is only drawn while there's nobody in the household.
 pub view ExampleButton() {
@@ -11,23 +13,29 @@ pub view ExampleButton() {
   </button>
 }
 
-action start_over() {
+// With the id "", this starts a new household.
+pub action switch_to(id: Text) {
   skip if running
 
-  detail = "Everyone's answers will be erased."
-  if await dialog.confirm(
-    "Start a new household?",
-    detail: detail,
-    accept: "Erase",
-    is_destructive: true,
-  ) {
-    saved.apply(:start_over)
-    navigation.go_to(:residents)
+  is_leaving = shelf.open?.id != id
+  if is_leaving and residents.has_newcomer {
+    detail = "Someone's details are still in the form, and will be dropped."
+    if not await dialog.confirm(
+      "Leave without adding them?",
+      detail: detail,
+      accept: "Leave",
+      is_destructive: true,
+    ) {
+      return
+    }
   }
+
+  if is_leaving { residents.drop_newcomer() }
+  navigation.open_household(id)
 }
 
-pub view StartOverButton() {
-  <button class="ghost" on.click={start_over()}>
-    <Icon name={icons.rotate_ccw}/>"Start a new household"
+pub view NewHouseholdButton(...button) {
+  <button ... on.click={switch_to("")}>
+    <Icon name={icons.house_plus}/>"Start a new household"
   </button>
 }

@@ -89,7 +89,7 @@ test "a person who's removed in another tab leaves nothing behind in this one" {
   write(tab, "First learned", "Urdu")
   write(other, "First learned", "Greek")
   expect tab.texts(css(".written")) == ["Urdu", "Greek"]
-  expect tab.stored(:local, "household") is some(text) and not text.contains("Welsh")
+  expect tab.stored(:local, helpers.key_of(tab, 1)) is some(text) and not text.contains("Welsh")
 }
 
 test "a name that's been given can be used again with one press, and isn't asked about twice" {

@@ -5,12 +5,15 @@ import widgets/dialog
 import /site/src/household { Question, Resident }
 import /site/src/navigation
 import /site/src/saved
-import ./household_buttons { ExampleButton, StartOverButton }
+import /site/src/shelf
+import ./household_buttons { ExampleButton, NewHouseholdButton }
 import ./resident_form { DetailFields, Details, Problem }
 
 // This is outside the view, so that a half-filled form is still there after a look elsewhere.
 var newcomer = Details {}
 pub live has_newcomer = not @newcomer.is_blank()
+
+pub fn drop_newcomer() { @newcomer = Details {} }
 
 // Returns false if the form has a mistake.
 fn add_newcomer() -> Bool {
@@ -56,7 +59,8 @@ pub view Residents() {
     </form>
     <Problem text={@newcomer.problem}/>
     <footer class="row">
-      if saved.home.residents.is_empty() { <ExampleButton/> } else { <StartOverButton/> }
+      if shelf.open is not none { <NewHouseholdButton class="ghost"/> }
+      if saved.home.residents.is_empty() { <ExampleButton/> }
       <button class="primary end" on.click={go_on()}>
         "That's everyone"<Icon name={icons.arrow_right}/>
       </button>

@@ -15,5 +15,5 @@ test "a name can be tried without being recorded" with test_tabs {
   expect tab.is_visible("We'd ask which of 7 languages you mean.")
   tab.type("Try a language", "German, Pennsylvania")
   expect tab.is_visible("We'd ask: German or Pennsylvania German?")
-  expect tab.stored(:local, "household") is none
+  expect not tab.stored_keys(:local).any(key => key.starts_with("household"))
 }

@@ -1,0 +1,96 @@
+// Keeps the trial in the browser, and knows which of its households this tab has open.
+import codec
+import sha256
+import storage
+import uuid
+import ./household { Household }
+import ./trial { Contents, Stored, Trial, key_prefix }
+
+const earlier_key = "household"
+const open_key = "open household"
+
+// The page kept its one household here, before it had trials.
+live earlier_slot = storage.slot(earlier_key, Household())
+
+pub var kept = load()
+
+// This names no household while the questionnaire is empty. A new tab starts on the last one that
+// was opened in any.
+pub var open_id: Text = earlier_household().map(((id, _)) => id)
+  else Storage.get(:session, open_key)
+  else Storage.get(:local, open_key)
+  else ""
+
+live other_tabs = storage.watch(key_prefix, on.outside_change: sync())
+
+pub live open = @kept.folders.first_where(it => it.id == @open_id and it.contents is :kept(_))
+pub live home = @open?.home() else Household()
+pub live has_unsaved = @kept.folders.any(folder => not folder.is_saved)
+
+task settle_in { open_household(@open_id) }
+
+fn all_stored() -> List<Stored> {
+  Storage.keys(:local)
+    .filter(key => key.starts_with(key_prefix))
+    .filter_map(key => Stored { key, text: try Storage.get(:local, key) })
+}
+
+fn load() -> Trial {
+  var found = Trial()
+  found.catch_up(all_stored())
+  if earlier_household() is some((id, contents)) and found.find(id) is none {
+    found.add(id, contents)
+  }
+
+  found
+}
+
+// Its id comes from its text, so that tabs that open together bring in the same household.
+fn earlier_household() -> (Text, Contents)? {
+  text = try Storage.get(:local, earlier_key)
+  if @earlier_slot.found is some(found) and found.residents.is_empty() { return none }
+  (codec.hex(sha256.sha256(text)), Contents.read(text))
+}
+
+// This also tries again with whatever couldn't be saved before.
+fn save() {
+  _ = Storage.set(:session, open_key, @open_id)
+  for folder in copy @kept.folders {
+    if folder.unsaved() is some(next) and Storage.set(:local, next.key, next.text) {
+      @kept.mark_saved(folder.id, next)
+    }
+  }
+
+  if earlier_household() is some((id, _)) and @kept.find(id)?.stored is not none {
+    _ = Storage.set(:local, earlier_key, none)
+  }
+}
+
+// Another tab may have made room for what this one couldn't save.
+fn sync() {
+  @kept.catch_up(all_stored())
+  save()
+}
+
+pub fn open_household(id: Str) {
+  @open_id = id
+  _ = Storage.set(:local, open_key, id)
+  sync()
+}
+
+// Changes the newest saved version of the open household. With none open, a change that adds a
+// resident starts one.
+pub fn change(make_change: fn(edit Household)) {
+  @kept.catch_up(all_stored())
+  var changed = @home
+  make_change(edit changed)
+  if @open is not none {
+    @kept.put(@open_id, :kept(changed))
+  } else if not changed.residents.is_empty() {
+    id = "{uuid.v4(Random.bytes(16))}"
+    @kept.add(id, :kept(changed))
+    open_household(id)
+  }
+
+  save()
+}
