@@ -95,6 +95,7 @@ main { padding-block: clamp(1rem, 3vw, 2rem) }
   box-shadow: 0 1px 2px #0000000a, 0 12px 32px -20px #3b2a0a40;
 }
 
+.sheet.nothing-yet { justify-items: center; padding-block: 4rem; text-align: center }
 .sheet > footer { margin-top: 0.5rem }
 .sheet button { max-width: 100% }
 .sheet :is(header, footer) button { height: auto; white-space: normal }

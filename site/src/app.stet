@@ -10,6 +10,7 @@ import ./views/editor { Editor }
 import ./views/notices { OpenHousehold, StorageAlerts }
 import ./views/questionnaire { Questionnaire }
 import ./views/residents
+import ./views/trial_section { TrialSection }
 
 const config = site.Config { base: "./" }
 
@@ -40,6 +41,7 @@ view Page() {
       match navigation.section {
         :questionnaire => <Questionnaire/>
         :record => <CodedRecord/>
+        :trial => <TrialSection/>
         :classification => <Editor/>
       }
     </tabs.Panel>

@@ -17,7 +17,7 @@ test "every screen fits a phone, even with very long names" {
     expect not tab.overflows_horizontally(css("html"))
   }
 
-  for section in ["Coded record", "Classification"] {
+  for section in ["Coded record", "Trial", "Classification"] {
     tab.click(section)
     expect not tab.overflows_horizontally(css("html"))
   }
@@ -26,7 +26,7 @@ test "every screen fits a phone, even with very long names" {
 test "clicking and typing at random never breaks the page" {
   set_time_limit(120s)
 
-  open_example(each("That's everyone", "Classification")).run_random_steps(60)
+  open_example(each("That's everyone", "Trial", "Classification")).run_random_steps(60)
 }
 
 test "a damaged classification is reported, and the answers are coded by the standard one" {

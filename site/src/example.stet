@@ -2,6 +2,8 @@
 import ./household { Age, Household, Question }
 
 pub fn fill_in(edit home: Household) {
+  home.apply(:set_left_out(true))
+
   mei = add(edit home, "Mei", 41)
   home.write_with_reply(mei, :first, "Chinese", :means("Cantonese"))
   write(edit home, mei, :home, ["Toisan", "cantonese", "English"])

@@ -47,6 +47,7 @@ pub type Household {
   pub readonly residents: List<Resident> = [],
   pub readonly answers: List<Answer> = [],
   pub readonly next_id: Int = 1,
+  pub readonly is_left_out: Bool = false,  // Of the trial's counts.
 }
   // An answer finds its person by id, and a reply its answer, so no id is ever used twice.
   // allow(slow-guard): a household has a few people.
@@ -93,6 +94,7 @@ pub type Change =
   | write(resident: Int, question: Question, words: Text)
   | erase(answer: Int)
   | note(answer: Int, name: Text, note: Note)
+  | set_left_out(Bool)
 
 // Every change to a household comes through here. A change to something that has gone, as another
 // tab may cause, does nothing.
@@ -147,6 +149,8 @@ pub fn Household.apply(edit self, change: Change) {
     }
   }
 
+  claim @is_left_out == if change is :set_left_out(wanted) { wanted } else { old @is_left_out }
+
   match change {
     :add_resident(name, age) => @residents.push(Resident { id: @take_id(), name, age })
     :correct_resident(id, name, age) => for edit resident in @residents {
@@ -162,6 +166,7 @@ pub fn Household.apply(edit self, change: Change) {
     :note(id, name, note) => if @answers.find_where(answer => answer.id == id) is some(at) {
       @answers[at].notes[name] = note
     }
+    :set_left_out(is_left_out) => @is_left_out = is_left_out
   }
 }
 

@@ -7,6 +7,7 @@ import ./shelf
 pub table Section | title: Str {
   questionnaire   | "Questionnaire"
   record          | "Coded record"
+  trial           | "Trial"
   classification  | "Classification"
 }
 

@@ -18,6 +18,9 @@ pub live known = @classification_slot.value
 pub live names = Lexicon(@known)
 pub live mentioned = mentions.in_household(@home, @names)
 
+// This is only worked out for the sections that read it, so answering doesn't wait for it.
+pub live all_homes = shelf.kept.coded(@names)
+
 pub live open_checks = Map.of(@home.residents, resident => {
   (resident.id, checks.for_resident(resident, @home, @mentioned))
 })

@@ -94,3 +94,20 @@ pub fn change(make_change: fn(edit Household)) {
 
   save()
 }
+
+pub fn set_left_out(id: Str, is_left_out: Bool) {
+  @kept.catch_up(all_stored())
+  var changed = @kept.find(id)?.home() else return
+  changed.apply(:set_left_out(is_left_out))
+  @kept.put(id, :kept(changed))
+  save()
+}
+
+pub fn remove(id: Str) {
+  @kept.catch_up(all_stored())
+  @kept.put(id, :removed)
+  save()
+
+  // That may have made room for an earlier household's changes.
+  if @has_unsaved { save() }
+}

@@ -4,7 +4,10 @@
 // another household. The number is in the key, where damage to the text can't reach it, and a
 // removed household leaves its key behind, so that its number isn't used again.
 import json
+import ./checks
 import ./household { Household }
+import ./lexicon { Lexicon }
+import ./mentions { Mention }
 
 pub const key_prefix = "household/"
 const removed_text = "removed"
@@ -57,6 +60,20 @@ pub type Trial { pub readonly folders: List<Folder> = [] }
 pub fn Trial.new() -> Trial { Trial {} }
 
 pub fn Trial.find(self, id: Str) -> Folder? { @folders.first_where(folder => folder.id == id) }
+
+// A household, with what's made of each name in it.
+pub data CodedHome { number: Int, home: Household, mentioned: List<Mention> }
+
+pub fn CodedHome.open_count(self) -> Int {
+  @home.residents.sum(resident => checks.for_resident(resident, @home, @mentioned).size)
+}
+
+pub fn Trial.coded(self, names: Lexicon) -> List<CodedHome> {
+  @folders.filter_map(folder => {
+    home = try folder.home()
+    CodedHome { number: folder.number, home, mentioned: mentions.in_household(home, names) }
+  })
+}
 
 fn Trial.next_number(self) -> Int { (@folders.last()?.number else 0) + 1 }
 

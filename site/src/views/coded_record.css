@@ -1,4 +1,3 @@
-.nothing-yet { justify-items: center; padding-block: 4rem; text-align: center }
 .lines { --words-size: 1.05rem }
 .provisional { display: flex; flex-wrap: wrap; justify-content: space-between; gap: 0.25rem 1rem }
 header h2 { flex: 1 1 18rem }

@@ -48,7 +48,8 @@ test "what's typed reaches both downloads letter for letter, after a reload" {
 
 test "a new household has no record yet" {
   tab = open_example("Coded record")
-  expect tab.texts(css(".open-household")) == ["Household 1"]
+  expect tab.texts(css(".open-household :is(strong, .badge)"))
+    == ["Household 1", "Left out of the counts"]
   tab.click("Questionnaire")
   tab.click("Start a new household")
   tab.click("Coded record")

@@ -9,6 +9,7 @@ pub view OpenHousehold() {
     <strong>
       if shelf.open is some(folder) { "Household {folder.number}" } else { "New household" }
     </strong>
+    if saved.home.is_left_out { <span class="badge">"Left out of the counts"</span> }
   </p>
 }
 

@@ -1,0 +1,43 @@
+// The trial that the ticket's cases start from, and ways to read the page back.
+import json
+import test_tabs { BrowserTab, css, open_blank_tab }
+import ./household { Age, Household, Note, Question }
+
+fn add(edit home: Household, name: Str, age: Age, answers: [Text]) {
+  id = home.next_id
+  home.apply(:add_resident(name, age))
+  for at, words in answers { home.apply(:write(id, Question.all[at], words)) }
+}
+
+pub fn three_households() -> List<Household> {
+  var one = Household(), two = Household(), three = Household()
+  add(edit one, "Ana", 40, ["Castellano", "Spanish, English", "English"])
+  add(edit one, "Bo", 9, ["español", "Spanish"])
+  add(edit one, "Cy", 1, [])
+
+  add(edit two, "Mei", 70, ["Chinese", "Cantonese"])
+  two.apply(:note(2, "Chinese", Note { reply: :unsure }))
+  two.apply(:write(1, :home, "Toisan"))
+  two.apply(:set_no_work(1, true))
+  add(edit two, "Ana", 40, ["Mandarin", "Mandarin, Cantonese", "Pinghua"])
+
+  add(edit three, "Jan", 50, ["Sorbian", "pinghua, Tonga"])
+  [one, two, three]
+}
+
+// Opens the section Trial, with household 1 open.
+pub fn open_trial(homes: [Household] = three_households()) -> BrowserTab {
+  tab = open_blank_tab()
+  for at, home in homes { tab.store(:local, "household/{at + 1}/id{at + 1}", json.encode(home)) }
+
+  tab.store(:local, "open household", "id1")
+  tab.visit("/")
+  tab.click("Trial")
+  tab
+}
+
+// Each household's number, people and open questions, and whether it's counted.
+pub fn listed(tab: BrowserTab) -> List<Text> {
+  cells = tab.texts(css(".households td :is(strong, label), .households td:is(:nth-child(2), :nth-child(3))"))
+  cells.chunks(4).map(row => row.join(" "))
+}
