@@ -2,6 +2,7 @@
 import json
 import test_tabs { BrowserTab, css, open_blank_tab }
 import ./household { Age, Household, Note, Question }
+import ./trial { Trial }
 
 fn add(edit home: Household, name: Str, age: Age, answers: [Text]) {
   id = home.next_id
@@ -24,6 +25,30 @@ pub fn three_households() -> List<Household> {
   add(edit three, "Jan", 50, ["Sorbian", "pinghua, Tonga"])
   [one, two, three]
 }
+
+pub fn trial_of(homes: [Household]) -> Trial {
+  var made = Trial()
+  for at, home in homes { made.add("id{at + 1}", :kept(home)) }
+
+  made
+}
+
+// Case 1's table.
+pub const first_table: List<Text> = [
+  "0 All languages 4 5 1 5 3",
+  "0, not further specified 0 1 0 1 1",
+  "1 Indo-European languages 2 2 1 2 1",
+  "1.1 Germanic languages 0 1 1 1 1",
+  "1.1.1 English 0 1 1 1 1",
+  "1.2 Romance languages 2 2 0 2 1",
+  "1.2.1 Spanish 2 2 0 2 1",
+  "2 Sino-Tibetan languages 2 2 0 2 1",
+  "2.1 Chinese languages 2 2 0 2 1",
+  "2.1, not further specified 1 0 0 1 1",
+  "2.1.1 Mandarin 1 1 0 1 1",
+  "2.1.2 Cantonese 0 2 0 2 1",
+  "Not coded 1 1 1 2 2",
+]
 
 // Opens the section Trial, with household 1 open.
 pub fn open_trial(homes: [Household] = three_households()) -> BrowserTab {

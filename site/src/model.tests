@@ -151,3 +151,63 @@ pub fn Family.queries(self, who: Member) -> List<Text> {
 
   queried
 }
+
+fn Family.is_asked(self, who: Member, question: Question) -> Bool {
+  @age(who) >= if question is :work { 15 } else { 2 }
+}
+
+fn Family.lacks(self, who: Member, question: Question) -> Bool {
+  @is_asked(who, question) and @given(who, question).is_empty()
+}
+
+pub fn Family.is_unfinished(self) -> Bool {
+  Member.all.any(who => {
+    Question.all.any(question => @lacks(who, question))
+      or not (@follow_ups(who) + @queries(who)).is_empty()
+  })
+}
+
+// How many people were asked each question, and how many of them haven't answered.
+pub fn responses(families: [Family]) -> List<(Int, Int)> {
+  Question.all.map(question => (
+    families.sum(it => Member.all.count(who => it.is_asked(who, question))),
+    families.sum(it => Member.all.count(who => it.lacks(who, question))),
+  ))
+}
+
+// Each row that a sample can be counted in, with the samples' codes that belong there.
+const rows_and_codes: List<(Text, List<Text>)> = [
+  ("0 All languages", ["1", "1.1.1", "2.1", "2.1.2", "2.1.4", "11.1"]),
+  ("1 Indo-European languages", ["1", "1.1.1"]),
+  ("1, not further specified", ["1"]),
+  ("1.1 Germanic languages", ["1.1.1"]),
+  ("1.1.1 English", ["1.1.1"]),
+  ("2 Sino-Tibetan languages", ["2.1", "2.1.2", "2.1.4"]),
+  ("2.1 Chinese languages", ["2.1", "2.1.2", "2.1.4"]),
+  ("2.1, not further specified", ["2.1"]),
+  ("2.1.2 Cantonese", ["2.1.2"]),
+  ("2.1.4 Hakka", ["2.1.4"]),
+  ("11 Languages of other families", ["11.1"]),
+  ("11.1 Japanese", ["11.1"]),
+  ("Not coded", [""]),
+]
+
+pub fn count_rows(families: [Family]) -> List<Text> {
+  var rows = List<Text>()
+  for (title, belonging) in rows_and_codes {
+    var by_question = List.filled(3, Set<Text>()), people = Set<Text>(), homes = Set<Int>()
+    for number, family in families {
+      for it in Member.all.flat_map(who => family.asked_of(who)) {
+        if not belonging.has(it.sample.code) { continue }
+        by_question[Int(it.question)].add("{number} {it.who.title}")
+        people.add("{number} {it.who.title}")
+        homes.add(number)
+      }
+    }
+
+    figures = by_question.map(it => "{it.size}").join(" ")
+    if homes.size > 0 { rows.push("{title} {figures} {people.size} {homes.size}") }
+  }
+
+  rows
+}

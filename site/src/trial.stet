@@ -8,6 +8,7 @@ import ./checks
 import ./household { Household }
 import ./lexicon { Lexicon }
 import ./mentions { Mention }
+import ./record { Record }
 
 pub const key_prefix = "household/"
 const removed_text = "removed"
@@ -62,7 +63,7 @@ pub fn Trial.new() -> Trial { Trial {} }
 pub fn Trial.find(self, id: Str) -> Folder? { @folders.first_where(folder => folder.id == id) }
 
 // A household, with what's made of each name in it.
-pub data CodedHome { number: Int, home: Household, mentioned: List<Mention> }
+pub data CodedHome { number: Int, home: Household, mentioned: List<Mention>, record: Record }
 
 pub fn CodedHome.open_count(self) -> Int {
   @home.residents.sum(resident => checks.for_resident(resident, @home, @mentioned).size)
@@ -71,7 +72,8 @@ pub fn CodedHome.open_count(self) -> Int {
 pub fn Trial.coded(self, names: Lexicon) -> List<CodedHome> {
   @folders.filter_map(folder => {
     home = try folder.home()
-    CodedHome { number: folder.number, home, mentioned: mentions.in_household(home, names) }
+    mentioned = mentions.in_household(home, names)
+    CodedHome { number: folder.number, home, mentioned, record: Record(home, mentioned) }
   })
 }
 
