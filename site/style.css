@@ -68,6 +68,12 @@ code.group { color: var(--query); background: none; border: 1px dashed currentCo
 
 .masthead [role="tablist"] { align-self: stretch; margin: 0; border: 0; box-shadow: none }
 .masthead [role="tab"] { height: auto; min-height: 2.75rem }
+
+@media (max-width: 30rem) {
+  .masthead [role="tablist"] { flex: 1; justify-content: space-between; gap: 0 }
+  .masthead [role="tab"] { margin: 0; padding-inline: 0; font-size: clamp(0.75rem, 3.9vw, 1rem) }
+}
+
 [role="tabpanel"] { margin: 0; padding: 0 }
 
 main { padding-block: clamp(1rem, 3vw, 2rem) }

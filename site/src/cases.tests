@@ -66,3 +66,8 @@ pub fn listed(tab: BrowserTab) -> List<Text> {
   cells = tab.texts(css(".households td :is(strong, label), .households td:is(:nth-child(2), :nth-child(3))"))
   cells.chunks(4).map(row => row.join(" "))
 }
+
+// The rows of the counts whose text starts with any of these.
+pub fn count_rows(tab: BrowserTab, starts: [Text] = [""]) -> List<Text> {
+  tab.texts(css(".counts tbody tr")).filter(row => starts.any(start => row.starts_with(start)))
+}

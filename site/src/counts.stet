@@ -1,4 +1,5 @@
 // Counts a trial's speakers, from the lines of each household's coded record.
+import fields
 import ./classification { Classification }
 import ./codes
 import ./household { Question, Resident }
@@ -19,6 +20,8 @@ pub data Row {
   any_question: Int,
   households: Int,
 }
+
+pub Row is fields.Fields
 
 pub data Response { question: Question, asked: Int, unanswered: Int }
 

@@ -65,7 +65,10 @@ action remove(household: Summary) {
 }
 
 pub view HouseholdList() {
-  live table = data_table.table(summaries(), row => "{row.number}", columns)
+  // A short page keeps the counts within reach.
+  var query = data_table.Query { page_size: 10 }
+  live rows = summaries()
+  live table = data_table.table(@rows, row => "{row.number}", columns, @query, on.query: @query = value)
 
   <section class="sheet households" tabindex="-1">
     <header class="row">

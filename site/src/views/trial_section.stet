@@ -1,5 +1,6 @@
 // The statistician's view of all the households.
 import /site/src/shelf
+import ./count_table { CountTable }
 import ./household_buttons { ExampleButton }
 import ./household_list { HouseholdList }
 
@@ -13,5 +14,5 @@ pub view TrialSection() {
     return
   }
 
-  <div class="sheets"><HouseholdList/></div>
+  <div class="sheets"><HouseholdList/><CountTable/></div>
 }

@@ -1,0 +1,93 @@
+// How many people and households the trial has for each language.
+import extra/data_table
+import /site/src/codes
+import /site/src/counts { Counts, Heading, Response, Row }
+import /site/src/household { Question }
+import /site/src/saved
+
+fn figure(field: Str, label: Str) -> data_table.Column {
+  data_table.column(field, label, sortable: false, numeric: true)
+}
+
+const columns = [
+  data_table.column("heading", "Language or group", sortable: false, has_data: false),
+]
+  + Question.all.map(question => figure(question.name, question.title))
+  + [figure("any_question", "Any question"), figure("households", "Households")]
+
+pub view CountTable() {
+  live made = Counts(saved.known, saved.all_homes)
+
+  <section class="sheet counts">
+    <header class="row">
+      <hgroup>
+        <h2>"The counts"</h2>
+        <p class="covered">
+          "{@made.households.with_noun("household is", "households are")} counted, "
+          "and {@made.unfinished.with_noun("has", "have")} open questions."
+        </p>
+      </hgroup>
+    </header>
+    <dl class="responses">
+      for response in @made.responses key response.question {
+        <Figures response={response} without_work={@made.without_work}/>
+      }
+    </dl>
+    <Rows rows={@made.rows}/>
+    <small class="muted">
+      "The last column counts households, and the others count people. Each counts once in a group, so a group may be less than the sum of its rows."
+    </small>
+  </section>
+}
+
+view Figures(response: Response, without_work: Int) {
+  <div class="on-{response.question.name}">
+    <dt class="topic">{response.question.title}</dt>
+    <dd><strong>{response.asked.with_commas()}</strong> " asked"</dd>
+    <dd class="muted">"{response.unanswered.with_noun("hasn't", "haven't")} answered"</dd>
+    if response.question == :work {
+      <dd class="muted">"{without_work.with_noun("hasn't", "haven't")} worked"</dd>
+    }
+  </div>
+}
+
+view Rows(rows: List<Row>) {
+  live table = data_table.table(
+    rows,
+    row => "{row.heading.kind.name} {row.heading.code}",
+    columns,
+    query: data_table.Query { page_size: max(1, rows.size) },
+  )
+
+  <data_table.Table
+    table={@table}
+    class="figures"
+    label="Counts"
+    empty="There are no answers to count."
+    cards={false}
+  >
+    view cell(row, field) {
+      if field == "heading" {
+        <Title heading={row.heading}/>
+      } else {
+        "{@table.cell_text(row, field)}"
+      }
+    }
+  </data_table.Table>
+}
+
+// How many groups a row is inside.
+fn depth(heading: Heading) -> Int {
+  groups = codes.parse(heading.code)?.size else 0
+  if heading.kind == :not_further_specified { groups + 1 } else { groups }
+}
+
+view Title(heading: Heading) {
+  <span class="heading {heading.kind.name}" style.padding-inline-start="{10 * depth(heading)}px">
+    if heading.kind != :not_coded {
+      <code class.group={heading.kind != :language}>{heading.code}</code>
+      if heading.kind == :not_further_specified { ", " } else { " " }
+    }
+    {heading.label}
+  </span>
+}

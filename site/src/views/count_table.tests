@@ -1,0 +1,125 @@
+import json
+import test_tabs { BrowserTab, css, open_tab }
+import /site/src/cases { count_rows, first_table, listed, open_trial }
+import /site/src/codebook
+import /site/src/helpers { choose, key_of, open_step }
+import /site/src/model { Family }
+
+with test_tabs
+
+fn covered(tab: BrowserTab) -> Text { tab.texts(css(".covered")).join("") }
+
+fn figures(tab: BrowserTab, question: Str) -> Text {
+  tab.texts(css(".responses .on-{question} dd")).join(", ")
+}
+
+fn record_of(tab: BrowserTab, number: Int) -> List<Text> {
+  tab.click("Trial")
+  tab.click("Open household {number}")
+  tab.click("Coded record")
+  tab.texts(css("tbody tr"))
+}
+
+test "case 1: the table and the figures" {
+  tab = open_trial()
+  expect covered(tab) == "3 households are counted, and 3 have open questions."
+  expect figures(tab, each("first", "home")) == "5 asked, 0 haven't answered"
+  expect figures(tab, "work") == "4 asked, 1 hasn't answered, 1 hasn't worked"
+  expect tab.texts(css(".counts th"))[1..]
+    == ["First learned", "Spoken at home", "Used at work", "Any question", "Households"]
+  expect count_rows(tab) == first_table
+}
+
+test "case 3: the counts follow a reply and a corrected age, and other households don't" {
+  tab = open_trial()
+  before = record_of(tab, 2)
+  tab.click("Trial")
+  tab.click("Open household 3")
+  open_step(tab, "Jan")
+  choose(tab, "Tongan")
+  tab.click("Trial")
+  expect listed(tab)[2] == "Household 3 1 2 Counted"
+  expect count_rows(tab, ["0,", "5"]) == [
+    "5 Austronesian languages 0 1 0 1 1",
+    "5.2 Polynesian languages 0 1 0 1 1",
+    "5.2.3 Tongan 0 1 0 1 1",
+  ]
+
+  tab.click("Open household 1")
+  tab.click("Edit Ana")
+  tab.type(css("dialog [inputmode]"), "14")
+  tab.click("Save")
+  tab.click("Trial")
+  expect count_rows(tab, ["1.1.1"]) == ["1.1.1 English 0 1 0 1 1"]
+  expect figures(tab, "work") == "3 asked, 1 hasn't answered, 1 hasn't worked"
+  expect before.size == 8 and record_of(tab, 2) == before
+}
+
+test "case 5: a household that's left out isn't counted, until it's put back" {
+  tab = open_trial()
+  tab.click("Count household 2")
+  expect count_rows(tab, ["2", "Not"]) == ["Not coded 1 1 0 1 1"]
+  tab.click("Count household 2")
+  expect count_rows(tab) == first_table
+}
+
+test "case 6: the example gets a new number, and is counted once it's put in" {
+  tab = open_trial()
+  tab.click("Remove household 3")
+  tab.click("Remove")
+  tab.reload()
+  tab.click("Start a new household")
+  tab.click("Try an example household")
+  tab.click("Trial")
+  expect listed(tab)[2] == "Household 4 5 2 Left out"
+  expect covered(tab) == "2 households are counted, and 2 have open questions."
+  expect count_rows(tab, ["0"]) == ["0 All languages 4 4 1 4 2"]
+  tab.click("Count household 4")
+  expect count_rows(tab, ["2.1.2"]) == ["2.1.2 Cantonese 2 5 0 5 2"]
+}
+
+test "case 8: an earlier household is counted, and a damaged one isn't" {
+  tab = open_trial()
+  text = tab.stored(:local, key_of(tab, 2)) else ""
+  tab.store(:local, key_of(tab, 2), "\{")
+  expect covered(tab) == "2 households are counted, and 2 have open questions."
+  expect count_rows(tab, ["2"]).is_empty()
+
+  other = open_tab("/", browser: "earlier")
+  other.store(:local, "household", text.replace(`,"is_left_out":false`, ""))
+  other.reload()
+  other.click("Trial")
+  expect listed(other) == ["Household 1 2 1 Counted"]
+  expect count_rows(other, ["2.1.2"]) == ["2.1.2 Cantonese 0 2 0 2 1"]
+}
+
+test "with every household left out, there's nothing to count" {
+  tab = open_tab("/")
+  tab.click("Try an example household")
+  tab.click("Trial")
+  expect covered(tab) == "0 households are counted, and 0 have open questions."
+  expect tab.is_visible("There are no answers to count.")
+}
+
+test "every row is drawn, however many there are" {
+  tab = open_trial()
+  labels = codebook.standard.entries.map(entry => entry.label).join(", ")
+  home = json.encode(cases.three_households()[2]).replace("Sorbian", labels)
+  tab.store(:local, key_of(tab, 3), home)
+  expect count_rows(tab).size > 150 and count_rows(tab).last() == "Not coded 0 1 1 2 2"
+}
+
+test "the page counts any trial as the model says" (one: Family, two: Family) {
+  set_time_limit(120s)
+
+  tab = open_trial([one.household(), two.household()])
+  expect tab.texts(css(".counts tr:has(.heading)")) == model.count_rows([one, two])
+}
+
+test "on a phone, every section's tab and every figure is in sight" {
+  set_time_limit(120s)
+
+  tab = open_trial()
+  tab.resize(360, 740)
+  expect tab.bounding_boxes(css("[role=tab], .counts td")).all(box => box.x + box.width <= 360.0)
+}
