@@ -29,7 +29,7 @@ pub Line is fields.Fields
 
 // A person's languages, over all three questions.
 pub data Total { person: Int, resident: Text, languages: List<Text>, unidentified_names: Int }
-Total is Json
+pub Total is Json
 
 pub data Record { totals: List<Total>, lines: List<Line> }
 pub Record is Json
@@ -274,12 +274,14 @@ fn coded_lines(blank: Line, given: [Mention]) -> List<Line> {
 
 pub fn Record.json_text(self) -> Text { json.pretty(json.encode(self)) }
 
+pub fn Record.csv_text(self) -> Text { sheet_of(@lines) }
+
 // A cell that a spreadsheet would run as a formula, or take for a date, gets a ' before it.
-pub fn Record.csv_text(self) -> Text {
+pub fn sheet_of<T: csv.Csv>(rows: [T]) -> Text {
   var sheet = csv.Writer.for_people(',')
-  sheet.write_header<Line>()
-  for line in @lines {
-    sheet.write_record(line) catch _ { panic("any Line can be written") }
+  sheet.write_header<T>()
+  for row in rows {
+    sheet.write_record(row) catch _ { panic("any line can be written") }
   }
 
   "\u{feff}{sheet.take_text()}"

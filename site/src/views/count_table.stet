@@ -1,8 +1,11 @@
 // How many people and households the trial has for each language.
+import browser
+import icons { Icon }
 import extra/data_table
 import /site/src/codes
 import /site/src/counts { Counts, Heading, Response, Row }
 import /site/src/household { Question }
+import /site/src/reports { TrialRecord }
 import /site/src/saved
 
 fn figure(field: Str, label: Str) -> data_table.Column {
@@ -27,6 +30,15 @@ pub view CountTable() {
           "and {@made.unfinished.with_noun("has", "have")} open questions."
         </p>
       </hgroup>
+      <Download label="Counts as CSV" on.click={save("counts.csv", reports.counts_csv(@made))}/>
+      <Download
+        label="Record as CSV"
+        on.click={save("trial-record.csv", TrialRecord(saved.all_homes).csv_text())}
+      />
+      <Download
+        label="Record as JSON"
+        on.click={save("trial-record.json", TrialRecord(saved.all_homes).json_text())}
+      />
     </header>
     <dl class="responses">
       for response in @made.responses key response.question {
@@ -35,10 +47,15 @@ pub view CountTable() {
     </dl>
     <Rows rows={@made.rows}/>
     <small class="muted">
-      "The last column counts households, and the others count people. Each counts once in a group, so a group may be less than the sum of its rows."
+      "The last column counts households, and the others count people. Each counts once in a group, so a group may be less than the sum of its rows. "
+      "The record has the lines of every household that's counted. In a CSV file, a cell that a spreadsheet would alter starts with an apostrophe."
     </small>
   </section>
 }
+
+fn save(name: Str, text: Text) { Files.download(File([text], name)) }
+
+view Download(label: Str, ...button) {<button ...><Icon name={icons.download}/>{label}</button>}
 
 view Figures(response: Response, without_work: Int) {
   <div class="on-{response.question.name}">

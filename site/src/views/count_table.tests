@@ -1,9 +1,11 @@
+import csv
 import json
 import test_tabs { BrowserTab, css, open_tab }
 import /site/src/cases { count_rows, first_table, listed, open_trial }
 import /site/src/codebook
 import /site/src/helpers { choose, key_of, open_step }
 import /site/src/model { Family }
+import /site/src/reports { TrialLine }
 
 with test_tabs
 
@@ -61,6 +63,21 @@ test "case 5: a household that's left out isn't counted, until it's put back" {
   expect count_rows(tab, ["2", "Not"]) == ["Not coded 1 1 0 1 1"]
   tab.click("Count household 2")
   expect count_rows(tab) == first_table
+}
+
+test "cases 1 and 5: the downloads have the households that are counted" {
+  tab = open_trial()
+  (left_out, sizes) = each((false, [10, 8, 4]), (true, [10, 0, 4]))
+  if left_out { tab.click("Count household 2") }
+  for label in ["Counts as CSV", "Record as CSV", "Record as JSON"] { tab.click(label) }
+
+  files = tab.downloads()
+  expect files.map(it => it.name) == ["counts.csv", "trial-record.csv", "trial-record.json"]
+  expect files[0].text().contains("Cantonese") == not left_out
+  from_csv = csv.decode<TrialLine>(files[1].text(), ',')
+  for lines in [from_csv, json.decode<TrialRecord>(files[2].text()).lines] {
+    expect [1, 2, 3].map(number => lines.count(it => it.household == number)) == sizes[..]
+  }
 }
 
 test "case 6: the example gets a new number, and is counted once it's put in" {
