@@ -1,1 +1,5 @@
 .uncoded { gap: 0.5rem; padding-block: 1.1rem; background: var(--query-paper); border-color: var(--query-edge) }
+
+/* A trial may have hundreds, which would push the classification out of reach. */
+.names { max-height: min(24rem, 60vh); margin-inline: -0.5rem; padding-inline: 0.5rem; overflow-y: auto }
+.name { padding-block: 0.3rem }

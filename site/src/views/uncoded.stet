@@ -1,9 +1,9 @@
-// The household's names that have no code, with the two ways to give them one.
+// The trial's names that have no code, with the two ways to give them one.
 import text_search
 import unicode
 import widgets/combobox
+import /site/src/backlog
 import /site/src/classification { Entry }
-import /site/src/mentions
 import /site/src/saved
 import ./resident_form { Problem }
 import ./wording { Words }
@@ -11,20 +11,26 @@ import ./wording { Words }
 // `on.add` is given a name that should be a new language, and `on.file` the id of an entry that has
 // just been given a name.
 pub view UncodedNames(on.add: Text, on.file: Text) {
-  uncoded =
-    mentions.distinct(saved.mentioned).filter(mention => mention.reading.coding.code is none)
+  live uncoded = backlog.uncoded_names(saved.all_homes)
 
-  if uncoded.is_empty() { return }
+  if @uncoded.is_empty() { return }
 
   <section class="sheet uncoded">
     <h3>"Written in, but not coded"</h3>
-    for mention in uncoded key mention.reading.name {
-      <UncodedName written={mention.reading.name} on.add={on.add(value)} on.file={on.file(value)}/>
-    }
+    <div class="names">
+      for it in @uncoded key it.first.reading.name row_height 44 {
+        <UncodedName
+          written={it.first.reading.name}
+          people={it.people}
+          on.add={on.add(value)}
+          on.file={on.file(value)}
+        />
+      }
+    </div>
   </section>
 }
 
-view UncodedName(written: Str, on.add: Text, on.file: Text) {
+view UncodedName(written: Str, people: Int, on.add: Text, on.file: Text) {
   var problem = ""
   live name: Text = unicode.trim(written)
 
@@ -37,14 +43,17 @@ view UncodedName(written: Str, on.add: Text, on.file: Text) {
     on.file(entry.id)
   }
 
-  <div class="row">
-    <Words text={written}/>
-    <div class="end"><EntryPicker name={@name} on.pick={file_under(value)}/></div>
-    <button aria-label="Add {@name} as a new language" on.click={on.add(@name)}>
-      "Add as a new language"
-    </button>
+  <div class="name">
+    <div class="row">
+      <Words text={written}/>
+      <small class="muted people">{people.with_noun("person", "people")}</small>
+      <div class="end"><EntryPicker name={@name} on.pick={file_under(value)}/></div>
+      <button aria-label="Add {@name} as a new language" on.click={on.add(@name)}>
+        "Add as a new language"
+      </button>
+    </div>
+    <Problem text={@problem}/>
   </div>
-  <Problem text={@problem}/>
 }
 
 view EntryPicker(name: Str, on.pick: Entry) {
