@@ -57,7 +57,8 @@ function connect(browser) {
 }
 
 // Runs `visit` inside the page, where it can see nothing of this script, and returns its result.
-export async function inPage(site, visit) {
+// `stored` has what the browser's local storage holds when the page opens.
+export async function inPage(site, visit, stored = {}) {
   const server = await serve(site);
   const profile = await mkdtemp(join(tmpdir(), "questionnaire-"));
   const flags = ["--headless", "--remote-debugging-pipe", "--disable-background-networking"];
@@ -75,6 +76,8 @@ export async function inPage(site, visit) {
     const { targetId } = await call("Target.createTarget", { url: "about:blank" });
     const { sessionId } = await call("Target.attachToTarget", { targetId, flatten: true });
     await call("Page.enable", {}, sessionId);
+    const source = `Object.assign(localStorage, ${JSON.stringify(stored)})`;
+    await call("Page.addScriptToEvaluateOnNewDocument", { source }, sessionId);
     await call("Page.navigate", { url: `http://127.0.0.1:${server.address().port}/` }, sessionId);
     await receive((message) => message.method === "Page.loadEventFired");
     const options = { expression: `(${visit})()`, awaitPromise: true, returnByValue: true };
