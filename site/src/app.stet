@@ -7,7 +7,7 @@ import ./navigation { Section }
 import ./shelf
 import ./views/coded_record { CodedRecord }
 import ./views/editor { Editor }
-import ./views/notices { OpenHousehold, StorageAlerts }
+import ./views/notices { StorageAlerts }
 import ./views/questionnaire { Questionnaire }
 import ./views/residents
 import ./views/trial_section { TrialSection }
@@ -36,7 +36,6 @@ view Page() {
   </header>
   <main class="sheets">
     <StorageAlerts/>
-    if navigation.section is :questionnaire | :record { <OpenHousehold/> }
     <tabs.Panel id="sections">
       match navigation.section {
         :questionnaire => <Questionnaire/>

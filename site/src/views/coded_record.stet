@@ -6,6 +6,7 @@ import /site/src/navigation
 import /site/src/record { Line, Record }
 import /site/src/saved
 import ./household_buttons { ExampleButton }
+import ./notices { OpenHousehold }
 import ./review
 import ./threads { Threads }
 import ./wording { Words }
@@ -24,6 +25,7 @@ pub view CodedRecord() {
 
   if saved.home.residents.is_empty() {
     <section class="sheet nothing-yet">
+      <OpenHousehold/>
       <h2 id="step-title" tabindex="-1">"There's no record yet"</h2>
       <p class="muted">"It fills in as the questionnaire is answered."</p>
       <ExampleButton/>
@@ -32,6 +34,7 @@ pub view CodedRecord() {
   }
 
   <div class="sheets">
+    <OpenHousehold/>
     if review.open_count > 0 { <Provisional/> }
     <Threads/>
     <section class="sheet">

@@ -9,6 +9,8 @@ hgroup { flex: 1 1 18rem }
 .heading.group, .heading.not_coded { font-weight: 600 }
 .heading.not_further_specified { color: var(--muted-foreground) }
 
+.counts :global(:is(th, td)) { background: none }
+
 /* The table is long, so its header stays at the top of the window. */
 .counts :global(.figures) { overflow: visible }
 .counts :global(thead) { position: sticky; top: 0; z-index: 1; background: var(--paper) }

@@ -3,6 +3,7 @@ hgroup { flex: 1 1 18rem }
 .which small { flex-basis: 100%; font-weight: 400; white-space: normal }
 .actions { display: flex; align-items: center; justify-content: end; gap: 0.25rem }
 label { margin: 0; white-space: nowrap }
+.households :global(table) { --background: var(--paper) }
 .households :global(tr > :first-child) { text-align: start }
 .households :global(th:first-child *) { flex-direction: row; justify-content: start }
 

@@ -68,7 +68,8 @@ pub view HouseholdList() {
   // A short page keeps the counts within reach.
   var query = data_table.Query { page_size: 10 }
   live rows = summaries()
-  live table = data_table.table(@rows, row => "{row.number}", columns, @query, on.query: @query = value)
+  live table =
+    data_table.table(@rows, row => "{row.number}", columns, @query, on.query: @query = value)
 
   <section class="sheet households" tabindex="-1">
     <header class="row">

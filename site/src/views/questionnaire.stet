@@ -4,6 +4,7 @@ import icons { Icon }
 import /site/src/household { Resident }
 import /site/src/navigation { Step }
 import /site/src/saved
+import ./notices { OpenHousehold }
 import ./person { Person }
 import ./residents { Residents }
 import ./review { Review }
@@ -12,7 +13,7 @@ import ./welcome { Welcome }
 pub view Questionnaire() {
   if navigation.step == :residents { <Welcome/> }
   <div class="questionnaire">
-    <aside><Steps/></aside>
+    <aside class="stack"><OpenHousehold/><Steps/></aside>
     match navigation.step {
       :residents => <Residents/>
       :review => <Review/>

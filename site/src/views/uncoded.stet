@@ -16,7 +16,10 @@ pub view UncodedNames(on.add: Text, on.file: Text) {
   if @uncoded.is_empty() { return }
 
   <section class="sheet uncoded">
-    <h3>"Written in, but not coded"</h3>
+    <hgroup>
+      <h3>"Written in, but not coded"</h3>
+      <p>"{@uncoded.size.with_noun("name", "names")}, from all the households."</p>
+    </hgroup>
     <div class="names">
       for it in @uncoded key it.first.reading.name row_height 44 {
         <UncodedName
