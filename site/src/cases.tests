@@ -53,7 +53,9 @@ pub const first_table: List<Text> = [
 // Opens the section Trial, with household 1 open.
 pub fn open_trial(homes: [Household] = three_households()) -> BrowserTab {
   tab = open_blank_tab()
-  for at, home in homes { tab.store(:local, "household/{at + 1}/id{at + 1}", json.encode(home)) }
+  for at, home in homes {
+    tab.store(:local, "household/{at + 1}/id{at + 1}", json.encode(home))
+  }
 
   tab.store(:local, "open household", "id1")
   tab.visit("/")
@@ -63,7 +65,9 @@ pub fn open_trial(homes: [Household] = three_households()) -> BrowserTab {
 
 // Each household's number, people and open questions, and whether it's counted.
 pub fn listed(tab: BrowserTab) -> List<Text> {
-  cells = tab.texts(css(".households td :is(strong, label), .households td:is(:nth-child(2), :nth-child(3))"))
+  cells = tab.texts(
+    css(".households td :is(strong, label), .households td:is(:nth-child(2), :nth-child(3))")
+  )
   cells.chunks(4).map(row => row.join(" "))
 }
 

@@ -169,10 +169,12 @@ pub fn Family.is_unfinished(self) -> Bool {
 
 // How many people were asked each question, and how many of them haven't answered.
 pub fn responses(families: [Family]) -> List<(Int, Int)> {
-  Question.all.map(question => (
-    families.sum(it => Member.all.count(who => it.is_asked(who, question))),
-    families.sum(it => Member.all.count(who => it.lacks(who, question))),
-  ))
+  Question.all.map(
+    question => (
+      families.sum(it => Member.all.count(who => it.is_asked(who, question))),
+      families.sum(it => Member.all.count(who => it.lacks(who, question))),
+    )
+  )
 }
 
 // Each row that a sample can be counted in, with the samples' codes that belong there.

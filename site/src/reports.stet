@@ -39,6 +39,21 @@ pub data TrialRecord { totals: List<TrialTotal>, lines: List<TrialLine> }
 pub TrialRecord is Json
 
 pub fn TrialRecord.new(all: [CodedHome]) -> TrialRecord {
+  // It has the lines of the households that are counted, each under its own number, and no others.
+  claim every it in all {
+    it.home.is_left_out or every own in it.record.lines {
+      result.lines.any(line => line.household == it.number and line.line.value == own)
+    }
+  }
+
+  claim every line in result.lines {
+    any it in all {
+      not it.home.is_left_out
+        and line.household == it.number
+        and it.record.lines.has(line.line.value)
+    }
+  }
+
   homes = counts.counted(all)
   TrialRecord {
     totals: homes.flat_map(it => {

@@ -70,6 +70,27 @@ pub fn CodedHome.open_count(self) -> Int {
 }
 
 pub fn Trial.coded(self, names: Lexicon) -> List<CodedHome> {
+  // Each household that can be read is there once, and no other.
+  claim every folder in @folders {
+    if folder.contents is :kept(_) { result.any(it => it.number == folder.number) }
+  }
+
+  claim every later in 0..result.size {
+    every earlier in 0..later { result[earlier].number < result[later].number }
+  }
+
+  // Its record rests on nothing but its own answers and the classification.
+  claim every it in result {
+    any folder in @folders {
+      folder.number == it.number and folder.contents == :kept(it.home)
+    }
+  }
+
+  claim every it in result {
+    it.mentioned == mentions.in_household(it.home, names)
+      and it.record == Record(it.home, it.mentioned)
+  }
+
   @folders.filter_map(folder => {
     home = try folder.home()
     mentioned = mentions.in_household(home, names)
