@@ -71,3 +71,50 @@ test "any wording comes back from storage" (words: Text) {
   trial.add("a", :kept(home))
   expect loaded(unsaved(trial)).find("a")?.home() == home
 }
+
+type Tab = left | middle | right
+
+// A tab that `is_late` hasn't yet heard what the others have saved.
+data Turn { tab: Tab, starts_another: Bool, is_late: Bool, is_full: Bool }
+
+fn contents_of(browser: Map<Text, Text>) -> List<Stored> {
+  browser.map((key, text) => Stored { key, text })
+}
+
+fn save_in(edit browser: Map<Text, Text>, edit trial: Trial) {
+  for folder in copy trial.folders {
+    next = folder.unsaved() else continue
+    browser[next.key] = next.text
+    trial.mark_saved(folder.id, next)
+  }
+}
+
+test "however tabs overlap, each household ends up with just its own answers" (turns: List<Turn>) {
+  var browser = Map<Text, Text>(), written = Map<Text, Household>()
+  var seen = List.filled(3, Trial()), open = List<Text>.filled(3, "")
+  for count, turn in turns {
+    at = Int(turn.tab)
+    edit trial = seen[at]
+    if not turn.is_late { trial.catch_up(contents_of(browser)) }
+    if turn.starts_another or open[at] == "" {
+      open[at] = "{count}"
+      written[open[at]] = home_of("Ana")
+      trial.add(open[at], :kept(home_of("Ana")))
+    }
+
+    var home = trial.find(open[at])?.home() else panic("a tab's own household is never lost")
+    home.apply(:write(1, :first, "{count}"))
+    written[open[at]].apply(:write(1, :first, "{count}"))
+    trial.put(open[at], :kept(home))
+    if not turn.is_full { save_in(edit browser, edit trial) }
+  }
+
+  for edit trial in seen {
+    trial.catch_up(contents_of(browser))
+    save_in(edit browser, edit trial)
+  }
+
+  last = loaded(contents_of(browser))
+  expect last.folders.map(folder => folder.number) == List.filled_by(written.size, at => at + 1)
+  expect written.all((id, home) => last.find(id)?.home() == home)
+}
