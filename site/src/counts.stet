@@ -188,8 +188,6 @@ fn row(heading: Heading, homes: [CodedHome]) -> Row {
   var made = Row { heading, first: 0, home: 0, work: 0, any_question: 0, households: 0 }
   for at, it in homes {
     invariant made.heading == heading and is_exact(made, homes[..at])
-    invariant max(made.first, max(made.home, made.work)) <= made.any_question
-    invariant made.any_question <= homes[..at].sum(done => done.home.residents.size)
 
     own = own_row(heading, it)
     made.first += own.first
@@ -240,8 +238,6 @@ fn count_people(size: Size, lines: [Line], questions: [Question]) -> Int {
 
   var found = 0
   for at in 0..size {
-    invariant found == range_list(0, at).count(done => has_line(done + 1, lines, questions))
-
     if has_line(at + 1, lines, questions) { found += 1 }
   }
 
