@@ -19,9 +19,12 @@ Press **Try an example household** for a quick look, or fill in your own.
   still open.
 - **Coded record.** See who speaks what, with each code beside the original words, and download it
   as JSON or CSV.
+- **Trial.** "Start a new household" keeps the one that's open, and this section lists them all. Open
+  one, remove it, or leave it out of the counts. See how many people and households have each
+  language, and download that, or one record of every household that's counted.
 - **Classification.** Add, rename or remove languages and groups, move a language, and edit their
-  names. Answers are recoded at once. The 137 languages that it starts with are an illustration, and
-  not an official standard.
+  names. Every household is recoded at once. The 137 languages that it starts with are an
+  illustration, and not an official standard.
 
 ## The rules, and how they're checked
 
@@ -30,10 +33,10 @@ say nothing about a call that panics or runs out of memory, or about what the pa
 
 **The respondent's wording is kept letter for letter.**
 It's proved that a household stores the words that it's given, and that no later change alters or
-drops them unless it removes that answer, its resident or the whole household. The way from the field
-to the household, and on to storage, the screen and the downloads, is only tested. The JSON file is
-exact. The CSV file puts a `'` before a cell that a spreadsheet would run or convert, such as `=1+1`
-or the code 1.10, and before such a sign straight after a comma or a semicolon, as in `Hindi,'-Urdu`.
+drops them unless it removes that answer or its resident. The way from the field to the household,
+and on to the trial, storage, the screen and the downloads, is only tested. The JSON files are exact.
+A CSV file puts a `'` before a cell that a spreadsheet would run or convert, such as `=1+1` or the
+code 1.10, and before such a sign straight after a comma or a semicolon, as in `Hindi,'-Urdu`.
 
 **A name finds every entry that lists it.**
 It's proved that a name finds just the entries that have it as a label, another name, a local name or
@@ -99,6 +102,31 @@ whole answer's words and that name's code. A question has as many lines as names
 if it has none, and no line has any other words or code. The order of the lines, their remarks and
 the reason on a blank line are only tested.
 
+**Each count is the number of different people, or households, whose own record puts them there.**
+It's proved that every figure in the table is that number, over the households that aren't left out,
+with people told apart by their places and not by their names. No row is empty, none that has anybody
+is omitted, and none has more people than the trial. The numbers of households counted, and of people
+who were asked, haven't answered or haven't worked, are proved too. The proof takes a code to be in a
+group if it starts with the group's code and a dot. That this agrees with the classification is only
+tested, as are the rows' order and labels, that no row comes twice, and the numbers of open questions
+and of households that have any.
+
+It's proved that the trial's record has each line of each counted household, under its number, and no
+other line. That it has each just once, its totals, and the text of the files are only tested.
+
+**Nothing in one household changes another.**
+It's proved that changing or removing one leaves every other as it was, that each readable household
+is coded once, from its own answers and the classification alone, and that no two have the same
+number, counting those that were removed. That the page changes the one that's open, and shows only its
+follow-ups, queries and "Named already", is only tested. So is all that depends on storage: that
+numbers stay the same on reloading, and that tabs don't overwrite each other's households.
+
+**Every name with no code is in "Written in, but not coded".**
+It's proved that each such name, in any readable household, has a line for it or for a spelling that
+matches, that no line is for a coded name, and that the lines are in order of their numbers of people.
+Those numbers, the order of ties, and that matching spellings share a line in their first wording, are
+only tested.
+
 **Infants are skipped.**
 It's proved that nobody under 2 has an open question or a coded answer. That the page leaves out
 their step is only tested.
@@ -119,16 +147,18 @@ addition or move is accepted is only tested.
 **What's saved is checked each time that it's loaded.**
 No two people, answers or entries share an id, each entry has a code of its own that isn't empty,
 each answer has its resident, and nothing is filed under a language. It's proved that the page's own
-changes keep this true. Saved data that breaks it is reported, and that part starts afresh, while the
-other is kept. Other damage by hand isn't caught: an entry whose group is missing still codes answers,
-but isn't in the editor's tree.
+changes keep this true. A household that breaks it is reported and isn't counted, a classification
+that does is reported and starts afresh, and the rest is kept. Other damage by hand isn't caught: an
+entry whose group is missing still codes answers, but isn't in the editor's tree, and a household whose
+key is deleted is just gone, so its number can come again if it was the last.
 
 **The browser gives the same answers.**
-This is only tested, and it can't be taken for granted: in Stet 56's JavaScript,
-`reply == some(:unsure)` is true of every reply, so write `is` there. model.tests is a plain model of
-counting and sharing. promises.tests compares the native build with it on generated households, and
-the page's JavaScript on those and on every pair of 18 kinds of answer. test/built_page.mjs fills in
-one household on the built site, in Chromium.
+This is only tested, and it can't be taken for granted: in Stet 56's JavaScript, `reply ==
+some(:unsure)` is true of every reply, so write `is` there. model.tests is a plain model of counting,
+sharing and a trial's table. promises.tests compares the native build with it on generated
+households, and the page's JavaScript on those and on every pair of 18 kinds of answer. counts.tests
+and count_table.tests do the same on generated trials. On the built site, in Chromium,
+test/built_page.mjs fills in one household, and test/large_trial.mjs counts and times 500.
 
 ## The trial's rules
 
@@ -146,7 +176,13 @@ one household on the built site, in Chromium.
   too, with the most people first, and then in the order that the names were written, by household.
 - A damaged household is reported, keeps its number, and stays in storage until it's removed.
 - If the browser can't save, the page says so, keeps the changes in that tab, and tries again with each
-  later change.
+  later change. Those for a household are dropped if another tab saves that household first.
+- A number can move up in two cases, so that no two households share it: when two tabs start households
+  within a few milliseconds, and when another tab takes it before the household could first be saved.
+- The counts' file has the table's rows, and then the other figures, in rows whose `kind` is `figure`.
+  In the trial's record, lines and people are numbered within their household.
+- With 500 households of four, an answer takes about 20 ms, and the counts about half a second, which
+  is spent again at each change while they're shown. The browser's storage holds about 3,000 of those.
 
 ## Other rules and limits
 
@@ -156,8 +192,8 @@ one household on the built site, in Chromium.
   Sorani removed, "Kurdish" isn't taken for Kurmanji. A name that the language has too, as "Basque"
   does in "Basque languages", is identified.
 - Someone who lives alone, or only with infants, isn't queried.
-- One household is kept in the browser's ordinary storage. A browser that's killed can lose its last
-  minute of saves, and of two tabs that save in the same instant, one can lose its change.
+- The trial is kept in the browser's ordinary storage. A browser that's killed can lose its last minute
+  of saves, and of two tabs that save the same household in the same instant, one can lose its change.
 - An infant is under 2. Work is asked about from 15, and "hasn't worked" is an answer. If a corrected
   age skips a question, its answers are kept but left out of the record.
 - Case, accents, punctuation and word order don't matter. Two names together, such as
@@ -183,8 +219,9 @@ one household on the built site, in Chromium.
 
 The rules are in site/src/, in files that have no vars or views. In reading order, they are `codes`,
 `spelling`, `classification`, `lexicon`, `coding`, `household`, `mentions`, `checks` and `record`.
-`promises` joins their claims into claims on the whole record. The state is in `saved` and
-`navigation`, the screens are in views/, and the starting classification is standard.csv.
+`promises` joins their claims into claims on the whole record. A trial's rules are in `trial`,
+`counts`, `reports` and `backlog`. The state is in `shelf`, `saved` and `navigation`, the screens are
+in views/, and the starting classification is standard.csv.
 
 The page uses Stet's look, tabs, dialogs, combobox, MultiSelect, data table, tree view, avatars and
 icons. It leaves these:
@@ -193,5 +230,8 @@ icons. It leaves these:
   classification's wording, and MultiSelect cuts what's typed at commas.
 - The tree's dragging. An entry's place is its code, so a drop between two rows would renumber others.
 - Autosave's drafts. They belong to a form that edits a draft, and here moving on adds what's typed.
+- `storage.records`, for the households. It reads and saves a moment later, and a new household's
+  number has to come from what's stored right now.
+- The data table's groups, for the counts. They have one level and add up their rows, and these don't.
 - Toasts and tooltips. Each change shows where it's made, and a follow-up has to stay until it's
   answered.
