@@ -28,7 +28,9 @@ pub fn uncoded_names(all: [CodedHome]) -> List<Uncoded> {
 fn written_in(all: [CodedHome]) -> List<Mention> {
   claim every mention in result { mention.reading.coding.code is none }
   claim every it in all {
-    every mention in it.mentioned { mention.reading.coding.code is not none or result.has(mention) }
+    every mention in it.mentioned {
+      mention.reading.coding.code is not none or result.has(mention)
+    }
   }
 
   all.flat_map(it => without_code(it.mentioned))
