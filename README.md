@@ -122,10 +122,10 @@ follow-ups, queries and "Named already", is only tested. So is all that depends 
 numbers stay the same on reloading, and that tabs don't overwrite each other's households.
 
 **Every name with no code is in "Written in, but not coded".**
-It's proved that each such name, in any readable household, has a line for it or for a spelling that
-matches, that no line is for a coded name, and that the lines are in order of their numbers of people.
-Those numbers, the order of ties, and that matching spellings share a line in their first wording, are
-only tested.
+It's proved that each such name, in any readable household, has a line for it or for a name that's
+taken to be the same, that no line is for a coded name, and that the lines are in order of their
+numbers of people. Those numbers, the order of ties, and that matching spellings share a line in
+their first wording, are only tested.
 
 **Infants are skipped.**
 It's proved that nobody under 2 has an open question or a coded answer. That the page leaves out
@@ -178,7 +178,7 @@ test/built_page.mjs fills in one household, and test/large_trial.mjs counts and 
 - If the browser can't save, the page says so, keeps the changes in that tab, and tries again with each
   later change. Those for a household are dropped if another tab saves that household first.
 - A number can move up in two cases, so that no two households share it: when two tabs start households
-  within a few milliseconds, and when another tab takes it before the household could first be saved.
+  within a few milliseconds, and when a later household is saved before this one ever could be.
 - The counts' file has the table's rows, and then the other figures, in rows whose `kind` is `figure`.
   In the trial's record, lines and people are numbered within their household.
 - With 500 households of four, an answer takes about 20 ms, and the counts about half a second, which
