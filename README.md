@@ -172,6 +172,7 @@ test/built_page.mjs fills in one household, and test/large_trial.mjs counts and 
   record leaves out aren't counted.
 - A language counts the names that are identified or clarified as it. A group counts its own code and
   any inside it, "not further specified" just its own code, and "Not coded" the names that have none.
+  The group is named in that row, on the screen and in the file: "Chinese languages, not further specified".
 - All households share the classification. "Written in, but not coded" covers those that are left out
   too, with the most people first, and then in the order that the names were written, by household.
 - A damaged household is reported, keeps its number, and stays in storage until it's removed.
@@ -183,6 +184,24 @@ test/built_page.mjs fills in one household, and test/large_trial.mjs counts and 
   In the trial's record, lines and people are numbered within their household.
 - With 500 households of four, an answer takes about 20 ms, and the counts about half a second, which
   is spent again at each change while they're shown. The browser's storage holds about 3,000 of those.
+
+## How many languages
+
+- The table is of the households that are counted. A person is in one row of each column that they're
+  asked, and of "Any question" unless they're an infant. Someone who hasn't worked is in no row for
+  work, but has answered it.
+- A name that isn't narrowed down is one language, which could be any that its follow-up offers. A
+  person is under "One", "Two" or "Three or more" if that's true whichever their names mean. So
+  "English, Chinese" and "Hindi, Urdu, Hindustani" are two, but "Chinese, Cantonese" is "Not known",
+  since it may be two names for one language.
+- Someone is also "Not known" if they've left a question of that column unanswered, or have a name there
+  with no code, such as a near spelling, unless the rest are certain to be three or more.
+- Names that the record counts once are one language here too, as "Chinese" and "中文" are until either
+  is clarified. **Open question:** that holds across questions, so "Chinese" at home and at work is
+  "One", as it's one name in the person's total, though their replies may yet make it two.
+- A group with fewer than two languages has no follow-up, and its name could mean one that isn't listed.
+  So with Sorani removed, "Kurdish, Kurmanji" is "Not known". An empty group's language could also be
+  meant by any name whose code contains that group.
 
 ## Other rules and limits
 
