@@ -36,7 +36,7 @@ pub fn trial_of(homes: [Household]) -> Trial {
 // Case 1's table.
 pub const first_table: List<Text> = [
   "0 All languages 4 5 1 5 3",
-  "0, not further specified 0 1 0 1 1",
+  "0 All languages, not further specified 0 1 0 1 1",
   "1 Indo-European languages 2 2 1 2 1",
   "1.1 Germanic languages 0 1 1 1 1",
   "1.1.1 English 0 1 1 1 1",
@@ -44,7 +44,7 @@ pub const first_table: List<Text> = [
   "1.2.1 Spanish 2 2 0 2 1",
   "2 Sino-Tibetan languages 2 2 0 2 1",
   "2.1 Chinese languages 2 2 0 2 1",
-  "2.1, not further specified 1 0 0 1 1",
+  "2.1 Chinese languages, not further specified 1 0 0 1 1",
   "2.1.1 Mandarin 1 1 0 1 1",
   "2.1.2 Cantonese 0 2 0 2 1",
   "Not coded 1 1 1 2 2",

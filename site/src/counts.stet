@@ -159,7 +159,7 @@ spec fn has_heading(all: [Heading], kind: Kind, code: [Int]) -> Bool {
 fn group_headings(code: Str, label: Str) -> List<Heading> {
   [
     Heading { kind: :group, code, label },
-    Heading { kind: :not_further_specified, code, label: "not further specified" },
+    Heading { kind: :not_further_specified, code, label: "{label}, not further specified" },
   ]
 }
 

@@ -9,8 +9,7 @@ const names = Lexicon(standard)
 fn counts_of(homes: [Household]) -> Counts { Counts(standard, trial_of(homes).coded(names)) }
 
 fn brief(row: Row) -> Text {
-  Heading { kind, code, label } = row.heading
-  title = if kind is :not_further_specified { "{code}, {label}" } else { "{code} {label}" }
+  title = "{row.heading.code} {row.heading.label}"
   "{title.trim()} {row.first} {row.home} {row.work} {row.any_question} {row.households}"
 }
 

@@ -181,12 +181,12 @@ pub fn responses(families: [Family]) -> List<(Int, Int)> {
 const rows_and_codes: List<(Text, List<Text>)> = [
   ("0 All languages", ["1", "1.1.1", "2.1", "2.1.2", "2.1.4", "11.1"]),
   ("1 Indo-European languages", ["1", "1.1.1"]),
-  ("1, not further specified", ["1"]),
+  ("1 Indo-European languages, not further specified", ["1"]),
   ("1.1 Germanic languages", ["1.1.1"]),
   ("1.1.1 English", ["1.1.1"]),
   ("2 Sino-Tibetan languages", ["2.1", "2.1.2", "2.1.4"]),
   ("2.1 Chinese languages", ["2.1", "2.1.2", "2.1.4"]),
-  ("2.1, not further specified", ["2.1"]),
+  ("2.1 Chinese languages, not further specified", ["2.1"]),
   ("2.1.2 Cantonese", ["2.1.2"]),
   ("2.1.4 Hakka", ["2.1.4"]),
   ("11 Languages of other families", ["11.1"]),

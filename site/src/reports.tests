@@ -7,7 +7,7 @@ const names = Lexicon(standard)
 
 fn coded(homes: [Household]) -> List<CodedHome> { trial_of(homes).coded(names) }
 
-// No cell in these tests has a comma, so quotes make no difference.
+// Leaves out the quotes, which a test of its own covers.
 fn plain_lines(sheet: Str) -> List<Text> {
   sheet.replace("\u{feff}", "").replace("\"", "").lines().map(line => "{line}")
 }
@@ -16,7 +16,7 @@ test "case 1: the counts' file has the table, and then the figures" {
   expect plain_lines(counts_csv(Counts(standard, coded(three_households())))) == [
     "kind,code,label,first,home,work,any_question,households",
     "group,0,All languages,4,5,1,5,3",
-    "not_further_specified,0,not further specified,0,1,0,1,1",
+    "not_further_specified,0,All languages, not further specified,0,1,0,1,1",
     "group,1,Indo-European languages,2,2,1,2,1",
     "group,'1.1,Germanic languages,0,1,1,1,1",
     "language,'1.1.1,English,0,1,1,1,1",
@@ -24,7 +24,7 @@ test "case 1: the counts' file has the table, and then the figures" {
     "language,'1.2.1,Spanish,2,2,0,2,1",
     "group,2,Sino-Tibetan languages,2,2,0,2,1",
     "group,'2.1,Chinese languages,2,2,0,2,1",
-    "not_further_specified,'2.1,not further specified,1,0,0,1,1",
+    "not_further_specified,'2.1,Chinese languages, not further specified,1,0,0,1,1",
     "language,'2.1.1,Mandarin,1,1,0,1,1",
     "language,'2.1.2,Cantonese,0,2,0,2,1",
     "not_coded,,Not coded,1,1,1,2,2",
@@ -34,6 +34,13 @@ test "case 1: the counts' file has the table, and then the figures" {
     "figure,,Households counted,,,,,3",
     "figure,,Households with open questions,,,,,3",
   ]
+}
+
+test "a label that names its group is one cell, and follows a renaming" {
+  var known = standard
+  known.rename("Chinese languages", "The Chinese languages")
+  sheet = counts_csv(Counts(known, trial_of(three_households()).coded(Lexicon(known))))
+  expect sheet.contains(`,"The Chinese languages, not further specified",`)
 }
 
 test "a label that a spreadsheet would run gets an apostrophe" {

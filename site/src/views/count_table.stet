@@ -102,8 +102,7 @@ fn depth(heading: Heading) -> Int {
 view Title(heading: Heading) {
   <span class="heading {heading.kind.name}" style.padding-inline-start="{10 * depth(heading)}px">
     if heading.kind != :not_coded {
-      <code class.group={heading.kind != :language}>{heading.code}</code>
-      if heading.kind == :not_further_specified { ", " } else { " " }
+      <code class.group={heading.kind != :language}>{heading.code}</code> " "
     }
     {heading.label}
   </span>

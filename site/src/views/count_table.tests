@@ -41,7 +41,7 @@ test "case 3: the counts follow a reply and a corrected age, and other household
   choose(tab, "Tongan")
   tab.click("Trial")
   expect listed(tab)[2] == "Household 3 1 2 Counted"
-  expect count_rows(tab, ["0,", "5"]) == [
+  expect count_rows(tab, ["0 All languages,", "5"]) == [
     "5 Austronesian languages 0 1 0 1 1",
     "5.2 Polynesian languages 0 1 0 1 1",
     "5.2.3 Tongan 0 1 0 1 1",

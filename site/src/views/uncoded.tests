@@ -49,8 +49,12 @@ test "case 2: every household's names are listed, and an edit recodes them all" 
   tab.type("Belongs to", "2.1 Chinese languages")
   tab.click("Save")
   tab.click("Trial")
-  expect count_rows(tab, ["2.1 ", "2.1.6", "Not"])
-    == ["2.1 Chinese languages 2 3 1 3 2", "2.1.6 Pinghua 0 1 1 2 2", "Not coded 1 0 0 1 1"]
+  expect count_rows(tab, ["2.1 ", "2.1.6", "Not"]) == [
+    "2.1 Chinese languages 2 3 1 3 2",
+    "2.1 Chinese languages, not further specified 1 0 0 1 1",
+    "2.1.6 Pinghua 0 1 1 2 2",
+    "Not coded 1 0 0 1 1",
+  ]
   tab.click("Open household 3")
   open_step(tab, "Jan")
   expect tab.texts(css(".on-home .written")) == ["pinghua, Tonga"]
