@@ -7,6 +7,9 @@ label { margin: 0; white-space: nowrap }
 .households :global(tr > :first-child) { text-align: start }
 .households :global(th:first-child *) { flex-direction: row; justify-content: start }
 
+/* A sort button reaches into the padding of its cell, so the limit on a sheet's buttons would cut its label. */
+.households :global(th button) { max-width: none }
+
 @media (max-width: 34rem) {
   label { gap: 0.35rem; font-size: 0.8rem }
 }

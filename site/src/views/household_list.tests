@@ -135,3 +135,18 @@ test "case 8: a damaged household is reported, and the others are as they were" 
   expect listed(tab)
     == ["Household 1 3 1 Counted", "Household 3 1 3 Counted", "Household 4 1 3 Counted"]
 }
+
+test "no heading is cut short, whatever room the names take" {
+  set_time_limit(120s)
+
+  tab = open_tab("/")
+  tab.click("Try an example household")
+  if each(false, true) { add_person(tab, "Maria de los Ángeles ".repeat(8), 30) }
+
+  tab.click("Trial")
+  for width in [1920, 1280, 1024, 800] {
+    tab.resize(width, 900)
+    expect tab.is_visible("People")
+    expect not tab.overflows_horizontally(css(".households th button span"))
+  }
+}
