@@ -1,4 +1,4 @@
-// The trial that the ticket's cases start from, and ways to read the page back.
+// The trials that the tickets' cases start from, and ways to read the page back.
 import json
 import test_tabs { BrowserTab, css, open_blank_tab }
 import ./household { Age, Household, Note, Question }
@@ -24,6 +24,38 @@ pub fn three_households() -> List<Household> {
 
   add(edit three, "Jan", 50, ["Sorbian", "pinghua, Tonga"])
   [one, two, three]
+}
+
+// The trial for the cases on how many languages people have.
+pub fn mixed_households() -> List<Household> {
+  var one = Household(), two = Household(), three = Household()
+  add(edit one, "Ana", 40, ["Spanish", "Spanish, English", "English, French"])
+  add(edit one, "Bo", 9, ["Spanish", "Spanish"])
+  add(edit one, "Cy", 1, [])
+
+  add(edit two, "Mei", 70, ["Chinese", "English"])
+  two.apply(:note(2, "Chinese", Note { reply: :unsure }))
+  two.apply(:set_no_work(1, true))
+  add(edit two, "Tom", 30, ["Welsh", "English"])
+
+  add(edit three, "Jan", 50, ["Pinghua", "Polish, German", "English"])
+  [one, two, three]
+}
+
+// Their table, with any of its rows replaced.
+pub fn mixed_table(
+  one: Str = "4 3 1 1",
+  two: Str = "0 2 1 1",
+  more: Str = "0 0 0 2",
+  not_known: Str = "1 0 1 1",
+) -> List<Text> {
+  ["One {one}", "Two {two}", "Three or more {more}", "Not known {not_known}"]
+}
+
+pub fn living_alone(answers: [Text]) -> Household {
+  var home = Household()
+  add(edit home, "Ana", 40, answers)
+  home
 }
 
 pub fn trial_of(homes: [Household]) -> Trial {

@@ -213,3 +213,39 @@ pub fn count_rows(families: [Family]) -> List<Text> {
 
   rows
 }
+
+// Tries every way to read some names, each of which has a letter for each language that it could be.
+pub fn band_label(names: [Text], is_complete: Bool) -> Text {
+  var readings = Set.of([List<u8>()])
+  for letters in names {
+    readings = Set.of(readings.keys().flat_map(so_far => {
+      letters.bytes.map(letter => Set.of(so_far + [letter]).keys().sorted())
+    }))
+  }
+
+  sizes = readings.keys().map(it => it.size)
+  if sizes.all(size => size >= 3) { return "Three or more" }
+  if is_complete and sizes.all(size => size == 1) { return "One" }
+  if is_complete and sizes.all(size => size == 2) { return "Two" }
+  "Not known"
+}
+
+fn Family.band_label(self, who: Member, column: [Question]) -> Text {
+  if not column.any(question => @is_asked(who, question)) { return "" }
+
+  given = column.flat_map(question => @given(who, question)).map(it => it.sample)
+  things = Map.of(given.filter(it => it.code != ""), it => ("{it.thing}", "{it.could_be}"))
+  has_gap = column.any(question => @lacks(who, question)) or given.any(it => it.code == "")
+  band_label(things.values(), not has_gap)
+}
+
+pub fn how_many_rows(families: [Family]) -> List<Text> {
+  columns: List<List<Question>> = [[:first], [:home], [:work], [:first, :home, :work]]
+  ["One", "Two", "Three or more", "Not known"].map(label => {
+    figures = columns.map(column => {
+      families.sum(it => Member.all.count(who => it.band_label(who, column) == label))
+    })
+
+    "{label} {figures.map(it => "{it}").join(" ")}"
+  })
+}
