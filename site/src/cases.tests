@@ -105,5 +105,5 @@ pub fn listed(tab: BrowserTab) -> List<Text> {
 
 // The rows of the counts whose text starts with any of these.
 pub fn count_rows(tab: BrowserTab, starts: [Text] = [""]) -> List<Text> {
-  tab.texts(css(".counts tbody tr")).filter(row => starts.any(start => row.starts_with(start)))
+  tab.texts(css(".figures tbody tr")).filter(row => starts.any(start => row.starts_with(start)))
 }

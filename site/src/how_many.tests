@@ -1,5 +1,4 @@
 import ./cases { living_alone, mixed_households, mixed_table, trial_of }
-import ./classification { Classification }
 import ./codebook { standard }
 import ./coding { Reply }
 import ./household { Household, Note }

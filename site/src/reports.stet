@@ -1,8 +1,9 @@
-// A trial's downloads: its counts, and one record of all the households that are counted.
+// A trial's downloads: its two tables, and one record of all the households that are counted.
 import csv
 import format { Flat }
 import json { Json }
 import ./counts { Counts }
+import ./how_many
 import ./record { Line, Total }
 import ./trial { CodedHome }
 
@@ -25,6 +26,17 @@ pub fn counts_csv(made: Counts) -> Text {
     ("Households with open questions", ["", "", "", "", "{made.unfinished}"]),
   ]
   for (label, cells) in others { sheet.write_row(["figure", "", label] + cells) }
+
+  "\u{feff}{sheet.take_text()}"
+}
+
+pub fn how_many_csv(rows: [how_many.Row]) -> Text {
+  var sheet = csv.Writer.for_people(',')
+  sheet.write_row(["languages", "first", "home", "work", "any_question"])
+  for row in rows {
+    figures = [row.first, row.home, row.work, row.any_question]
+    sheet.write_row([row.band.label] + figures.map(it => "{it}"))
+  }
 
   "\u{feff}{sheet.take_text()}"
 }

@@ -11,18 +11,22 @@ hgroup { flex: 1 1 18rem }
 
 .counts :global(:is(th, td)) { background: none }
 
+.how-many { display: grid; grid-template-columns: minmax(0, 1fr); gap: 0.5rem; margin-block: 0.5rem }
+.how-many h3 { flex: 1 1 auto }
+
 /* The table is long, so its header stays at the top of the window. */
 .counts :global(.figures) { overflow: visible }
-.counts :global(thead) { position: sticky; top: 0; z-index: 1; background: var(--paper) }
+.counts :global(.figures thead) { position: sticky; top: 0; z-index: 1; background: var(--paper) }
 
-/* A row's five figures go under its name, so that none is out of sight. */
+/* A language's five figures go under its name, so that none is out of sight. */
 @media (max-width: 52rem) {
   .counts :global(:is(table, thead, tbody)) { display: block; min-width: 0 }
   .counts :global(tr) { display: grid; grid-template-columns: 1fr 1fr 1fr 1.1fr 1.45fr; column-gap: 0.35rem; border-bottom: 1px solid var(--border) }
   .counts :global(:is(th, td)) { height: auto; min-width: 0; padding: 0 0 0.4rem; border: 0; box-shadow: none; white-space: normal }
   .counts :global(th) { align-content: end; font-size: 0.72rem; line-height: 1.2; contain: inline-size }
   .counts :global(td) { contain: inline-size }
-  .counts :global(tr > :first-child) { grid-column: 1 / -1; padding-block: 0.45rem 0.15rem }
+  .counts :global(.figures tr > :first-child) { grid-column: 1 / -1; padding-block: 0.45rem 0.15rem }
+  .counts .how-many :global(tr) { grid-template-columns: 1.5fr 1fr 1fr 1fr 1.1fr; padding-top: 0.4rem }
 }
 
 @media (max-width: 34rem) {

@@ -5,6 +5,7 @@ import extra/data_table
 import /site/src/codes
 import /site/src/counts { Counts, Heading, Response, Row }
 import /site/src/household { Question }
+import /site/src/how_many
 import /site/src/reports { TrialRecord }
 import /site/src/saved
 
@@ -12,11 +13,18 @@ fn figure(field: Str, label: Str) -> data_table.Column {
   data_table.column(field, label, sortable: false, numeric: true)
 }
 
-const columns = [
-  data_table.column("heading", "Language or group", sortable: false, has_data: false),
-]
-  + Question.all.map(question => figure(question.name, question.title))
-  + [figure("any_question", "Any question"), figure("households", "Households")]
+fn title_column(field: Str, label: Str) -> data_table.Column {
+  data_table.column(field, label, sortable: false, has_data: false)
+}
+
+const people_columns = Question.all.map(question => figure(question.name, question.title))
+  + [figure("any_question", "Any question")]
+
+const band_columns = [title_column("band", "Languages")] + people_columns
+
+const columns = [title_column("heading", "Language or group")]
+  + people_columns
+  + [figure("households", "Households")]
 
 pub view CountTable() {
   live made = Counts(saved.known, saved.all_homes)
@@ -45,6 +53,8 @@ pub view CountTable() {
         <Figures response={response} without_work={@made.without_work}/>
       }
     </dl>
+    <HowMany/>
+    <h3>"Which languages"</h3>
     <Rows rows={@made.rows}/>
     <small class="muted">
       "The last column counts households, and the others count people. Each counts once in a group, so a group may be less than the sum of its rows. "
@@ -66,6 +76,30 @@ view Figures(response: Response, without_work: Int) {
       <dd class="muted">"{without_work.with_noun("hasn't", "haven't")} worked"</dd>
     }
   </div>
+}
+
+view HowMany() {
+  live rows = how_many.rows(saved.all_homes)
+  live table = data_table.table(@rows, row => "{row.band.name}", band_columns)
+
+  <section class="how-many">
+    <header class="row">
+      <h3>"How many languages"</h3>
+      <Download
+        label="How many as CSV"
+        on.click={save("how-many-languages.csv", reports.how_many_csv(@rows))}
+      />
+    </header>
+    <data_table.Table table={@table} label="How many languages" cards={false}>
+      view cell(row, field) {
+        if field == "band" { {row.band.label} } else { "{@table.cell_text(row, field)}" }
+      }
+    </data_table.Table>
+    <small class="muted">
+      "“Not known” covers people who haven't answered, who gave a name that has no code, or whose names may or may not be the same language, such as “Chinese” and “Cantonese”. "
+      "If they have at least three all the same, they're under “Three or more”. A column leaves out anyone who isn't asked its question, and the one for work also those who haven't worked."
+    </small>
+  </section>
 }
 
 view Rows(rows: List<Row>) {

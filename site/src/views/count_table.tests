@@ -1,9 +1,11 @@
 import csv
 import json
 import test_tabs { BrowserTab, css, open_tab }
-import /site/src/cases { count_rows, first_table, listed, open_trial }
+import /site/src/cases {
+  count_rows, first_table, listed, mixed_households, mixed_table, open_trial,
+}
 import /site/src/codebook
-import /site/src/helpers { choose, key_of, open_step }
+import /site/src/helpers { choose, key_of, open_step, write }
 import /site/src/model { Family }
 import /site/src/reports { TrialLine }
 
@@ -14,6 +16,8 @@ fn covered(tab: BrowserTab) -> Text { tab.texts(css(".covered")).join("") }
 fn figures(tab: BrowserTab, question: Str) -> Text {
   tab.texts(css(".responses .on-{question} dd")).join(", ")
 }
+
+fn how_many_rows(tab: BrowserTab) -> List<Text> { tab.texts(css(".how-many tbody tr")) }
 
 fn record_of(tab: BrowserTab, number: Int) -> List<Text> {
   tab.click("Trial")
@@ -27,7 +31,7 @@ test "case 1: the table and the figures" {
   expect covered(tab) == "3 households are counted, and 3 have open questions."
   expect figures(tab, each("first", "home")) == "5 asked, 0 haven't answered"
   expect figures(tab, "work") == "4 asked, 1 hasn't answered, 1 hasn't worked"
-  expect tab.texts(css(".counts th"))[1..]
+  expect tab.texts(css(".figures th"))[1..]
     == ["First learned", "Spoken at home", "Used at work", "Any question", "Households"]
   expect count_rows(tab) == first_table
 }
@@ -116,6 +120,69 @@ test "with every household left out, there's nothing to count" {
   tab.click("Trial")
   expect covered(tab) == "0 households are counted, and 0 have open questions."
   expect tab.is_visible("There are no answers to count.")
+  expect how_many_rows(tab)
+    == mixed_table(one: "0 0 0 0", two: "0 0 0 0", more: "0 0 0 0", not_known: "0 0 0 0")
+}
+
+test "how many, case 1: the table and its download, and the group's name in the other table" {
+  tab = open_trial(mixed_households())
+  expect tab.texts(css(".how-many th"))
+    == ["Languages", "First learned", "Spoken at home", "Used at work", "Any question"]
+  expect how_many_rows(tab) == mixed_table()
+  expect tab.has_text(css(".how-many small"), "“Not known” covers")
+  expect count_rows(tab, ["2.1"])[1] == "2.1 Chinese languages, not further specified 1 0 0 1 1"
+
+  tab.click("How many as CSV")
+  expect tab.downloads().map(it => it.name) == ["how-many-languages.csv"]
+  expect tab.downloads()[0].text().replace("\u{feff}", "").lines() == [
+    "languages,first,home,work,any_question",
+    "One,4,3,1,1",
+    "Two,0,2,1,1",
+    "Three or more,0,0,0,2",
+    "Not known,1,0,1,1",
+  ]
+}
+
+test "how many, cases 2 and 4: the table follows an answer and a reply, from another tab too" {
+  tab = open_trial(mixed_households())
+  other = open_tab("/")
+  other.click("Trial")
+  other.click("Open household 2")
+  open_step(other, "Mei")
+  other.click("Change reply on Chinese")
+  expect how_many_rows(tab) == mixed_table()
+  other.click("None of these")
+  expect how_many_rows(tab) == mixed_table(one: "3 3 1 1", two: "0 2 1 0", not_known: "2 0 1 2")
+  other.click("Change reply on Chinese")
+  choose(other, "Mandarin")
+  expect how_many_rows(tab) == mixed_table()
+
+  open_step(other, "Tom")
+  write(other, "Used at work", "Greek, Hindi, Thai")
+  other.click("Trial")
+  for it in [tab, other] {
+    expect how_many_rows(it) == mixed_table(more: "0 0 1 3", not_known: "1 0 0 0")
+  }
+}
+
+test "how many, case 6: the table and its download leave out a household at once" {
+  tab = open_trial(mixed_households())
+  tab.click("Count household 2")
+  expect how_many_rows(tab) == mixed_table(one: "2 1 1 1", two: "0 2 1 0", not_known: "1 0 0 0")
+  tab.click("How many as CSV")
+  expect tab.downloads()[0].text().lines()[1] == "One,2,1,1,1"
+}
+
+test "how many, case 7: the table follows an edit to the classification" {
+  set_time_limit(120s)
+
+  tab = open_trial(mixed_households())
+  tab.click("Classification")
+  tab.click("Add Pinghua as a new language")
+  tab.type("Belongs to", "2.1 Chinese languages")
+  tab.click("Save")
+  tab.click("Trial")
+  expect how_many_rows(tab) == mixed_table(one: "5 3 1 1", not_known: "0 0 1 1")
 }
 
 test "every row is drawn, however many there are" {
@@ -131,6 +198,7 @@ test "the page counts any trial as the model says" (one: Family, two: Family) {
 
   tab = open_trial([one.household(), two.household()])
   expect tab.texts(css(".counts tr:has(.heading)")) == model.count_rows([one, two])
+  expect how_many_rows(tab) == model.how_many_rows([one, two])
 }
 
 test "on a phone, every section's tab and every figure is in sight" {
@@ -139,4 +207,5 @@ test "on a phone, every section's tab and every figure is in sight" {
   tab = open_trial()
   tab.resize(360, 740)
   expect tab.bounding_boxes(css("[role=tab], .counts td")).all(box => box.x + box.width <= 360.0)
+  expect not tab.overflows_horizontally(css(".how-many *"))
 }
