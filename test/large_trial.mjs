@@ -38,7 +38,7 @@ async function visit() {
   const words = (element) => element.innerText.replace(/\s+/g, " ").trim();
   const settle = () => new Promise((done) => requestAnimationFrame(() => setTimeout(done)));
   const find = (selector, text = "") => all(selector).find((it) => words(it).startsWith(text));
-  const row = (title) => words(find(".counts tbody tr", title));
+  const row = (title) => words(find(".figures tbody tr", title));
 
   async function timeClick(selector, text) {
     const start = performance.now();
@@ -61,11 +61,12 @@ async function visit() {
 
   ms.counting = await timeClick("[role=tab]", "Trial");
   const rows = ["0 All", "1.1.6", "Not coded"].map(row);
+  const howMany = all(".how-many tbody tr").map(words);
   ms.leavingOut = await timeClick(".households tbody input");
   const covered = words(find(".covered"));
   ms.listingUncoded = await timeClick("[role=tab]", "Classification");
   const uncoded = all(".uncoded :is(.words, .people)").slice(0, 4).map(words);
-  return { ms, found: { rows, covered, uncoded } };
+  return { ms, found: { rows, howMany, covered, uncoded } };
 }
 
 const alone = await inPage(process.env.SITE, visit, trialOf(1));
@@ -78,6 +79,12 @@ assert.deepEqual(found, {
     "0 All languages 1715 2000 2000 2000 500",
     "1.1.6 Dutch 0 0 500 500 500",
     "Not coded 285 2000 0 2000 500",
+  ],
+  howMany: [
+    "One 1428 0 2000 0",
+    "Two 286 0 0 0",
+    "Three or more 1 0 0 1829",
+    "Not known 285 2000 0 171",
   ],
   covered: "499 households are counted, and 499 have open questions.",
   uncoded: ["Portugese", "285 people", "Qx1", "4 people"],
