@@ -187,6 +187,7 @@ fn row(heading: Heading, homes: [CodedHome]) -> Row {
 
   var made = Row { heading, first: 0, home: 0, work: 0, any_question: 0, households: 0 }
   for at, it in homes {
+    // The row is exact for the households so far.
     invariant made.heading == heading and is_exact(made, homes[..at])
 
     own = own_row(heading, it)
