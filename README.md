@@ -21,7 +21,8 @@ Press **Try an example household** for a quick look, or fill in your own.
   as JSON or CSV.
 - **Trial.** "Start a new household" keeps the one that's open, and this section lists them all. Open
   one, remove it, or leave it out of the counts. See how many people and households have each
-  language, and download that, or one record of every household that's counted.
+  language, and how many people have one language, two or more. Download either table, or one record
+  of every household that's counted.
 - **Classification.** Add, rename or remove languages and groups, move a language, and edit their
   names. Every household is recoded at once. The 137 languages that it starts with are an
   illustration, and not an official standard.
@@ -114,6 +115,18 @@ and of households that have any.
 It's proved that the trial's record has each line of each counted household, under its number, and no
 other line. That it has each just once, its totals, and the text of the files are only tested.
 
+**In "How many languages", each person who belongs in a column is in exactly one of its rows.**
+It's proved that the four rows are always there, that each figure is the number of people who are placed
+in that row by their own answers to that column's questions, and that each column adds up to the people
+who belong in it. Nobody with an unanswered question or an uncoded name there is under "One" or "Two",
+and nobody whose names are all identified as the same language is under "Two" or "Three or more".
+
+Given what each of a person's different names could mean, it's proved that they're under "Three or more"
+just when no two languages could account for them all, and under "One" or "Two" only if that's right
+whichever are meant. With no gap, one name is "One", and two with no meaning in common are "Two". That
+nobody else is "Not known" without need is only tested, against trying every meaning. So are the meanings
+of a name that isn't identified, which such names count once, and the file's text.
+
 **Nothing in one household changes another.**
 It's proved that changing or removing one leaves every other as it was, that each readable household
 is coded once, from its own answers and the classification alone, and that no two have the same
@@ -155,9 +168,9 @@ key is deleted is just gone, so its number can come again if it was the last.
 **The browser gives the same answers.**
 This is only tested, and it can't be taken for granted: in Stet 56's JavaScript, `reply ==
 some(:unsure)` is true of every reply, so write `is` there. model.tests is a plain model of counting,
-sharing and a trial's table. promises.tests compares the native build with it on generated
-households, and the page's JavaScript on those and on every pair of 18 kinds of answer. counts.tests
-and count_table.tests do the same on generated trials. On the built site, in Chromium,
+sharing and a trial's tables. promises.tests compares the native build with it on generated
+households, and the page's JavaScript on those and on every pair of 18 kinds of answer. counts.tests,
+how_many.tests and count_table.tests do the same on generated trials. On the built site, in Chromium,
 test/built_page.mjs fills in one household, and test/large_trial.mjs counts and times 500.
 
 ## The trial's rules
@@ -239,8 +252,8 @@ test/built_page.mjs fills in one household, and test/large_trial.mjs counts and 
 The rules are in site/src/, in files that have no vars or views. In reading order, they are `codes`,
 `spelling`, `classification`, `lexicon`, `coding`, `household`, `mentions`, `checks` and `record`.
 `promises` joins their claims into claims on the whole record. A trial's rules are in `trial`,
-`counts`, `reports` and `backlog`. The state is in `shelf`, `saved` and `navigation`, the screens are
-in views/, and the starting classification is standard.csv.
+`counts`, `how_many`, `reports` and `backlog`. The state is in `shelf`, `saved` and `navigation`, the
+screens are in views/, and the starting classification is standard.csv.
 
 The page uses Stet's look, tabs, dialogs, combobox, MultiSelect, data table, tree view, avatars and
 icons. It leaves these:
