@@ -214,7 +214,8 @@ pub fn count_rows(families: [Family]) -> List<Text> {
   rows
 }
 
-// Tries every way to read some names, each of which has a letter for each language that it could be.
+// Tries every way to read some names, each of which has a letter for each language that it could
+// be.
 pub fn band_label(names: [Text], is_complete: Bool) -> Text {
   var readings = Set.of([List<u8>()])
   for letters in names {
