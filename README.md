@@ -195,7 +195,7 @@ test/built_page.mjs fills in one household, and test/large_trial.mjs counts and 
   within a few milliseconds, and when a later household is saved before this one ever could be.
 - The counts' file has the table's rows, and then the other figures, in rows whose `kind` is `figure`.
   In the trial's record, lines and people are numbered within their household.
-- With 500 households of four, an answer takes about 20 ms, and the counts about half a second, which
+- With 500 households of four, an answer takes about 20 ms, and the counts about a second, which
   is spent again at each change while they're shown. The browser's storage holds about 3,000 of those.
 
 ## How many languages

@@ -251,8 +251,8 @@ spec fn could_be_three_or_more(choices: [List<Code>]) -> Bool {
 fn could_be_one_or_none(choices: [List<Code>]) -> Bool {
   claim result == any a: Code { are_enough(a, a, choices) }
 
-  first = choices.first() else return true
-  first.any(language => choices.all(it => it.has(language)))
+  narrowest = choices.min_by(it => it.size) else return true
+  narrowest.any(language => choices.all(it => it.has(language)))
 }
 
 fn could_be_two_or_fewer(choices: [List<Code>]) -> Bool {
@@ -260,6 +260,7 @@ fn could_be_two_or_fewer(choices: [List<Code>]) -> Bool {
     any b: Code { are_enough(a, b, choices) }
   }
 
-  first = choices.first() else return true
-  first.any(language => could_be_one_or_none(choices.filter(it => not it.has(language))))
+  // One of the two has to be a meaning of this name, which has the fewest to try.
+  narrowest = choices.min_by(it => it.size) else return true
+  narrowest.any(language => could_be_one_or_none(choices.filter(it => not it.has(language))))
 }
