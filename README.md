@@ -30,140 +30,161 @@ Press **Try an example household** for a quick look, or fill in your own.
 ## The rules, and how they're checked
 
 The proofs hold for any household and any classification. They're about the rules' source code, and
-say nothing about a call that panics or runs out of memory, or about what the page draws.
+say nothing about a call that panics or runs out of memory. Four things that many rules rest on are
+only tested:
+
+- **The page:** what it draws, that a field or a button changes the right answer in the right household,
+  and the text of the downloads.
+- **Storage:** saving, reloading, and that tabs don't overwrite each other's households.
+- **Reading what's written:** where a list is split into names, which spellings match, and what counts
+  as one slip. Where a rule speaks of a name, it means a name as it's been read.
+- **Telling whether two names are the same, when neither is identified as one language.** It's proved
+  only that two with no code are the same if their spellings match, and not that different ones are
+  kept apart.
 
 **The respondent's wording is kept letter for letter.**
 It's proved that a household stores the words that it's given, and that no later change alters or
-drops them unless it removes that answer or its resident. The way from the field to the household,
-and on to the trial, storage, the screen and the downloads, is only tested. The JSON files are exact.
-A CSV file puts a `'` before a cell that a spreadsheet would run or convert, such as `=1+1` or the
-code 1.10, and before such a sign straight after a comma or a semicolon, as in `Hindi,'-Urdu`.
+drops them unless it removes that answer or its resident. The JSON files are exact. A CSV file puts a
+`'` before a cell that a spreadsheet would run or convert, such as `=1+1` or the code 1.10, and before
+such a sign straight after a comma or a semicolon, as in `Hindi,'-Urdu`.
 
 **A name finds every entry that lists it.**
 It's proved that a name finds just the entries that have it as a label, another name, a local name or
-a dialect. If there are none, whatever it finds is marked as a guess, and is all the entries that are
-one slip away, or all that two names in it have in common. Names that are the same once case, accents
-and punctuation are taken out find the same entries. Taking those out, what counts as one slip, and
-when and where a list is split, are only tested.
+a dialect. If none has it, anything that it finds is marked as a guess. There are two kinds of guess:
 
-A name with no letters or digits, apart from words such as "the" and "language", matches nothing. So
-the editor refuses it, with a message. It's proved that editing an entry's names never adds such a name,
-and is refused for no other. A saved classification that already has one still opens.
+- A near spelling, such as "Portugese", is proved to find all the entries that are one slip away.
+- Two names together, such as "Afghan Farsi", find what they have in common. If that's one language,
+  **it's counted with no follow-up**, though the respondent can turn it down.
+
+A name with no letters or digits, apart from words such as "the" and "language", matches nothing. It's
+proved that editing an entry's names refuses such a name, and no other. A saved classification that
+already has one still opens.
 
 **A language's name that has just one meaning is identified, and counted.**
 It's proved that such a name gets that language's code with no follow-up, and is in the person's
-total, until the respondent says otherwise or its list gives it another meaning. So is a language that
-they chose in a follow-up. Written alone, such a name never gets a follow-up, whatever reply is saved.
+total, unless they've replied about it or its list gives it another meaning. Written alone, it never
+gets a follow-up, even if an old reply is saved for it.
 
 **An ambiguous name is coded no more narrowly than the group that contains all its meanings, until
 it's clarified.**
-It's proved that until there's a reply such a name has a follow-up that offers all its meanings, and
-the code of the smallest group that holds the entries it was found under. It never gets a language's
-code unless the respondent chose a language, their choice stands while that language is listed, and
-no other listed name gets a follow-up. If they turn down all its meanings, it has no code.
+It's proved that until there's a reply, such a name has a follow-up that offers all its meanings, and
+the code of the smallest group that holds every entry that lists it. It gets a language's code only if
+the respondent chooses a language, and has no code if they turn down all its meanings. No other listed
+name gets a follow-up.
+
+**A language that's chosen in a follow-up is counted.**
+It's proved that the name gets that language's code, and that it's in the person's total, until the
+language is removed. Adding it again doesn't bring the choice back, and can leave the name recorded as
+turned down. That's bug 1 in REVIEWS.md.
 
 **Nobody is counted on the strength of a near spelling.**
 "Sorbian" is one slip from Serbian, but it's a language that we don't list. So a near spelling gets
-a follow-up, "Did you mean…?", which offers each language that it's near, or that's in a group it's
-near. With none to offer, it's just uncoded. It's proved that it has that follow-up until there's a
-reply, and no code, not even a group's, until a language is chosen. In the query on home languages it
-could be any that are offered, until they're turned down.
+a follow-up, "Did you mean…?". That offers each language that it's near, and those of any group that
+it's near. With none to offer, it's just uncoded. It's proved that it has that follow-up until there's a
+reply, and no code, not even a group's, until a language is chosen.
 
-**Nor on the strength of a name that's ambiguous in its list.**
-A listed name in a list could also mean any language whose label it spells together with a later
-item, whole or just its last words, with no slip. So in "Irish and British Sign Language", "Irish"
-could be Irish Sign Language, and in "German, Pennsylvania", "German" could be Pennsylvania German.
-That doesn't apply where the later item, read alone, is identified as that very language. A name that
-gains a meaning is ambiguous wherever it's written in that answer, with the usual follow-up, group
-code and replies. A copy that the page makes keeps the later items, so it's ambiguous too.
+**A name is also ambiguous if a later item in its list could complete it.**
+In "Irish and British Sign Language", "Irish" could be Irish Sign Language. In "German, Pennsylvania",
+"German" could be Pennsylvania German. The rule is that a listed name could also mean any language whose
+label it spells, with no slip, together with a later item or that item's last words. It doesn't apply
+if the later item is, by itself, a name for just that language. Such a name is ambiguous wherever it's
+written in that answer, and in any copy that the page makes of it.
 
-It's proved that such a name offers its old meanings and its new ones, under a code that contains
-them all, that it's a language only by the respondent's choice, that any other name is read as if it
-stood alone, and that a copy of a listed name has the same later items and reply. Telling whether
-two items spell a label, what the later item means, and which items come later, is only tested.
+It's proved that such a name's follow-up offers its old meanings and its new ones, that its code
+contains them all, and that only the respondent's choice makes it a language. It's also proved that any
+other name is read as if it stood alone, and that a copy of a listed name keeps its reply and its later
+items. Finding the new meanings is only tested.
 
-The rule has limits. It looks only at later items, so "British Sign Language and Irish" counts spoken
-Irish. It looks only at labels, so "English and British Sign Language" and "French and Haitian
-Creole" are taken as written, and so is "Spanish and British Sign Language" until Spanish Sign
-Language is added. A copy that was saved before there was this rule reads as a name written alone.
+The rule has limits, so a list can still count a language that wasn't meant:
+
+- It looks only at later items, so "Sign language (British, Irish)" counts spoken Irish.
+- It looks only at labels, so "Scots and Irish Gaelic" counts Scots. "English and British Sign Language"
+  and "French and Haitian Creole" are taken as written, and so is "Spanish and British Sign Language"
+  until Spanish Sign Language is added.
+- A copy that was saved before there was this rule reads as a name written alone.
 
 **A reply reaches only the name and the answer that it was given for.**
-It's proved that saving a reply changes no other, and that each name is coded with its own. That a
-button saves the reply for the name beside it is only tested.
+It's proved that saving a reply changes no other, and that each name is coded with its own reply.
 
 **Two names for the same language count once for a person.**
 It's proved that a person's total has each language that's identified in their answers exactly once,
-and nothing from anyone else's. The number of names that aren't identified is proved to come from
-their answers alone, and to be 0 just when there are none. Otherwise its value is only tested. So are
-the marks on repeats in the whole record, and that no two codes are written alike.
+and nothing from anyone else's. The total also gives the number of their names that aren't identified.
+That's proved to come from their answers alone, and to be 0 just when there are none. Its exact value
+is only tested. So are the record's marks on repeats, and that no two codes are written alike.
 
 **The record has every answer, under the right person, beside its own code.**
-It's proved that each name in an answer to a question that's asked has a line, with its person, the
-whole answer's words and that name's code. A question has as many lines as names, or one blank line
-if it has none, and no line has any other words or code. The order of the lines, their remarks and
-the reason on a blank line are only tested.
+It's proved that each name has a line, with its person, the whole answer's words and that name's code,
+unless its question is skipped. A question with no names has one blank line, and no line has any other
+words or code. That no name has a second line is only tested. So are the order of the lines, their
+remarks and the reason on a blank line.
+
+The trial's record is proved to have each line of each counted household, under its number, and no
+other line. That it has each just once, and its totals, are only tested.
 
 **Each count is the number of different people, or households, whose own record puts them there.**
-It's proved that every figure in the table is that number, over the households that aren't left out,
-with people told apart by their places and not by their names. No row is empty, none that has anybody
-is omitted, and none has more people than the trial. The numbers of households counted, and of people
-who were asked, haven't answered or haven't worked, are proved too. The proof takes a code to be in a
-group if it starts with the group's code and a dot. That this agrees with the classification is only
-tested, as are the rows' order and labels, that no row comes twice, and the numbers of open questions
-and of households that have any.
+It's proved that every figure in "Which languages" is that number, over the households that aren't left
+out. Two people with the same name count as two. No row is empty, none that has anybody is omitted, and
+none has more people than the trial. The numbers of households counted, and of people who were asked,
+haven't answered or haven't worked, are proved too.
 
-It's proved that the trial's record has each line of each counted household, under its number, and no
-other line. That it has each just once, its totals, and the text of the files are only tested.
+The proof takes a code to be in a group if it starts with the group's code and a dot. That this agrees
+with the classification is only tested. So are the rows' order and labels, that no row comes twice, the
+numbers of open questions, and the number of households that have any.
 
 **In "How many languages", each person who belongs in a column is in exactly one of its rows.**
-It's proved that the four rows are always there, that each figure is the number of people who are placed
-in that row by their own answers to that column's questions, and that each column adds up to the people
-who belong in it. Nobody with an unanswered question or an uncoded name there is under "One" or "Two",
-and nobody whose names are all identified as the same language is under "Two" or "Three or more".
+It's proved that the four rows are always there, that a person's row comes from their own answers, and
+that each column adds up to the people who belong in it. Nobody with an unanswered question or an
+uncoded name there is under "One" or "Two". Nobody whose names are all identified as the same language
+is under "Two" or "Three or more".
 
-Given what each of a person's different names could mean, it's proved that they're under "Three or more"
-just when no two languages could account for them all, and under "One" or "Two" only if that's right
-whichever are meant. With no gap, one name is "One", and two with no meaning in common are "Two". That
-nobody else is "Not known" without need is only tested, against trying every meaning. So are the meanings
-of a name that isn't identified, which such names count once, and the file's text.
+The rest of choosing a row takes two steps, and just the second is proved in full:
+
+1. List the person's different names, and what each could mean. It's proved that the list has each of
+   their identified languages. That it's otherwise right is only tested. Ambiguous names with the same
+   meanings are listed once, so "Kreyòl, Crioulo" is "One" until it's clarified.
+2. Count that list. It's proved that they're under "Three or more" just when no two languages could
+   account for it, and under "One" or "Two" only if that's right whichever languages are meant. With
+   nothing unanswered or uncoded, one name is "One", and two with no meaning in common are "Two". That
+   nobody else is "Not known" without need is only tested, against trying every meaning.
 
 **Nothing in one household changes another.**
-It's proved that changing or removing one leaves every other as it was, that each readable household
-is coded once, from its own answers and the classification alone, and that no two have the same
-number, counting those that were removed. That the page changes the one that's open, and shows only its
-follow-ups, queries and "Named already", is only tested. So is all that depends on storage: that
-numbers stay the same on reloading, and that tabs don't overwrite each other's households.
+It's proved that changing or removing one leaves every other as it was, and that each readable household
+is coded once, from its own answers and the classification alone. It's also proved that no two have the
+same number, counting those that were removed. That a household keeps its number when the trial is read
+from storage is only tested.
 
 **Every name with no code is in "Written in, but not coded".**
-It's proved that each such name, in any readable household, has a line for it or for a name that's
-taken to be the same, that no line is for a coded name, and that the lines are in order of their
-numbers of people. Those numbers, the order of ties, and that matching spellings share a line in
-their first wording, are only tested.
+It's proved that each such name, in any readable household, has a line, which it may share with names
+that are taken to be the same. No line is for a coded name, and the lines are in order of their numbers
+of people. Those numbers, the order of ties, and that matching spellings share a line in their first
+wording, are only tested.
 
 **Infants are skipped.**
-It's proved that nobody under 2 has an open question or a coded answer. That the page leaves out
-their step is only tested.
+It's proved that nobody under 2 has an open question or a coded answer.
 
 **A home language that nobody else shares is queried.**
-It's proved that the query is among a person's open questions exactly when it should be: they live
-with someone aged 2 or more, all such people have answered, none of their home languages is or could
-be the same, and the name has no open follow-up, isn't confirmed and isn't a repeat. Two names with no
-code are proved to be shared if their spellings match. The rest of telling whether two names that
-aren't identified are the same is only tested.
+It's proved that the query is among a person's open questions just when all of these hold:
+
+- They live with someone aged 2 or more, and all such people have answered.
+- None of those people's home languages is, or could be, the same. An ambiguous name or a near spelling
+  could be any language that its follow-up offers, until one is chosen or they're turned down.
+- The name has no open follow-up, isn't confirmed and isn't a repeat.
 
 **Editing an entry leaves the others as they were.**
 It's proved that adding, renaming or moving an entry, or editing its names, changes just that, and
 that a refused edit changes nothing. A removal takes the entry, and what's in it if it's a group, and
-nothing else. A label is proved to be refused in a renaming only if it's blank or taken. That a valid
-addition or move is accepted is only tested.
+nothing else. A renaming is refused only if the label is blank or taken. That a valid addition or move
+is accepted is only tested.
 
 **What's saved is checked each time that it's loaded.**
 No two people, answers or entries share an id, each entry has a code of its own that isn't empty,
 each answer has its resident, and nothing is filed under a language. It's proved that the page's own
-changes keep this true. A household that breaks it is reported and isn't counted, a classification
-that does is reported and starts afresh, and the rest is kept. Other damage by hand isn't caught: an
-entry whose group is missing still codes answers, but isn't in the editor's tree, and a household whose
-key is deleted is just gone, so its number can come again if it was the last.
+changes keep this true. A household that breaks it is reported and isn't counted. A classification
+that breaks it is reported and starts afresh. The rest is kept.
+
+Other damage by hand isn't caught. An entry whose group is missing still codes answers, but isn't in the
+editor's tree. A household whose key is deleted is just gone, so its number can come again if it was the
+last.
 
 **The browser gives the same answers.**
 This is only tested, and it can't be taken for granted: in Stet 56's JavaScript, `reply ==
