@@ -25,6 +25,17 @@ pub fn open_step(tab: BrowserTab, title: Str) { tab.click(css(".step strong", te
 
 pub fn choose(tab: BrowserTab, language: Str) { tab.click(css(".meaning strong", text: language)) }
 
+pub fn open_entry(tab: BrowserTab, label: Str) {
+  tab.click("Classification")
+  tab.type("Find a name", label)
+  tab.click(css("[role=treeitem] span", text: label))
+}
+
+pub fn shown_codes(tab: BrowserTab) -> List<Text> {
+  tab.click("Questionnaire")
+  tab.texts(css(".reading .coded"))
+}
+
 // The key under which the page has saved a household.
 pub fn key_of(tab: BrowserTab, number: Int) -> Text {
   tab.stored_keys(:local).first_where(key => key.starts_with("household/{number}/"))

@@ -1,5 +1,5 @@
 import test_tabs { BrowserTab, css, role }
-import /site/src/helpers { choose, start_with, write }
+import /site/src/helpers { choose, open_entry, shown_codes, start_with, write }
 
 with test_tabs
 
@@ -7,17 +7,6 @@ fn after_writing(words: Str) -> BrowserTab {
   tab = start_with([("Ana", 40)])
   write(tab, "First learned", words)
   tab
-}
-
-fn open_entry(tab: BrowserTab, label: Str) {
-  tab.click("Classification")
-  tab.type("Find a name", label)
-  tab.click(css("[role=treeitem] span", text: label))
-}
-
-fn shown_codes(tab: BrowserTab) -> List<Text> {
-  tab.click("Questionnaire")
-  tab.texts(css(".reading .coded"))
 }
 
 test "a new name recodes an answer, and a second use of it raises a follow-up" {

@@ -1,0 +1,84 @@
+// What becomes of a reply on the page, when the classification is edited.
+import test_tabs { BrowserTab, css }
+import /site/src/cases { count_rows }
+import /site/src/helpers { choose, open_entry, open_step, shown_codes, start_with, write }
+
+with test_tabs
+
+// Writes what someone first learned, and that they speak English at home.
+fn give(tab: BrowserTab, person: Str, words: Str) {
+  tab.click("Questionnaire")
+  open_step(tab, person)
+  write(tab, "First learned", words)
+  write(tab, "Spoken at home", "English")
+}
+
+fn add_name(tab: BrowserTab, label: Str, name: Str) {
+  open_entry(tab, label)
+  write(tab, "Other names and spellings", name)
+}
+
+// The code and the remarks of each name that someone first learned.
+fn first_learned(tab: BrowserTab, person: Str) -> List<Text> {
+  tab.click("Questionnaire")
+  open_step(tab, person)
+  remarks = tab.texts(css(".on-first .reading small"))
+  codes = tab.texts(css(".on-first .reading .coded"))
+  List.filled_by(codes.size, at => "{codes[at]}: {remarks[at]}")
+}
+
+fn how_many(tab: BrowserTab) -> List<Text> {
+  tab.click("Trial")
+  tab.texts(css(".how-many tbody tr"))
+}
+
+test "case 1: a list stays a list while one of its names has a reply" {
+  set_time_limit(120s)
+
+  tab = start_with([("Mei", 9)])
+  give(tab, "Mei", "Chinese and Zhuang")
+  choose(tab, "Cantonese")
+  open_entry(tab, "Chinese languages")
+  tab.click("Rename")
+  tab.type("Standard name", "Sinitic languages")
+  tab.click("Save")
+  tab.reload()
+  expect first_learned(tab, "Mei") == ["2.1.2 Cantonese: clarified", "Not coded: not on our list"]
+  tab.click("Trial")
+  expect count_rows(tab, ["2.1.2"]) == ["2.1.2 Cantonese 1 0 0 1 1"]
+
+  tab.click("Questionnaire")
+  tab.click("Change reply on Chinese")
+  expect shown_codes(tab) == ["Not coded", "1.1.1 English"]
+  tab.click("Classification")
+  expect tab.texts(css(".uncoded .words")) == ["Chinese and Zhuang"]
+}
+
+test "case 2: a new name joins two others only where neither has a reply" {
+  set_time_limit(120s)
+
+  tab = start_with([("Ana", 9), ("Bo", 9)])
+  give(tab, "Ana", "Farsi/Dari")
+  choose(tab, "Iranian Persian")
+  give(tab, "Bo", "Farsi/Dari")
+  add_name(tab, "Dari", "Farsi/Dari")
+  expect first_learned(tab, "Ana") == ["1.6.1.1 Iranian Persian: clarified", "1.6.1.2 Dari: "]
+  expect first_learned(tab, "Bo") == ["1.6.1.2 Dari: other name"] and tab.count(css(".prompt")) == 0
+  expect how_many(tab)[..2] == ["One 1 2 0 0", "Two 1 0 0 1"]
+}
+
+test "case 3: a name that has a reply isn't split when it's no longer listed" {
+  set_time_limit(120s)
+
+  tab = start_with([("Ana", 9)])
+  for label in ["Hindi", "Urdu"] { add_name(tab, label, "Hindi/Urdu") }
+
+  give(tab, "Ana", "Hindi/Urdu")
+  choose(tab, "Urdu")
+  tab.click("Classification")
+  tab.click("Restore standard")
+  tab.click("Restore")
+  expect first_learned(tab, "Ana") == ["1.5.2 Urdu: clarified"]
+  expect how_many(tab)[0] == "One 1 1 0 0"
+  expect count_rows(tab, ["1.5."]) == ["1.5.2 Urdu 1 0 0 1 1"]
+}
