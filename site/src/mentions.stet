@@ -245,6 +245,11 @@ pub fn later_items(names: Lexicon, answer: Answer, name: Str) -> List<Text> {
   items_after(names.names_in(answer.words), name) + answer.followed_by
 }
 
+// Saves what the respondent has added about a name, in place of anything that they said before.
+pub fn add_note(edit home: Household, names: Lexicon, mention: Mention, note: Note) {
+  home.apply(:note(mention.answer.id, mention.reading.name, note))
+}
+
 // Gives a name that's already been written as another answer, along with all that its meaning rests
 // on.
 pub fn write_again(

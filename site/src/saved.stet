@@ -32,7 +32,7 @@ pub fn apply(change: Change) { shelf.change(it => it.apply(change)) }
 pub fn checks_for(resident: Resident) -> List<Check> { @open_checks.get(resident.id) else [] }
 
 pub fn note(mention: Mention, added: Note) {
-  apply(:note(mention.answer.id, mention.reading.name, added))
+  shelf.change(it => mentions.add_note(edit it, @names, mention, added))
 }
 
 pub fn write_again(mention: Mention, resident: Int, question: Question) {
