@@ -63,7 +63,7 @@ already has one still opens.
 **A language's name that has just one meaning is identified, and counted.**
 It's proved that such a name gets that language's code with no follow-up, and is in the person's
 total, unless they've replied about it or its list gives it another meaning. Written alone, it never
-gets a follow-up, even if an old reply is saved for it.
+gets a follow-up, even if an old reply is saved for it, unless a reply about a part of it keeps it a list.
 
 **An ambiguous name is coded no more narrowly than the group that contains all its meanings, until
 it's clarified.**
@@ -72,9 +72,15 @@ the code of the smallest group that holds every entry that lists it. It gets a l
 the respondent chooses a language, and has no code if they turn down all its meanings. No other listed
 name gets a follow-up.
 
-**A language that's chosen in a follow-up is counted.**
-It's proved that the name gets that language's code, and that it's in the person's total, until the
-language is removed. Adding it again doesn't bring the choice back, and can leave the name recorded as
+**A name that has a reply stays a name of its answer, until that reply is taken back.**
+No edit to the classification splits it or joins it to another, though it's coded by today's
+classification. The rest of its list is read as usual. It's proved that replying saves the name's place,
+that the name is then in its answer under every classification, and that an answer with no reply is read
+as a new one is. That each item of the list is in just one name is only tested.
+
+**A language that's chosen in a follow-up is counted for as long as it's listed.**
+It's proved that the name gets that language's code, and that it's in the person's total, whatever else
+is edited. For a reply that was saved with no place, finding its name is only tested. Adding it again doesn't bring the choice back, and can leave the name recorded as
 turned down. That's bug 1 in REVIEWS.md.
 
 **Nobody is counted on the strength of a near spelling.**
@@ -219,6 +225,16 @@ test/built_page.mjs fills in one household, and test/large_trial.mjs counts and 
 - With 500 households of four, an answer takes about 20 ms, and the counts about a second, which
   is spent again at each change while they're shown. The browser's storage holds about 3,000 of those.
 
+## Replies in older trials
+
+Trials that were saved earlier still open, but their replies say less, so mending them has limits.
+
+- An older reply doesn't say where its name stood. If the answer isn't split into that name today, it's
+  kept whole wherever its exact words stand. So a reply that an edit had hidden counts again.
+- Two older replies can be about the same words, such as "Farsi" and "Farsi/Dari", and only one can
+  stand. That's the one whose name is read today, or else the one that starts first, or else the one
+  that was first asked later. The other comes back if that one is taken back.
+
 ## How many languages
 
 - The table is of the households that are counted. A person is in one row of each column that they're
@@ -271,8 +287,8 @@ test/built_page.mjs fills in one household, and test/large_trial.mjs counts and 
 ## The code
 
 The rules are in site/src/, in files that have no vars or views. In reading order, they are `codes`,
-`spelling`, `classification`, `lexicon`, `coding`, `household`, `mentions`, `checks` and `record`.
-`promises` joins their claims into claims on the whole record. A trial's rules are in `trial`,
+`spelling`, `classification`, `lexicon`, `coding`, `household`, `splits`, `mentions`, `checks` and
+`record`. `promises` joins their claims into claims on the whole record. A trial's rules are in `trial`,
 `counts`, `how_many`, `reports` and `backlog`. The state is in `shelf`, `saved` and `navigation`, the
 screens are in views/, and the starting classification is standard.csv.
 

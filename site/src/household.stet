@@ -33,7 +33,7 @@ pub data Note { reply: Reply? = none, is_confirmed: Bool = false }
 
 // One thing that was written in. It may list several names, so its notes are kept by name. If the
 // page copied it out of a list, `followed_by` has that list's later items, which bear on its
-// meaning.
+// meaning. `split` has the names that it was read as when its last note was saved.
 pub data Answer {
   key id: Int,
   resident: Int,
@@ -41,6 +41,23 @@ pub data Answer {
   words: Text,
   notes: Map<Text, Note> = Map(),
   followed_by: List<Text> = [],
+  split: List<Text>? = none,
+}
+
+// Returns the names that have a reply, in the order of their first notes.
+pub fn Answer.replied(self) -> List<Text> {
+  claim every name: Text { result.has(name) == @has_reply(name) }
+
+  @notes.keys().filter(name => @has_reply(name))
+}
+
+pub fn Answer.has_reply(self, name: Str) -> Bool {
+  @notes.get(name) is some(note) and note.reply is not none
+}
+
+// Whether a name has a reply, and its place in the answer was saved along with it.
+pub spec fn Answer.keeps(self, name: Text) -> Bool {
+  @has_reply(name) and @split is some(split) and split.has(name)
 }
 
 pub type Household {
@@ -94,6 +111,7 @@ pub type Change =
   | write(resident: Int, question: Question, words: Text)
   | erase(answer: Int)
   | note(answer: Int, name: Text, note: Note)
+  | set_split(answer: Int, names: List<Text>)
   | set_left_out(Bool)
 
 // Every change to a household comes through here. A change to something that has gone, as another
@@ -128,6 +146,12 @@ pub fn Household.apply(edit self, change: Change) {
       if after.id == before.id {
         every name: Text { after.notes.get(name) == note_after(change, before, name) }
       }
+    }
+  }
+
+  claim every before in old @answers {
+    every after in @answers {
+      if after.id == before.id { after.split == split_after(change, before) }
     }
   }
 
@@ -166,6 +190,9 @@ pub fn Household.apply(edit self, change: Change) {
     :note(id, name, note) => if @answers.find_where(answer => answer.id == id) is some(at) {
       @answers[at].notes[name] = note
     }
+    :set_split(id, names) => if @answers.find_where(answer => answer.id == id) is some(at) {
+      @answers[at].split = names
+    }
     :set_left_out(is_left_out) => @is_left_out = is_left_out
   }
 }
@@ -188,11 +215,13 @@ pub fn Household.write_with_reply(
       and added.followed_by == followed_by
       and added.notes.size == 1
       and added.notes.get(name) == Note { reply }
+      and (reply is none or added.keeps(name))
   }
 
   id = @next_id
   @write(resident, question, name, followed_by)
   @apply(:note(id, name, Note { reply }))
+  @apply(:set_split(id, [name]))
 }
 
 spec fn takes_away(change: Change, answer: Answer) -> Bool {
@@ -203,6 +232,13 @@ spec fn note_after(change: Change, answer: Answer, name: Text) -> Note? {
   match change {
     :note(id, about, note) if id == answer.id and about == name => note
     else => answer.notes.get(name)
+  }
+}
+
+spec fn split_after(change: Change, answer: Answer) -> List<Text>? {
+  match change {
+    :set_split(id, names) if id == answer.id => names
+    else => answer.split
   }
 }
 

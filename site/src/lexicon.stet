@@ -88,9 +88,13 @@ pub fn Lexicon.names_in(self, words: Str) -> List<Text> {
   items = spelling.list_items(words)
   if items.size <= 1 or @exact(words) is not none { return [words] }
 
-  names = @runs(items).map(run => spelling.rejoin(run))
+  names = @names_among(items)
   is_list = Spelling(words).joiners.has(:comma) or names.any(name => @look_up(name) is not none)
   if is_list { names } else { [words] }
+}
+
+pub fn Lexicon.names_among(self, items: [Item]) -> List<Text> {
+  @runs(items).map(run => spelling.rejoin(run))
 }
 
 // Keeps together the items that make up one listed name, such as "Hindi/Urdu".

@@ -5,6 +5,7 @@ import ./coding { Coding }
 import ./household { Answer, Household, Note, Question }
 import ./lexicon { Basis, Lexicon }
 import ./spelling { Spelling }
+import ./splits { names_of }
 
 // What's made of one name. `label` is that of its code.
 pub type Reading {
@@ -242,11 +243,23 @@ fn items_after(items: [Text], name: Str) -> List<Text> {
 
 // The items that follow a name in its answer, or in the list that the answer was copied from.
 pub fn later_items(names: Lexicon, answer: Answer, name: Str) -> List<Text> {
-  items_after(names.names_in(answer.words), name) + answer.followed_by
+  items_after(names_of(names, answer), name) + answer.followed_by
 }
 
 // Saves what the respondent has added about a name, in place of anything that they said before.
 pub fn add_note(edit home: Household, names: Lexicon, mention: Mention, note: Note) {
+  // A reply fixes its name's place in the answer, and any other name that had one stays fixed.
+  claim every before in (old home).answers {
+    every after in home.answers {
+      if after.id == before.id and before.id == mention.answer.id {
+        after.notes.get(mention.reading.name) == note
+          and every name in names_of(names, before) { after.keeps(name) == after.has_reply(name) }
+      }
+    }
+  }
+
+  answer = home.answers.first_where(it => it.id == mention.answer.id) else return
+  home.apply(:set_split(answer.id, names_of(names, answer)))
   home.apply(:note(mention.answer.id, mention.reading.name, note))
 }
 
@@ -266,7 +279,7 @@ pub fn write_again(
       and added.words == own
       and added.notes.get(own) == Note { reply: mention.note.reply }
       and (not is_listed(names, own)
-        or (names.names_in(added.words) == [own]
+        or (names_of(names, added) == [own]
           and later_items(names, added, own) == later_items(names, mention.answer, own)))
   }
 
@@ -328,7 +341,7 @@ pub fn in_household(home: Household, names: Lexicon) -> List<Mention> {
   // Each name in such an answer is read in its list, with its own reply, and there's nothing else.
   claim every answer in home.answers {
     if is_wanted(home, answer) {
-      every name in names.names_in(answer.words) {
+      every name in names_of(names, answer) {
         any mention in result {
           identical(mention.answer, answer) and mention.reading.name == name
         }
@@ -352,10 +365,10 @@ pub fn in_household(home: Household, names: Lexicon) -> List<Mention> {
 // `returns` says that these calls don't run out of memory, which a proof that uses this needs.
 spec fn is_read_from_answer(mention: Mention, names: Lexicon) -> Bool {
   name = mention.reading.name
-  names.names_in(mention.answer.words) returns _
+  names_of(names, mention.answer) returns _
     and later_items(names, mention.answer, name) returns _
     and read_in_list(names, name, later_items(names, mention.answer, name), mention.note) returns _
-    and names.names_in(mention.answer.words).has(name)
+    and names_of(names, mention.answer).has(name)
     and mention.note == (mention.answer.notes.get(name) else Note {})
     and mention.reading
       == read_in_list(names, name, later_items(names, mention.answer, name), mention.note)
@@ -372,9 +385,9 @@ fn is_wanted(home: Household, answer: Answer) -> Bool {
 fn in_answer(answer: Answer, names: Lexicon) -> List<Mention> {
   claim not result.is_empty() and every mention in result { identical(mention.answer, answer) }
   claim every mention in result { is_read_from_answer(mention, names) }
-  claim result.map(mention => mention.reading.name) == names.names_in(answer.words)
+  claim result.map(mention => mention.reading.name) == names_of(names, answer)
 
-  items = names.names_in(answer.words)
+  items = names_of(names, answer)
   var found = List<Mention>()
   for name in items {
     invariant every mention in found { is_read_from_answer(mention, names) }

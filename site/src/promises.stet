@@ -6,6 +6,7 @@ import ./household { Answer, Household, Note }
 import ./lexicon { Lexicon }
 import ./mentions { Reading }
 import ./record { Line, Record }
+import ./splits { names_of }
 
 // People are numbered from 1.
 spec fn was_asked_of(home: Household, answer: Answer, person: Int) -> Bool {
@@ -46,7 +47,9 @@ pub proof fn nothing_is_left_out(
 
   spec answer = home.answers[at]
 
-  require was_asked_of(home, answer, person) and names.names_in(answer.words).has(name)
+  // A name that has a reply is covered whatever the classification has become.
+  require was_asked_of(home, answer, person)
+    and (answer.keeps(name) or names_of(names, answer).has(name))
 
   require mentions.in_household(home, names) returns _
 
@@ -113,7 +116,7 @@ pub proof fn nothing_is_made_up(home: Household, names: Lexicon) {
     (line.words == "" and line.code == "") or any answer in home.answers {
       was_asked_of(home, answer, line.person)
         and is_about(line, answer, line.name)
-        and names.names_in(answer.words).has(line.name)
+        and names_of(names, answer).has(line.name)
         and line.code == own_code(names, answer, line.name)
     }
   }
@@ -150,11 +153,12 @@ pub proof fn a_plain_answer_has_no_follow_up(home: Household, names: Lexicon) {
   spec all = mentions.in_household(home, names)
 
   // This holds for a name with one meaning that's written alone, whatever reply is saved for it.
+  // If it was once a list, a part of it that has a reply is still a name of its own.
   claim every mention in all {
     words = mention.answer.words
     is_plain = mentions.is_listed(names, words) and not mentions.is_ambiguous(names, words)
-    if is_plain and mention.answer.followed_by.is_empty() {
-      mention.reading.coding.outcome != :asking
-    }
+    replied = mention.answer.replied()
+    is_alone = mention.answer.followed_by.is_empty() and (replied.is_empty() or replied == [words])
+    if is_plain and is_alone { mention.reading.coding.outcome != :asking }
   }
 }
