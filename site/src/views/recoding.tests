@@ -1,5 +1,5 @@
 // What becomes of a reply on the page, when the classification is edited.
-import test_tabs { BrowserTab, css }
+import test_tabs { BrowserTab, css, role }
 import /site/src/cases { count_rows }
 import /site/src/helpers { choose, open_entry, open_step, shown_codes, start_with, write }
 
@@ -81,4 +81,61 @@ test "case 3: a name that has a reply isn't split when it's no longer listed" {
   expect first_learned(tab, "Ana") == ["1.5.2 Urdu: clarified"]
   expect how_many(tab)[0] == "One 1 1 0 0"
   expect count_rows(tab, ["1.5."]) == ["1.5.2 Urdu 1 0 0 1 1"]
+}
+
+fn remove_entry(tab: BrowserTab, label: Str) {
+  open_entry(tab, label)
+  tab.click("Remove {label}")
+  tab.click("Remove")
+}
+
+fn add_language(tab: BrowserTab, label: Str, group: Str) {
+  tab.click("Classification")
+  tab.click("Add an entry")
+  tab.type("Standard name", label)
+  tab.type("Belongs to", group)
+  tab.click("Save")
+}
+
+test "case 4: someone whose language is removed and added again hasn't turned it down" {
+  set_time_limit(120s)
+
+  tab = start_with([("Ana", 9)])
+  give(tab, "Ana", "Portugese")
+  choose(tab, "Portuguese")
+  remove_entry(tab, "Portuguese")
+  expect first_learned(tab, "Ana") == ["Not coded: not on our list"]
+  add_language(tab, "Portuguese", "1.2 Romance languages")
+  expect first_learned(tab, "Ana") == ["Not coded: near spelling · not yet clarified"]
+  expect tab.texts(css(".meaning strong")) == ["Portuguese"]
+  expect tab.texts(css("[aria-current] small")) == ["1 to answer"]
+
+  is_filed = each(false, true)
+  if is_filed {
+    tab.click("Classification")
+    tab.type("Portugese is another name for", "Portuguese")
+    tab.click(role(:option, "Portuguese"))
+  } else {
+    choose(tab, "Portuguese")
+  }
+
+  remark = if is_filed { "other name" } else { "clarified" }
+  expect first_learned(tab, "Ana") == ["1.2.10 Portuguese: {remark}"]
+  expect tab.texts(css("[aria-current] small")) == ["Complete"]
+}
+
+test "case 5: a language that was passed over stays turned down, while it's the only meaning" {
+  set_time_limit(120s)
+
+  tab = start_with([("Ana", 9)])
+  give(tab, "Ana", "Hindustani")
+  choose(tab, "Urdu")
+  remove_entry(tab, "Urdu")
+  expect first_learned(tab, "Ana") == ["Not coded: not what we suggested"]
+  tab.click("Trial")
+  expect count_rows(tab, ["1.5", "Not coded"]) == ["Not coded 1 0 0 1 1"]
+  add_language(tab, "Urdu", "1.5 Indo-Aryan languages")
+  write(tab, "Other names and spellings", "Hindustani")
+  expect first_learned(tab, "Ana") == ["1.5 Indo-Aryan languages: not yet clarified"]
+  expect tab.texts(css(".meaning strong")) == ["Hindi", "Urdu"]
 }
