@@ -28,8 +28,8 @@ fn few_languages() -> Classification {
 
 const at_first = few_languages()
 
-// A reply, and the items that its name began at when it was given.
-data Given { reply: Reply, places: List<Int> }
+// A reply, the items that its name began at then, and the languages that she saw and didn't choose.
+data Given { reply: Reply, places: List<Int>, passed_over: List<Text> }
 
 // Ana has one answer. `given` is what she'd remember of her replies to it.
 data Story {
@@ -103,7 +103,9 @@ fn Story.respond(edit self) {
       else => :means(@pick(coded.meanings.map(it => it.id)))
     }
 
-    @given[name] = Given { reply, places: @places(name) }
+    passed_over =
+      coded.meanings.map(it => it.id).filter(id => reply != :unsure and reply != :means(id))
+    @given[name] = Given { reply, places: @places(name), passed_over }
     mentions.add_note(edit @home, @names, mention, Note { reply })
 
     // A reply doesn't change how the rest of its answer is read.
@@ -130,7 +132,27 @@ fn Story.expect_replies_stand(self) {
   }
 }
 
-test "whatever is edited, a name keeps its place and its reply until that's taken back" (
+fn Story.expect_fair_refusals(self) {
+  for mention in @mentioned() {
+    (name, coded) = (mention.reading.name, mention.reading.coding)
+    passed_over = @given.get(name)?.passed_over else []
+    if coded.outcome == :rejected { expect coded.meanings.all(it => passed_over.has(it.id)) }
+
+    // Once a chosen language has gone, all that's left of the reply is what she passed over.
+    some(:means(id)) = @given.get(name)?.reply else continue
+    if @names.known.find(id) is not none { continue }
+
+    later = mentions.later_items(@names, mention.answer, name)
+    afresh = mentions.read_in_list(@names, name, later, Note {}).coding
+    if afresh.meanings is [only] and passed_over.has(only.id) {
+      expect coded.outcome == :rejected and coded.code is none
+    } else {
+      expect coded == afresh
+    }
+  }
+}
+
+test "whatever is edited, a reply keeps its name, and turns down only what was passed over" (
   seed: u64,
 ) {
   set_time_limit(120s)
@@ -139,5 +161,6 @@ test "whatever is edited, a name keeps its place and its reply until that's take
   for _ in 0..30 {
     if story.dice.below(2) == 0 { story.edit_classification() } else { story.respond() }
     story.expect_replies_stand()
+    story.expect_fair_refusals()
   }
 }
