@@ -80,8 +80,13 @@ as a new one is. That each item of the list is in just one name is only tested.
 
 **A language that's chosen in a follow-up is counted for as long as it's listed.**
 It's proved that the name gets that language's code, and that it's in the person's total, whatever else
-is edited. For a reply that was saved with no place, finding its name is only tested. Adding it again doesn't bring the choice back, and can leave the name recorded as
-turned down. That's bug 1 in REVIEWS.md.
+is edited. For a reply that was saved with no place, finding its name is only tested.
+
+**Nobody is recorded as turning down a language that they chose, or that wasn't offered for that name.**
+A choice is saved with the languages that were on offer. While the chosen one is gone, the name is "not
+what we suggested" if it has one meaning left, and that was among them. Otherwise it's read as if there
+were no reply. All this is proved, except for choices that were saved with no offer. A language that's
+added again is a new one, but "Restore standard" brings back the standard ones, and the choices of them.
 
 **Nobody is counted on the strength of a near spelling.**
 "Sorbian" is one slip from Serbian, but it's a language that we don't list. So a near spelling gets
@@ -234,6 +239,12 @@ Trials that were saved earlier still open, but their replies say less, so mendin
 - Two older replies can be about the same words, such as "Farsi" and "Farsi/Dari", and only one can
   stand. That's the one whose name is read today, or else the one that starts first, or else the one
   that was first asked later. The other comes back if that one is taken back.
+- An older choice doesn't say what else was on offer. While its language is gone, the name's one
+  remaining meaning is taken to have been passed over if the standard classification lists the name for
+  that language, or for a group that holds it. So "Hindustani" doesn't fall to Hindi when Urdu is removed.
+  That's wrong if the name had been taken off Hindi when the choice was made. Any other older choice is
+  read as if there were no reply, so a meaning that was added by hand can be counted though it was passed
+  over. Pressing "Change reply", and replying again, mends either.
 
 ## How many languages
 

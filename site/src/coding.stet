@@ -22,7 +22,10 @@ pub data Coding { outcome: Outcome, code: Code?, meanings: List<Entry> }
 
 pub fn Coding.is_language(self) -> Bool { @outcome is :identified | :clarified }
 
-pub fn Coding.rejection(self) -> Reply { :none_of(@meanings.map(entry => entry.id)) }
+// Returns the ids of the languages that a follow-up offers.
+pub fn Coding.offer(self) -> List<Text> { @meanings.map(entry => entry.id) }
+
+pub fn Coding.rejection(self) -> Reply { :none_of(@offer()) }
 
 // A group's name could mean any language in the group.
 pub spec fn could_mean(named: [Entry], entry: Entry) -> Bool {
@@ -31,12 +34,12 @@ pub spec fn could_mean(named: [Entry], entry: Entry) -> Bool {
 
 spec fn is_named(named: [Entry], entry: Entry) -> Bool { not entry.is_group and named.has(entry) }
 
-// Whether a reply neither chooses a language nor turns this one down.
-spec fn leaves_open(reply: Reply?, entry: Entry) -> Bool {
+// Whether the respondent was shown a language, and answered with another or with none of them.
+pub spec fn passes_over(reply: Reply?, offered: [Text], entry: Entry) -> Bool {
   match reply {
-    none | some(:unsure) => true
-    some(:none_of(ids)) => not ids.has(entry.id)
-    some(:means(_)) => false
+    none | some(:unsure) => false
+    some(:none_of(ids)) => ids.has(entry.id)
+    some(:means(id)) => id != entry.id and offered.has(entry.id)
   }
 }
 
@@ -46,30 +49,35 @@ pub spec fn is_choice(known: Classification, reply: Reply?) -> Bool {
 
 // `named` has the entries that the name is listed for, and any that it has gained from its list. A
 // gain makes it ambiguous even if that's its only meaning, as it is for an empty group's name.
+// `offered` has the ids of the languages that a choice was made from.
 pub fn code_name(
   known: Classification,
   named: [Entry],
   reply: Reply?,
+  offered: [Text] = [],
   has_gained: Bool = false,
 ) -> Coding {
   require not has_gained or not named.is_empty()
   spec has_several = known.entries.count(entry => could_mean(named, entry)) > 1
   spec is_ambiguous = has_several or has_gained
   spec is_clarified = is_choice(known, reply)
+  spec is_plain = not is_ambiguous and not is_clarified
 
   claim result.meanings == known.entries.filter(entry => could_mean(named, entry))
 
   // A language's name that could mean no other is identified, unless the respondent says otherwise.
   claim every entry in known.entries {
-    if is_named(named, entry) and not is_ambiguous and leaves_open(reply, entry) {
+    if is_named(named, entry) and is_plain and not passes_over(reply, offered, entry) {
       result.outcome == :identified and result.code == entry.code
     }
   }
 
   // No other name is. A group's name isn't, even if just one of its languages is listed.
   claim if result.outcome == :identified {
-    not is_ambiguous and any entry in known.entries {
-      is_named(named, entry) and leaves_open(reply, entry) and result.code == entry.code
+    is_plain and any entry in known.entries {
+      is_named(named, entry)
+        and not passes_over(reply, offered, entry)
+        and result.code == entry.code
     }
   }
 
@@ -109,6 +117,11 @@ pub fn code_name(
     result.code is none and result.outcome is :rejected | :unlisted
   }
 
+  // Nobody turns down a language that they chose, or that they weren't offered.
+  claim if result.outcome == :rejected {
+    every entry in result.meanings { passes_over(reply, offered, entry) }
+  }
+
   // The respondent's choice stands for as long as the classification has that language.
   claim every entry in known.entries {
     if reply == some(:means(entry.id)) and not entry.is_group {
@@ -125,7 +138,10 @@ pub fn code_name(
   }
 
   if named.is_empty() { return Coding { outcome: :unlisted, code: none, meanings } }
-  if rules_out(reply, meanings) { return Coding { outcome: :rejected, code: none, meanings } }
+  if rules_out(reply, offered, meanings) {
+    return Coding { outcome: :rejected, code: none, meanings }
+  }
+
   if meanings is [only] and named.has(only) and not has_gained {
     return Coding { outcome: :identified, code: only.code, meanings }
   }
@@ -138,9 +154,9 @@ pub fn code_name(
 
 // A near spelling may be a language that isn't listed, so it's asked about even if it's near just
 // one, and no group is known to hold it. `near` has the entries that it's one slip from.
-pub fn code_near(known: Classification, near: [Entry], reply: Reply?) -> Coding {
-  spec offered = known.entries.filter(entry => could_mean(near, entry))
-  claim result.meanings == offered
+pub fn code_near(known: Classification, near: [Entry], reply: Reply?, offered: [Text]) -> Coding {
+  spec possible = known.entries.filter(entry => could_mean(near, entry))
+  claim result.meanings == possible
 
   // It has the code of the language that the respondent chose, and otherwise none.
   claim every entry in known.entries {
@@ -152,16 +168,20 @@ pub fn code_near(known: Classification, near: [Entry], reply: Reply?) -> Coding 
   claim if not is_choice(known, reply) { result.code is none and not result.is_language() }
 
   // If there's a language to offer, it has a follow-up until there's a reply.
-  claim if offered.is_empty() { result.outcome != :asking }
-  claim if not offered.is_empty() and reply is none | some(:unsure) {
+  claim if possible.is_empty() { result.outcome != :asking }
+  claim if not possible.is_empty() and reply is none | some(:unsure) {
     result.outcome == if reply is none { :asking } else { :unsure }
   }
 
-  claim if reply is some(:none_of(ids)) and offered.all(entry => ids.has(entry.id)) {
+  claim if reply is some(:none_of(ids)) and possible.all(entry => ids.has(entry.id)) {
     result.outcome is :rejected | :unlisted
   }
 
-  if_listed = code_name(known, near, reply)
+  claim if result.outcome == :rejected {
+    every entry in result.meanings { passes_over(reply, offered, entry) }
+  }
+
+  if_listed = code_name(known, near, reply, offered)
   if if_listed.outcome is :clarified | :rejected { return if_listed }
 
   meanings = if_listed.meanings
@@ -169,11 +189,37 @@ pub fn code_near(known: Classification, near: [Entry], reply: Reply?) -> Coding 
   Coding { outcome: if reply is some(:unsure) { :unsure } else { :asking }, code: none, meanings }
 }
 
-fn rules_out(reply: Reply?, meanings: [Entry]) -> Bool {
+// While a chosen language is gone, a name is turned down if its one meaning was passed over.
+// Otherwise it's coded as if there were no reply.
+pub proof fn a_choice_lapses(
+  known: Classification,
+  named: [Entry],
+  id: Text,
+  offered: [Text],
+  has_gained: Bool,
+) {
+  require not is_choice(known, :means(id)) and (not has_gained or not named.is_empty())
+
+  spec afresh = code_name(known, named, none, has_gained: has_gained)
+  spec lapsed = code_name(known, named, :means(id), offered, has_gained: has_gained)
+  spec is_passed_over = afresh.meanings is [only] and offered.has(only.id)
+  claim if is_passed_over {
+    lapsed.outcome == :rejected and lapsed.code is none
+  } else {
+    lapsed == afresh
+  }
+
+  spec near_afresh = code_near(known, named, none, [])
+  spec near_lapsed = code_near(known, named, :means(id), offered)
+  claim if is_passed_over { near_lapsed.outcome == :rejected } else { near_lapsed == near_afresh }
+}
+
+fn rules_out(reply: Reply?, offered: [Text], meanings: [Entry]) -> Bool {
   match reply {
     some(:none_of(ids)) => meanings.all(entry => ids.has(entry.id))
-    // The chosen language has since been removed. If one is left, it's not the one that was meant.
-    some(:means(_)) => meanings.size <= 1
+    // The chosen language has since been removed. The name mustn't fall to one that was passed
+    // over.
+    some(:means(_)) => meanings is [only] and offered.has(only.id)
     else => false
   }
 }

@@ -1,8 +1,9 @@
 import ./codebook { standard }
 
 // Gives the outcome and the code of a name that's listed for the entries with these ids.
+// A choice was made between Hindi and Urdu.
 fn coded(ids: [Text], reply: Reply? = none, known: Classification = standard) -> Text {
-  coding = code_name(known, ids.filter_map(id => known.find(id)), reply)
+  coding = code_name(known, ids.filter_map(id => known.find(id)), reply, ["Hindi", "Urdu"])
   "{coding.outcome.name} {coding.code.map(code => codes.text(code)) else "-"}"
 }
 
@@ -31,6 +32,14 @@ test "when the chosen language is removed, the name doesn't fall to another" {
   known.remove("Urdu")
   expect coded(["Hindi"], reply: :means("Urdu"), known: known) == "rejected -"
   expect coded(["Hindi", "Nepali"], reply: :means("Urdu"), known: known) == "asking 1.5"
+}
+
+test "when the chosen language is removed, a meaning that wasn't on offer isn't turned down" {
+  var known = standard
+  known.remove("Urdu")
+  expect coded(["Nepali"], reply: :means("Urdu"), known: known) == "identified 1.5.8"
+  known.add("empty", "Dardic languages", [1], is_group: true)
+  expect coded(["empty"], reply: :means("Urdu"), known: known) == "broad 1.11"
 }
 
 test "a group with one language or none has no follow-up, and keeps the group's code" {

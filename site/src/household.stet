@@ -28,8 +28,9 @@ pub fn Resident.is_infant(self) -> Bool {
 }
 
 // What the respondent added about one name: a reply to its follow-up, and whether they've confirmed
-// that it's spoken at home though nobody else speaks it there.
-pub data Note { reply: Reply? = none, is_confirmed: Bool = false }
+// that it's spoken at home though nobody else speaks it there. If the reply is a choice, `offered`
+// has the ids of the languages that it was made from.
+pub data Note { reply: Reply? = none, is_confirmed: Bool = false, offered: List<Text>? = none }
 
 // One thing that was written in. It may list several names, so its notes are kept by name. If the
 // page copied it out of a list, `followed_by` has that list's later items, which bear on its
@@ -203,6 +204,7 @@ pub fn Household.write_with_reply(
   question: Question,
   name: Str,
   reply: Reply?,
+  offered: List<Text>? = none,
   followed_by: [Text] = [],
 ) {
   // The reply goes to the new answer alone, even if there's none because its resident has gone.
@@ -214,13 +216,13 @@ pub fn Household.write_with_reply(
       and (added.resident, added.question, added.words) == (resident, question, name)
       and added.followed_by == followed_by
       and added.notes.size == 1
-      and added.notes.get(name) == Note { reply }
+      and added.notes.get(name) == Note { reply, offered }
       and (reply is none or added.keeps(name))
   }
 
   id = @next_id
   @write(resident, question, name, followed_by)
-  @apply(:note(id, name, Note { reply }))
+  @apply(:note(id, name, Note { reply, offered }))
   @apply(:set_split(id, [name]))
 }
 

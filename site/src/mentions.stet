@@ -1,7 +1,8 @@
 // Codes a household's answers, and counts the languages in them.
 import ./classification { Entry }
+import ./codebook
 import ./codes { Code }
-import ./coding { Coding }
+import ./coding { Coding, Reply }
 import ./household { Answer, Household, Note, Question }
 import ./lexicon { Basis, Lexicon }
 import ./spelling { Spelling }
@@ -38,6 +39,15 @@ pub spec fn is_ambiguous(names: Lexicon, name: Str) -> Bool {
 
 pub spec fn only_means(names: Lexicon, name: Str, entry: Entry) -> Bool {
   not entry.is_group and lexicon.lists(entry, name) and not is_ambiguous(names, name)
+}
+
+// If a name is recorded as turned down, each language that it could mean was passed over. That
+// can't be known of an older choice.
+pub spec fn is_fair(coded: Coding, note: Note) -> Bool {
+  is_older_choice = note.reply is some(:means(_)) and note.offered is none
+  coded.outcome != :rejected
+    or is_older_choice
+    or every entry in coded.meanings { coding.passes_over(note.reply, note.offered else [], entry) }
 }
 
 // Reads a name that stands alone.
@@ -78,6 +88,8 @@ pub fn read_name(names: Lexicon, name: Str, note: Note = Note {}) -> Reading {
     }
   }
 
+  claim is_fair(result.coding, note)
+
   // Unless the respondent chose it, a code rests on a name that's listed, or on two together.
   claim if result.coding.code is not none and not coding.is_choice(names.known, note.reply) {
     is_listed(names, name) or result.basis is some(:combined)
@@ -85,12 +97,13 @@ pub fn read_name(names: Lexicon, name: Str, note: Note = Note {}) -> Reading {
 
   // Any name that's recognized is coded from all the entries that it was taken for.
   claim if names.look_up(name) is some(hit) {
+    offered_then = offer_behind(names, name, hit.entries, note)
     result.basis == hit.basis
       and result.coding
         == if hit.basis is :near {
-          coding.code_near(names.known, hit.entries, note.reply)
+          coding.code_near(names.known, hit.entries, note.reply, offered_then)
         } else {
-          coding.code_name(names.known, hit.entries, note.reply)
+          coding.code_name(names.known, hit.entries, note.reply, offered_then)
         }
   } else {
     result.coding.outcome is :unlisted | :clarified
@@ -98,17 +111,30 @@ pub fn read_name(names: Lexicon, name: Str, note: Note = Note {}) -> Reading {
 
   found = names.look_up(name)
   named = found?.entries else []
+  offered = offer_behind(names, name, named, note)
   proof has_same_meanings(names, name, named)
   coded = if found?.basis is some(:near) {
-    coding.code_near(names.known, named, note.reply)
+    coding.code_near(names.known, named, note.reply, offered)
   } else {
-    coding.code_name(names.known, named, note.reply)
+    coding.code_name(names.known, named, note.reply, offered)
   }
 
   // An ambiguous name has several meanings to code from, so it isn't identified.
   prove if is_ambiguous(names, name) { coded.meanings.size > 1 and coded.outcome != :identified }
 
   labeled(names, name, found?.basis, coded)
+}
+
+// An older choice was saved without its offer, which only matters once its language has gone. A
+// meaning that the standard classification gives the name is taken to have been on offer.
+fn offer_behind(names: Lexicon, name: Str, named: [Entry], note: Note) -> List<Text> {
+  if note.offered is some(offered) { return offered }
+
+  some(:means(id)) = note.reply else return []
+  if names.known.find(id) is not none { return [] }
+
+  [only] = coding.code_name(names.known, named, none).offer() else return []
+  if codebook.could_mean(name, only) { [only] } else { [] }
 }
 
 fn labeled(names: Lexicon, name: Str, basis: Basis?, take coded: Coding) -> Reading {
@@ -197,6 +223,8 @@ pub fn read_in_list(names: Lexicon, name: Str, later: [Text], note: Note) -> Rea
     }
   }
 
+  claim is_fair(result.coding, note)
+
   if not later.is_empty() and names.exact(name) is some(found) {
     gained = gained_meanings(names, name, found.entries, later)
     prove if gained.first() is some(entry) { gains(names, name, later, entry) }
@@ -207,7 +235,13 @@ pub fn read_in_list(names: Lexicon, name: Str, later: [Text], note: Note) -> Rea
           == (could_mean(names, name, entry) or gained.has(entry))
       }
 
-      coded = coding.code_name(names.known, found.entries + gained, note.reply, has_gained: true)
+      coded = coding.code_name(
+        names.known,
+        found.entries + gained,
+        note.reply,
+        note.offered else [],
+        has_gained: true,
+      )
       return labeled(names, name, found.basis, coded)
     }
   }
@@ -246,6 +280,14 @@ pub fn later_items(names: Lexicon, answer: Answer, name: Str) -> List<Text> {
   items_after(names_of(names, answer), name) + answer.followed_by
 }
 
+// Returns the note to save, for a reply to this name's follow-up.
+pub fn Reading.note_for(self, reply: Reply) -> Note {
+  claim result.reply == reply
+  claim if reply is :means(_) { result.offered == @coding.meanings.map(entry => entry.id) }
+
+  Note { reply, offered: if reply is :means(_) { @coding.offer() } else { none } }
+}
+
 // Saves what the respondent has added about a name, in place of anything that they said before.
 pub fn add_note(edit home: Household, names: Lexicon, mention: Mention, note: Note) {
   // A reply fixes its name's place in the answer, and any other name that had one stays fixed.
@@ -277,7 +319,7 @@ pub fn write_again(
   claim if (old home).resident(resident) is not none {
     home.answers.last() is some(added)
       and added.words == own
-      and added.notes.get(own) == Note { reply: mention.note.reply }
+      and added.notes.get(own) == Note { reply: mention.note.reply, offered: mention.note.offered }
       and (not is_listed(names, own)
         or (names_of(names, added) == [own]
           and later_items(names, added, own) == later_items(names, mention.answer, own)))
@@ -285,7 +327,14 @@ pub fn write_again(
 
   name = mention.reading.name
   later = later_items(names, mention.answer, name)
-  home.write_with_reply(resident, question, name, mention.note.reply, followed_by: later)
+  home.write_with_reply(
+    resident,
+    question,
+    name,
+    mention.note.reply,
+    mention.note.offered,
+    followed_by: later,
+  )
 }
 
 pub fn Reading.is_near_spelling(self) -> Bool { @basis is some(:near) }

@@ -1,3 +1,4 @@
+import ./classification { Classification }
 import ./codebook { standard }
 import ./coding { Reply }
 
@@ -234,4 +235,39 @@ test "a copy of a name, or of a copy, is coded as the name is in its list" (pick
       expect latest.answer.question == question and latest.reading == original.reading
     }
   }
+}
+
+// Gives the outcome of a name whose choice was saved with no offer.
+fn older_choice(name: Text, chosen: Text, known: Classification) -> Text {
+  var home = ana_learned([name])
+  home.apply(:note(2, name, Note { reply: :means(chosen) }))
+  in_household(home, Lexicon(known))[0].reading.coding.outcome.name
+}
+
+test "an older choice is taken to have passed over the name's standard meaning, and no other" {
+  var known = standard
+  for id in ["Urdu", "Sorani", "Portuguese", "Sylheti"] { known.remove(id) }
+
+  expect older_choice("Hindustani", "Urdu", known) == "rejected"
+  expect older_choice("Kurdish", "Sorani", known) == "rejected"
+
+  known.set_names("Bengali", :dialect, ["Sylheti"])
+  expect older_choice("Sylhetti", "Sylheti", known) == "asking"
+  known.add("again", "Portuguese", [1, 2])
+  expect older_choice("Portugese", "Portuguese", known) == "asking"
+  known.set_names("again", :other, ["Portugese"])
+  expect older_choice("Portugese", "Portuguese", known) == "identified"
+}
+
+test "a copy of a choice has passed over the same languages" {
+  var known = standard
+  known.set_names("Welsh", :other, ["Cambrian"])
+  known.set_names("Manx", :other, ["Cambrian"])
+  var home = ana_learned(["Cambrian"])
+  asked = in_household(home, Lexicon(known))[0]
+  add_note(edit home, Lexicon(known), asked, asked.reading.note_for(:means("Manx")))
+  write_again(edit home, Lexicon(known), in_household(home, Lexicon(known))[0], 1, :home)
+  known.remove("Manx")
+  expect in_household(home, Lexicon(known)).map(it => it.reading.coding.outcome)
+    == [:rejected, :rejected]
 }

@@ -147,6 +147,17 @@ pub proof fn nobody_is_counted_on_a_guess(home: Household, names: Lexicon) {
   }
 }
 
+pub proof fn nobody_is_turned_down_unfairly(home: Household, names: Lexicon) {
+  require mentions.in_household(home, names) returns _
+
+  spec all = mentions.in_household(home, names)
+
+  // Nobody is recorded as turning down a language that they chose, or that they weren't offered.
+  claim every mention in all {
+    mentions.is_fair(mention.reading.coding, note_on(mention.answer, mention.reading.name))
+  }
+}
+
 pub proof fn a_plain_answer_has_no_follow_up(home: Household, names: Lexicon) {
   require mentions.in_household(home, names) returns _
 

@@ -106,7 +106,7 @@ fn Story.respond(edit self) {
     passed_over =
       coded.meanings.map(it => it.id).filter(id => reply != :unsure and reply != :means(id))
     @given[name] = Given { reply, places: @places(name), passed_over }
-    mentions.add_note(edit @home, @names, mention, Note { reply })
+    mentions.add_note(edit @home, @names, mention, mention.reading.note_for(reply))
 
     // A reply doesn't change how the rest of its answer is read.
     expect @split() == all.map(it => it.reading.name)

@@ -15,7 +15,7 @@ pub view Prompt(check: Check) {
 }
 
 view FollowUp(mention: Mention) {
-  fn answer(reply: Reply) { saved.note(mention, Note { reply }) }
+  fn answer(reply: Reply) { saved.note(mention, mention.reading.note_for(reply)) }
 
   reading = mention.reading
 
