@@ -210,6 +210,8 @@ test/built_page.mjs fills in one household, and test/large_trial.mjs counts and 
 - A household gets the next number with its first resident, and keeps it even if they're all removed.
   No number is used twice. A household that was saved before there were trials becomes number 1.
 - Each tab has its own open household. A new tab starts on the one that was last opened in any.
+- Saving a dialog changes only the fields that were changed in it. If two tabs changed the same field,
+  the later save stands.
 - On leaving a household, a typed answer is added to it, and a resident who's left in the form is
   dropped, after asking. The example starts left out of the counts.
 - The counts cover each household that isn't left out or damaged, finished or not. A person counts

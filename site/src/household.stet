@@ -106,7 +106,7 @@ pub fn Household.has_answered(self, resident: Resident, question: Question) -> B
 
 pub type Change =
   | add_resident(name: Text, age: Age)
-  | correct_resident(id: Int, name: Text, age: Age)
+  | correct_resident(id: Int, name: Text?, age: Age?)  // A detail that is none stays as it is.
   | remove_resident(id: Int)
   | set_no_work(id: Int, has_no_work: Bool)
   | write(resident: Int, question: Question, words: Text)
@@ -169,7 +169,8 @@ pub fn Household.apply(edit self, change: Change) {
   claim every before in old @residents {
     @resident(before.id).map(after => (after.name, after.age)) == match change {
       :remove_resident(id) if id == before.id => none
-      :correct_resident(id, name, age) if id == before.id => some((name, age))
+      :correct_resident(id, name, age) if id == before.id =>
+        some((name else before.name, age else before.age))
       else => some((before.name, before.age))
     }
   }
@@ -179,7 +180,13 @@ pub fn Household.apply(edit self, change: Change) {
   match change {
     :add_resident(name, age) => @residents.push(Resident { id: @take_id(), name, age })
     :correct_resident(id, name, age) => for edit resident in @residents {
-      if resident.id == id { resident = Resident { ..resident, name, age } }
+      if resident.id == id {
+        resident = Resident {
+          ..resident,
+          name: name else resident.name,
+          age: age else resident.age,
+        }
+      }
     }
     :remove_resident(id) => {
       @residents.retain(resident => resident.id != id)

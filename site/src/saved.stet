@@ -4,6 +4,7 @@ import uuid
 import ./checks { Check }
 import ./classification { NameKind }
 import ./codebook
+import ./codes { Code }
 import ./example
 import ./household { Change, Note, Question, Resident }
 import ./lexicon { Lexicon }
@@ -51,10 +52,11 @@ pub fn add_entry(label: Str, group: [Int], is_group: Bool) -> Text {
   id
 }
 
-pub fn revise_entry(id: Str, label: Str, group: [Int]) {
+// A label or a group that is none stays as it is.
+pub fn revise_entry(id: Str, label: Text?, group: Code?) {
   @classification_slot.change(it => {
-    it.rename(id, label)
-    it.move(id, group)
+    if label is some(new_label) { it.rename(id, new_label) }
+    if group is some(new_group) { it.move(id, new_group) }
   })
 }
 

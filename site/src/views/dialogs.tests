@@ -94,3 +94,22 @@ test "an entry's name and group each end up as they were last changed, in whiche
     expect it.has_text(css(".details .place"), "in {due[1].cut(' ').1 else ""}")
   }
 }
+
+test "a language can be renamed after another tab has moved it, and removed its old group" {
+  set_time_limit(120s)
+
+  (tab, other) = (open_tab("/"), open_tab("/"))
+  for it in [tab, other] {
+    it.click("Classification")
+    it.click("Rename or move")
+  }
+
+  other.type("Belongs to", "1.6 Iranian languages")
+  other.click("Save")
+  open_entry(other, "Persian languages")
+  other.click("Remove Persian languages")
+  other.click("Remove")
+  tab.type("Standard name", "Dari Persian")
+  tab.click("Save")
+  expect tab.texts(css(".details h3, .details .place code")) == ["Dari Persian", "1.6.4"]
+}

@@ -1,12 +1,14 @@
 // The form that adds an entry, or renames and moves one.
+import unicode
 import widgets/dialog
 import /site/src/classification { Entry }
 import /site/src/codes
 import /site/src/saved
-import ./resident_form { Problem }
+import ./resident_form { Problem, if_changed }
 
 // `entry` is none for a new one. `on.save` is given the id of the entry that was saved.
 pub view EntryDialog(entry: Entry? = none, first_label: Str = "", on.save: Text, on.close) {
+  var opened = entry
   var label: Text = entry?.label else first_label
   var group = codes.text(codes.parent(entry?.code else []))
   var is_group = false
@@ -16,8 +18,9 @@ pub view EntryDialog(entry: Entry? = none, first_label: Str = "", on.save: Text,
 
   fn save() {
     place = codes.parse(@group) else []
-    id = (if entry is some(it) {
-      saved.revise_entry(it.id, @label, place)
+    id = (if @opened is some(it) {
+      name: Text = unicode.trim(@label)
+      saved.revise_entry(it.id, if_changed(name, it.label), if_changed(place, codes.parent(it.code)))
       it.id
     } else {
       saved.add_entry(@label, place, @is_group)

@@ -7,7 +7,7 @@ import /site/src/navigation
 import /site/src/saved
 import /site/src/shelf
 import ./household_buttons { ExampleButton, NewHouseholdButton }
-import ./resident_form { DetailFields, Details, Problem }
+import ./resident_form { DetailFields, Details, Problem, if_changed }
 
 // This is outside the view, so that a half-filled form is still there after a look elsewhere.
 var newcomer = Details {}
@@ -97,11 +97,14 @@ view ResidentRow(resident: Resident) {
 }
 
 view Correction(resident: Resident, on.close) {
+  var opened = resident
   var details = Details { name: resident.name, age: "{resident.age}" }
 
   fn save() {
     (name, age) = @details.check() else return
-    saved.apply(:correct_resident(resident.id, name, age))
+    saved.apply(
+      :correct_resident(resident.id, if_changed(name, @opened.name), if_changed(age, @opened.age))
+    )
     on.close()
   }
 
