@@ -122,3 +122,17 @@ test "the browser asks before an answer that's typed but not added is lost" {
   tab.reload()
   expect tab.browser_messages() == ["Leave site?"]
 }
+
+test "case 7: a name that's offered again shows the reply that comes with it" {
+  tab = start_with([("Ana", 9), ("Bo", 9)])
+  write(tab, "First learned", "Chinese")
+  tab.click("None of these")
+  write(tab, "Spoken at home", "Chinese")
+  tab.click("I'm not sure")
+  tab.click("Next: Bo")
+  expect tab.texts(css(".on-first .reuse button"))
+    == ["Chinese (none of these)", "Chinese (not sure)"]
+  tab.click(css(".on-first .reuse button", text: "Chinese (not sure)"))
+  expect tab.texts(css(".written")) == ["Chinese"] and tab.count(css(".follow-up")) == 0
+  expect tab.texts(css(".coded")) == ["2.1 Chinese languages"]
+}
