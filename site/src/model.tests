@@ -29,7 +29,7 @@ pub table Sample  | words: Str  | code: Str | status: Str  | thing: Str        |
   chin            | "Chin"      | ""        | "unsure"     | "Chin"            | "chmnw"
 }
 
-fn Sample.reply(self) -> Reply? {
+pub fn Sample.reply(self) -> Reply? {
   match self {
     :chose_cantonese => some(:means("Cantonese"))
     :chose_hakka => some(:means("Hakka"))

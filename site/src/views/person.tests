@@ -1,5 +1,10 @@
+import json
 import test_tabs { css, open_tab }
+import /site/src/codebook { standard }
+import /site/src/coding { Reply }
 import /site/src/helpers { choose, open_step, start_with, write }
+import /site/src/household { Household }
+import /site/src/model { Sample }
 
 with test_tabs
 
@@ -135,4 +140,41 @@ test "case 7: a name that's offered again shows the reply that comes with it" {
   tab.click(css(".on-first .reuse button", text: "Chinese (not sure)"))
   expect tab.texts(css(".written")) == ["Chinese"] and tab.count(css(".follow-up")) == 0
   expect tab.texts(css(".coded")) == ["2.1 Chinese languages"]
+}
+
+// Besides the model's samples, these have replies that the classification has since overtaken.
+const overtaken: List<(Text, Reply?)> = [
+  ("Hindustani", some(:means("Urdu"))),
+  ("Welsh", some(:means("Gan"))),
+  ("Welsh", some(:none_of(["Manx"]))),
+  ("Welsh", some(:unsure)),
+  ("Wakhi", some(:none_of(["Welsh"]))),
+  ("Kurdish", none),
+]
+
+test "whatever reply a name has, its button says just what the copy is then recorded with" {
+  var known = standard
+  for id in ["Urdu", "Sorani"] { known.remove(id) }
+
+  tab = start_with([("Ana", 9), ("Bo", 9)])
+  tab.store(:local, "classification", json.encode(known))
+  open_step(tab, "Bo")
+  settled = Sample.all.filter(it => it.status != "asking")
+  for (words, reply) in settled.map(it => (Text(it.words), it.reply())) + overtaken {
+    var home = Household()
+    for name in ["Ana", "Bo"] { home.apply(:add_resident(name, 9)) }
+
+    home.write_with_reply(1, :first, words, reply)
+    tab.store(:local, helpers.key_of(tab, 1), json.encode(home))
+    shown = tab.texts(css(".on-first .reuse button"))
+    tab.click(css(".on-first .reuse button"))
+    said = match tab.texts(css(".reading small"))[0] {
+      "clarified" => " ({tab.texts(css(".coded"))[0].cut(' ').1 else ""})"
+      "not what we suggested" => " (none of these)"
+      "group only" | "near spelling · not sure" if reply is not none => " (not sure)"
+      else => ""
+    }
+
+    expect shown == [words + said] and tab.count(css(".follow-up")) == 0
+  }
 }
