@@ -291,6 +291,8 @@ Trials that were saved earlier still open, but their replies say less, so mendin
 - A follow-up is about one answer, since "Chinese" at home and at work may differ, and "Chinese and
   Chinese" has one reply. "I'm not sure" keeps an ambiguous name's group code. "None of these" leaves
   the name uncoded, until it has a meaning that wasn't on offer. Any reply can be taken back.
+- "Named already" copies a name with its reply, and each button shows the reply that the copy will be
+  recorded with: "Chinese (Wu)", "Chinese (none of these)" or "Chinese (not sure)". That's only tested.
 - A name that's ambiguous, unlisted or a near spelling is counted apart, as "not identified", since it
   may be another name for a language that's already counted.
 - The query on a home language waits until everyone has answered, and isn't raised while someone

@@ -109,7 +109,7 @@ view Reuse(resident: Int, question: Question) {
     for mention in offered key "{mention.answer.id} {mention.reading.name}" {
       <button class="small" on.click={saved.write_again(mention, resident, question)}>
         <bdi>{mention.reading.name}</bdi>
-        if mention.reading.coding.outcome == :clarified { " ({mention.reading.label})" }
+        if wording.reply(mention) is some(reply) { " ({reply})" }
       </button>
     }
   </div>

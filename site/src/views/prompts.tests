@@ -67,7 +67,7 @@ test "a near spelling of a group's name never gets the group's code, even when i
   expect tab.texts(css(".meaning strong")) == ["Mandarin", "Cantonese", "Min Nan", "Hakka", "Wu"]
   expect shown_codes(tab) == ["Not coded"]
   tab.click("I'm not sure")
-  tab.click(css(".on-home .reuse button", text: "Chin"))
+  tab.click(css(".on-home .reuse button", text: "Chin (not sure)"))
   write(tab, "Used at work", "Chinese")
   tab.click("I'm not sure")
   expect shown_codes(tab) == ["Not coded", "Not coded", "2.1 Chinese languages"]

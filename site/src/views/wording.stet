@@ -1,5 +1,5 @@
 // How a respondent's words and their codes look, wherever they're shown.
-import /site/src/mentions { Reading }
+import /site/src/mentions { Mention, Reading }
 import /site/src/saved
 
 pub view Words(text: Str) { <bdi class="words" translate="no">{text}</bdi> }
@@ -11,6 +11,16 @@ pub view Coded(reading: Reading) {
     }
     {reading.label}
   </span>
+}
+
+// The reply that a name is recorded with. One that an edit has overtaken has no part in its code.
+pub fn reply(mention: Mention) -> Text? {
+  match mention.reading.coding.outcome {
+    :clarified => mention.reading.label
+    :rejected => "none of these"
+    :broad | :unsure if mention.note.reply is some(:unsure) => "not sure"
+    :broad | :unsure | :identified | :asking | :unlisted => none
+  }
 }
 
 // Says what would be made of some words, while they're being typed.
