@@ -1,5 +1,9 @@
-import test_tabs { BrowserTab, css, open_tab, role }
-import ./helpers { open_step, start_with, write }
+import json
+import test_tabs { BrowserTab, css, role }
+import ./cases { open_trial }
+import ./classification { Classification }
+import ./codebook { standard }
+import ./helpers { key_of, open_step, start_with, write }
 
 with test_tabs
 
@@ -46,6 +50,107 @@ test "case 8: the browser asks before a reload loses an edit that couldn't be sa
   add_language(tab, "Breton")
   tab.set_storage_full(true)
   add_language(tab, "Wakhi")
+  tab.reload()
+  expect tab.browser_messages() == ["Leave site?"]
+}
+
+type Edit = add | rename | add_name | remove | restore
+
+// The editor opens on Dari.
+fn make_edit(tab: BrowserTab, kind: Edit) {
+  tab.click("Classification")
+  match kind {
+    :add => add_language(tab, "Wakhi")
+    :rename => {
+      tab.click("Rename or move")
+      tab.type("Standard name", "Dari Persian")
+      tab.click("Save")
+    }
+    :add_name => write(tab, "Dialects and varieties", "Herati")
+    :remove => for button in ["Remove Dari", "Remove"] { tab.click(button) }
+    :restore => for button in ["Restore standard", "Restore"] { tab.click(button) }
+  }
+}
+
+type Later = answer | leave_out | remove_household | open_household | other_tab | another_edit
+
+fn make_change(tab: BrowserTab, kind: Later) {
+  tab.click("Trial")
+  match kind {
+    :answer => add_answer(tab, "Welsh")
+    :leave_out => tab.click("Count household 2")
+    :remove_household => for button in ["Remove household 2", "Remove"] { tab.click(button) }
+    :open_household => tab.click("Open household 2")
+    :other_tab => tab.store(:local, key_of(tab, 3), "removed")
+    :another_edit => add_language(tab, "Zhuang")
+  }
+}
+
+fn with_language(label: Str) -> Text {
+  var edited = standard
+  edited.add(label, label, []) catch _ { panic("it isn't listed") }
+  json.encode(edited)
+}
+
+// Compares all that's saved of the classification with all that the page would download.
+fn is_saved_as_shown(tab: BrowserTab) -> Bool {
+  tab.click("Classification")
+  tab.click("Codebook")
+  shown = tab.downloads().last() else panic("nothing was downloaded")
+  stored = json.try_decode<Classification>(tab.stored(:local, "classification") else "")
+  stored is some(found) and codebook.write(found).ends_with(shown.text())
+}
+
+test "any edit that couldn't be saved is reported until any later change saves it" {
+  set_time_limit(120s)
+
+  later = Later.all[each(0..Later.all.size)]
+  tab = open_trial()
+  tab.store(:local, "classification", with_language("Breton"))
+  tab.set_storage_full(true)
+  make_edit(tab, Edit.all[Int(later) % Edit.all.size])
+  expect says_unsaved(tab) and not is_saved_as_shown(tab)
+
+  // A household's change is left unsaved too, and an edit has to try that again in its turn.
+  tab.click("Trial")
+  tab.click("Count household 1")
+
+  tab.set_storage_full(false)
+  make_change(tab, later)
+  expect not says_unsaved(tab) and is_saved_as_shown(tab)
+  expect tab.stored(:local, key_of(tab, 1)) is some(text) and text.contains(`"is_left_out":true`)
+  tab.reload()
+  expect tab.browser_messages().is_empty()
+}
+
+test "the first edit of all is tried again too, even in place of a damaged classification" {
+  set_time_limit(120s)
+
+  tab = start_with([("Ana", 9)])
+  if each(false, true) { tab.store(:local, "classification", "\{") }
+  tab.set_storage_full(true)
+  make_edit(tab, :add)
+  tab.set_storage_full(false)
+  add_answer(tab, "Welsh")
+  expect not says_unsaved(tab) and is_saved_as_shown(tab)
+}
+
+test "trying again never overwrites a classification that another tab has saved since" {
+  set_time_limit(120s)
+
+  (kind, is_heard) = each((Edit.add, true), (Edit.add, false), (Edit.restore, false))
+  tab = open_trial()
+  if kind is :restore { tab.store(:local, "classification", with_language("Breton")) }
+  tab.set_storage_full(true)
+  make_edit(tab, kind)
+  tab.set_storage_full(false)
+  theirs = with_language("Cornish")
+  tab.store(:local, "classification", theirs, is_heard: is_heard)
+  for later in [Later.answer, :leave_out, :remove_household, :other_tab, :another_edit] {
+    make_change(tab, later)
+    expect tab.stored(:local, "classification") == theirs and says_unsaved(tab)
+  }
+
   tab.reload()
   expect tab.browser_messages() == ["Leave site?"]
 }
