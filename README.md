@@ -225,6 +225,10 @@ test/built_page.mjs fills in one household, and test/large_trial.mjs counts and 
 - A damaged household is reported, keeps its number, and stays in storage until it's removed.
 - If the browser can't save, the page says so, keeps the changes in that tab, and tries again with each
   later change. Those for a household are dropped if another tab saves that household first.
+- That goes for an edit to the classification too, and the browser asks before leaving until all is
+  saved. If another tab saves a classification first, it's never overwritten by trying again. This tab
+  then keeps its own edits and the notice, and can't save any more of them until it's reloaded, which
+  drops them, or the standard is restored.
 - A number can move up in two cases, so that no two households share it: when two tabs start households
   within a few milliseconds, and when a later household is saved before this one ever could be.
 - The counts' file has the table's rows, and then the other figures, in rows whose `kind` is `figure`.

@@ -1,9 +1,7 @@
 // What's kept in the browser, and what follows from it.
-import storage
 import uuid
 import ./checks { Check }
 import ./classification { NameKind }
-import ./codebook
 import ./codes { Code }
 import ./example
 import ./household { Change, Note, Question, Resident }
@@ -11,11 +9,8 @@ import ./lexicon { Lexicon }
 import ./mentions { Mention }
 import ./shelf
 
-live classification_slot = storage.slot("classification", codebook.standard)
-
-pub live is_classification_damaged = @classification_slot.is_unreadable
 pub live home = shelf.home
-pub live known = @classification_slot.value
+pub live known = shelf.known
 pub live names = Lexicon(@known)
 pub live mentioned = mentions.in_household(@home, @names)
 
@@ -48,22 +43,20 @@ pub fn fill_in_example() {
 // Returns the new entry's id.
 pub fn add_entry(label: Str, group: [Int], is_group: Bool) -> Text {
   id = "{uuid.v4(Random.bytes(16))}"
-  @classification_slot.change(it => it.add(id, label, group, is_group: is_group))
+  shelf.change_classification(it => it.add(id, label, group, is_group: is_group))
   id
 }
 
 // A label or a group that is none stays as it is.
 pub fn revise_entry(id: Str, label: Text?, group: Code?) {
-  @classification_slot.change(it => {
+  shelf.change_classification(it => {
     if label is some(new_label) { it.rename(id, new_label) }
     if group is some(new_group) { it.move(id, new_group) }
   })
 }
 
 pub fn set_names(id: Str, kind: NameKind, given: [Text]) {
-  @classification_slot.change(it => it.set_names(id, kind, given))
+  shelf.change_classification(it => it.set_names(id, kind, given))
 }
 
-pub fn remove_entry(id: Str) { @classification_slot.change(it => it.remove(id)) }
-
-pub fn restore_standard() { @classification_slot.set(codebook.standard) }
+pub fn remove_entry(id: Str) { shelf.change_classification(it => it.remove(id)) }

@@ -21,7 +21,7 @@ fn add_answer(tab: BrowserTab, words: Str) {
 }
 
 fn says_unsaved(tab: BrowserTab) -> Bool {
-  tab.texts(role(:alert)).any(it => it.contains("couldn't"))
+  tab.texts(role(:alert)).any(it => it.contains("couldn't save"))
 }
 
 test "case 8: an edit that couldn't be saved is saved with a later answer" {

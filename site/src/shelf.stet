@@ -1,8 +1,11 @@
-// Keeps the trial in the browser, and knows which of its households this tab has open.
+// Keeps the trial and its classification in the browser, and knows which of its households this tab
+// has open.
 import codec
 import sha256
 import storage
 import uuid
+import ./classification { Classification }
+import ./codebook
 import ./household { Household }
 import ./trial { Contents, Stored, Trial, key_prefix }
 
@@ -11,6 +14,12 @@ const open_key = "open household"
 
 // The page kept its one household here, before it had trials.
 live earlier_slot = storage.slot(earlier_key, Household())
+
+live classification_slot = storage.slot("classification", codebook.standard, shows_notice: false)
+
+pub live known = @classification_slot.value
+pub live is_classification_damaged = @classification_slot.is_unreadable
+pub live is_classification_unsaved = @classification_slot.has_failed
 
 pub var kept = load()
 
@@ -25,7 +34,9 @@ live other_tabs = storage.watch(key_prefix, on.outside_change: sync())
 
 pub live open = @kept.folders.first_where(it => it.id == @open_id and it.contents is :kept(_))
 pub live home = @open?.home() else Household()
-pub live has_unsaved = @kept.folders.any(folder => not folder.is_saved)
+
+pub live has_unsaved =
+  @is_classification_unsaved or @kept.folders.any(folder => not folder.is_saved)
 
 task settle_in { open_household(@open_id) }
 
@@ -63,6 +74,11 @@ fn save() {
 
   if earlier_household() is some((id, _)) and @kept.find(id)?.stored is not none {
     _ = Storage.set(:local, earlier_key, none)
+  }
+
+  // Unlike `set`, this goes on failing if another tab has saved a classification since.
+  if @is_classification_unsaved {
+    @classification_slot.change(_ => {})
   }
 }
 
@@ -110,4 +126,14 @@ pub fn remove(id: Str) {
 
   // That may have made room for an earlier household's changes.
   if @has_unsaved { save() }
+}
+
+pub fn change_classification<E>(make_change: pure fn(edit Classification) fails E) fails E {
+  @classification_slot.change(make_change)
+  if @has_unsaved { sync() }
+}
+
+pub fn restore_standard() {
+  @classification_slot.set(codebook.standard)
+  if @has_unsaved { sync() }
 }

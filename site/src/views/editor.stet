@@ -4,6 +4,7 @@ import icons { Icon }
 import widgets/dialog
 import /site/src/codebook
 import /site/src/saved
+import /site/src/shelf
 import ./entry_details { EntryDetails }
 import ./entry_dialog { EntryDialog }
 import ./outline { Outline }
@@ -22,7 +23,7 @@ action restore() {
     accept: "Restore",
     is_destructive: true,
   ) {
-    saved.restore_standard()
+    shelf.restore_standard()
   }
 }
 

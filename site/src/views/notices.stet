@@ -22,6 +22,9 @@ pub view StorageAlerts() {
     <p class="alert danger unsaved" role="alert">
       "This browser couldn't save your latest changes, so they'll be lost if you close or reload this tab. "
       "Its storage may be full or turned off."
+      if shelf.is_classification_unsaved {
+        " An edit to the classification also can't be saved once another tab has saved one."
+      }
     </p>
   }
   if not @damaged.is_empty() {
@@ -33,7 +36,7 @@ pub view StorageAlerts() {
       }
     </p>
   }
-  if saved.is_classification_damaged {
+  if shelf.is_classification_damaged {
     <p class="alert danger" role="alert">
       "The classification that was saved in this browser couldn't be read, so it has started afresh."
     </p>
