@@ -20,7 +20,11 @@ pub view EntryDialog(entry: Entry? = none, first_label: Str = "", on.save: Text,
     place = codes.parse(@group) else []
     id = (if @opened is some(it) {
       name: Text = unicode.trim(@label)
-      saved.revise_entry(it.id, if_changed(name, it.label), if_changed(place, codes.parent(it.code)))
+      saved.revise_entry(
+        it.id,
+        if_changed(name, it.label),
+        if_changed(place, codes.parent(it.code)),
+      )
       it.id
     } else {
       saved.add_entry(@label, place, @is_group)

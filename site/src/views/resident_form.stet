@@ -33,8 +33,11 @@ fn parse_age(written: Str) -> Age? {
 expect parse_age(each("42", " 042 ", "٤٢", "४२")) == 42
 expect parse_age(each("", "-1", "1.5", "131", "6 months")) is none
 
-// A dialog saves only the fields that were changed in it, since another tab may have changed the rest.
-pub fn if_changed<T: Equal + Copy>(now: T, at_first: T) -> T? { if now == at_first { none } else { now } }
+// A dialog saves only the fields that were changed in it, since another tab may have changed the
+// rest.
+pub fn if_changed<T: Equal + Copy>(now: T, at_first: T) -> T? {
+  if now == at_first { none } else { now }
+}
 
 pub view DetailFields(edit details: Details, name_id: HtmlName) {
   <label>
