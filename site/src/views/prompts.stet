@@ -5,6 +5,7 @@ import /site/src/coding { Reply }
 import /site/src/household { Note }
 import /site/src/mentions { Mention }
 import /site/src/saved
+import ./wording
 
 pub view Prompt(check: Check) {
   match check {
@@ -79,6 +80,9 @@ view UnsharedQuery(mention: Mention) {
         </button>
       }
     </div>
+    if wording.reply(mention) is some(reply) {
+      <small class="copied">"Anyone who does too gets the same reply: {reply}."</small>
+    }
   </div>
 }
 

@@ -153,6 +153,21 @@ test "an unshared home language can be added for someone else, with its meaning"
   expect shown_codes(tab) == ["1.1.1 English", "1.3.1.3 Manx"]
 }
 
+test "a query shows the reply that it would copy, if there is one" {
+  tab = start_with([("Bo", 9), ("Ana", 9)])
+  write(tab, "Spoken at home", "English")
+  tab.click("Next: Ana")
+  write(tab, "Spoken at home", "Welsh, Gaelic, Chinese, Tonga")
+  choose(tab, "Manx")
+  tab.click(css("[aria-label='Follow-up on Chinese'] button", text: "None of these"))
+  tab.click("I'm not sure")
+  open_step(tab, "Final check")
+  expect tab.texts(css(".unshared bdi")) == ["English", "Welsh", "Gaelic", "Chinese", "Tonga"]
+  expect tab.texts(css(".unshared .copied")) == ["Manx", "none of these", "not sure"].map(
+    it => "Anyone who does too gets the same reply: {it}."
+  )
+}
+
 test "each kind of reply reaches only its own name, and can be taken back" {
   tab = start_with([("Ana", 40)])
   write(tab, "First learned", "Hindustani")
