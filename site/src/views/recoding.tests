@@ -1,6 +1,8 @@
 // What becomes of a reply on the page, when the classification is edited.
-import test_tabs { BrowserTab, css, role }
+import json
+import test_tabs { BrowserTab, css, open_blank_tab, role }
 import /site/src/cases { count_rows }
+import /site/src/codebook { standard }
 import /site/src/helpers { choose, open_entry, open_step, shown_codes, start_with, write }
 
 with test_tabs
@@ -138,4 +140,37 @@ test "case 5: a language that was passed over stays turned down, while it's the 
   write(tab, "Other names and spellings", "Hindustani")
   expect first_learned(tab, "Ana") == ["1.5 Indo-Aryan languages: not yet clarified"]
   expect tab.texts(css(".meaning strong")) == ["Hindi", "Urdu"]
+}
+
+// The page saved these before replies had their split and their offer.
+const older_answers: List<Text> = [
+  `"words":"Chinese and Zhuang","notes":{"Chinese":{"reply":{"means":"Cantonese"}}}`,
+  `"words":"Hindi/Urdu","notes":{"Hindi/Urdu":{"reply":{"means":"Hindi"}}}`,
+  `"words":"Hindustani","notes":{"Hindustani":{"reply":{"means":"Urdu"}}}`,
+  `"words":"Portugese","notes":{"Portugese":{"reply":{"means":"Portuguese"}}}`,
+]
+
+test "an older trial opens with its replies mended, after edits that had lost or misread them" {
+  var edited = standard
+  edited.rename("Chinese languages", "Sinitic languages")
+  for id in ["Urdu", "Portuguese"] { edited.remove(id) }
+
+  edited.add("again", "Portuguese", [1, 2])
+  answers = List.filled_by(older_answers.size, at => {
+    `{"resident":1,"question":"first",` + "\"id\":{at + 2},{older_answers[at]}}"
+  })
+
+  start = `{"residents":[{"id":1,"name":"Ana","age":9}],"next_id":6,"answers":[`
+  tab = open_blank_tab()
+  tab.store(:local, "classification", json.encode(edited))
+  tab.store(:local, "household/1/a", start + answers.join(",") + "]}")
+  tab.store(:local, "open household", "a")
+  tab.visit("/")
+  expect first_learned(tab, "Ana") == [
+    "2.1.2 Cantonese: clarified",
+    "Not coded: not on our list",
+    "1.5.1 Hindi: clarified",
+    "Not coded: not what we suggested",
+    "Not coded: near spelling · not yet clarified",
+  ]
 }
