@@ -35,7 +35,7 @@ only tested:
 
 - **The page:** what it draws, that a field or a button changes the right answer in the right household,
   and the text of the downloads.
-- **Storage:** saving, reloading, and that tabs don't overwrite each other's households.
+- **Storage:** saving, trying again, reloading, and that tabs don't overwrite each other's work.
 - **Reading what's written:** where a list is split into names, which spellings match, and what counts
   as one slip. Where a rule speaks of a name, it means a name as it's been read.
 - **Telling whether two names are the same, when neither is identified as one language.** It's proved
@@ -54,7 +54,8 @@ a dialect. If none has it, anything that it finds is marked as a guess. There ar
 
 - A near spelling, such as "Portugese", is proved to find all the entries that are one slip away.
 - Two names together, such as "Afghan Farsi", find what they have in common. If that's one language,
-  **it's counted with no follow-up**, though the respondent can turn it down.
+  **it's counted with no follow-up**, and isn't in the final check, though the respondent can turn it
+  down. So "Taiwanese Chinese" is Min Nan, even if Mandarin was meant.
 
 A name with no letters or digits, apart from words such as "the" and "language", matches nothing. It's
 proved that editing an entry's names refuses such a name, and no other. A saved classification that
@@ -76,17 +77,20 @@ name gets a follow-up.
 No edit to the classification splits it or joins it to another, though it's coded by today's
 classification. The rest of its list is read as usual. It's proved that replying saves the name's place,
 that the name is then in its answer under every classification, and that an answer with no reply is read
-as a new one is. That each item of the list is in just one name is only tested.
+as a new one is. That the name stands at each place where it stood, and that each item of the list is in
+just one name, is only tested.
 
 **A language that's chosen in a follow-up is counted for as long as it's listed.**
 It's proved that the name gets that language's code, and that it's in the person's total, whatever else
-is edited. For a reply that was saved with no place, finding its name is only tested.
+is edited. For an older reply, which was saved with no place, finding its name is only tested.
 
 **Nobody is recorded as turning down a language that they chose, or that wasn't offered for that name.**
 A choice is saved with the languages that were on offer. While the chosen one is gone, the name is "not
-what we suggested" if it has one meaning left, and that was among them. Otherwise it's read as if there
-were no reply. All this is proved, except for choices that were saved with no offer. A language that's
-added again is a new one, but "Restore standard" brings back the standard ones, and the choices of them.
+what we suggested" if it has one meaning left, and that was among them. Otherwise it's coded as if there
+were no reply, though it stays a name of its answer. This is proved of any choice that has its offer.
+That the page saves the offer that it showed is only tested, and older choices have limits, given below.
+A language that's added again is a new one, but "Restore standard" brings back the standard ones, and
+any choice of them.
 
 **Nobody is counted on the strength of a near spelling.**
 "Sorbian" is one slip from Serbian, but it's a language that we don't list. So a near spelling gets
@@ -109,9 +113,11 @@ items. Finding the new meanings is only tested.
 The rule has limits, so a list can still count a language that wasn't meant:
 
 - It looks only at later items, so "Sign language (British, Irish)" counts spoken Irish.
-- It looks only at labels, so "Scots and Irish Gaelic" counts Scots. "English and British Sign Language"
-  and "French and Haitian Creole" are taken as written, and so is "Spanish and British Sign Language"
-  until Spanish Sign Language is added.
+- It looks only at their last words, spelled with no slip, so "Irish and British Sign Language (BSL)"
+  and "Irish and British Sign Langauge" count spoken Irish too.
+- It looks only at labels, so "Scots and Irish Gaelic" and "Gaelic (Irish/Scots)" count Scots, and
+  "Creole, French" counts French. "English and British Sign Language" and "French and Haitian Creole"
+  are taken as written, and so is "Spanish and British Sign Language" until Spanish Sign Language is added.
 - A copy that was saved before there was this rule reads as a name written alone.
 
 **A reply reaches only the name and the answer that it was given for.**
@@ -202,8 +208,9 @@ This is only tested, and it can't be taken for granted: in Stet 56's JavaScript,
 some(:unsure)` is true of every reply, so write `is` there. model.tests is a plain model of counting,
 sharing and a trial's tables. promises.tests compares the native build with it on generated
 households, and the page's JavaScript on those and on every pair of 18 kinds of answer. counts.tests,
-how_many.tests and count_table.tests do the same on generated trials. On the built site, in Chromium,
-test/built_page.mjs fills in one household, and test/large_trial.mjs counts and times 500.
+how_many.tests and count_table.tests do the same on generated trials. replies.tests mixes replies with
+edits to the classification, on the native build. On the built site, in Chromium, test/built_page.mjs
+fills in one household, and test/large_trial.mjs counts and times 500.
 
 ## The trial's rules
 
@@ -214,27 +221,30 @@ test/built_page.mjs fills in one household, and test/large_trial.mjs counts and 
   the later save stands.
 - On leaving a household, a typed answer is added to it, and a resident who's left in the form is
   dropped, after asking. The example starts left out of the counts.
-- The counts cover each household that isn't left out or damaged, finished or not. A person counts
-  once in a cell, however many of their names belong there, and so does a household. Answers that the
-  record leaves out aren't counted.
+- The counts cover each household that isn't left out or damaged, finished or not, even if nobody is
+  left in it. A person counts once in a cell, however many of their names belong there, and so does a
+  household. Answers that the record leaves out aren't counted.
 - A language counts the names that are identified or clarified as it. A group counts its own code and
   any inside it, "not further specified" just its own code, and "Not coded" the names that have none.
-  The group is named in that row, on the screen and in the file: "Chinese languages, not further specified".
+  The group is named in that row, on the screen and in the file: "Chinese languages, not further
+  specified".
 - All households share the classification. "Written in, but not coded" covers those that are left out
   too, with the most people first, and then in the order that the names were written, by household.
 - A damaged household is reported, keeps its number, and stays in storage until it's removed.
 - If the browser can't save, the page says so, keeps the changes in that tab, and tries again with each
-  later change. Those for a household are dropped if another tab saves that household first.
-- That goes for an edit to the classification too, and the browser asks before leaving until all is
-  saved. If another tab saves a classification first, it's never overwritten by trying again. This tab
-  then keeps its own edits and the notice, and can't save any more of them until it's reloaded, which
-  drops them, or the standard is restored.
+  later change. Those for a household are dropped if another tab saves that household first, and
+  the notice goes with them.
+- An unsaved edit to the classification is tried again in the same way, and the browser asks before
+  leaving until all is saved. Trying again never overwrites a classification that another tab has saved
+  since. This tab then keeps its edits and the notice, and can't save them or any more. A reload drops
+  them and takes the other tab's, and "Restore standard" replaces both.
 - A number can move up in two cases, so that no two households share it: when two tabs start households
   within a few milliseconds, and when a later household is saved before this one ever could be.
 - The counts' file has the table's rows, and then the other figures, in rows whose `kind` is `figure`.
   In the trial's record, lines and people are numbered within their household.
 - With 500 households of four, an answer takes about 20 ms, and the counts about a second, which
   is spent again at each change while they're shown. The browser's storage holds about 3,000 of those.
+  Near that limit, with thousands of uncoded names, Trial takes about 4 s to open, and Classification 17 s.
 
 ## Replies in older trials
 
@@ -244,13 +254,13 @@ Trials that were saved earlier still open, but their replies say less, so mendin
   kept whole wherever its exact words stand. So a reply that an edit had hidden counts again.
 - Two older replies can be about the same words, such as "Farsi" and "Farsi/Dari", and only one can
   stand. That's the one whose name is read today, or else the one that starts first, or else the one
-  that was first asked later. The other comes back if that one is taken back.
+  whose first reply came later. The other comes back if that one is taken back.
 - An older choice doesn't say what else was on offer. While its language is gone, the name's one
   remaining meaning is taken to have been passed over if the standard classification lists the name for
   that language, or for a group that holds it. So "Hindustani" doesn't fall to Hindi when Urdu is removed.
-  That's wrong if the name had been taken off Hindi when the choice was made. Any other older choice is
-  read as if there were no reply, so a meaning that was added by hand can be counted though it was passed
-  over. Pressing "Change reply", and replying again, mends either.
+  That's wrong if Hindi lacked the name when the choice was made. Otherwise the name is coded as if there
+  were no reply, so a meaning that was added by hand can be counted though it was passed
+  over. A choice that's taken back and made again, before its language goes, has neither limit.
 
 ## How many languages
 
@@ -264,8 +274,8 @@ Trials that were saved earlier still open, but their replies say less, so mendin
 - Someone is also "Not known" if they've left a question of that column unanswered, or have a name there
   with no code, such as a near spelling, unless the rest are certain to be three or more.
 - Names that the record counts once are one language here too, as "Chinese" and "中文" are until either
-  is clarified. **Open question:** that holds across questions, so "Chinese" at home and at work is
-  "One", as it's one name in the person's total, though their replies may yet make it two.
+  is clarified. That holds across questions, so an unclarified "Chinese" at home and at work is "One",
+  as it's one name in the person's total, though their replies may yet make it two.
 - A group with fewer than two languages has no follow-up, and its name could mean one that isn't listed.
   So with Sorani removed, "Kurdish, Kurmanji" is "Not known". An empty group's language could also be
   meant by any name whose code contains that group.
@@ -282,26 +292,32 @@ Trials that were saved earlier still open, but their replies say less, so mendin
   of saves, and of two tabs that save the same household in the same instant, one can lose its change.
 - An infant is under 2. Work is asked about from 15, and "hasn't worked" is an answer. If a corrected
   age skips a question, its answers are kept but left out of the record.
-- Case, accents, punctuation and word order don't matter. Two names together, such as
-  "Afghan Farsi", mean what they have in common. That's marked in the record, and can be turned down
-  beside the answer.
+- Case, accents, punctuation and word order don't matter in a name that's listed. Two names together,
+  such as "Afghan Farsi", mean what they have in common. That's marked in the record, and can be turned
+  down beside the answer.
 - A list is split into its names. If the classification has a name such as "Hindi/Urdu", that stays
   whole inside a list, while "Hindi, Urdu" is still two names.
 - Moving on adds an answer that has been typed. A resident who's left in the form is an open question.
   The browser asks before a reload loses either, though a phone's may not.
 - A name of five letters or more may have one slip, though not in its first letter. After "I'm not
-  sure", such a name has the status `unsure` in the downloads.
+  sure", such a name has the status `unsure` in the downloads. A slip is only found with the words in
+  their listed order, so "Mandrin Chinese" gets a follow-up, but "Chinese (Mandrin)" gets none.
 - A name whose meanings share no group, such as "Tonga", has the code 0, for all languages.
 - A follow-up is about one answer, since "Chinese" at home and at work may differ, and "Chinese and
   Chinese" has one reply. "I'm not sure" keeps an ambiguous name's group code. "None of these" leaves
   the name uncoded, until it has a meaning that wasn't on offer. Any reply can be taken back.
 - "Named already" copies a name with its reply, and each button shows the reply that the copy will be
-  recorded with: "Chinese (Wu)", "Chinese (none of these)" or "Chinese (not sure)". That's only tested.
+  recorded with: "Chinese (Wu)", "Chinese (none of these)" or "Chinese (not sure)". A query shows the
+  reply that "… does too" copies. Both are only tested.
 - A name that's ambiguous, unlisted or a near spelling is counted apart, as "not identified", since it
   may be another name for a language that's already counted.
 - The query on a home language waits until everyone has answered, and isn't raised while someone
   else's ambiguous name or near spelling could be the same language.
 - Editing the classification can change codes, so download the codebook along with a record.
+- Renaming a language drops its old name. With Dari renamed "Dari Persian", "Dari" has no code.
+- Removing a language can settle someone's doubt. "Tonga", with "I'm not sure", is identified as Tongan
+  once Tonga of Zambia is removed, with no mark that they weren't sure.
+- If one name in a list that's pasted into an entry is refused, none is added, and the field is emptied.
 
 ## The code
 
