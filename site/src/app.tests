@@ -1,5 +1,5 @@
 import test_tabs { css, open_tab, role }
-import ./helpers { open_example, open_step, start_with, write }
+import ./page_steps { open_example, open_step, start_with, write }
 
 with test_tabs
 

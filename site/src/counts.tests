@@ -1,5 +1,5 @@
-import ./cases { first_table, three_households, trial_of }
 import ./codebook { standard }
+import ./fixtures { three_households, three_table, trial_of }
 import ./household { Household }
 import ./lexicon { Lexicon }
 import ./model { Family }
@@ -17,7 +17,7 @@ fn rows_of(homes: [Household]) -> List<Text> { counts_of(homes).rows.map(it => b
 
 test "case 1: the table and the figures" {
   made = counts_of(three_households())
-  expect made.rows.map(it => brief(it)) == first_table
+  expect made.rows.map(it => brief(it)) == three_table
   expect (made.households, made.unfinished, made.without_work) == (3, 3, 1)
   expect made.responses.map(it => (it.asked, it.unanswered)) == [(5, 0), (5, 0), (4, 1)]
 }

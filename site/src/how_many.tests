@@ -1,6 +1,6 @@
-import ./cases { living_alone, mixed_households, mixed_table, trial_of }
 import ./codebook { standard }
 import ./coding { Reply }
+import ./fixtures { living_alone, mixed_households, mixed_table, trial_of }
 import ./household { Household, Note }
 import ./lexicon { Lexicon }
 import ./model { Family }

@@ -4,8 +4,8 @@ import json
 import test_tabs { BrowserTab, css, wait }
 import ./checks
 import ./codebook { standard }
-import ./helpers { open_step, start_with }
 import ./model { Family, Member, Said, Sample }
+import ./page_steps { key_of, open_step, start_with }
 
 const standard_names = Lexicon(standard)
 
@@ -45,7 +45,7 @@ fn tally(languages: Int, others: Int) -> Text {
 }
 
 fn expect_page(tab: BrowserTab, family: Family) {
-  tab.store(:local, helpers.key_of(tab, 1), json.encode(family.household()))
+  tab.store(:local, key_of(tab, 1), json.encode(family.household()))
   tab.click("Questionnaire")
   open_step(tab, "Final check")
   expect tab.texts(css(".follow-up .asked bdi"))

@@ -1,5 +1,5 @@
-import ./cases { three_households, trial_of }
 import ./codebook { standard }
+import ./fixtures { three_households, trial_of }
 import ./household { Household }
 import ./lexicon { Lexicon }
 

@@ -1,18 +1,10 @@
 import json
 import test_tabs { BrowserTab, css, role }
-import ./cases { open_trial }
 import ./classification { Classification }
 import ./codebook { standard }
-import ./helpers { key_of, open_step, start_with, write }
+import ./page_steps { add_language, key_of, open_step, open_trial, start_with, write }
 
 with test_tabs
-
-fn add_language(tab: BrowserTab, label: Str) {
-  tab.click("Classification")
-  tab.click("Add an entry")
-  tab.type("Standard name", label)
-  tab.click("Save")
-}
 
 fn add_answer(tab: BrowserTab, words: Str) {
   tab.click("Questionnaire")

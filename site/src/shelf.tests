@@ -1,5 +1,5 @@
 import test_tabs { BrowserTab, css, open_blank_tab, open_tab, role }
-import ./helpers { add_person, key_of, open_step, start_with, write }
+import ./page_steps { add_person, key_of, open_step, start_with, write }
 
 with test_tabs
 

@@ -1,7 +1,7 @@
 import csv
 import json
 import test_tabs { BrowserTab, css }
-import /site/src/helpers { choose, open_example, start_with }
+import /site/src/page_steps { choose, open_example, start_with }
 
 with test_tabs
 

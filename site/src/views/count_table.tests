@@ -1,12 +1,12 @@
 import csv
 import json
 import test_tabs { BrowserTab, css, open_tab }
-import /site/src/cases {
-  count_rows, first_table, listed, mixed_households, mixed_table, open_trial,
-}
 import /site/src/codebook
-import /site/src/helpers { choose, key_of, open_step, write }
+import /site/src/fixtures { mixed_households, mixed_table, three_households, three_table }
 import /site/src/model { Family }
+import /site/src/page_steps {
+  choose, count_rows, how_many_rows, key_of, listed, open_step, open_trial, write,
+}
 import /site/src/reports { TrialLine }
 
 with test_tabs
@@ -16,8 +16,6 @@ fn covered(tab: BrowserTab) -> Text { tab.texts(css(".covered")).join("") }
 fn figures(tab: BrowserTab, question: Str) -> Text {
   tab.texts(css(".responses .on-{question} dd")).join(", ")
 }
-
-fn how_many_rows(tab: BrowserTab) -> List<Text> { tab.texts(css(".how-many tbody tr")) }
 
 fn record_of(tab: BrowserTab, number: Int) -> List<Text> {
   tab.click("Trial")
@@ -33,7 +31,7 @@ test "case 1: the table and the figures" {
   expect figures(tab, "work") == "4 asked, 1 hasn't answered, 1 hasn't worked"
   expect tab.texts(css(".figures th"))[1..]
     == ["First learned", "Spoken at home", "Used at work", "Any question", "Households"]
-  expect count_rows(tab) == first_table
+  expect count_rows(tab) == three_table
 }
 
 test "case 3: the counts follow a reply and a corrected age, and other households don't" {
@@ -66,7 +64,7 @@ test "case 5: a household that's left out isn't counted, until it's put back" {
   tab.click("Count household 2")
   expect count_rows(tab, ["2", "Not"]) == ["Not coded 1 1 0 1 1"]
   tab.click("Count household 2")
-  expect count_rows(tab) == first_table
+  expect count_rows(tab) == three_table
 }
 
 test "cases 1 and 5: the downloads have the households that are counted" {
@@ -188,7 +186,7 @@ test "how many, case 7: the table follows an edit to the classification" {
 test "every row is drawn, however many there are" {
   tab = open_trial()
   labels = codebook.standard.entries.map(entry => entry.label).join(", ")
-  home = json.encode(cases.three_households()[2]).replace("Sorbian", labels)
+  home = json.encode(three_households()[2]).replace("Sorbian", labels)
   tab.store(:local, key_of(tab, 3), home)
   expect count_rows(tab).size > 150 and count_rows(tab).last() == "Not coded 0 1 1 2 2"
 }

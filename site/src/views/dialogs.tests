@@ -1,6 +1,6 @@
 // A dialog stays open in one tab, while another tab changes what it's about.
 import test_tabs { BrowserTab, css, open_tab }
-import /site/src/helpers { add_person, open_entry, open_step, write }
+import /site/src/page_steps { add_person, open_entry, open_step, remove_entry, write }
 
 with test_tabs
 
@@ -106,9 +106,7 @@ test "a language can be renamed after another tab has moved it, and removed its 
 
   other.type("Belongs to", "1.6 Iranian languages")
   other.click("Save")
-  open_entry(other, "Persian languages")
-  other.click("Remove Persian languages")
-  other.click("Remove")
+  remove_entry(other, "Persian languages")
   tab.type("Standard name", "Dari Persian")
   tab.click("Save")
   expect tab.texts(css(".details h3, .details .place code")) == ["Dari Persian", "1.6.4"]

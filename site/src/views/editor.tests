@@ -1,5 +1,5 @@
 import test_tabs { BrowserTab, css, role }
-import /site/src/helpers { choose, open_entry, shown_codes, start_with, write }
+import /site/src/page_steps { choose, open_entry, remove_entry, shown_codes, start_with, write }
 
 with test_tabs
 
@@ -15,11 +15,13 @@ test "a new name recodes an answer, and a second use of it raises a follow-up" {
   tab = after_writing("Valleys talk")
   open_entry(tab, "Welsh")
   write(tab, "Dialects and varieties", "Valleys Talk")
+  tab.click("Questionnaire")
   expect shown_codes(tab) == ["1.3.2 Welsh"] and tab.texts(css(".reading small")) == ["dialect"]
 
   open_entry(tab, "English")
   write(tab, "Dialects and varieties", "Valleys Talk")
   expect tab.texts(css(".ambiguous p")) == ["“Valleys Talk” could mean English, Welsh."]
+  tab.click("Questionnaire")
   expect shown_codes(tab) == ["1 Indo-European languages"]
   expect tab.texts(css(".meaning strong")) == ["English", "Welsh"]
   expect tab.texts(css(".written")) == ["Valleys talk"]
@@ -32,6 +34,7 @@ test "a name that's left half entered goes to the entry that it was typed for" {
   open_entry(tab, "Welsh")
   tab.type("Other names and spellings", "Cambrian")
   open_entry(tab, "Greek")
+  tab.click("Questionnaire")
   expect shown_codes(tab) == ["1.3.2 Welsh"]
 }
 
@@ -46,11 +49,11 @@ test "a clarification follows its language through a move, and lapses if that's 
   tab.type("Belongs to", "1.3 Celtic languages")
   tab.click("Save")
   expect tab.texts(css(".place")) == ["1.3.3 A language in Celtic languages"]
+  tab.click("Questionnaire")
   expect shown_codes(tab) == ["1.3.3 Manks"]
 
-  open_entry(tab, "Manks")
-  tab.click("Remove Manks")
-  tab.click("Remove")
+  remove_entry(tab, "Manks")
+  tab.click("Questionnaire")
   expect shown_codes(tab) == ["1.3.1 Gaelic languages"] and tab.count(css(".meaning")) == 2
 }
 
@@ -67,7 +70,9 @@ test "an entry is added unless its name is taken, and stays until the standard i
   expect tab.has_text(role(:alert), "Another entry already has that name.")
   tab.type("Standard name", "Breton")
   tab.click("Save")
-  expect tab.texts(css(".details h3")) == ["Breton"] and shown_codes(tab) == ["1.3.3 Breton"]
+  expect tab.texts(css(".details h3")) == ["Breton"]
+  tab.click("Questionnaire")
+  expect shown_codes(tab) == ["1.3.3 Breton"]
 
   tab.reload()
   tab.click("Classification")
@@ -88,6 +93,7 @@ test "a new group takes the answers that name it, without a follow-up while it's
   tab.type("Standard name", "Sámi languages")
   tab.click("This is a group of languages")
   tab.click("Save")
+  tab.click("Questionnaire")
   expect shown_codes(tab) == ["12 Sámi languages"] and tab.is_visible("group only")
 }
 
@@ -113,6 +119,7 @@ test "a language isn't moved if its new name is refused" {
   tab.click("Save")
   expect tab.has_text(role(:alert), "Another entry already has that name.")
   tab.click("Cancel")
+  tab.click("Questionnaire")
   expect shown_codes(tab) == ["1.3.1.3 Manx"]
 }
 
@@ -129,6 +136,7 @@ test "a name with no letters is refused in each of an entry's fields, with a mes
   expect tab.stored(:local, "classification") is none and not tab.is_visible("Remove: ?!")
   write(tab, "Dialects and varieties", "Ameslan")
   expect tab.count(css(".names-dialect .problem")) == 0 and tab.is_visible("Remove: Ameslan")
+  tab.click("Questionnaire")
   expect shown_codes(tab) == ["10.1 American Sign Language"]
 }
 

@@ -1,6 +1,5 @@
 import test_tabs { BrowserTab, css, open_tab, role }
-import /site/src/cases { listed, open_trial }
-import /site/src/helpers { add_person, key_of, open_step, write }
+import /site/src/page_steps { add_person, key_of, listed, open_step, open_trial, write }
 
 with test_tabs
 

@@ -2,9 +2,9 @@ import json
 import test_tabs { css, open_tab }
 import /site/src/codebook { standard }
 import /site/src/coding { Reply }
-import /site/src/helpers { choose, open_step, start_with, write }
 import /site/src/household { Household }
 import /site/src/model { Sample }
+import /site/src/page_steps { choose, key_of, open_step, shown_codes, start_with, write }
 
 with test_tabs
 
@@ -15,8 +15,7 @@ test "each answer is shown beside its code, and how it was recognized" {
   }
 
   expect tab.texts(css(".on-first .written")) == ["nederlands", "Flemish and Portugese", "Wakhi"]
-  expect tab.texts(css(".reading .coded"))
-    == ["1.1.6 Dutch", "1.1.6 Dutch", "Not coded", "Not coded"]
+  expect shown_codes(tab) == ["1.1.6 Dutch", "1.1.6 Dutch", "Not coded", "Not coded"]
   expect tab.texts(css(".reading small")) == [
     "local name",
     "dialect · counted once, with “nederlands”",
@@ -94,7 +93,7 @@ test "a person who's removed in another tab leaves nothing behind in this one" {
   write(tab, "First learned", "Urdu")
   write(other, "First learned", "Greek")
   expect tab.texts(css(".written")) == ["Urdu", "Greek"]
-  expect tab.stored(:local, helpers.key_of(tab, 1)) is some(text) and not text.contains("Welsh")
+  expect tab.stored(:local, key_of(tab, 1)) is some(text) and not text.contains("Welsh")
 }
 
 test "a name that's been given can be used again with one press, and isn't asked about twice" {
@@ -165,7 +164,7 @@ test "whatever reply a name has, its button says just what the copy is then reco
     for name in ["Ana", "Bo"] { home.apply(:add_resident(name, 9)) }
 
     home.write_with_reply(1, :first, words, reply)
-    tab.store(:local, helpers.key_of(tab, 1), json.encode(home))
+    tab.store(:local, key_of(tab, 1), json.encode(home))
     shown = tab.texts(css(".on-first .reuse button"))
     tab.click(css(".on-first .reuse button"))
     said = match tab.texts(css(".reading small"))[0] {

@@ -1,9 +1,7 @@
 import test_tabs { BrowserTab, css, open_tab }
-import /site/src/helpers { choose, open_step, start_with, write }
+import /site/src/page_steps { choose, open_step, shown_codes, start_with, write }
 
 with test_tabs
-
-fn shown_codes(tab: BrowserTab) -> List<Text> { tab.texts(css(".reading .coded")) }
 
 test "an ambiguous name has its group's code until it's clarified, and again if that's undone" {
   tab = start_with([("Ana", 40)])

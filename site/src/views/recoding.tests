@@ -1,9 +1,11 @@
 // What becomes of a reply on the page, when the classification is edited.
 import json
 import test_tabs { BrowserTab, css, open_blank_tab, role }
-import /site/src/cases { count_rows }
 import /site/src/codebook { standard }
-import /site/src/helpers { choose, open_entry, open_step, shown_codes, start_with, write }
+import /site/src/page_steps {
+  add_language, add_name, choose, count_rows, first_learned, how_many_rows, open_entry, open_step,
+  remove_entry, shown_codes, start_with, write,
+}
 
 with test_tabs
 
@@ -13,25 +15,6 @@ fn give(tab: BrowserTab, person: Str, words: Str) {
   open_step(tab, person)
   write(tab, "First learned", words)
   write(tab, "Spoken at home", "English")
-}
-
-fn add_name(tab: BrowserTab, label: Str, name: Str) {
-  open_entry(tab, label)
-  write(tab, "Other names and spellings", name)
-}
-
-// The code and the remarks of each name that someone first learned.
-fn first_learned(tab: BrowserTab, person: Str) -> List<Text> {
-  tab.click("Questionnaire")
-  open_step(tab, person)
-  remarks = tab.texts(css(".on-first .reading small"))
-  codes = tab.texts(css(".on-first .reading .coded"))
-  List.filled_by(codes.size, at => "{codes[at]}: {remarks[at]}")
-}
-
-fn how_many(tab: BrowserTab) -> List<Text> {
-  tab.click("Trial")
-  tab.texts(css(".how-many tbody tr"))
 }
 
 test "case 1: a list stays a list while one of its names has a reply" {
@@ -66,7 +49,8 @@ test "case 2: a new name joins two others only where neither has a reply" {
   add_name(tab, "Dari", "Farsi/Dari")
   expect first_learned(tab, "Ana") == ["1.6.1.1 Iranian Persian: clarified", "1.6.1.2 Dari: "]
   expect first_learned(tab, "Bo") == ["1.6.1.2 Dari: other name"] and tab.count(css(".prompt")) == 0
-  expect how_many(tab)[..2] == ["One 1 2 0 0", "Two 1 0 0 1"]
+  tab.click("Trial")
+  expect how_many_rows(tab)[..2] == ["One 1 2 0 0", "Two 1 0 0 1"]
 }
 
 test "case 3: a name that has a reply isn't split when it's no longer listed" {
@@ -81,22 +65,9 @@ test "case 3: a name that has a reply isn't split when it's no longer listed" {
   tab.click("Restore standard")
   tab.click("Restore")
   expect first_learned(tab, "Ana") == ["1.5.2 Urdu: clarified"]
-  expect how_many(tab)[0] == "One 1 1 0 0"
+  tab.click("Trial")
+  expect how_many_rows(tab)[0] == "One 1 1 0 0"
   expect count_rows(tab, ["1.5."]) == ["1.5.2 Urdu 1 0 0 1 1"]
-}
-
-fn remove_entry(tab: BrowserTab, label: Str) {
-  open_entry(tab, label)
-  tab.click("Remove {label}")
-  tab.click("Remove")
-}
-
-fn add_language(tab: BrowserTab, label: Str, group: Str) {
-  tab.click("Classification")
-  tab.click("Add an entry")
-  tab.type("Standard name", label)
-  tab.type("Belongs to", group)
-  tab.click("Save")
 }
 
 test "case 4: someone whose language is removed and added again hasn't turned it down" {
@@ -107,7 +78,7 @@ test "case 4: someone whose language is removed and added again hasn't turned it
   choose(tab, "Portuguese")
   remove_entry(tab, "Portuguese")
   expect first_learned(tab, "Ana") == ["Not coded: not on our list"]
-  add_language(tab, "Portuguese", "1.2 Romance languages")
+  add_language(tab, "Portuguese", group: "1.2 Romance languages")
   expect first_learned(tab, "Ana") == ["Not coded: near spelling · not yet clarified"]
   expect tab.texts(css(".meaning strong")) == ["Portuguese"]
   expect tab.texts(css("[aria-current] small")) == ["1 to answer"]
@@ -136,7 +107,7 @@ test "case 5: a language that was passed over stays turned down, while it's the 
   expect first_learned(tab, "Ana") == ["Not coded: not what we suggested"]
   tab.click("Trial")
   expect count_rows(tab, ["1.5", "Not coded"]) == ["Not coded 1 0 0 1 1"]
-  add_language(tab, "Urdu", "1.5 Indo-Aryan languages")
+  add_language(tab, "Urdu", group: "1.5 Indo-Aryan languages")
   write(tab, "Other names and spellings", "Hindustani")
   expect first_learned(tab, "Ana") == ["1.5 Indo-Aryan languages: not yet clarified"]
   expect tab.texts(css(".meaning strong")) == ["Hindi", "Urdu"]

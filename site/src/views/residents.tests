@@ -1,5 +1,5 @@
 import test_tabs { css, open_tab, role }
-import /site/src/helpers { add_person }
+import /site/src/page_steps { add_person }
 
 with test_tabs
 

@@ -1,5 +1,5 @@
 import test_tabs { css }
-import /site/src/helpers { choose, open_step, start_with, write }
+import /site/src/page_steps { choose, open_step, shown_codes, start_with, write }
 
 with test_tabs
 
@@ -60,13 +60,13 @@ test "a near spelling is an open question, and is identified once it's added as 
   tab.click(css(".on-first button", text: "None of these"))
   expect tab.is_visible("1 question left to answer.")
   open_step(tab, "Ana")
-  expect tab.texts(css(".reading .coded")) == ["Not coded", "Not coded"]
+  expect shown_codes(tab) == ["Not coded", "Not coded"]
 
   tab.click("Classification")
   tab.click("Add Sorbian as a new language")
   tab.click("Save")
   tab.click("Questionnaire")
-  expect tab.texts(css(".reading .coded")) == ["12 Sorbian", "12 Sorbian"]
+  expect shown_codes(tab) == ["12 Sorbian", "12 Sorbian"]
   expect tab.count(css(".prompt")) == 0
 }
 

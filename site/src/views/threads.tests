@@ -1,5 +1,5 @@
 import test_tabs { css }
-import /site/src/helpers { open_example, start_with, write }
+import /site/src/page_steps { open_example, start_with, write }
 
 with test_tabs
 

@@ -1,6 +1,5 @@
 import test_tabs { css, role }
-import /site/src/cases { count_rows, listed, open_trial }
-import /site/src/helpers { open_step, start_with, write }
+import /site/src/page_steps { count_rows, listed, open_step, open_trial, start_with, write }
 
 with test_tabs
 

@@ -1,6 +1,4 @@
-// The trials that the tickets' cases start from, and ways to read the page back.
-import json
-import test_tabs { BrowserTab, css, open_blank_tab }
+// The households and trials that tests start from. Nothing here touches the page.
 import ./household { Age, Household, Note, Question }
 import ./trial { Trial }
 
@@ -26,7 +24,7 @@ pub fn three_households() -> List<Household> {
   [one, two, three]
 }
 
-// The trial for the cases on how many languages people have.
+// Its people have different numbers of languages.
 pub fn mixed_households() -> List<Household> {
   var one = Household(), two = Household(), three = Household()
   add(edit one, "Ana", 40, ["Spanish", "Spanish, English", "English, French"])
@@ -65,8 +63,8 @@ pub fn trial_of(homes: [Household]) -> Trial {
   made
 }
 
-// Case 1's table.
-pub const first_table: List<Text> = [
+// The counts of `three_households`.
+pub const three_table: List<Text> = [
   "0 All languages 4 5 1 5 3",
   "0 All languages, not further specified 0 1 0 1 1",
   "1 Indo-European languages 2 2 1 2 1",
@@ -81,29 +79,3 @@ pub const first_table: List<Text> = [
   "2.1.2 Cantonese 0 2 0 2 1",
   "Not coded 1 1 1 2 2",
 ]
-
-// Opens the section Trial, with household 1 open.
-pub fn open_trial(homes: [Household] = three_households()) -> BrowserTab {
-  tab = open_blank_tab()
-  for at, home in homes {
-    tab.store(:local, "household/{at + 1}/id{at + 1}", json.encode(home))
-  }
-
-  tab.store(:local, "open household", "id1")
-  tab.visit("/")
-  tab.click("Trial")
-  tab
-}
-
-// Each household's number, people and open questions, and whether it's counted.
-pub fn listed(tab: BrowserTab) -> List<Text> {
-  cells = tab.texts(
-    css(".households td :is(strong, label), .households td:is(:nth-child(2), :nth-child(3))")
-  )
-  cells.chunks(4).map(row => row.join(" "))
-}
-
-// The rows of the counts whose text starts with any of these.
-pub fn count_rows(tab: BrowserTab, starts: [Text] = [""]) -> List<Text> {
-  tab.texts(css(".figures tbody tr")).filter(row => starts.any(start => row.starts_with(start)))
-}
