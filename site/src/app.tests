@@ -1,4 +1,5 @@
 import test_tabs { css, open_tab, role }
+import ./fixtures { older_household_text }
 import ./page_steps { open_example, open_step, start_with, write }
 
 with test_tabs
@@ -48,13 +49,8 @@ const older_answers: List<Text> = [
 ]
 
 test "an older household keeps its wording and replies, and is asked what has no reply" {
-  answers = List.filled_by(older_answers.size, at => {
-    `{"resident":1,"question":"home",` + "\"id\":{at + 2},{older_answers[at]}}"
-  })
-
-  start = `{"residents":[{"id":1,"name":"Ana","age":40}],"next_id":7,"answers":[`
   tab = open_tab("/")
-  tab.store(:local, "household", start + answers.join(",") + "]}")
+  tab.store(:local, "household", older_household_text(40, :home, older_answers))
   tab.reload()
   open_step(tab, "Ana")
   expect tab.texts(css(".written"))

@@ -1,12 +1,13 @@
 import ./codebook { standard }
-import ./fixtures { three_households, three_table, trial_of }
+import ./fixtures {
+  Person, household_of, standard_lexicon, three_households, three_table, trial_of,
+}
 import ./household { Household }
-import ./lexicon { Lexicon }
 import ./model { Family }
 
-const names = Lexicon(standard)
-
-fn counts_of(homes: [Household]) -> Counts { Counts(standard, trial_of(homes).coded(names)) }
+fn counts_of(homes: [Household]) -> Counts {
+  Counts(standard, trial_of(homes).coded(standard_lexicon))
+}
 
 fn brief(row: Row) -> Text {
   title = "{row.heading.code} {row.heading.label}"
@@ -31,9 +32,7 @@ test "a trial with nobody to count has no rows" {
 }
 
 test "codes are ordered and nested by their numbers, and not by their digits" {
-  var home = Household()
-  home.apply(:add_resident("Ana", 9))
-  home.apply(:write(1, :first, "Japanese, Lithuanian, Greek, Tibetan"))
+  home = household_of([Person { age: 9, first: ["Japanese, Lithuanian, Greek, Tibetan"] }])
   expect rows_of([home]).map(it => "{it.cut(' ').0}")
     == ["0", "1", "1.7", "1.10", "2", "2.2", "11", "11.1"]
 }

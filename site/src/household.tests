@@ -1,10 +1,7 @@
 // Ana has the id 1, and Bo has the id 2.
-fn couple() -> Household {
-  var home = Household()
-  home.apply(:add_resident("Ana", 40))
-  home.apply(:add_resident("Bo", 41))
-  home
-}
+import ./fixtures { Person, household_of }
+
+fn couple() -> Household { household_of([Person {}, Person { name: "Bo", age: 41 }]) }
 
 fn questions_at(age: Age) -> List<Question> {
   Question.all.filter(question => Resident { id: 1, name: "Ana", age }.is_asked(question))

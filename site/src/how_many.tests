@@ -1,20 +1,20 @@
 import ./codebook { standard }
 import ./coding { Reply }
-import ./fixtures { living_alone, mixed_households, mixed_table, trial_of }
+import ./fixtures {
+  Person, household_of, mixed_households, mixed_table, standard_lexicon, trial_of,
+}
 import ./household { Household, Note }
 import ./lexicon { Lexicon }
 import ./model { Family }
 
-const standard_names = Lexicon(standard)
-
-fn table_of(homes: [Household], names: Lexicon = standard_names) -> List<Text> {
+fn table_of(homes: [Household], names: Lexicon = standard_lexicon) -> List<Text> {
   rows(trial_of(homes).coded(names))
     .map(it => "{it.band.label} {it.first} {it.home} {it.work} {it.any_question}")
 }
 
 // The row of someone who first learned these languages.
-fn row_for(words: Str, names: Lexicon = standard_names) -> Text {
-  all = rows(trial_of([living_alone([words])]).coded(names))
+fn row_for(words: Str, names: Lexicon = standard_lexicon) -> Text {
+  all = rows(trial_of([household_of([Person { first: [words] }])]).coded(names))
   all.filter(it => it.first > 0).map(it => it.band.label).join(" and ")
 }
 
@@ -95,9 +95,8 @@ test "a name that isn't narrowed down counts, but never as a second name for one
 
 test "names in different questions are compared in the same way" {
   (at_home, expected) = each(("Chinese", 0), ("English", 1), ("Cantonese", 3))
-  var home = living_alone(["Chinese", at_home])
-  home.apply(:set_no_work(1, true))
-  made = rows(trial_of([home]).coded(standard_names))
+  home = household_of([Person { first: ["Chinese"], home: [at_home], has_no_work: true }])
+  made = rows(trial_of([home]).coded(standard_lexicon))
   expect (made[0].first, made[0].home, made[expected].any_question) == (1, 1, 1)
   expect made.all(it => it.work == 0)
 }

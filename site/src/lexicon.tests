@@ -1,10 +1,9 @@
 import ./classification { NameKind }
 import ./codebook { standard }
-
-const names = Lexicon(standard)
+import ./fixtures { standard_lexicon }
 
 fn found(name: Str) -> Text {
-  hit = names.look_up(name) else return "nothing"
+  hit = standard_lexicon.look_up(name) else return "nothing"
   "{hit.basis.name}: {hit.entries.map(entry => entry.label).join(", ")}"
 }
 
@@ -47,18 +46,21 @@ test "every standard name finds its own entry" {
 
   for entry in standard.entries {
     for name in NameKind.all.flat_map(kind => entry.names(kind)) + [entry.label] {
-      expect names.look_up(name) is some(hit) and hit.entries.has(entry) and hit.basis != :near
+      expect standard_lexicon.look_up(name) is some(hit)
+        and hit.entries.has(entry)
+        and hit.basis != :near
     }
   }
 }
 
 test "a list is split, unless it's one name, or has no comma and nothing that's known" {
-  expect names.names_in("Urdu, Burushaski and English") == ["Urdu", "Burushaski", "English"]
-  expect names.names_in("Turks and Caicos Creole") == ["Turks and Caicos Creole"]
+  expect standard_lexicon.names_in("Urdu, Burushaski and English")
+    == ["Urdu", "Burushaski", "English"]
+  expect standard_lexicon.names_in("Turks and Caicos Creole") == ["Turks and Caicos Creole"]
 
   var edited = standard
   edited.add("mix", "Hindi/Urdu", [1, 5])
-  expect names.names_in("hindi / urdu") == ["hindi", "urdu"]
+  expect standard_lexicon.names_in("hindi / urdu") == ["hindi", "urdu"]
   expect Lexicon(edited).names_in("hindi / urdu") == ["hindi / urdu"]
 }
 

@@ -1,33 +1,24 @@
 import ./classification { Classification }
 import ./codebook { standard }
 import ./coding { Reply }
-
-const names = Lexicon(standard)
-
-// Ana has the id 1, and her answers have the ids from 2 up.
-fn ana_learned(answers: [Text]) -> Household {
-  var home = Household()
-  home.apply(:add_resident("Ana", 40))
-  for words in answers { home.apply(:write(1, :first, words)) }
-
-  home
-}
+import ./fixtures { Person, household_of, standard_lexicon }
 
 // Gives the number of languages, and the number of names that aren't identified.
 fn counts(home: Household) -> (Int, Int) {
-  all = in_household(home, names)
+  all = in_household(home, standard_lexicon)
   (languages(all).size, count_unidentified(all))
 }
 
 test "two names for the same language count once" {
-  var home = ana_learned(["Dutch", "Vlaams", "nederlands, Spanich", "Castellano"])
+  var home =
+    household_of([Person { first: ["Dutch", "Vlaams", "nederlands, Spanich", "Castellano"] }])
   expect counts(home) == (2, 1)
   home.apply(:note(4, "Spanich", Note { reply: :means("Spanish") }))
   expect counts(home) == (2, 0)
 }
 
 test "an ambiguous name isn't counted until it's known to be another language" {
-  var home = ana_learned(["Chinese", "Mandarin"])
+  var home = household_of([Person { first: ["Chinese", "Mandarin"] }])
   expect counts(home) == (1, 1)
   home.apply(:note(2, "Chinese", Note { reply: :means("Mandarin") }))
   expect counts(home) == (1, 0)
@@ -36,27 +27,29 @@ test "an ambiguous name isn't counted until it's known to be another language" {
 }
 
 test "unidentified names are told apart by their meanings or their spelling" {
-  expect counts(ana_learned(["Chinese", "中文"])) == (0, 1)
-  expect counts(ana_learned(["Swiss", "Scottish"])) == (0, 2)  // Both have the code 1.
-  expect counts(ana_learned(["Burushaski", "burushaski ", "Wakhi"])) == (0, 2)
-  expect counts(ana_learned(["Sgaw Karen", "Karen (Sgaw)"])) == (0, 1)
-  expect counts(ana_learned(["?, !", "🤟 & 👋"])) == (0, 2)
+  expect counts(household_of([Person { first: ["Chinese", "中文"] }])) == (0, 1)
+
+  // Both have the code 1.
+  expect counts(household_of([Person { first: ["Swiss", "Scottish"] }])) == (0, 2)
+  expect counts(household_of([Person { first: ["Burushaski", "burushaski ", "Wakhi"] }])) == (0, 2)
+  expect counts(household_of([Person { first: ["Sgaw Karen", "Karen (Sgaw)"] }])) == (0, 1)
+  expect counts(household_of([Person { first: ["?, !", "🤟 & 👋"] }])) == (0, 2)
 }
 
 test "a repeat is only within one person's answers to one question" {
-  var home = ana_learned(["Dutch", "Welsh", "Flemish"])
+  var home = household_of([Person { first: ["Dutch", "Welsh", "Flemish"] }])
   home.apply(:write(1, :home, "Dutch"))
   home.apply(:add_resident("Bo", 9))
   home.apply(:write(6, :first, "Dutch"))
-  all = in_household(home, names)
+  all = in_household(home, standard_lexicon)
   repeats = List.filled_by(all.size, at => repeated(all, at)?.reading.name else "")
   expect repeats == ["", "", "Dutch", "", ""]
 }
 
 test "an infant's answers are left out, and come back if the age is corrected" {
-  var home = ana_learned(["Dutch"])
+  var home = household_of([Person { first: ["Dutch"] }])
   home.apply(:correct_resident(1, "Ana", 1))
-  expect in_household(home, names).is_empty()
+  expect in_household(home, standard_lexicon).is_empty()
   home.apply(:correct_resident(1, "Ana", 41))
   expect counts(home) == (1, 0)
 }
@@ -65,7 +58,7 @@ test "a language that's alone in a group of the same name is still counted, once
   var known = standard
   known.add("family", "Basque languages", [], is_group: true)
   if each(false, true) { known.move("Basque", [12]) }
-  all = in_household(ana_learned(["Basque", "Euskara"]), Lexicon(known))
+  all = in_household(household_of([Person { first: ["Basque", "Euskara"] }]), Lexicon(known))
   expect all.map(mention => mention.reading.label) == ["Basque", "Basque"]
   expect languages(all).size == 1 and count_unidentified(all) == 0
 }
@@ -75,7 +68,8 @@ fn labels_with_hindi_urdu(words: Text) -> List<Text> {
   var known = standard
   for id in ["Hindi", "Urdu"] { known.set_names(id, :other, ["Hindi/Urdu"]) }
 
-  in_household(ana_learned([words]), Lexicon(known)).map(mention => mention.reading.label)
+  in_household(household_of([Person { first: [words] }]), Lexicon(known))
+    .map(mention => mention.reading.label)
 }
 
 test "an ambiguous name that looks like a list is still ambiguous inside one" {
@@ -96,7 +90,7 @@ test "a near spelling with no language to offer is just uncoded" {
 
 test "a near spelling offers each language that it's near, or that's in a group it's near" {
   (name, offered) = each(("Romania", "Romanian, Romani"), ("Kurdsh", "Kurmanji, Sorani"))
-  coded = read_name(names, name).coding
+  coded = read_name(standard_lexicon, name).coding
   expect coded.outcome == :asking and coded.code is none
   expect coded.meanings.map(entry => entry.label).join(", ") == offered
 }
@@ -129,16 +123,16 @@ const list_items: List<Text> = [
 ]
 
 fn meanings_alone(name: Str) -> List<Text> {
-  read_name(names, name).coding.meanings.map(entry => entry.label)
+  read_name(standard_lexicon, name).coding.meanings.map(entry => entry.label)
 }
 
 // The rule on lists, the slow way: every label is tried with all the last words of every item.
 fn labels_spelled_with(name: Str, later: [Text]) -> List<Text> {
   var labels = List<Text>()
-  if read_name(names, name).basis is none | some(:near | :combined) { return labels }
+  if read_name(standard_lexicon, name).basis is none | some(:near | :combined) { return labels }
 
   for item in later {
-    (words, own) = (item.words().list(), read_name(names, item))
+    (words, own) = (item.words().list(), read_name(standard_lexicon, item))
     for from in 0..words.size {
       together = Spelling("{name} {words[from..].join(" ")}")
       for (label, spelled) in language_labels {
@@ -156,7 +150,7 @@ const language_labels = standard.entries
   .map(entry => (entry.label, Spelling(entry.label)))
 
 fn expect_read_as_list(items: [Text]) {
-  all = in_household(ana_learned([items.join(", ")]), names)
+  all = in_household(household_of([Person { first: [items.join(", ")] }]), standard_lexicon)
   expect all.map(mention => mention.reading.name) == items
   for mention in all {
     (name, coded) = (mention.reading.name, mention.reading.coding)
@@ -164,7 +158,7 @@ fn expect_read_as_list(items: [Text]) {
     alone = meanings_alone(name)
     gained = labels_spelled_with(name, items[first + 1..]).filter(label => not alone.has(label))
     if gained.is_empty() {
-      expect coded == read_name(names, name).coding
+      expect coded == read_name(standard_lexicon, name).coding
     } else {
       expect coded.outcome == :asking
       expect coded.meanings.map(entry => entry.label).sorted()
@@ -191,8 +185,10 @@ fn brief(mention: Mention) -> Text {
   if coded.outcome == :asking { "{code} ({offered})" } else { code }
 }
 
-fn coded_list(words: Text, lexicon: Lexicon = names) -> Text {
-  in_household(ana_learned([words]), lexicon).map(mention => brief(mention)).join(", ")
+fn coded_list(words: Text, lexicon: Lexicon = standard_lexicon) -> Text {
+  in_household(household_of([Person { first: [words] }]), lexicon)
+    .map(mention => brief(mention))
+    .join(", ")
 }
 
 const irish: Text = "0 (Irish or Irish Sign Language)"
@@ -224,14 +220,14 @@ test "a list never narrows a group's name to one language" {
 
 test "a copy of a name, or of a copy, is coded as the name is in its list" (picks: List<u8>) {
   items = picks.first_items(4).map(pick => list_items[Int(pick) % list_items.size])
-  var home = ana_learned([(["Irish"] + items).join(", ")])
+  var home = household_of([Person { first: [(["Irish"] + items).join(", ")] }])
   note = Note { reply: each(none, some(Reply.unsure), some(Reply.means("Irish Sign Language"))) }
   home.apply(:note(2, "Irish", note))
-  for original in in_household(home, names) {
+  for original in in_household(home, standard_lexicon) {
     var copied = copy home, latest = original
     for question in [Question.home, Question.work] {
-      write_again(edit copied, names, latest, 1, question)
-      latest = in_household(copied, names).last() else panic("there's a copy")
+      write_again(edit copied, standard_lexicon, latest, 1, question)
+      latest = in_household(copied, standard_lexicon).last() else panic("there's a copy")
       expect latest.answer.question == question and latest.reading == original.reading
     }
   }
@@ -239,7 +235,7 @@ test "a copy of a name, or of a copy, is coded as the name is in its list" (pick
 
 // Gives the outcome of a name whose choice was saved with no offer.
 fn older_choice(name: Text, chosen: Text, known: Classification) -> Text {
-  var home = ana_learned([name])
+  var home = household_of([Person { first: [name] }])
   home.apply(:note(2, name, Note { reply: :means(chosen) }))
   in_household(home, Lexicon(known))[0].reading.coding.outcome.name
 }
@@ -263,7 +259,7 @@ test "a copy of a choice has passed over the same languages" {
   var known = standard
   known.set_names("Welsh", :other, ["Cambrian"])
   known.set_names("Manx", :other, ["Cambrian"])
-  var home = ana_learned(["Cambrian"])
+  var home = household_of([Person { first: ["Cambrian"] }])
   asked = in_household(home, Lexicon(known))[0]
   add_note(edit home, Lexicon(known), asked, asked.reading.note_for(:means("Manx")))
   write_again(edit home, Lexicon(known), in_household(home, Lexicon(known))[0], 1, :home)

@@ -4,10 +4,9 @@ import json
 import test_tabs { BrowserTab, css, wait }
 import ./checks
 import ./codebook { standard }
+import ./fixtures { standard_lexicon }
 import ./model { Family, Member, Said, Sample }
 import ./page_steps { key_of, open_step, start_with }
-
-const standard_names = Lexicon(standard)
 
 fn expect_record(made: Record, family: Family) {
   lines = made.lines
@@ -20,7 +19,7 @@ fn expect_record(made: Record, family: Family) {
 
 test "any household is coded, counted and queried as the model says" (family: Family) {
   home = family.household()
-  all = mentions.in_household(home, standard_names)
+  all = mentions.in_household(home, standard_lexicon)
   expect_record(Record(home, all), family)
   for who in Member.all {
     queried = checks.for_resident(home.residents[Int(who)], home, all).filter_map(check => {

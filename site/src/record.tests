@@ -1,10 +1,9 @@
-import ./codebook { standard }
 import ./example
-import ./lexicon { Lexicon }
+import ./fixtures { Person, household_of, standard_lexicon }
 
-const names = Lexicon(standard)
-
-fn record_of(home: Household) -> Record { Record(home, mentions.in_household(home, names)) }
+fn record_of(home: Household) -> Record {
+  Record(home, mentions.in_household(home, standard_lexicon))
+}
 
 fn example_record() -> Record {
   var home = Household()
@@ -58,9 +57,7 @@ test "a question with no answer has a line that says why" {
 }
 
 fn expect_kept(words: Str) {
-  var home = Household()
-  home.apply(:add_resident("Ana", 40))
-  home.apply(:write(1, :first, words))
+  home = household_of([Person { first: [words] }])
   made = record_of(home)
   expect made.lines.last()?.status == "unanswered"
   expect json.decode<Record>(made.json_text()).lines[0].words == words
@@ -84,25 +81,20 @@ test "awkward wording comes back from both files letter for letter" {
 test "any wording comes back from both files" (words: Text) { expect_kept(words) }
 
 test "a spreadsheet won't take the code 1.10 for 1.1" {
-  var home = Household()
-  home.apply(:add_resident("Ana", 40))
-  home.apply(:write(1, :first, "Lithuanian, English"))
+  home = household_of([Person { first: ["Lithuanian, English"] }])
   expect csv.decode<Line>(record_of(home).csv_text(), ',')[..2].map(line => line.code)
     == ["'1.10", "'1.1.1"]
 }
 
 test "a guess at a group is marked as a guess, and doesn't get the group's code" {
-  var home = Household()
-  home.apply(:add_resident("Ana", 40))
+  var home = household_of([Person {}])
   home.write_with_reply(1, :first, "Chin", :unsure)
   line = record_of(home).lines[0]
   expect line.label == "Not coded" and line.remarks == "near spelling · not sure"
 }
 
 test "a language that we don't list isn't counted as one that's spelled nearly the same" {
-  var home = Household()
-  home.apply(:add_resident("Ana", 40))
-  home.apply(:write(1, :first, each("Sorbian", "Masai")))
+  home = household_of([Person { first: [each("Sorbian", "Masai")] }])
   made = record_of(home)
   expect made.totals[0].languages.is_empty() and made.totals[0].unidentified_names == 1
   expect made.lines[0].code == "" and made.lines[0].status == "asking"
@@ -111,9 +103,7 @@ test "a language that we don't list isn't counted as one that's spelled nearly t
 test "a name that may be cut short by its list isn't counted as the language that it spells alone" {
   (words, counted): (Text, List<Text>) =
     each(("Irish and British Sign Language", ["10.2"]), ("German, Pennsylvania", []))
-  var home = Household()
-  home.apply(:add_resident("Ana", 40))
-  home.apply(:write(1, :first, words))
+  home = household_of([Person { first: [words] }])
   made = record_of(home)
   expect made.totals[0].languages == counted and made.lines[0].status == "asking"
 }

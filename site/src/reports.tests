@@ -1,11 +1,9 @@
 import ./codebook { standard }
-import ./fixtures { three_households, trial_of }
+import ./fixtures { standard_lexicon, three_households, trial_of }
 import ./household { Household }
 import ./lexicon { Lexicon }
 
-const names = Lexicon(standard)
-
-fn coded(homes: [Household]) -> List<CodedHome> { trial_of(homes).coded(names) }
+fn coded(homes: [Household]) -> List<CodedHome> { trial_of(homes).coded(standard_lexicon) }
 
 // Leaves out the quotes, which a test of its own covers.
 fn plain_lines(sheet: Str) -> List<Text> {

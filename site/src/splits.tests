@@ -1,4 +1,5 @@
 import ./codebook { standard }
+import ./fixtures { standard_lexicon }
 import ./household { Note }
 
 // Gives an answer's names, where Dari has some more names. Its replies were saved with no split.
@@ -33,15 +34,13 @@ test "a reply about words that aren't there changes nothing" {
   expect older("Wakhi and Zhuang", [each("Zhu", "", ",")]) == ["Wakhi and Zhuang"]
 }
 
-const standard_names = Lexicon(standard)
-
 test "a confirmation isn't a reply, and doesn't hold a list apart" {
   notes = Map.of(["Wakhi"], name => (Text(name), Note { is_confirmed: true }))
   split: List<Text> = ["Wakhi", "Zhuang"]
   answer = Answer { id: 2, resident: 1, question: :home, words: "Wakhi/Zhuang", notes, split }
-  expect names_of(standard_names, answer) == ["Wakhi/Zhuang"]
+  expect names_of(standard_lexicon, answer) == ["Wakhi/Zhuang"]
 }
 
 test "an answer has names whatever split and notes are saved with it" (answer: Answer) {
-  expect not names_of(standard_names, answer).is_empty()
+  expect not names_of(standard_lexicon, answer).is_empty()
 }

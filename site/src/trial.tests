@@ -1,11 +1,7 @@
-fn home_of(name: Str) -> Household {
-  var home = Household()
-  home.apply(:add_resident(name, 40))
-  home
-}
+import ./fixtures { Person, household_of }
 
 fn stored(place: Str, name: Str) -> Stored {
-  Stored { key: key_prefix + place, text: json.encode(home_of(name)) }
+  Stored { key: key_prefix + place, text: json.encode(household_of([Person { name }])) }
 }
 
 fn loaded(all: [Stored]) -> Trial {
@@ -28,7 +24,7 @@ test "households are in the order of their numbers, and a removed one's isn't us
   var trial = loaded([stored("10/a", "Cy"), stored("1/c", "Ana"), stored("2/b", "Bo")])
   trial.put("a", :removed)
   trial = loaded([stored("1/c", "Ana")] + unsaved(trial))
-  trial.add("d", :kept(home_of("Di")))
+  trial.add("d", :kept(household_of([Person { name: "Di" }])))
   expect brief(trial) == ["1 Ana", "10 removed", "11 Di"]
   expect unsaved(trial) == [stored("11/d", "Di")]
 }
@@ -37,35 +33,35 @@ test "a damaged household keeps its number, and is never saved over" {
   sound = stored("2/b", "Bo")
   text = each("", "\{", "\{}", "null", "[]", sound.text.replace("answers", "answerz"))
   var trial = loaded([stored("1/a", "Ana"), Stored { ..sound, text }])
-  trial.add("c", :kept(home_of("Cy")))
+  trial.add("c", :kept(household_of([Person { name: "Cy" }])))
   expect brief(trial) == ["1 Ana", "2 damaged", "3 Cy"] and unsaved(trial) == [stored("3/c", "Cy")]
 }
 
 test "households that were started in the same instant are both kept, with different numbers" {
   var trial = loaded([stored("1/b", "Bo"), stored("1/a", "Ana")])
-  trial.put("b", :kept(home_of("Bob")))
-  trial.add("c", :kept(home_of("Cy")))
+  trial.put("b", :kept(household_of([Person { name: "Bob" }])))
+  trial.add("c", :kept(household_of([Person { name: "Cy" }])))
   expect brief(trial) == ["1 Ana", "2 Bob", "3 Cy"]
   expect unsaved(trial) == [stored("1/b", "Bob"), stored("3/c", "Cy")]
 }
 
 test "an unsaved change is kept, unless another tab has saved that household since" {
   var trial = loaded([stored("1/a", "Ana"), stored("2/b", "Bo")])
-  trial.put("a", :kept(home_of("Anna")))
-  trial.put("b", :kept(home_of("Bob")))
+  trial.put("a", :kept(household_of([Person { name: "Anna" }])))
+  trial.put("b", :kept(household_of([Person { name: "Bob" }])))
   trial.catch_up([stored("1/a", "Ana"), stored("2/b", "Beau")])
   expect brief(trial) == ["1 Anna", "2 Beau"] and unsaved(trial) == [stored("1/a", "Anna")]
 }
 
 test "a household that was never saved gives way to one that another tab has saved" {
   var trial = Trial()
-  trial.add("a", :kept(home_of("Ana")))
+  trial.add("a", :kept(household_of([Person {}])))
   trial.catch_up([stored("1/b", "Bo")])
   expect brief(trial) == ["1 Bo", "2 Ana"] and unsaved(trial) == [stored("2/a", "Ana")]
 }
 
 test "any wording comes back from storage" (words: Text) {
-  var home = home_of("Ana")
+  var home = household_of([Person {}])
   home.apply(:write(1, :first, words))
   var trial = Trial()
   trial.add("a", :kept(home))
@@ -98,8 +94,8 @@ test "however tabs overlap, each household ends up with just its own answers" (t
     if not turn.is_late { trial.catch_up(contents_of(browser)) }
     if turn.starts_another or open[at] == "" {
       open[at] = "{count}"
-      written[open[at]] = home_of("Ana")
-      trial.add(open[at], :kept(home_of("Ana")))
+      written[open[at]] = household_of([Person {}])
+      trial.add(open[at], :kept(household_of([Person {}])))
     }
 
     var home = trial.find(open[at])?.home() else panic("a tab's own household is never lost")

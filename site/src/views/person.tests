@@ -2,7 +2,7 @@ import json
 import test_tabs { css, open_tab }
 import /site/src/codebook { standard }
 import /site/src/coding { Reply }
-import /site/src/household { Household }
+import /site/src/fixtures { Person, household_of }
 import /site/src/model { Sample }
 import /site/src/page_steps { choose, key_of, open_step, shown_codes, start_with, write }
 
@@ -160,9 +160,7 @@ test "whatever reply a name has, its button says just what the copy is then reco
   open_step(tab, "Bo")
   settled = Sample.all.filter(it => it.status != "asking")
   for (words, reply) in settled.map(it => (Text(it.words), it.reply())) + overtaken {
-    var home = Household()
-    for name in ["Ana", "Bo"] { home.apply(:add_resident(name, 9)) }
-
+    var home = household_of([Person { age: 9 }, Person { name: "Bo", age: 9 }])
     home.write_with_reply(1, :first, words, reply)
     tab.store(:local, key_of(tab, 1), json.encode(home))
     shown = tab.texts(css(".on-first .reuse button"))

@@ -2,6 +2,7 @@
 import json
 import test_tabs { BrowserTab, css, open_blank_tab, role }
 import /site/src/codebook { standard }
+import /site/src/fixtures { older_household_text }
 import /site/src/page_steps {
   add_language, add_name, choose, count_rows, first_learned, how_many_rows, open_entry, open_step,
   remove_entry, shown_codes, start_with, write,
@@ -127,14 +128,9 @@ test "an older trial opens with its replies mended, after edits that had lost or
   for id in ["Urdu", "Portuguese"] { edited.remove(id) }
 
   edited.add("again", "Portuguese", [1, 2])
-  answers = List.filled_by(older_answers.size, at => {
-    `{"resident":1,"question":"first",` + "\"id\":{at + 2},{older_answers[at]}}"
-  })
-
-  start = `{"residents":[{"id":1,"name":"Ana","age":9}],"next_id":6,"answers":[`
   tab = open_blank_tab()
   tab.store(:local, "classification", json.encode(edited))
-  tab.store(:local, "household/1/a", start + answers.join(",") + "]}")
+  tab.store(:local, "household/1/a", older_household_text(9, :first, older_answers))
   tab.store(:local, "open household", "a")
   tab.visit("/")
   expect first_learned(tab, "Ana") == [
