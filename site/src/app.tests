@@ -1,5 +1,4 @@
 import test_tabs { css, open_tab, role }
-import ./fixtures { older_household_text }
 import ./page_steps { open_example, open_step, start_with, write }
 
 with test_tabs
@@ -30,35 +29,6 @@ test "clicking and typing at random never breaks the page" {
   open_example(each("That's everyone", "Trial", "Classification")).run_random_steps(60)
 }
 
-test "a damaged classification is reported, and the answers are coded by the standard one" {
-  tab = open_example("Coded record")
-  tab.store(:local, "classification", "\{")
-  tab.reload()
-  tab.click("Coded record")
-  expect tab.has_text(css(".alert.danger"), "couldn't be read")
-  expect tab.texts(css(".total")) == ["4 languages, 2 names not identified"]
-}
-
-// The page saved households like this before near spellings and lists had follow-ups.
-const older_answers: List<Text> = [
-  `"words":"Latin","notes":{"Latin":{"reply":{"none_of":["Ladin"]},"is_confirmed":false}}`,
-  `"words":"Chin","notes":{"Chin":{"reply":"unsure","is_confirmed":false}}`,
-  `"words":"Romania","notes":{"Romania":{"reply":{"means":"Romani"},"is_confirmed":false}}`,
-  `"words":"Sorbian","notes":{"Sorbian":{"reply":null,"is_confirmed":true}}`,
-  `"words":"German, Pennsylvania","notes":{}`,
-]
-
-test "an older household keeps its wording and replies, and is asked what has no reply" {
-  tab = open_tab("/")
-  tab.store(:local, "household", older_household_text(40, :home, older_answers))
-  tab.reload()
-  open_step(tab, "Ana")
-  expect tab.texts(css(".written"))
-    == ["Latin", "Chin", "Romania", "Sorbian", "German, Pennsylvania"]
-  expect tab.texts(css(".reading code")) == ["1.5.10", "1.1"]
-  expect tab.texts(css(".follow-up bdi")) == ["Sorbian", "German"]
-}
-
 test "the browser asks before leaving just while a field of the form has something to lose" {
   tab = start_with([("Ana", 40)])
   field = each("First learned", "Spoken at home", "Used at work", "Name", "Age")
@@ -75,20 +45,4 @@ test "the browser doesn't ask once an answer has been added" {
   tab.click(each("Add to First learned", "Next: Final check", "Coded record"))
   tab.reload()
   expect tab.browser_messages().is_empty()
-}
-
-test "a saved group with an empty code is reported as damage, and the household is kept" {
-  set_time_limit(120s)
-
-  tab = open_example("Coded record")
-  broken = `{"entries":[{"id":"x","code":[],"label":"Broken","is_group":true}]}`
-  tab.store(:local, "classification", broken)
-  tab.reload()
-  tab.click("Classification")
-
-  // The tree has 11 families, and is open down to Dari, which shows 10, 3 and 3 more entries.
-  expect tab.is_visible("137 languages in 26 groups.") and tab.count(role(:treeitem)) == 27
-  expect tab.has_text(css(".alert.danger"), "couldn't be read")
-  tab.click("Coded record")
-  expect tab.texts(css(".total")) == ["4 languages, 2 names not identified"]
 }

@@ -16,7 +16,7 @@ fn brief(row: Row) -> Text {
 
 fn rows_of(homes: [Household]) -> List<Text> { counts_of(homes).rows.map(it => brief(it)) }
 
-test "case 1: the table and the figures" {
+test "each person and household counts once in a row, and each question has its figures" {
   made = counts_of(three_households())
   expect made.rows.map(it => brief(it)) == three_table
   expect (made.households, made.unfinished, made.without_work) == (3, 3, 1)

@@ -18,9 +18,11 @@ fn row_for(words: Str, names: Lexicon = standard_lexicon) -> Text {
   all.filter(it => it.first > 0).map(it => it.band.label).join(" and ")
 }
 
-test "case 1: the table" { expect table_of(mixed_households()) == mixed_table() }
+test "each person is in one row of each column that they belong in" {
+  expect table_of(mixed_households()) == mixed_table()
+}
 
-test "case 2: an answer for work settles that column, and any question" {
+test "an answer for work settles that column, and the one for any question" {
   var homes = mixed_households()
   homes[1].apply(:write(4, :work, "English"))
   expect table_of(homes) == mixed_table(one: "4 3 2 1", two: "0 2 1 2", not_known: "1 0 0 0")
@@ -30,13 +32,13 @@ test "case 2: an answer for work settles that column, and any question" {
   expect table_of(homes) == mixed_table(more: "0 0 1 3", not_known: "1 0 0 0")
 }
 
-test "case 3: with two languages left and a gap, the number isn't known" {
+test "with two languages left and a gap, the number isn't known" {
   var homes = mixed_households()
   homes[2].apply(:erase(4))
   expect table_of(homes) == mixed_table(one: "4 3 0 1", more: "0 0 0 1", not_known: "1 0 2 2")
 }
 
-test "case 4: a name is one language whatever the reply, unless it's turned down" {
+test "a name is one language whatever the reply, unless it's turned down" {
   var homes = mixed_households()
   homes[1].apply(:note(2, "Chinese", each(Note {}, Note { reply: :means("Mandarin") })))
   expect table_of(homes) == mixed_table()
@@ -46,7 +48,7 @@ test "case 4: a name is one language whatever the reply, unless it's turned down
   expect table_of(homes) == mixed_table(one: "3 3 1 1", two: "0 2 1 0", not_known: "2 0 1 2")
 }
 
-test "case 5: people are counted for just the questions that their age is asked" {
+test "people are counted for just the questions that their age is asked" {
   var homes = mixed_households()
   homes[0].apply(:correct_resident(1, "Ana", 14))
   expect table_of(homes) == mixed_table(two: "0 2 0 2", more: "0 0 0 1")
@@ -54,7 +56,7 @@ test "case 5: people are counted for just the questions that their age is asked"
   expect table_of(homes) == mixed_table(two: "0 2 0 2", more: "0 0 0 1", not_known: "2 1 1 2")
 }
 
-test "case 6: households that are left out aren't counted, and the four rows stay" {
+test "households that are left out aren't counted, and the four rows stay" {
   var homes = mixed_households()
   homes[1].apply(:set_left_out(true))
   expect table_of(homes) == mixed_table(one: "2 1 1 1", two: "0 2 1 0", not_known: "1 0 0 0")
@@ -63,7 +65,7 @@ test "case 6: households that are left out aren't counted, and the four rows sta
   expect table_of(homes[..each(0, 3)]) == Band.all.map(band => "{band.label} 0 0 0 0")
 }
 
-test "case 7: a name counts once it's added to the classification" {
+test "a name counts once it's added to the classification" {
   var known = standard
   known.add("new", "Pinghua", [2, 1])
   expect table_of(mixed_households(), Lexicon(known))

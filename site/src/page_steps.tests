@@ -40,6 +40,11 @@ pub fn add_person(tab: BrowserTab, name: Str, age: Int) {
   tab.click("Add person")
 }
 
+pub fn start_another(tab: BrowserTab, name: Str) {
+  tab.click("Start a new household")
+  add_person(tab, name, 30)
+}
+
 pub fn write(tab: BrowserTab, question: Str, words: Str) {
   tab.type(question, words)
   tab.press_in(question, "enter")
@@ -74,6 +79,11 @@ pub fn remove_entry(tab: BrowserTab, label: Str) {
   tab.click("Remove")
 }
 
+// The household that's open, and who lives there.
+pub fn showing(tab: BrowserTab) -> Text {
+  tab.texts(css(".open-household strong, .who strong")).join(", ")
+}
+
 pub fn shown_codes(tab: BrowserTab) -> List<Text> { tab.texts(css(".reading .coded")) }
 
 // The code and the remarks of each name that someone first learned.
@@ -104,4 +114,8 @@ pub fn how_many_rows(tab: BrowserTab) -> List<Text> { tab.texts(css(".how-many t
 pub fn key_of(tab: BrowserTab, number: Int) -> Text {
   tab.stored_keys(:local).first_where(key => key.starts_with("household/{number}/"))
     else panic("that household isn't saved")
+}
+
+pub fn saved_text(tab: BrowserTab, number: Int) -> Text {
+  tab.stored(:local, key_of(tab, number)) else panic("it has a key")
 }

@@ -10,7 +10,7 @@ fn plain_lines(sheet: Str) -> List<Text> {
   sheet.replace("\u{feff}", "").replace("\"", "").lines().map(line => "{line}")
 }
 
-test "case 1: the counts' file has the table, and then the figures" {
+test "the counts' file has the table, and then the figures" {
   expect plain_lines(counts_csv(Counts(standard, coded(three_households())))) == [
     "kind,code,label,first,home,work,any_question,households",
     "group,0,All languages,4,5,1,5,3",

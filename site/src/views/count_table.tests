@@ -24,7 +24,7 @@ fn record_of(tab: BrowserTab, number: Int) -> List<Text> {
   tab.texts(css("tbody tr"))
 }
 
-test "case 1: the table and the figures" {
+test "the counts show every row of the table, and who was asked each question" {
   tab = open_trial()
   expect covered(tab) == "3 households are counted, and 3 have open questions."
   expect figures(tab, each("first", "home")) == "5 asked, 0 haven't answered"
@@ -34,7 +34,12 @@ test "case 1: the table and the figures" {
   expect count_rows(tab) == three_table
 }
 
-test "case 3: the counts follow a reply and a corrected age, and other households don't" {
+test "a row for names that are not further specified names its group" {
+  tab = open_trial(mixed_households())
+  expect count_rows(tab, ["2.1"])[1] == "2.1 Chinese languages, not further specified 1 0 0 1 1"
+}
+
+test "the counts follow a reply and a corrected age, and other households don't" {
   tab = open_trial()
   before = record_of(tab, 2)
   tab.click("Trial")
@@ -59,7 +64,7 @@ test "case 3: the counts follow a reply and a corrected age, and other household
   expect before.size == 8 and record_of(tab, 2) == before
 }
 
-test "case 5: a household that's left out isn't counted, until it's put back" {
+test "a household that's left out isn't counted, until it's put back" {
   tab = open_trial()
   tab.click("Count household 2")
   expect count_rows(tab, ["2", "Not"]) == ["Not coded 1 1 0 1 1"]
@@ -67,7 +72,7 @@ test "case 5: a household that's left out isn't counted, until it's put back" {
   expect count_rows(tab) == three_table
 }
 
-test "cases 1 and 5: the downloads have the households that are counted" {
+test "the downloads have the households that are counted" {
   tab = open_trial()
   (left_out, sizes) = each((false, [10, 8, 4]), (true, [10, 0, 4]))
   if left_out { tab.click("Count household 2") }
@@ -82,7 +87,7 @@ test "cases 1 and 5: the downloads have the households that are counted" {
   }
 }
 
-test "case 6: the example gets a new number, and is counted once it's put in" {
+test "the example gets a new number, and is counted once it's put in" {
   tab = open_trial()
   tab.click("Remove household 3")
   tab.click("Remove")
@@ -97,19 +102,11 @@ test "case 6: the example gets a new number, and is counted once it's put in" {
   expect count_rows(tab, ["2.1.2"]) == ["2.1.2 Cantonese 2 5 0 5 2"]
 }
 
-test "case 8: an earlier household is counted, and a damaged one isn't" {
+test "a damaged household isn't counted" {
   tab = open_trial()
-  text = tab.stored(:local, key_of(tab, 2)) else ""
   tab.store(:local, key_of(tab, 2), "\{")
   expect covered(tab) == "2 households are counted, and 2 have open questions."
   expect count_rows(tab, ["2"]).is_empty()
-
-  other = open_tab("/", browser: "earlier")
-  other.store(:local, "household", text.replace(`,"is_left_out":false`, ""))
-  other.reload()
-  other.click("Trial")
-  expect listed(other) == ["Household 1 2 1 Counted"]
-  expect count_rows(other, ["2.1.2"]) == ["2.1.2 Cantonese 0 2 0 2 1"]
 }
 
 test "with every household left out, there's nothing to count" {
@@ -122,13 +119,12 @@ test "with every household left out, there's nothing to count" {
     == mixed_table(one: "0 0 0 0", two: "0 0 0 0", more: "0 0 0 0", not_known: "0 0 0 0")
 }
 
-test "how many, case 1: the table and its download, and the group's name in the other table" {
+test "how many languages people have is shown with its note, and downloaded" {
   tab = open_trial(mixed_households())
   expect tab.texts(css(".how-many th"))
     == ["Languages", "First learned", "Spoken at home", "Used at work", "Any question"]
   expect how_many_rows(tab) == mixed_table()
   expect tab.has_text(css(".how-many small"), "“Not known” covers")
-  expect count_rows(tab, ["2.1"])[1] == "2.1 Chinese languages, not further specified 1 0 0 1 1"
 
   tab.click("How many as CSV")
   expect tab.downloads().map(it => it.name) == ["how-many-languages.csv"]
@@ -141,7 +137,7 @@ test "how many, case 1: the table and its download, and the group's name in the 
   ]
 }
 
-test "how many, cases 2 and 4: the table follows an answer and a reply, from another tab too" {
+test "how many languages people have follows an answer and a reply, from another tab too" {
   tab = open_trial(mixed_households())
   other = open_tab("/")
   other.click("Trial")
@@ -163,7 +159,7 @@ test "how many, cases 2 and 4: the table follows an answer and a reply, from ano
   }
 }
 
-test "how many, case 6: the table and its download leave out a household at once" {
+test "how many languages people have drops a household that's left out, in its file too" {
   tab = open_trial(mixed_households())
   tab.click("Count household 2")
   expect how_many_rows(tab) == mixed_table(one: "2 1 1 1", two: "0 2 1 0", not_known: "1 0 0 0")
@@ -171,7 +167,7 @@ test "how many, case 6: the table and its download leave out a household at once
   expect tab.downloads()[0].text().lines()[1] == "One,2,1,1,1"
 }
 
-test "how many, case 7: the table follows an edit to the classification" {
+test "how many languages people have follows an edit to the classification" {
   set_time_limit(120s)
 
   tab = open_trial(mixed_households())

@@ -4,7 +4,7 @@ import /site/src/page_steps { add_person, open_entry, open_step, remove_entry, w
 
 with test_tabs
 
-test "case 6: changing a name doesn't undo another tab's correction of the age" {
+test "changing a name doesn't undo another tab's correction of the age" {
   tab = open_tab("/")
   add_person(tab, "Anna", 14)
   tab.click("Edit Anna")
@@ -23,7 +23,7 @@ test "case 6: changing a name doesn't undo another tab's correction of the age" 
   expect tab.texts(css("tbody tr")).last() == "Ana Used at work English 1.1.1 English"
 }
 
-test "case 6: renaming a language doesn't undo another tab's move" {
+test "renaming a language doesn't undo another tab's move" {
   set_time_limit(120s)
 
   (tab, other) = (open_tab("/"), open_tab("/"))

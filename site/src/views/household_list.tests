@@ -11,7 +11,7 @@ fn open(tab: BrowserTab, number: Int, step: Str) {
   open_step(tab, step)
 }
 
-test "case 1: the list has each household's people and open questions" {
+test "the list has each household's people and open questions" {
   expect listed(open_trial())
     == ["Household 1 3 1 Counted", "Household 2 2 1 Counted", "Household 3 1 3 Counted"]
 }
@@ -28,7 +28,7 @@ test "an empty trial offers the example, which starts left out" {
   expect listed(tab) == ["Household 1 5 2 Counted"]
 }
 
-test "case 4: a new household has its own names, follow-ups and queries, and keeps what's typed" {
+test "a new household has its own names, follow-ups and queries, and keeps what's typed" {
   tab = open_trial()
   tab.click("Start a new household")
   for name in ["Eva", "Tom"] { add_person(tab, name, 30) }
@@ -80,7 +80,7 @@ test "a resident in the form is asked about only if another household is opened"
   expect open_number(tab) == "Household 2" and tab.value("Name") == ""
 }
 
-test "case 7: each tab keeps its own household, and neither overwrites the other" {
+test "each tab keeps its own household, and neither overwrites the other" {
   set_time_limit(120s)
 
   tab = open_trial()
@@ -115,7 +115,7 @@ test "leaving a household out keeps what another tab has just written in it" {
     == newer.replace(`"is_left_out":false`, `"is_left_out":true`)
 }
 
-test "case 8: a damaged household is reported, and the others are as they were" {
+test "a damaged household is reported, and the others are as they were" {
   tab = open_trial()
   before = [1, 3].map(number => tab.stored(:local, key_of(tab, number)))
   tab.store(:local, key_of(tab, 2), `{"residents":[{"id"`)

@@ -127,7 +127,7 @@ test "the browser asks before an answer that's typed but not added is lost" {
   expect tab.browser_messages() == ["Leave site?"]
 }
 
-test "case 7: a name that's offered again shows the reply that comes with it" {
+test "a name that's offered again shows the reply that comes with it" {
   tab = start_with([("Ana", 9), ("Bo", 9)])
   write(tab, "First learned", "Chinese")
   tab.click("None of these")

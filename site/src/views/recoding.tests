@@ -18,7 +18,7 @@ fn give(tab: BrowserTab, person: Str, words: Str) {
   write(tab, "Spoken at home", "English")
 }
 
-test "case 1: a list stays a list while one of its names has a reply" {
+test "a list stays a list while one of its names has a reply" {
   set_time_limit(120s)
 
   tab = start_with([("Mei", 9)])
@@ -40,7 +40,7 @@ test "case 1: a list stays a list while one of its names has a reply" {
   expect tab.texts(css(".uncoded .words")) == ["Chinese and Zhuang"]
 }
 
-test "case 2: a new name joins two others only where neither has a reply" {
+test "a new name joins two others only where neither has a reply" {
   set_time_limit(120s)
 
   tab = start_with([("Ana", 9), ("Bo", 9)])
@@ -54,7 +54,7 @@ test "case 2: a new name joins two others only where neither has a reply" {
   expect how_many_rows(tab)[..2] == ["One 1 2 0 0", "Two 1 0 0 1"]
 }
 
-test "case 3: a name that has a reply isn't split when it's no longer listed" {
+test "a name that has a reply isn't split when it's no longer listed" {
   set_time_limit(120s)
 
   tab = start_with([("Ana", 9)])
@@ -71,7 +71,7 @@ test "case 3: a name that has a reply isn't split when it's no longer listed" {
   expect count_rows(tab, ["1.5."]) == ["1.5.2 Urdu 1 0 0 1 1"]
 }
 
-test "case 4: someone whose language is removed and added again hasn't turned it down" {
+test "someone whose language is removed and added again hasn't turned it down" {
   set_time_limit(120s)
 
   tab = start_with([("Ana", 9)])
@@ -98,7 +98,7 @@ test "case 4: someone whose language is removed and added again hasn't turned it
   expect tab.texts(css("[aria-current] small")) == ["Complete"]
 }
 
-test "case 5: a language that was passed over stays turned down, while it's the only meaning" {
+test "a language that was passed over stays turned down, while it's the only meaning" {
   set_time_limit(120s)
 
   tab = start_with([("Ana", 9)])

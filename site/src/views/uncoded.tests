@@ -37,7 +37,7 @@ test "a name with no letters can't be filed, since it would never match" {
   expect tab.texts(css(".written")) == ["🤟"] and tab.texts(css(".coded")) == ["Not coded"]
 }
 
-test "case 2: every household's names are listed, and an edit recodes them all" {
+test "every household's names are listed, and an edit recodes them all" {
   set_time_limit(120s)
 
   tab = open_trial()
@@ -59,7 +59,7 @@ test "case 2: every household's names are listed, and an edit recodes them all" 
   expect tab.texts(css(".on-home .written")) == ["pinghua, Tonga"]
 }
 
-test "case 5: a household that's left out is listed too, and its open questions follow an edit" {
+test "a household that's left out is listed too, and its open questions follow an edit" {
   set_time_limit(120s)
 
   tab = open_trial()

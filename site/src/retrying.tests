@@ -1,8 +1,13 @@
+// What the page does when the browser can't save: it says so, and tries again with each later
+// change.
 import json
-import test_tabs { BrowserTab, css, role }
+import test_tabs { BrowserTab, css, open_tab, role }
 import ./classification { Classification }
 import ./codebook { standard }
-import ./page_steps { add_language, key_of, open_step, open_trial, start_with, write }
+import ./page_steps {
+  add_language, add_person, key_of, open_step, open_trial, saved_text, showing, start_another,
+  start_with, write,
+}
 
 with test_tabs
 
@@ -16,7 +21,39 @@ fn says_unsaved(tab: BrowserTab) -> Bool {
   tab.texts(role(:alert)).any(it => it.contains("couldn't save"))
 }
 
-test "case 8: an edit that couldn't be saved is saved with a later answer" {
+test "when the browser can't save, the page says so, and saves it all once it can" {
+  tab = start_with([("Ana", 40)])
+  tab.set_storage_full(true)
+  write(tab, "First learned", "Welsh")
+  expect tab.has_text(role(:alert), "couldn't save") and tab.texts(css(".written")) == ["Welsh"]
+  tab.click("Back")
+  start_another(tab, "Bo")
+  tab.set_storage_full(false)
+  add_person(tab, "Cy", 9)
+  expect tab.count(role(:alert)) == 0 and showing(tab) == "Household 2, Bo, Cy"
+  expect saved_text(tab, 1).contains("Welsh") and saved_text(tab, 2).contains("Bo")
+}
+
+test "the browser asks before a reload loses what couldn't be saved" {
+  tab = open_tab("/")
+  tab.set_storage_full(true)
+  add_person(tab, "Ana", 40)
+  tab.reload()
+  expect tab.browser_messages() == ["Leave site?"]
+}
+
+test "a household that couldn't be saved doesn't overwrite one that another tab has started" {
+  (tab, other) = (open_tab("/"), open_tab("/"))
+  tab.set_storage_full(true)
+  add_person(tab, "Ana", 40)
+  tab.set_storage_full(false)
+  add_person(other, "Bo", 41)
+  for it in [tab, other] { it.reload() }
+
+  expect showing(other) == "Household 1, Bo" and showing(tab) == "Household 2, Ana"
+}
+
+test "an edit that couldn't be saved is saved with a later answer" {
   set_time_limit(120s)
 
   tab = start_with([("Ana", 9)])
@@ -35,7 +72,7 @@ test "case 8: an edit that couldn't be saved is saved with a later answer" {
   expect tab.count(css("[role=treeitem] span", text: "Wakhi")) == 1
 }
 
-test "case 8: the browser asks before a reload loses an edit that couldn't be saved" {
+test "the browser asks before a reload loses an edit that couldn't be saved" {
   set_time_limit(120s)
 
   tab = start_with([("Ana", 9)])

@@ -1,12 +1,15 @@
-// The proofs are about the source, and Stet 56's JavaScript has been seen to compare values in a
-// different way. So the page is held to the same model as the native build.
+// Compares the record and the queries with model.tests. The proofs are about the source, and Stet
+// 56's JavaScript has been seen to compare values in a different way. So the page is held to the
+// same model as the native build.
 import json
 import test_tabs { BrowserTab, css, wait }
 import ./checks
 import ./codebook { standard }
 import ./fixtures { standard_lexicon }
+import ./mentions
 import ./model { Family, Member, Said, Sample }
 import ./page_steps { key_of, open_step, start_with }
+import ./record { Record }
 
 fn expect_record(made: Record, family: Family) {
   lines = made.lines
