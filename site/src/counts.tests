@@ -1,7 +1,5 @@
 import ./codebook { standard }
-import ./fixtures {
-  Person, household_of, standard_lexicon, three_households, three_table, trial_of,
-}
+import ./fixtures { Person, household_of, standard_lexicon, three_households, three_table, trial_of }
 import ./household { Household }
 import ./model { Family }
 

@@ -255,6 +255,16 @@ test "an older choice is taken to have passed over the name's standard meaning, 
   expect older_choice("Portugese", "Portuguese", known) == "identified"
 }
 
+test "an older choice isn't taken to have passed over a meaning that only its list gives the name" {
+  var known = standard
+  known.remove("Sorani")
+  known.rename("Kurmanji", "Northern Kurdish")
+  known.move("Kurmanji", [1])
+  var home = household_of([Person { first: ["Kurdish, Northern"] }])
+  home.apply(:note(2, "Kurdish", Note { reply: :means("Sorani") }))
+  expect brief(in_household(home, Lexicon(known))[0]) == "1 (Northern Kurdish)"
+}
+
 test "a copy of a choice has passed over the same languages" {
   var known = standard
   known.set_names("Welsh", :other, ["Cambrian"])

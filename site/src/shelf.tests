@@ -16,6 +16,16 @@ test "a household gets its number with its first resident, and the last one is k
   expect showing(open_tab("/")) == "Household 2, Bo"
 }
 
+test "a tab with a new household stays on it, whichever one another tab opens" {
+  tab = open_tab("/")
+  add_person(tab, "Ana", 40)
+  tab.click("Start a new household")
+  expect tab.stored(:local, "open household") == ""
+  add_person(open_tab("/"), "Bo", 41)
+  tab.reload()
+  expect showing(tab) == "New household"
+}
+
 test "a household keeps its number when its last resident is removed" {
   tab = open_tab("/")
   add_person(tab, "Ana", 40)

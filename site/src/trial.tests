@@ -1,5 +1,6 @@
 import ./fixtures { Person, household_of }
 
+
 fn stored(place: Str, name: Str) -> Stored {
   Stored { key: key_prefix + place, text: json.encode(household_of([Person { name }])) }
 }

@@ -1,5 +1,7 @@
 import test_tabs { BrowserTab, css, role }
-import /site/src/page_steps { choose, open_entry, remove_entry, shown_codes, start_with, write }
+import /site/src/page_steps {
+  choose, first_learned, open_entry, remove_entry, shown_codes, start_with, write,
+}
 
 with test_tabs
 
@@ -55,6 +57,19 @@ test "a clarification follows its language through a move, and lapses if that's 
   remove_entry(tab, "Manks")
   tab.click("Questionnaire")
   expect shown_codes(tab) == ["1.3.1 Gaelic languages"] and tab.count(css(".meaning")) == 2
+}
+
+test "renaming a language drops its old name" {
+  set_time_limit(120s)
+
+  tab = start_with([("Ana", 9)])
+  write(tab, "First learned", "Dari")
+  open_entry(tab, "Dari")
+  tab.click("Rename or move")
+  tab.type("Standard name", "Dari Persian")
+  tab.click("Save")
+  expect first_learned(tab, "Ana") == ["Not coded: not on our list"]
+  expect tab.count(css(".prompt")) == 0
 }
 
 test "an entry is added unless its name is taken, and stays until the standard is restored" {

@@ -80,6 +80,15 @@ test "a resident in the form is asked about only if another household is opened"
   expect open_number(tab) == "Household 2" and tab.value("Name") == ""
 }
 
+test "starting a new household asks about a resident in the form, even if none is open" {
+  tab = open_trial()
+  tab.click("Start a new household")
+  tab.type("Name", "Di")
+  for button in ["Trial", "Start a new household", "Leave"] { tab.click(button) }
+
+  expect open_number(tab) == "New household" and tab.value("Name") == ""
+}
+
 test "each tab keeps its own household, and neither overwrites the other" {
   set_time_limit(120s)
 

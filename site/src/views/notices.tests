@@ -1,5 +1,5 @@
 import test_tabs { css, role }
-import /site/src/page_steps { open_example }
+import /site/src/page_steps { key_of, open_example, open_trial }
 
 with test_tabs
 
@@ -26,4 +26,14 @@ test "a saved group with an empty code is reported as damage, and the household 
   expect tab.has_text(css(".alert.danger"), "couldn't be read")
   tab.click("Coded record")
   expect tab.texts(css(".total")) == ["4 languages, 2 names not identified"]
+}
+
+test "several damaged households are reported together, and only the rest are counted" {
+  tab = open_trial()
+  expect tab.has_text(css(".covered"), "3 households are counted")
+  for number in [1, 3] { tab.store(:local, key_of(tab, number), "null") }
+
+  expect tab.texts(role(:alert))
+    == ["Households 1, 3 are damaged. They couldn't be read, and aren't counted."]
+  expect tab.has_text(css(".covered"), "1 household is counted")
 }

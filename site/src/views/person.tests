@@ -37,6 +37,12 @@ test "a name is read as it's typed, and the field is left alone" {
   expect tab.texts(css(".preview")) == ["Reads as a spelling that we'll ask about"]
 }
 
+test "while an unlisted name is typed, the page says that it can still be added" {
+  tab = start_with([("Ana", 9)])
+  tab.type("First learned", "Wakhi")
+  expect tab.texts(css(".preview")) == ["Not on our list so far. You can add it all the same."]
+}
+
 test "a blank answer isn't added" {
   tab = start_with([("Ana", 40)])
   write(tab, "First learned", each("", " \u{a0}"))

@@ -1,5 +1,7 @@
 import test_tabs { BrowserTab, css, open_tab }
-import /site/src/page_steps { choose, open_step, shown_codes, start_with, write }
+import /site/src/page_steps {
+  choose, first_learned, open_step, saved_text, shown_codes, start_with, write,
+}
 
 with test_tabs
 
@@ -14,6 +16,18 @@ test "an ambiguous name has its group's code until it's clarified, and again if 
   expect tab.texts(css(".written")) == ["gaelic"] and tab.is_focused(css(".answer"))
   tab.click("Change reply on gaelic")
   expect shown_codes(tab) == ["1.3.1 Gaelic languages"] and tab.count(css(".prompt")) == 1
+}
+
+test "each choice in a follow-up has familiar names under it" {
+  tab = start_with([("Ana", 9)])
+  write(tab, "First learned", "Chinese")
+  expect tab.texts(css(".meaning > *")).chunks(2).map(choice => choice.join(": ")) == [
+    "Mandarin: Pǔtōnghuà, Sichuanese",
+    "Cantonese: Gwóngdūng wá, Taishanese, Toisan",
+    "Min Nan: Bân-lâm-gí, Taiwanese, Teochew",
+    "Hakka: Hak-kâ-fa",
+    "Wu: Wúyǔ, Shanghainese, Wenzhounese",
+  ]
 }
 
 test "the respondent doesn't have to choose" {
@@ -70,6 +84,23 @@ test "a near spelling of a group's name never gets the group's code, even when i
   tab.click("I'm not sure")
   expect shown_codes(tab) == ["Not coded", "Not coded", "2.1 Chinese languages"]
   expect tab.count(css(".prompt")) == 0
+}
+
+test "a slip is only found with the words in their listed order" {
+  tab = start_with([("Ana", 9)])
+  write(tab, "First learned", "Chinese (Mandrin)")
+  expect first_learned(tab, "Ana") == ["Not coded: not on our list"]
+  expect tab.count(css(".prompt")) == 0
+  write(tab, "First learned", "Mandrin Chinese")
+  expect shown_codes(tab) == ["Not coded", "Not coded"]
+  expect tab.texts(css(".meaning strong")) == ["Mandarin"]
+}
+
+test "two names together are marked as that, beside the language that they have in common" {
+  tab = start_with([("Ana", 9)])
+  write(tab, "First learned", "Taiwanese Chinese")
+  expect first_learned(tab, "Ana") == ["2.1.3 Min Nan: two names together"]
+  expect tab.count(css(".prompt")) == 0 and tab.texts(css(".reading button")) == ["Not Min Nan"]
 }
 
 test "two names together get no follow-up, but can be turned down" {
@@ -188,6 +219,22 @@ test "each kind of reply reaches only its own name, and can be taken back" {
   expect tab.count(css(".reading button")) == 1 and tab.count(css(".prompt")) == 2
   tab.click("Change reply on Hindustani")
   expect shown_codes(tab) == before and tab.count(css(".prompt")) == 3
+}
+
+test "each kind of reply is saved in the form that trials already have" {
+  tab = start_with([("Ana", 9)])
+  write(tab, "First learned", "Hindustani")
+  (button, reply, offered) = each(
+    ("Urdu", `{"means":"Urdu"}`, `,"offered":["Hindi","Urdu"]`),
+    ("I'm not sure", `"unsure"`, ""),
+    ("None of these", `{"none_of":["Hindi","Urdu"]}`, ""),
+  )
+  tab.click(css(".follow-up strong, .follow-up .row button", text: button))
+  tab.click(css(".on-home .reuse button"))
+
+  // The answer has the note, and so does its copy.
+  note = `{"Hindustani":{"reply":` + reply + `,"is_confirmed":false` + offered + "}}"
+  expect saved_text(tab, 1).split_text(note).list().size == 3
 }
 
 test "two tabs that take turns to write and reply keep their answers apart" {

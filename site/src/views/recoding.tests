@@ -54,6 +54,20 @@ test "a new name joins two others only where neither has a reply" {
   expect how_many_rows(tab)[..2] == ["One 1 2 0 0", "Two 1 0 0 1"]
 }
 
+test "taking back a reply lets a new name join its neighbor, and leaves the list's other reply" {
+  set_time_limit(120s)
+
+  tab = start_with([("Ana", 9)])
+  write(tab, "First learned", "Farsi/Dari, Hindustani")
+  for language in ["Iranian Persian", "Urdu"] { choose(tab, language) }
+
+  add_name(tab, "Dari", "Farsi/Dari")
+  expect first_learned(tab, "Ana")
+    == ["1.6.1.1 Iranian Persian: clarified", "1.6.1.2 Dari: ", "1.5.2 Urdu: clarified"]
+  tab.click("Change reply on Farsi")
+  expect first_learned(tab, "Ana") == ["1.6.1.2 Dari: other name", "1.5.2 Urdu: clarified"]
+}
+
 test "a name that has a reply isn't split when it's no longer listed" {
   set_time_limit(120s)
 
@@ -112,6 +126,37 @@ test "a language that was passed over stays turned down, while it's the only mea
   write(tab, "Other names and spellings", "Hindustani")
   expect first_learned(tab, "Ana") == ["1.5 Indo-Aryan languages: not yet clarified"]
   expect tab.texts(css(".meaning strong")) == ["Hindi", "Urdu"]
+}
+
+test "a choice lapses when its group is removed, and comes back with the standard" {
+  set_time_limit(120s)
+
+  tab = start_with([("Ana", 9)])
+  write(tab, "First learned", "Gaelic")
+  choose(tab, "Manx")
+  open_entry(tab, "Gaelic languages")
+  tab.click("Remove Gaelic languages")
+  expect tab.is_visible("Remove Gaelic languages, and all that's in it?")
+  tab.click("Remove")
+  expect tab.is_visible("134 languages in 25 groups.")
+  expect first_learned(tab, "Ana") == ["Not coded: not on our list"]
+  expect tab.texts(css(".written")) == ["Gaelic"]
+
+  for button in ["Classification", "Restore standard", "Restore"] { tab.click(button) }
+
+  expect first_learned(tab, "Ana") == ["1.3.1.3 Manx: clarified"] and tab.count(css(".prompt")) == 0
+}
+
+test "someone who wasn't sure is identified, once their name has just one meaning left" {
+  set_time_limit(120s)
+
+  tab = start_with([("Ana", 9)])
+  write(tab, "First learned", "Tonga")
+  tab.click("I'm not sure")
+  expect first_learned(tab, "Ana") == ["0 All languages: group only"]
+  remove_entry(tab, "Tonga of Zambia")
+  expect first_learned(tab, "Ana") == ["5.2.3 Tongan: other name"]
+  expect tab.count(css(".prompt")) == 0
 }
 
 // The page saved these before replies had their split and their offer.

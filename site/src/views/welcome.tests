@@ -17,3 +17,10 @@ test "a name can be tried without being recorded" with test_tabs {
   expect tab.is_visible("We'd ask: German or Pennsylvania German?")
   expect not tab.stored_keys(:local).any(key => key.starts_with("household"))
 }
+
+test "an unlisted name that's tried is said to be kept for a person to code" with test_tabs {
+  tab = open_tab("/")
+  tab.type("Try a language", "Wakhi")
+  expect tab.texts(css(".verdict > *"))
+    == ["Not coded", "It isn't on our list, so it would be kept for a person to code."]
+}
