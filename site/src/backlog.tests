@@ -1,5 +1,5 @@
 import ./fixtures { Person, household_of, standard_lexicon, three_households, trial_of }
-import ./household { Household }
+import ./household { Household, Note }
 
 fn lines(homes: [Household]) -> List<Text> {
   uncoded_names(trial_of(homes).coded(standard_lexicon))
@@ -19,7 +19,7 @@ test "the most people come first, in their first wording, and ties go by first a
 
 test "someone who has given a name a code isn't counted, nor is an answer that's skipped" {
   var homes = [household_of([child("Sorbian")]), three_households()[2]]
-  homes[1].apply(:note(2, "Sorbian", household.Note { reply: :means("Serbian") }))
+  homes[1].apply(:note(2, "Sorbian", Note { reply: :means("Serbian") }))
   homes[0].apply(:write(1, :work, "Pinghua"))
   expect lines(homes) == ["Sorbian 1", "pinghua 1"]
 }

@@ -1,7 +1,8 @@
 // Works out what's still to be asked before a household's questionnaire is complete.
 import ./codes { Code }
 import ./household { Household, Question, Resident }
-import ./mentions { Mention, Reading }
+import ./mentions { Mention }
+import ./readings { Reading }
 
 pub type Check = unanswered(Question) | follow_up(Mention) | unshared(Mention)
 
@@ -130,7 +131,7 @@ pub fn is_unshared(mention: Mention, home: Household, all: [Mention]) -> Bool {
   // Nor is a name with no code, while another resident gives it there in any spelling that matches.
   claim every other in all {
     if is_housemates(other, mention)
-        and mentions.are_uncoded_twins(mention.reading, other.reading) {
+        and readings.are_uncoded_twins(mention.reading, other.reading) {
       not result
     }
   }

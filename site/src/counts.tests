@@ -1,5 +1,7 @@
 import ./codebook { standard }
-import ./fixtures { Person, household_of, standard_lexicon, three_households, three_table, trial_of }
+import ./fixtures {
+  Person, household_of, standard_lexicon, three_households, three_table, trial_of,
+}
 import ./household { Household }
 import ./model { Family }
 

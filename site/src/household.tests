@@ -1,7 +1,6 @@
 // Ana has the id 1, and Bo has the id 2.
 import ./fixtures { Person, household_of }
 
-
 fn couple() -> Household { household_of([Person {}, Person { name: "Bo", age: 41 }]) }
 
 fn questions_at(age: Age) -> List<Question> {

@@ -1,6 +1,8 @@
 import ./codebook { standard }
 import ./coding { Reply }
-import ./fixtures { Person, household_of, mixed_households, mixed_table, standard_lexicon, trial_of }
+import ./fixtures {
+  Person, household_of, mixed_households, mixed_table, standard_lexicon, trial_of,
+}
 import ./household { Household, Note }
 import ./lexicon { Lexicon }
 import ./model { Family }

@@ -2,6 +2,8 @@ import ./classification { Classification }
 import ./codebook { standard }
 import ./coding { Reply }
 import ./fixtures { Person, household_of, standard_lexicon }
+import ./readings
+import ./spelling
 
 // Gives the number of languages, and the number of names that aren't identified.
 fn counts(home: Household) -> (Int, Int) {
@@ -80,21 +82,6 @@ test "a list of two languages isn't taken for a name that's joined in another wa
   expect labels_with_hindi_urdu(each("Hindi, Urdu", "Urdu and Hindi")).sorted() == ["Hindi", "Urdu"]
 }
 
-test "a near spelling with no language to offer is just uncoded" {
-  var known = standard
-  known.add("sami", "Sámi languages", [], is_group: true)
-  reading = read_name(Lexicon(known), "Saami")
-  expect reading.is_near_spelling() and reading.coding.outcome == :unlisted
-  expect reading.coding.code is none
-}
-
-test "a near spelling offers each language that it's near, or that's in a group it's near" {
-  (name, offered) = each(("Romania", "Romanian, Romani"), ("Kurdsh", "Kurmanji, Sorani"))
-  coded = read_name(standard_lexicon, name).coding
-  expect coded.outcome == :asking and coded.code is none
-  expect coded.meanings.map(entry => entry.label).join(", ") == offered
-}
-
 // These include names that a later item can complete, and items that end in the words to do it.
 const list_items: List<Text> = [
   "Irish",
@@ -123,18 +110,20 @@ const list_items: List<Text> = [
 ]
 
 fn meanings_alone(name: Str) -> List<Text> {
-  read_name(standard_lexicon, name).coding.meanings.map(entry => entry.label)
+  readings.read_name(standard_lexicon, name).coding.meanings.map(entry => entry.label)
 }
 
 // The rule on lists, the slow way: every label is tried with all the last words of every item.
 fn labels_spelled_with(name: Str, later: [Text]) -> List<Text> {
   var labels = List<Text>()
-  if read_name(standard_lexicon, name).basis is none | some(:near | :combined) { return labels }
+  if readings.read_name(standard_lexicon, name).basis is none | some(:near | :combined) {
+    return labels
+  }
 
   for item in later {
-    (words, own) = (item.words().list(), read_name(standard_lexicon, item))
+    (words, own) = (item.words().list(), readings.read_name(standard_lexicon, item))
     for from in 0..words.size {
-      together = Spelling("{name} {words[from..].join(" ")}")
+      together = spelling.Spelling("{name} {words[from..].join(" ")}")
       for (label, spelled) in language_labels {
         is_items_own = own.coding.outcome == :identified and own.label == label
         if together.matches(spelled) and not is_items_own { labels.push(label) }
@@ -147,7 +136,7 @@ fn labels_spelled_with(name: Str, later: [Text]) -> List<Text> {
 
 const language_labels = standard.entries
   .filter(entry => not entry.is_group)
-  .map(entry => (entry.label, Spelling(entry.label)))
+  .map(entry => (entry.label, spelling.Spelling(entry.label)))
 
 fn expect_read_as_list(items: [Text]) {
   all = in_household(household_of([Person { first: [items.join(", ")] }]), standard_lexicon)
@@ -158,7 +147,7 @@ fn expect_read_as_list(items: [Text]) {
     alone = meanings_alone(name)
     gained = labels_spelled_with(name, items[first + 1..]).filter(label => not alone.has(label))
     if gained.is_empty() {
-      expect coded == read_name(standard_lexicon, name).coding
+      expect coded == readings.read_name(standard_lexicon, name).coding
     } else {
       expect coded.outcome == :asking
       expect coded.meanings.map(entry => entry.label).sorted()

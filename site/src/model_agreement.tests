@@ -4,7 +4,6 @@
 import json
 import test_tabs { BrowserTab, css, wait }
 import ./checks
-import ./codebook { standard }
 import ./fixtures { standard_lexicon }
 import ./mentions
 import ./model { Family, Member, Said, Sample }

@@ -1,7 +1,8 @@
 // A household as a drawing: its people on one side, its languages on the other, and a thread for
 // each question that ties a person to a language.
 import ./household { Question, Resident }
-import ./mentions { Mention, Reading }
+import ./mentions { Mention }
+import ./readings { Reading }
 
 const row_height = 64
 const thread_gap = 7

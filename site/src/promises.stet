@@ -4,7 +4,8 @@ import ./codes
 import ./coding
 import ./household { Answer, Household, Note }
 import ./lexicon { Lexicon }
-import ./mentions { Reading }
+import ./mentions
+import ./readings { Reading }
 import ./record { Line, Record }
 import ./splits { names_of }
 
@@ -24,7 +25,7 @@ spec fn note_on(answer: Answer, name: Str) -> Note { answer.notes.get(name) else
 // This depends on nothing but the name, its list, the reply to it there, and the classification.
 spec fn own_reading(names: Lexicon, answer: Answer, name: Str) -> Reading {
   later = mentions.later_items(names, answer, name)
-  mentions.read_in_list(names, name, later, note_on(answer, name))
+  readings.read_in_list(names, name, later, note_on(answer, name))
 }
 
 spec fn own_code(names: Lexicon, answer: Answer, name: Str) -> Text {
@@ -33,7 +34,7 @@ spec fn own_code(names: Lexicon, answer: Answer, name: Str) -> Text {
 }
 
 spec fn has_gained(names: Lexicon, answer: Answer, name: Str) -> Bool {
-  mentions.is_ambiguous_in_list(names, name, mentions.later_items(names, answer, name))
+  readings.is_ambiguous_in_list(names, name, mentions.later_items(names, answer, name))
 }
 
 pub proof fn nothing_is_left_out(
@@ -68,7 +69,7 @@ pub proof fn nothing_is_left_out(
 
   // If it has one meaning, and gains none from its list, that language is in the person's total.
   claim every entry in names.known.entries {
-    if mentions.only_means(names, name, entry)
+    if readings.only_means(names, name, entry)
         and not has_gained(names, answer, name)
         and note_on(answer, name).reply is none {
       made.totals[person - 1].languages.has(codes.text(entry.code))
@@ -93,7 +94,7 @@ pub proof fn nothing_is_left_out(
 
     // A name with one meaning is coded as that language, which puts it in the total.
     prove every entry in names.known.entries {
-      if mentions.only_means(names, name, entry)
+      if readings.only_means(names, name, entry)
           and not has_gained(names, answer, name)
           and note_on(answer, name).reply is none {
         mention.reading.is_coded_as(entry.code)
@@ -141,7 +142,7 @@ pub proof fn nobody_is_counted_on_a_guess(home: Household, names: Lexicon) {
     (answer, name) = (mention.answer, mention.reading.name)
     later = mentions.later_items(names, answer, name)
     if mention.reading.coding.is_language() {
-      mentions.is_beyond_doubt(names, name, later, mention.reading.basis)
+      readings.is_beyond_doubt(names, name, later, mention.reading.basis)
         or coding.is_choice(names.known, note_on(answer, name).reply)
     }
   }
@@ -154,7 +155,7 @@ pub proof fn nobody_is_turned_down_unfairly(home: Household, names: Lexicon) {
 
   // Nobody is recorded as turning down a language that they chose, or that they weren't offered.
   claim every mention in all {
-    mentions.is_fair(mention.reading.coding, note_on(mention.answer, mention.reading.name))
+    readings.is_fair(mention.reading.coding, note_on(mention.answer, mention.reading.name))
   }
 }
 
@@ -167,7 +168,7 @@ pub proof fn a_plain_answer_has_no_follow_up(home: Household, names: Lexicon) {
   // If it was once a list, a part of it that has a reply is still a name of its own.
   claim every mention in all {
     words = mention.answer.words
-    is_plain = mentions.is_listed(names, words) and not mentions.is_ambiguous(names, words)
+    is_plain = readings.is_listed(names, words) and not readings.is_ambiguous(names, words)
     replied = mention.answer.replied()
     is_alone = mention.answer.followed_by.is_empty() and (replied.is_empty() or replied == [words])
     if is_plain and is_alone { mention.reading.coding.outcome != :asking }

@@ -8,6 +8,7 @@ import ./coding { Reply }
 import ./household { Household, Note }
 import ./lexicon { Lexicon }
 import ./mentions { Mention }
+import ./readings
 import ./spelling
 
 // There are few of each, so that edits and replies often meet.
@@ -143,7 +144,7 @@ fn Story.expect_fair_refusals(self) {
     if @names.known.find(id) is not none { continue }
 
     later = mentions.later_items(@names, mention.answer, name)
-    afresh = mentions.read_in_list(@names, name, later, Note {}).coding
+    afresh = readings.read_in_list(@names, name, later, Note {}).coding
     if afresh.meanings is [only] and passed_over.has(only.id) {
       expect coded.outcome == :rejected and coded.code is none
     } else {

@@ -4,7 +4,10 @@ import json
 import test_tabs { BrowserTab, css, open_tab, role }
 import ./classification { Classification }
 import ./codebook { standard }
-import ./page_steps { add_language, add_person, key_of, open_step, open_trial, saved_text, showing, start_another, start_with, write }
+import ./page_steps {
+  add_language, add_person, key_of, open_step, open_trial, saved_text, showing, start_another,
+  start_with, write,
+}
 
 with test_tabs
 

@@ -1,6 +1,5 @@
 import ./fixtures { Person, household_of }
 
-
 fn stored(place: Str, name: Str) -> Stored {
   Stored { key: key_prefix + place, text: json.encode(household_of([Person { name }])) }
 }

@@ -4,7 +4,9 @@ import test_tabs { BrowserTab, css, open_tab }
 import /site/src/codebook
 import /site/src/fixtures { mixed_households, mixed_table, three_households, three_table }
 import /site/src/model { Family }
-import /site/src/page_steps { choose, count_rows, how_many_rows, key_of, listed, open_step, open_trial, write }
+import /site/src/page_steps {
+  choose, count_rows, how_many_rows, key_of, listed, open_step, open_trial, write,
+}
 import /site/src/reports { TrialLine }
 
 with test_tabs

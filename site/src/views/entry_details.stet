@@ -4,7 +4,7 @@ import widgets/combobox { Option }
 import widgets/dialog
 import /site/src/classification { Entry, NameKind }
 import /site/src/codes
-import /site/src/mentions
+import /site/src/readings
 import /site/src/saved
 import ./entry_dialog { EntryDialog }
 import ./resident_form { Problem }
@@ -78,7 +78,7 @@ view NamesField(entry: Entry, kind: NameKind) {
 view AmbiguousNames(entry: Entry) {
   live ambiguous = Set.of(entry.all_names())
     .keys()
-    .map(name => mentions.read_name(saved.names, name))
+    .map(name => readings.read_name(saved.names, name))
     .filter(reading => reading.coding.outcome == :asking)
 
   <div class="stack ambiguous">

@@ -1,6 +1,7 @@
 // Introduces the questionnaire, with a field for trying a name before anyone is listed.
 import /site/src/codes
-import /site/src/mentions { Reading }
+import /site/src/mentions
+import /site/src/readings { Reading }
 import /site/src/saved
 import ./wording { Coded }
 

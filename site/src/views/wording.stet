@@ -1,5 +1,6 @@
 // How a respondent's words and their codes look, wherever they're shown.
-import /site/src/mentions { Mention, Reading }
+import /site/src/mentions { Mention }
+import /site/src/readings { Reading }
 import /site/src/saved
 
 pub view Words(text: Str) { <bdi class="words" translate="no">{text}</bdi> }
