@@ -1,5 +1,6 @@
 // The names that a trial's people have written, and that have no code.
 import ./mentions { Mention }
+import ./tally
 import ./trial { CodedHome }
 
 // `first` is the first of the spellings that match.
@@ -22,7 +23,7 @@ pub fn uncoded_names(all: [CodedHome]) -> List<Uncoded> {
     it.home.residents.map(person => without_code(mentions.of_resident(it.mentioned, person.id)))
   })
 
-  most_first(mentions.distinct(written_in(all)), by_person)
+  most_first(tally.distinct(written_in(all)), by_person)
 }
 
 fn written_in(all: [CodedHome]) -> List<Mention> {

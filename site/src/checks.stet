@@ -3,6 +3,7 @@ import ./codes { Code }
 import ./household { Household, Question, Resident }
 import ./mentions { Mention }
 import ./readings { Reading }
+import ./tally
 
 pub type Check = unanswered(Question) | follow_up(Mention) | unshared(Mention)
 
@@ -85,7 +86,7 @@ spec fn is_asked_of(resident: Resident, mention: Mention) -> Bool {
 pub fn for_mention(home: Household, all: [Mention], position: Int) -> Check? {
   require 0 <= position < all.size
   spec own = all[position]
-  spec is_first = every earlier in 0..position { not mentions.says_the_same(all[earlier], own) }
+  spec is_first = every earlier in 0..position { not tally.says_the_same(all[earlier], own) }
   spec is_asking = own.reading.coding.outcome == :asking
   spec is_queried = is_first and is_unshared(own, home, all) and not is_confirmed(own, all)
   claim match result {
@@ -97,7 +98,7 @@ pub fn for_mention(home: Household, all: [Mention], position: Int) -> Check? {
 
   mention = all[position]
   if mention.reading.coding.outcome == :asking { return :follow_up(mention) }
-  if mentions.repeated(all, position) is not none or is_confirmed(mention, all) { return none }
+  if tally.repeated(all, position) is not none or is_confirmed(mention, all) { return none }
   if is_unshared(mention, home, all) { :unshared(mention) } else { none }
 }
 

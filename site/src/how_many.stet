@@ -4,6 +4,7 @@ import ./codes { Code }
 import ./counts
 import ./household { Question, Resident }
 import ./mentions { Mention }
+import ./tally
 import ./trial { CodedHome }
 
 pub table Band  | label: Str {
@@ -159,7 +160,7 @@ fn choices_in(given: [Mention]) -> List<List<Code>> {
     if given.all(it => it.reading.is_coded_as(language)) { result.all(it => it == [language]) }
   }
 
-  named = mentions.distinct(given.filter(it => it.reading.coding.code is not none))
+  named = tally.distinct(given.filter(it => it.reading.coding.code is not none))
   named.map(it => meanings(it, named))
 }
 

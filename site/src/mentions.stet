@@ -1,10 +1,9 @@
 // Reads each name in a household's answers, in its list and with its own note.
-import ./codes { Code }
-import ./coding { Coding }
 import ./household { Answer, Household, Note, Question }
-import ./lexicon { Basis, Lexicon }
+import ./lexicon { Lexicon }
 import ./readings { Reading }
 import ./splits { names_of }
+import ./tally
 
 // A name in someone's answer.
 pub data Mention { answer: Answer, reading: Reading, note: Note }
@@ -166,132 +165,12 @@ pub fn of_resident(all: [Mention], resident: Int) -> List<Mention> {
   all.filter(mention => mention.answer.resident == resident)
 }
 
-// Leaves out each mention that's the same as one that it has kept.
-pub fn distinct(all: [Mention]) -> List<Mention> {
-  claim every mention in result { all.has(mention) }
-  claim every mention in all {
-    result.any(other => other.reading.is_same_as(mention.reading))
-  }
-
-  claim every later in 0..result.size {
-    every earlier in 0..later {
-      not result[earlier].reading.is_same_as(result[later].reading)
-    }
-  }
-
-  claim every later in 0..result.size {
-    every earlier in 0..later {
-      not readings.are_uncoded_twins(result[earlier].reading, result[later].reading)
-    }
-  }
-
-  var kept = List<Mention>()
-  for mention in all {
-    if not kept.any(other => other.reading.is_same_as(mention.reading)) { kept.push(mention) }
-  }
-
-  kept
-}
-
-// Returns the codes of the languages that these mentions name. A name that's still ambiguous or
-// unknown isn't counted, since it may be another name for a language that is.
-pub fn languages(all: [Mention]) -> List<Code> {
-  claim every later in 0..result.size {
-    every earlier in 0..later { result[earlier] != result[later] }
-  }
-
-  claim every code: Code {
-    result.has(code) == all.any(mention => mention.reading.is_coded_as(code))
-  }
-
-  var found = List<Code>()
-  for mention in all {
-    coded = mention.reading.coding
-    if coded.is_language() and coded.code is some(code) and not found.has(code) { found.push(code) }
-  }
-
-  found
-}
-
-// Counts the different names that haven't been tied to one language.
-pub fn count_unidentified(all: [Mention]) -> Int {
-  claim (result == 0) == every mention in all { mention.reading.coding.is_language() }
-
-  distinct(all).count(mention => not mention.reading.coding.is_language())
-}
-
-// Returns an earlier name for the same thing, given for the same person and question.
-pub fn repeated(all: [Mention], position: Int) -> Mention? {
-  require 0 <= position < all.size
-  claim (result is not none)
-    == any earlier in 0..position { says_the_same(all[earlier], all[position]) }
-
-  mention = all[position]
-  all[..position].first_where(other => {
-    other.answer.resident == mention.answer.resident
-      and other.answer.question == mention.answer.question
-      and other.reading.is_same_as(mention.reading)
-  })
-}
-
-pub spec fn says_the_same(a: Mention, b: Mention) -> Bool {
-  (a.answer.resident, a.answer.question) == (b.answer.resident, b.answer.question)
-    and a.reading.is_same_as(b.reading)
-}
-
-// Says how a mention came by its code, for a person to read.
-pub fn remarks(all: [Mention], position: Int) -> List<Text> {
-  require 0 <= position < all.size
-
-  // A guess always says so, until the respondent has chosen a language or turned it down.
-  spec own = all[position].reading
-  claim if own.coding.outcome is :asking | :unsure and own.basis is some(:near) {
-    result.has("near spelling")
-  }
-
-  claim if own.coding.code is not none and own.coding.outcome != :clarified {
-    if own.basis is some(:combined) { result.has("two names together") }
-  }
-
-  mention = all[position]
-  var said = List<Text>()
-  if mention.reading.basis is some(basis) and is_worth_saying(basis, mention.reading.coding) {
-    said.push(basis.label)
-  }
-
-  match mention.reading.coding.outcome {
-    :identified => {}
-    :clarified => said.push("clarified")
-    :asking => said.push("not yet clarified")
-    :broad => said.push("group only")
-    :unsure => said.push("not sure")
-    :rejected => said.push("not what we suggested")
-    :unlisted => said.push("not on our list")
-  }
-
-  if repeated(all, position) is some(first) {
-    said.push("counted once, with “{first.reading.name}”")
-  }
-
-  if mention.note.is_confirmed { said.push("confirmed") }
-  said
-}
-
-fn is_worth_saying(basis: Basis, coded: Coding) -> Bool {
-  match basis {
-    :standard => false
-    :other | :local | :dialect => coded.outcome == :identified
-    :near => coded.outcome is :asking | :unsure
-    :combined => coded.code is not none and coded.outcome != :clarified
-  }
-}
-
 // Returns what the household has already named, other than what this person has for this question.
 // Their own wording comes first.
 pub fn reusable(all: [Mention], resident: Int, question: Question) -> List<Mention> {
   own = of_resident(all, resident)
   given = own.filter(mention => mention.answer.question == question)
-  distinct(own + all).filter(mention => {
+  tally.distinct(own + all).filter(mention => {
     mention.reading.coding.outcome != :asking
       and not given.any(other => other.reading.is_same_as(mention.reading))
   })

@@ -3,66 +3,16 @@ import ./codebook { standard }
 import ./coding { Reply }
 import ./fixtures { Person, household_of, standard_lexicon }
 import ./readings
-import ./spelling
-
-// Gives the number of languages, and the number of names that aren't identified.
-fn counts(home: Household) -> (Int, Int) {
-  all = in_household(home, standard_lexicon)
-  (languages(all).size, count_unidentified(all))
-}
-
-test "two names for the same language count once" {
-  var home =
-    household_of([Person { first: ["Dutch", "Vlaams", "nederlands, Spanich", "Castellano"] }])
-  expect counts(home) == (2, 1)
-  home.apply(:note(4, "Spanich", Note { reply: :means("Spanish") }))
-  expect counts(home) == (2, 0)
-}
-
-test "an ambiguous name isn't counted until it's known to be another language" {
-  var home = household_of([Person { first: ["Chinese", "Mandarin"] }])
-  expect counts(home) == (1, 1)
-  home.apply(:note(2, "Chinese", Note { reply: :means("Mandarin") }))
-  expect counts(home) == (1, 0)
-  home.apply(:note(2, "Chinese", Note { reply: :means("Cantonese") }))
-  expect counts(home) == (2, 0)
-}
-
-test "unidentified names are told apart by their meanings or their spelling" {
-  expect counts(household_of([Person { first: ["Chinese", "中文"] }])) == (0, 1)
-
-  // Both have the code 1.
-  expect counts(household_of([Person { first: ["Swiss", "Scottish"] }])) == (0, 2)
-  expect counts(household_of([Person { first: ["Burushaski", "burushaski ", "Wakhi"] }])) == (0, 2)
-  expect counts(household_of([Person { first: ["Sgaw Karen", "Karen (Sgaw)"] }])) == (0, 1)
-  expect counts(household_of([Person { first: ["?, !", "🤟 & 👋"] }])) == (0, 2)
-}
-
-test "a repeat is only within one person's answers to one question" {
-  var home = household_of([Person { first: ["Dutch", "Welsh", "Flemish"] }])
-  home.apply(:write(1, :home, "Dutch"))
-  home.apply(:add_resident("Bo", 9))
-  home.apply(:write(6, :first, "Dutch"))
-  all = in_household(home, standard_lexicon)
-  repeats = List.filled_by(all.size, at => repeated(all, at)?.reading.name else "")
-  expect repeats == ["", "", "Dutch", "", ""]
-}
+import ./spelling { Spelling }
+import ./tally
 
 test "an infant's answers are left out, and come back if the age is corrected" {
   var home = household_of([Person { first: ["Dutch"] }])
   home.apply(:correct_resident(1, "Ana", 1))
   expect in_household(home, standard_lexicon).is_empty()
   home.apply(:correct_resident(1, "Ana", 41))
-  expect counts(home) == (1, 0)
-}
-
-test "a language that's alone in a group of the same name is still counted, once" {
-  var known = standard
-  known.add("family", "Basque languages", [], is_group: true)
-  if each(false, true) { known.move("Basque", [12]) }
-  all = in_household(household_of([Person { first: ["Basque", "Euskara"] }]), Lexicon(known))
-  expect all.map(mention => mention.reading.label) == ["Basque", "Basque"]
-  expect languages(all).size == 1 and count_unidentified(all) == 0
+  all = in_household(home, standard_lexicon)
+  expect (tally.languages(all).size, tally.count_unidentified(all)) == (1, 0)
 }
 
 // Gives the labels of an answer's codes, where "Hindi/Urdu" could mean either language.
@@ -123,7 +73,7 @@ fn labels_spelled_with(name: Str, later: [Text]) -> List<Text> {
   for item in later {
     (words, own) = (item.words().list(), readings.read_name(standard_lexicon, item))
     for from in 0..words.size {
-      together = spelling.Spelling("{name} {words[from..].join(" ")}")
+      together = Spelling("{name} {words[from..].join(" ")}")
       for (label, spelled) in language_labels {
         is_items_own = own.coding.outcome == :identified and own.label == label
         if together.matches(spelled) and not is_items_own { labels.push(label) }
@@ -136,7 +86,7 @@ fn labels_spelled_with(name: Str, later: [Text]) -> List<Text> {
 
 const language_labels = standard.entries
   .filter(entry => not entry.is_group)
-  .map(entry => (entry.label, spelling.Spelling(entry.label)))
+  .map(entry => (entry.label, Spelling(entry.label)))
 
 fn expect_read_as_list(items: [Text]) {
   all = in_household(household_of([Person { first: [items.join(", ")] }]), standard_lexicon)

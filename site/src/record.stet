@@ -5,6 +5,8 @@ import json { Json }
 import ./codes
 import ./household { Household, Question, Resident }
 import ./mentions { Mention }
+import ./remarks
+import ./tally
 
 // There's a line for each name that was written, and for each question that has none.
 pub data Line {
@@ -88,8 +90,8 @@ spec fn is_total_of(sum: Total, person: Int, resident: Resident, all: [Mention])
   own = all.filter(mention => mention.answer.resident == resident.id)
   sum.person == person
     and sum.resident == resident.name
-    and sum.languages == mentions.languages(own).map(code => codes.text(code))
-    and sum.unidentified_names == mentions.count_unidentified(own)
+    and sum.languages == tally.languages(own).map(code => codes.text(code))
+    and sum.unidentified_names == tally.count_unidentified(own)
 }
 
 spec fn are_languages_of(listed: [Text], resident: Resident, all: [Mention]) -> Bool {
@@ -165,8 +167,8 @@ fn total(person: Int, resident: Resident, all: [Mention]) -> Total {
   Total {
     person,
     resident: resident.name,
-    languages: mentions.languages(own).map(code => codes.text(code)),
-    unidentified_names: mentions.count_unidentified(own),
+    languages: tally.languages(own).map(code => codes.text(code)),
+    unidentified_names: tally.count_unidentified(own),
   }
 }
 
@@ -232,7 +234,7 @@ fn lines(person: Int, resident: Resident, question: Question, all: [Mention]) ->
   )
   if not given.is_empty() { return coded_lines(blank, given) }
 
-  (status, remarks) = if not resident.is_asked(question) {
+  (status, reason) = if not resident.is_asked(question) {
     ("skipped", "not asked under {question.from_age}")
   } else if question == :work and resident.has_no_work {
     ("no_work", "hasn't worked")
@@ -240,7 +242,7 @@ fn lines(person: Int, resident: Resident, question: Question, all: [Mention]) ->
     ("unanswered", "no answer yet")
   }
 
-  [Line { ..blank, status, remarks }]
+  [Line { ..blank, status, remarks: reason }]
 }
 
 fn coded_lines(blank: Line, given: [Mention]) -> List<Line> {
@@ -253,7 +255,7 @@ fn coded_lines(blank: Line, given: [Mention]) -> List<Line> {
   }
 
   claim every at, line in result {
-    line.is_repeat == any earlier in 0..at { mentions.says_the_same(given[earlier], given[at]) }
+    line.is_repeat == any earlier in 0..at { tally.says_the_same(given[earlier], given[at]) }
   }
 
   List.filled_by(given.size, at => {
@@ -266,8 +268,8 @@ fn coded_lines(blank: Line, given: [Mention]) -> List<Line> {
       label: reading.label,
       status: reading.coding.outcome.name,
       is_language: reading.coding.is_language(),
-      is_repeat: mentions.repeated(given, at) is not none,
-      remarks: mentions.remarks(given, at).join(" · "),
+      is_repeat: tally.repeated(given, at) is not none,
+      remarks: remarks.on_mention(given, at).join(" · "),
     }
   })
 }

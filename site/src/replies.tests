@@ -10,6 +10,7 @@ import ./lexicon { Lexicon }
 import ./mentions { Mention }
 import ./readings
 import ./spelling
+import ./tally
 
 // There are few of each, so that edits and replies often meet.
 const languages: List<Text> = ["Hindi", "Urdu", "Iranian Persian", "Dari", "Portuguese"]
@@ -124,7 +125,7 @@ fn Story.expect_replies_stand(self) {
   expect @split().flat_map(name => items_of(name)) == items_of(@words())
   if @given.is_empty() { expect @split() == @names.names_in(@words()) }
 
-  counted = mentions.languages(@mentioned())
+  counted = tally.languages(@mentioned())
   for name, it in @given {
     expect it.places.all(place => @places(name).has(place))
     if it.reply is :means(id) and @names.known.find(id) is some(chosen) {

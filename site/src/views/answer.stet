@@ -2,7 +2,7 @@
 import icons { Icon }
 import /site/src/checks
 import /site/src/household { Answer }
-import /site/src/mentions
+import /site/src/remarks
 import /site/src/saved
 import ./prompts { Prompt, SecondThoughts }
 import ./wording { Coded, Words }
@@ -19,7 +19,7 @@ pub view AnswerRow(answer: Answer) {
       for position, mention in saved.mentioned if mention.answer.id == answer.id key position {
         <div class="reading">
           <Coded reading={mention.reading}/>
-          <small>{mentions.remarks(saved.mentioned, position).join(" · ")}</small>
+          <small>{remarks.on_mention(saved.mentioned, position).join(" · ")}</small>
           <SecondThoughts mention={mention}/>
         </div>
       }

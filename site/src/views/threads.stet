@@ -4,6 +4,7 @@ import /site/src/household { Question, Resident }
 import /site/src/mentions { Mention }
 import /site/src/portrait { Language, Portrait, Thread }
 import /site/src/saved
+import /site/src/tally
 import ./wording { Coded, Words }
 
 // The person or the language whose threads stand out.
@@ -13,8 +14,8 @@ fn is_faded(thread: Thread, spot: Spot?) -> Bool {
   spot is some(it) and it != :person(thread.person) and it != :language(thread.language)
 }
 
-fn tally(all: [Mention]) -> Text {
-  (languages, others) = (mentions.languages(all).size, mentions.count_unidentified(all))
+fn totals(all: [Mention]) -> Text {
+  (languages, others) = (tally.languages(all).size, tally.count_unidentified(all))
   var parts = List<Text>()
   if languages > 0 { parts.push(languages.with_noun("language", "languages")) }
   if others > 0 {
@@ -24,9 +25,9 @@ fn tally(all: [Mention]) -> Text {
   if parts.is_empty() { "No answers" } else { parts.join(", ") }
 }
 
-fn tally_for(resident: Resident) -> Text {
+fn totals_for(resident: Resident) -> Text {
   if resident.is_infant() { return "Infant, not asked" }
-  tally(mentions.of_resident(saved.mentioned, resident.id))
+  totals(mentions.of_resident(saved.mentioned, resident.id))
 }
 
 pub view Threads() {
@@ -37,7 +38,7 @@ pub view Threads() {
     <header class="row">
       <hgroup>
         <h2 id="step-title" tabindex="-1">"The languages of this home"</h2>
-        <p class="total">{tally(saved.mentioned)}</p>
+        <p class="total">{totals(saved.mentioned)}</p>
       </hgroup>
       <ul class="legend end">
         for question in Question.all { <li class="on-{question.name}">{question.title}</li> }
@@ -49,7 +50,7 @@ pub view Threads() {
           <Node own={:person(at)} spot={edit @spot}>
             <Avatar name={resident.name} class="wide-only"/>
             <span class="lines">
-              <strong>{resident.name}</strong><small>{tally_for(resident)}</small>
+              <strong>{resident.name}</strong><small>{totals_for(resident)}</small>
             </span>
           </Node>
         }
