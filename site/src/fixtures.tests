@@ -1,4 +1,4 @@
-// The households and trials that tests start from. Nothing here touches the page.
+// The households, trials and names that tests start from. Nothing here touches the page.
 import ./codebook { standard }
 import ./household { Age, Household, Note, Question }
 import ./lexicon { Lexicon }
@@ -124,3 +124,30 @@ pub fn mixed_table(
 ) -> List<Text> {
   ["One {one}", "Two {two}", "Three or more {more}", "Not known {not_known}"]
 }
+
+// These include names that a later item can complete, and items that end in the words to do it.
+pub const list_samples: List<Text> = [
+  "Irish",
+  "FRENCH",
+  "German",
+  "Indian",
+  "Spanish",
+  "Malay",
+  "Gaelic",
+  "Swiss",
+  "English",
+  "Irsh",
+  "British Sign Language",
+  "Irish Sign Language",
+  "Irsh Sign Language",
+  "Old Kentish sign",
+  "Sign Languge",
+  "sign language",
+  "BSL",
+  "Swiss German",
+  "Haitian Creole",
+  "Pennsylvania",
+  "Judeo",
+  "Alam",
+  "Scottish",
+]

@@ -1,9 +1,8 @@
 // Reads each name in a household's answers, in its list and with its own note.
-import ./household { Answer, Household, Note, Question }
+import ./household { Answer, Household, Note }
 import ./lexicon { Lexicon }
 import ./readings { Reading }
 import ./splits { names_of }
-import ./tally
 
 // A name in someone's answer.
 pub data Mention { answer: Answer, reading: Reading, note: Note }
@@ -17,55 +16,6 @@ fn items_after(items: [Text], name: Str) -> List<Text> {
 // The items that follow a name in its answer, or in the list that the answer was copied from.
 pub fn later_items(names: Lexicon, answer: Answer, name: Str) -> List<Text> {
   items_after(names_of(names, answer), name) + answer.followed_by
-}
-
-// Saves what the respondent has added about a name, in place of anything that they said before.
-pub fn add_note(edit home: Household, names: Lexicon, mention: Mention, note: Note) {
-  // A reply fixes its name's place in the answer, and any other name that had one stays fixed.
-  claim every before in (old home).answers {
-    every after in home.answers {
-      if after.id == before.id and before.id == mention.answer.id {
-        after.notes.get(mention.reading.name) == note
-          and every name in names_of(names, before) { after.keeps(name) == after.has_reply(name) }
-      }
-    }
-  }
-
-  answer = home.answers.first_where(it => it.id == mention.answer.id) else return
-  home.apply(:set_split(answer.id, names_of(names, answer)))
-  home.apply(:note(mention.answer.id, mention.reading.name, note))
-}
-
-// Gives a name that's already been written as another answer, along with all that its meaning rests
-// on.
-pub fn write_again(
-  edit home: Household,
-  names: Lexicon,
-  mention: Mention,
-  resident: Int,
-  question: Question,
-) {
-  // A listed name has the same later items in the copy, so it's just as ambiguous there.
-  spec own = mention.reading.name
-  claim if (old home).resident(resident) is not none {
-    home.answers.last() is some(added)
-      and added.words == own
-      and added.notes.get(own) == Note { reply: mention.note.reply, offered: mention.note.offered }
-      and (not readings.is_listed(names, own)
-        or (names_of(names, added) == [own]
-          and later_items(names, added, own) == later_items(names, mention.answer, own)))
-  }
-
-  name = mention.reading.name
-  later = later_items(names, mention.answer, name)
-  home.write_with_reply(
-    resident,
-    question,
-    name,
-    mention.note.reply,
-    mention.note.offered,
-    followed_by: later,
-  )
 }
 
 // An answer is left out if its question is no longer asked, as when an age has been corrected.
@@ -163,15 +113,4 @@ pub fn read_words(names: Lexicon, words: Str) -> List<Reading> {
 
 pub fn of_resident(all: [Mention], resident: Int) -> List<Mention> {
   all.filter(mention => mention.answer.resident == resident)
-}
-
-// Returns what the household has already named, other than what this person has for this question.
-// Their own wording comes first.
-pub fn reusable(all: [Mention], resident: Int, question: Question) -> List<Mention> {
-  own = of_resident(all, resident)
-  given = own.filter(mention => mention.answer.question == question)
-  tally.distinct(own + all).filter(mention => {
-    mention.reading.coding.outcome != :asking
-      and not given.any(other => other.reading.is_same_as(mention.reading))
-  })
 }

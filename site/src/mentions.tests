@@ -1,7 +1,6 @@
 import ./classification { Classification }
 import ./codebook { standard }
-import ./coding { Reply }
-import ./fixtures { Person, household_of, standard_lexicon }
+import ./fixtures { Person, household_of, list_samples, standard_lexicon }
 import ./readings
 import ./spelling { Spelling }
 import ./tally
@@ -31,33 +30,6 @@ test "an ambiguous name that looks like a list is still ambiguous inside one" {
 test "a list of two languages isn't taken for a name that's joined in another way" {
   expect labels_with_hindi_urdu(each("Hindi, Urdu", "Urdu and Hindi")).sorted() == ["Hindi", "Urdu"]
 }
-
-// These include names that a later item can complete, and items that end in the words to do it.
-const list_items: List<Text> = [
-  "Irish",
-  "FRENCH",
-  "German",
-  "Indian",
-  "Spanish",
-  "Malay",
-  "Gaelic",
-  "Swiss",
-  "English",
-  "Irsh",
-  "British Sign Language",
-  "Irish Sign Language",
-  "Irsh Sign Language",
-  "Old Kentish sign",
-  "Sign Languge",
-  "sign language",
-  "BSL",
-  "Swiss German",
-  "Haitian Creole",
-  "Pennsylvania",
-  "Judeo",
-  "Alam",
-  "Scottish",
-]
 
 fn meanings_alone(name: Str) -> List<Text> {
   readings.read_name(standard_lexicon, name).coding.meanings.map(entry => entry.label)
@@ -109,12 +81,12 @@ fn expect_read_as_list(items: [Text]) {
 test "in any list, a name is asked about just if a later item gives it a meaning" (
   picks: List<u8>,
 ) {
-  items = picks.first_items(6).map(pick => list_items[Int(pick) % list_items.size])
+  items = picks.first_items(6).map(pick => list_samples[Int(pick) % list_samples.size])
   if not items.is_empty() { expect_read_as_list(items) }
 }
 
 test "that holds for every pair of items" {
-  expect_read_as_list([each(list_items), each(list_items)])
+  expect_read_as_list([each(list_samples), each(list_samples)])
 }
 
 fn brief(mention: Mention) -> Text {
@@ -157,21 +129,6 @@ test "a list never narrows a group's name to one language" {
   expect coded_list("Kurdish, Northern", lexicon: Lexicon(known)) == "1 (Northern Kurdish), uncoded"
 }
 
-test "a copy of a name, or of a copy, is coded as the name is in its list" (picks: List<u8>) {
-  items = picks.first_items(4).map(pick => list_items[Int(pick) % list_items.size])
-  var home = household_of([Person { first: [(["Irish"] + items).join(", ")] }])
-  note = Note { reply: each(none, some(Reply.unsure), some(Reply.means("Irish Sign Language"))) }
-  home.apply(:note(2, "Irish", note))
-  for original in in_household(home, standard_lexicon) {
-    var copied = copy home, latest = original
-    for question in [Question.home, Question.work] {
-      write_again(edit copied, standard_lexicon, latest, 1, question)
-      latest = in_household(copied, standard_lexicon).last() else panic("there's a copy")
-      expect latest.answer.question == question and latest.reading == original.reading
-    }
-  }
-}
-
 // Gives the outcome of a name whose choice was saved with no offer.
 fn older_choice(name: Text, chosen: Text, known: Classification) -> Text {
   var home = household_of([Person { first: [name] }])
@@ -202,17 +159,4 @@ test "an older choice isn't taken to have passed over a meaning that only its li
   var home = household_of([Person { first: ["Kurdish, Northern"] }])
   home.apply(:note(2, "Kurdish", Note { reply: :means("Sorani") }))
   expect brief(in_household(home, Lexicon(known))[0]) == "1 (Northern Kurdish)"
-}
-
-test "a copy of a choice has passed over the same languages" {
-  var known = standard
-  known.set_names("Welsh", :other, ["Cambrian"])
-  known.set_names("Manx", :other, ["Cambrian"])
-  var home = household_of([Person { first: ["Cambrian"] }])
-  asked = in_household(home, Lexicon(known))[0]
-  add_note(edit home, Lexicon(known), asked, asked.reading.note_for(:means("Manx")))
-  write_again(edit home, Lexicon(known), in_household(home, Lexicon(known))[0], 1, :home)
-  known.remove("Manx")
-  expect in_household(home, Lexicon(known)).map(it => it.reading.coding.outcome)
-    == [:rejected, :rejected]
 }

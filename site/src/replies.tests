@@ -108,13 +108,13 @@ fn Story.respond(edit self) {
     passed_over =
       coded.meanings.map(it => it.id).filter(id => reply != :unsure and reply != :means(id))
     @given[name] = Given { reply, places: @places(name), passed_over }
-    mentions.add_note(edit @home, @names, mention, mention.reading.note_for(reply))
+    add_note(edit @home, @names, mention, mention.reading.note_for(reply))
 
     // A reply doesn't change how the rest of its answer is read.
     expect @split() == all.map(it => it.reading.name)
   } else if @dice.below(3) == 0 {
     _ = @given.swap_remove(name)
-    mentions.add_note(edit @home, @names, mention, Note {})
+    add_note(edit @home, @names, mention, Note {})
   }
 
   @home = json.decode<Household>(json.encode(@home)) catch _ { panic("it was just saved") }

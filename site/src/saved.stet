@@ -3,10 +3,12 @@ import uuid
 import ./checks { Check }
 import ./classification { NameKind }
 import ./codes { Code }
+import ./copies
 import ./example
 import ./household { Change, Note, Question, Resident }
 import ./lexicon { Lexicon }
 import ./mentions { Mention }
+import ./replies
 import ./shelf
 
 pub live home = shelf.home
@@ -28,11 +30,11 @@ pub fn apply(change: Change) { shelf.change(it => it.apply(change)) }
 pub fn checks_for(resident: Resident) -> List<Check> { @open_checks.get(resident.id) else [] }
 
 pub fn note(mention: Mention, added: Note) {
-  shelf.change(it => mentions.add_note(edit it, @names, mention, added))
+  shelf.change(it => replies.add_note(edit it, @names, mention, added))
 }
 
 pub fn write_again(mention: Mention, resident: Int, question: Question) {
-  shelf.change(it => mentions.write_again(edit it, @names, mention, resident, question))
+  shelf.change(it => copies.write_again(edit it, @names, mention, resident, question))
 }
 
 // Another tab may have begun a real household, and the example mustn't replace it.

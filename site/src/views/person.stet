@@ -1,7 +1,7 @@
 // One resident's questions.
 import icons { Icon }
+import /site/src/copies
 import /site/src/household { Question, Resident }
-import /site/src/mentions
 import /site/src/navigation
 import /site/src/saved
 import ./answer { AnswerRow }
@@ -100,7 +100,7 @@ view WriteIn(resident: Int, question: Question) {
 
 // Saves typing a name twice. These are the household's own words, and never the classification's.
 view Reuse(resident: Int, question: Question) {
-  offered = mentions.reusable(saved.mentioned, resident, question)
+  offered = copies.reusable(saved.mentioned, resident, question)
 
   if offered.is_empty() { return }
 

@@ -1,0 +1,50 @@
+// Gives a name that the household has already written as another answer, as "Named already" and
+// "… does too" do.
+import ./household { Household, Note, Question }
+import ./lexicon { Lexicon }
+import ./mentions { Mention, later_items }
+import ./readings
+import ./splits { names_of }
+import ./tally
+
+// Returns what the household has already named, other than what this person has for this question.
+// Their own wording comes first.
+pub fn reusable(all: [Mention], resident: Int, question: Question) -> List<Mention> {
+  own = mentions.of_resident(all, resident)
+  given = own.filter(mention => mention.answer.question == question)
+  tally.distinct(own + all).filter(mention => {
+    mention.reading.coding.outcome != :asking
+      and not given.any(other => other.reading.is_same_as(mention.reading))
+  })
+}
+
+// The copy comes with all that the name's meaning rests on.
+pub fn write_again(
+  edit home: Household,
+  names: Lexicon,
+  mention: Mention,
+  resident: Int,
+  question: Question,
+) {
+  // A listed name has the same later items in the copy, so it's just as ambiguous there.
+  spec own = mention.reading.name
+  claim if (old home).resident(resident) is not none {
+    home.answers.last() is some(added)
+      and added.words == own
+      and added.notes.get(own) == Note { reply: mention.note.reply, offered: mention.note.offered }
+      and (not readings.is_listed(names, own)
+        or (names_of(names, added) == [own]
+          and later_items(names, added, own) == later_items(names, mention.answer, own)))
+  }
+
+  name = mention.reading.name
+  later = later_items(names, mention.answer, name)
+  home.write_with_reply(
+    resident,
+    question,
+    name,
+    mention.note.reply,
+    mention.note.offered,
+    followed_by: later,
+  )
+}
