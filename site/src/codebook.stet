@@ -24,7 +24,7 @@ const standard_rows: Str = embed "standard.csv"
 pub const standard = read(standard_rows) catch _ { panic("standard.csv has a mistake") }
 
 // Whether the standard classification lists a name for this language, or for a group that holds it.
-pub fn could_mean(name: Str, id: Str) -> Bool {
+pub fn is_standard_meaning(name: Str, id: Str) -> Bool {
   language = standard.find(id) else return false
   written = Spelling(name)
   standard.entries.any(holder => {

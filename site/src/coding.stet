@@ -27,8 +27,8 @@ pub fn Coding.offer(self) -> List<Text> { @meanings.map(entry => entry.id) }
 
 pub fn Coding.rejection(self) -> Reply { :none_of(@offer()) }
 
-// A group's name could mean any language in the group.
-pub spec fn could_mean(named: [Entry], entry: Entry) -> Bool {
+// Whether a language is one of these entries, or is in one that's a group.
+pub spec fn covers(named: [Entry], entry: Entry) -> Bool {
   not entry.is_group and named.any(holder => codes.contains(holder.code, entry.code))
 }
 
@@ -58,12 +58,12 @@ pub fn code_name(
   has_gained: Bool = false,
 ) -> Coding {
   require not has_gained or not named.is_empty()
-  spec has_several = known.entries.count(entry => could_mean(named, entry)) > 1
+  spec has_several = known.entries.count(entry => covers(named, entry)) > 1
   spec is_ambiguous = has_several or has_gained
   spec is_clarified = is_choice(known, reply)
   spec is_plain = not is_ambiguous and not is_clarified
 
-  claim result.meanings == known.entries.filter(entry => could_mean(named, entry))
+  claim result.meanings == known.entries.filter(entry => covers(named, entry))
 
   // A language's name that could mean no other is identified, unless the respondent says otherwise.
   claim every entry in known.entries {
@@ -84,7 +84,7 @@ pub fn code_name(
   // Until a name is clarified, its code contains every language that it could mean.
   claim if not is_clarified and result.code is some(code) {
     every entry in known.entries {
-      if could_mean(named, entry) { codes.contains(code, entry.code) }
+      if covers(named, entry) { codes.contains(code, entry.code) }
     }
   }
 
@@ -113,7 +113,7 @@ pub fn code_name(
 
   // A name whose meanings have all been turned down has no code, and isn't asked about again.
   claim if reply is some(:none_of(ids))
-      and every entry in known.entries { not could_mean(named, entry) or ids.has(entry.id) } {
+      and every entry in known.entries { not covers(named, entry) or ids.has(entry.id) } {
     result.code is none and result.outcome is :rejected | :unlisted
   }
 
@@ -155,7 +155,7 @@ pub fn code_name(
 // A near spelling may be a language that isn't listed, so it's asked about even if it's near just
 // one, and no group is known to hold it. `near` has the entries that it's one slip from.
 pub fn code_near(known: Classification, near: [Entry], reply: Reply?, offered: [Text]) -> Coding {
-  spec possible = known.entries.filter(entry => could_mean(near, entry))
+  spec possible = known.entries.filter(entry => covers(near, entry))
   claim result.meanings == possible
 
   // It has the code of the language that the respondent chose, and otherwise none.

@@ -21,7 +21,7 @@ pub fn reusable(all: [Mention], resident: Int, question: Question) -> List<Menti
 // The copy comes with all that the name's meaning rests on.
 pub fn write_again(
   edit home: Household,
-  names: Lexicon,
+  lexicon: Lexicon,
   mention: Mention,
   resident: Int,
   question: Question,
@@ -32,13 +32,13 @@ pub fn write_again(
     home.answers.last() is some(added)
       and added.words == own
       and added.notes.get(own) == Note { reply: mention.note.reply, offered: mention.note.offered }
-      and (not readings.is_listed(names, own)
-        or (names_of(names, added) == [own]
-          and later_items(names, added, own) == later_items(names, mention.answer, own)))
+      and (not readings.is_listed(lexicon, own)
+        or (names_of(lexicon, added) == [own]
+          and later_items(lexicon, added, own) == later_items(lexicon, mention.answer, own)))
   }
 
   name = mention.reading.name
-  later = later_items(names, mention.answer, name)
+  later = later_items(lexicon, mention.answer, name)
   home.write_with_reply(
     resident,
     question,

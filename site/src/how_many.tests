@@ -7,14 +7,14 @@ import ./household { Household, Note }
 import ./lexicon { Lexicon }
 import ./model { Family }
 
-fn table_of(homes: [Household], names: Lexicon = standard_lexicon) -> List<Text> {
-  rows(trial_of(homes).coded(names))
+fn table_of(homes: [Household], lexicon: Lexicon = standard_lexicon) -> List<Text> {
+  rows(trial_of(homes).coded(lexicon))
     .map(it => "{it.band.label} {it.first} {it.home} {it.work} {it.any_question}")
 }
 
 // The row of someone who first learned these languages.
-fn row_for(words: Str, names: Lexicon = standard_lexicon) -> Text {
-  all = rows(trial_of([household_of([Person { first: [words] }])]).coded(names))
+fn row_for(words: Str, lexicon: Lexicon = standard_lexicon) -> Text {
+  all = rows(trial_of([household_of([Person { first: [words] }])]).coded(lexicon))
   all.filter(it => it.first > 0).map(it => it.band.label).join(" and ")
 }
 
@@ -108,7 +108,7 @@ test "a group with one language, or none, could mean a language that isn't liste
   known.remove("Sorani")
   known.add("mayan", "Mayan languages", [8], is_group: true)
   known.add("papuan", "Papuan languages", [], is_group: true)
-  names = Lexicon(known)
+  lexicon = Lexicon(known)
   for (words, expected) in [
     ("Kurdish", "One"),
     ("Kurdish, Kurmanji", "Not known"),
@@ -119,7 +119,7 @@ test "a group with one language, or none, could mean a language that isn't liste
     ("Mayan, Native American", "Not known"),
     ("Mayan, Papuan, Kurdish", "Three or more"),
   ] {
-    expect (words, row_for(words, names)) == (words, expected)
+    expect (words, row_for(words, lexicon)) == (words, expected)
   }
 }
 

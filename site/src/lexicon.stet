@@ -30,7 +30,7 @@ pub type Lexicon {
 // These listings have every name of these entries, and nothing else.
 spec fn is_index_of(entries: [Entry], listings: [Listing]) -> Bool {
   has_all = every position, entry in entries {
-    every name in names_of(entry) {
+    every name in listed_names(entry) {
       any listing in listings {
         listing.position == position and listing.spelling == Spelling(name)
       }
@@ -40,22 +40,22 @@ spec fn is_index_of(entries: [Entry], listings: [Listing]) -> Bool {
   has_all and every listing in listings {
     listing.basis is not (:near | :combined)
       and 0 <= listing.position < entries.size
-      and any name in names_of(entries[listing.position]) { listing.spelling == Spelling(name) }
+      and any name in listed_names(entries[listing.position]) { listing.spelling == Spelling(name) }
   }
 }
 
-spec fn names_of(entry: Entry) -> [Text] {
+spec fn listed_names(entry: Entry) -> [Text] {
   [entry.label] + entry.other_names + entry.local_names + entry.dialects
 }
 
 // Whether an entry has a written name as its label, another name, a local name or a dialect.
 pub spec fn lists(entry: Entry, written: Str) -> Bool {
   opaque
-  any name in names_of(entry) { Spelling(written).matches(Spelling(name)) }
+  any name in listed_names(entry) { Spelling(written).matches(Spelling(name)) }
 }
 
 pub spec fn nearly_lists(entry: Entry, written: Str) -> Bool {
-  any name in names_of(entry) { Spelling(written).is_one_slip_from(Spelling(name)) }
+  any name in listed_names(entry) { Spelling(written).is_one_slip_from(Spelling(name)) }
 }
 
 pub fn Lexicon.new(take known: Classification) -> Lexicon {
@@ -63,17 +63,17 @@ pub fn Lexicon.new(take known: Classification) -> Lexicon {
 
   var listings = List<Listing>()
   for position, entry in known.entries {
-    listings += listed([entry.label], :standard, position)
-    listings += listed(entry.other_names, :other, position)
-    listings += listed(entry.local_names, :local, position)
-    listings += listed(entry.dialects, :dialect, position)
+    listings += listings_of([entry.label], :standard, position)
+    listings += listings_of(entry.other_names, :other, position)
+    listings += listings_of(entry.local_names, :local, position)
+    listings += listings_of(entry.dialects, :dialect, position)
   }
 
   labels = known.entries.map(entry => Spelling(entry.label))
   Lexicon { known, listings, labels }
 }
 
-fn listed(names: [Text], basis: Basis, position: Int) -> List<Listing> {
+fn listings_of(names: [Text], basis: Basis, position: Int) -> List<Listing> {
   names.map(name => Listing { spelling: Spelling(name), basis, position })
 }
 
@@ -150,11 +150,11 @@ pub fn Lexicon.look_up(self, name: Str) -> Match? {
 }
 
 // What a Spelling leaves out, such as spaces and punctuation, never changes what's found.
-pub proof fn only_spelling_matters(names: Lexicon, one: Str, other: Str) {
+pub proof fn only_spelling_matters(lexicon: Lexicon, one: Str, other: Str) {
   claim if identical(Spelling(one), Spelling(other)) {
-    every entry in names.known.entries {
-      (names.look_up(one) is some(hit) and hit.entries.has(entry))
-        == (names.look_up(other) is some(hit) and hit.entries.has(entry))
+    every entry in lexicon.known.entries {
+      (lexicon.look_up(one) is some(hit) and hit.entries.has(entry))
+        == (lexicon.look_up(other) is some(hit) and hit.entries.has(entry))
     }
   }
 }
@@ -266,7 +266,7 @@ fn Lexicon.spelled(self, letters: Str) -> List<Entry> {
 
 spec fn is_spelled(entry: Entry, letters: Str) -> Bool {
   opaque
-  not letters.is_empty() and any name in names_of(entry) { Spelling(name).letters == letters }
+  not letters.is_empty() and any name in listed_names(entry) { Spelling(name).letters == letters }
 }
 
 fn Lexicon.matching(self, fits: fn(Listing) -> Bool) -> Match? {

@@ -14,12 +14,12 @@ fn items_after(items: [Text], name: Str) -> List<Text> {
 }
 
 // The items that follow a name in its answer, or in the list that the answer was copied from.
-pub fn later_items(names: Lexicon, answer: Answer, name: Str) -> List<Text> {
-  items_after(names_of(names, answer), name) + answer.followed_by
+pub fn later_items(lexicon: Lexicon, answer: Answer, name: Str) -> List<Text> {
+  items_after(names_of(lexicon, answer), name) + answer.followed_by
 }
 
 // An answer is left out if its question is no longer asked, as when an age has been corrected.
-pub fn in_household(home: Household, names: Lexicon) -> List<Mention> {
+pub fn in_household(home: Household, lexicon: Lexicon) -> List<Mention> {
   claim every mention in result {
     any answer in home.answers { identical(mention.answer, answer) }
   }
@@ -35,7 +35,7 @@ pub fn in_household(home: Household, names: Lexicon) -> List<Mention> {
   // Each name in such an answer is read in its list, with its own reply, and there's nothing else.
   claim every answer in home.answers {
     if is_wanted(home, answer) {
-      every name in names_of(names, answer) {
+      every name in names_of(lexicon, answer) {
         any mention in result {
           identical(mention.answer, answer) and mention.reading.name == name
         }
@@ -44,33 +44,37 @@ pub fn in_household(home: Household, names: Lexicon) -> List<Mention> {
   }
 
   claim every mention in result {
-    is_wanted(home, mention.answer) and is_read_from_answer(mention, names)
+    is_wanted(home, mention.answer) and is_read_from_answer(mention, lexicon)
   }
 
   var found = List<Mention>()
   for answer in home.answers {
     if not is_wanted(home, answer) { continue }
-    found += in_answer(answer, names)
+    found += in_answer(answer, lexicon)
   }
 
   found
 }
 
 // `returns` says that these calls don't run out of memory, which a proof that uses this needs.
-spec fn is_read_from_answer(mention: Mention, names: Lexicon) -> Bool {
+spec fn is_read_from_answer(mention: Mention, lexicon: Lexicon) -> Bool {
   name = mention.reading.name
-  names_of(names, mention.answer) returns _
-    and later_items(names, mention.answer, name) returns _
+  names_of(lexicon, mention.answer) returns _
+    and later_items(lexicon, mention.answer, name) returns _
     and readings.read_in_list(
-      names,
+      lexicon,
       name,
-      later_items(names, mention.answer, name),
+      later_items(lexicon, mention.answer, name),
       mention.note,
     ) returns _
-    and names_of(names, mention.answer).has(name)
+    and names_of(lexicon, mention.answer).has(name)
     and mention.note == (mention.answer.notes.get(name) else Note {})
-    and mention.reading
-      == readings.read_in_list(names, name, later_items(names, mention.answer, name), mention.note)
+    and mention.reading == readings.read_in_list(
+      lexicon,
+      name,
+      later_items(lexicon, mention.answer, name),
+      mention.note,
+    )
 }
 
 fn is_wanted(home: Household, answer: Answer) -> Bool {
@@ -81,15 +85,15 @@ fn is_wanted(home: Household, answer: Answer) -> Bool {
   home.resident(answer.resident) is some(resident) and resident.is_asked(answer.question)
 }
 
-fn in_answer(answer: Answer, names: Lexicon) -> List<Mention> {
+fn in_answer(answer: Answer, lexicon: Lexicon) -> List<Mention> {
   claim not result.is_empty() and every mention in result { identical(mention.answer, answer) }
-  claim every mention in result { is_read_from_answer(mention, names) }
-  claim result.map(mention => mention.reading.name) == names_of(names, answer)
+  claim every mention in result { is_read_from_answer(mention, lexicon) }
+  claim result.map(mention => mention.reading.name) == names_of(lexicon, answer)
 
-  items = names_of(names, answer)
+  items = names_of(lexicon, answer)
   var found = List<Mention>()
   for name in items {
-    invariant every mention in found { is_read_from_answer(mention, names) }
+    invariant every mention in found { is_read_from_answer(mention, lexicon) }
 
     // Reading a name may take a pass over its list, so a repeat isn't read again.
     if found.first_where(it => it.reading.name == name) is some(earlier) {
@@ -99,16 +103,16 @@ fn in_answer(answer: Answer, names: Lexicon) -> List<Mention> {
 
     note = answer.notes.get(name) else Note {}
     later = items_after(items, name) + copy answer.followed_by
-    found.push(Mention { answer, reading: readings.read_in_list(names, name, later, note), note })
+    found.push(Mention { answer, reading: readings.read_in_list(lexicon, name, later, note), note })
   }
 
   found
 }
 
 // Says how some words would be read, if they were given as an answer.
-pub fn read_words(names: Lexicon, words: Str) -> List<Reading> {
+pub fn read_words(lexicon: Lexicon, words: Str) -> List<Reading> {
   draft = Answer { id: 0, resident: 0, question: :first, words }
-  in_answer(draft, names).map(mention => mention.reading)
+  in_answer(draft, lexicon).map(mention => mention.reading)
 }
 
 pub fn of_resident(all: [Mention], resident: Int) -> List<Mention> {

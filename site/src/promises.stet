@@ -23,23 +23,23 @@ spec fn is_about(line: Line, answer: Answer, name: Str) -> Bool {
 spec fn note_on(answer: Answer, name: Str) -> Note { answer.notes.get(name) else Note {} }
 
 // This depends on nothing but the name, its list, the reply to it there, and the classification.
-spec fn own_reading(names: Lexicon, answer: Answer, name: Str) -> Reading {
-  later = mentions.later_items(names, answer, name)
-  readings.read_in_list(names, name, later, note_on(answer, name))
+spec fn own_reading(lexicon: Lexicon, answer: Answer, name: Str) -> Reading {
+  later = mentions.later_items(lexicon, answer, name)
+  readings.read_in_list(lexicon, name, later, note_on(answer, name))
 }
 
-spec fn own_code(names: Lexicon, answer: Answer, name: Str) -> Text {
-  code = own_reading(names, answer, name).coding.code else return ""
+spec fn own_code(lexicon: Lexicon, answer: Answer, name: Str) -> Text {
+  code = own_reading(lexicon, answer, name).coding.code else return ""
   codes.text(code)
 }
 
-spec fn has_gained(names: Lexicon, answer: Answer, name: Str) -> Bool {
-  readings.is_ambiguous_in_list(names, name, mentions.later_items(names, answer, name))
+spec fn has_gained(lexicon: Lexicon, answer: Answer, name: Str) -> Bool {
+  readings.is_ambiguous_in_list(lexicon, name, mentions.later_items(lexicon, answer, name))
 }
 
 pub proof fn nothing_is_left_out(
   home: Household,
-  names: Lexicon,
+  lexicon: Lexicon,
   person: Int,
   at: Int,
   name: Text,
@@ -50,11 +50,11 @@ pub proof fn nothing_is_left_out(
 
   // A name that has a reply is covered whatever the classification has become.
   require was_asked_of(home, answer, person)
-    and (answer.keeps(name) or names_of(names, answer).has(name))
+    and (answer.keeps(name) or names_of(lexicon, answer).has(name))
 
-  require mentions.in_household(home, names) returns _
+  require mentions.in_household(home, lexicon) returns _
 
-  spec all = mentions.in_household(home, names)
+  spec all = mentions.in_household(home, lexicon)
 
   require Record(home, all) returns _
 
@@ -64,20 +64,20 @@ pub proof fn nothing_is_left_out(
   claim any line in made.lines {
     line.person == person
       and is_about(line, answer, name)
-      and line.code == own_code(names, answer, name)
+      and line.code == own_code(lexicon, answer, name)
   }
 
   // If it has one meaning, and gains none from its list, that language is in the person's total.
-  claim every entry in names.known.entries {
-    if readings.only_means(names, name, entry)
-        and not has_gained(names, answer, name)
+  claim every entry in lexicon.known.entries {
+    if readings.only_means(lexicon, name, entry)
+        and not has_gained(lexicon, answer, name)
         and note_on(answer, name).reply is none {
       made.totals[person - 1].languages.has(codes.text(entry.code))
     }
   }
 
   // So is a language that the respondent chose for it.
-  claim every entry in names.known.entries {
+  claim every entry in lexicon.known.entries {
     if note_on(answer, name).reply == some(:means(entry.id)) and not entry.is_group {
       made.totals[person - 1].languages.has(codes.text(entry.code))
     }
@@ -86,16 +86,16 @@ pub proof fn nothing_is_left_out(
   prove home.resident(answer.resident) == home.residents[person - 1]
   spec found = all.first_where(it => identical(it.answer, answer) and it.reading.name == name)
   if found is some(mention) {
-    prove mention.reading == own_reading(names, answer, name)
+    prove mention.reading == own_reading(lexicon, answer, name)
     prove any line in made.lines { line.person == person and record.shows(line, mention) }
     prove if mention.reading.coding.is_language() and mention.reading.coding.code is some(code) {
       made.totals[person - 1].languages.has(codes.text(code))
     }
 
     // A name with one meaning is coded as that language, which puts it in the total.
-    prove every entry in names.known.entries {
-      if readings.only_means(names, name, entry)
-          and not has_gained(names, answer, name)
+    prove every entry in lexicon.known.entries {
+      if readings.only_means(lexicon, name, entry)
+          and not has_gained(lexicon, answer, name)
           and note_on(answer, name).reply is none {
         mention.reading.is_coded_as(entry.code)
       }
@@ -103,10 +103,10 @@ pub proof fn nothing_is_left_out(
   }
 }
 
-pub proof fn nothing_is_made_up(home: Household, names: Lexicon) {
-  require mentions.in_household(home, names) returns _
+pub proof fn nothing_is_made_up(home: Household, lexicon: Lexicon) {
+  require mentions.in_household(home, lexicon) returns _
 
-  spec all = mentions.in_household(home, names)
+  spec all = mentions.in_household(home, lexicon)
 
   require Record(home, all) returns _
 
@@ -117,8 +117,8 @@ pub proof fn nothing_is_made_up(home: Household, names: Lexicon) {
     (line.words == "" and line.code == "") or any answer in home.answers {
       was_asked_of(home, answer, line.person)
         and is_about(line, answer, line.name)
-        and names_of(names, answer).has(line.name)
-        and line.code == own_code(names, answer, line.name)
+        and names_of(lexicon, answer).has(line.name)
+        and line.code == own_code(lexicon, answer, line.name)
     }
   }
 
@@ -132,26 +132,26 @@ pub proof fn nothing_is_made_up(home: Household, names: Lexicon) {
   }
 }
 
-pub proof fn nobody_is_counted_on_a_guess(home: Household, names: Lexicon) {
-  require mentions.in_household(home, names) returns _
+pub proof fn nobody_is_counted_on_a_guess(home: Household, lexicon: Lexicon) {
+  require mentions.in_household(home, lexicon) returns _
 
-  spec all = mentions.in_household(home, names)
+  spec all = mentions.in_household(home, lexicon)
 
   // Totals are made of these mentions, whether their answers were typed or copied.
   claim every mention in all {
     (answer, name) = (mention.answer, mention.reading.name)
-    later = mentions.later_items(names, answer, name)
+    later = mentions.later_items(lexicon, answer, name)
     if mention.reading.coding.is_language() {
-      readings.is_beyond_doubt(names, name, later, mention.reading.basis)
-        or coding.is_choice(names.known, note_on(answer, name).reply)
+      readings.is_beyond_doubt(lexicon, name, later, mention.reading.basis)
+        or coding.is_choice(lexicon.known, note_on(answer, name).reply)
     }
   }
 }
 
-pub proof fn nobody_is_turned_down_unfairly(home: Household, names: Lexicon) {
-  require mentions.in_household(home, names) returns _
+pub proof fn nobody_is_turned_down_unfairly(home: Household, lexicon: Lexicon) {
+  require mentions.in_household(home, lexicon) returns _
 
-  spec all = mentions.in_household(home, names)
+  spec all = mentions.in_household(home, lexicon)
 
   // Nobody is recorded as turning down a language that they chose, or that they weren't offered.
   claim every mention in all {
@@ -159,16 +159,16 @@ pub proof fn nobody_is_turned_down_unfairly(home: Household, names: Lexicon) {
   }
 }
 
-pub proof fn a_plain_answer_has_no_follow_up(home: Household, names: Lexicon) {
-  require mentions.in_household(home, names) returns _
+pub proof fn a_plain_answer_has_no_follow_up(home: Household, lexicon: Lexicon) {
+  require mentions.in_household(home, lexicon) returns _
 
-  spec all = mentions.in_household(home, names)
+  spec all = mentions.in_household(home, lexicon)
 
   // This holds for a name with one meaning that's written alone, whatever reply is saved for it.
   // If it was once a list, a part of it that has a reply is still a name of its own.
   claim every mention in all {
     words = mention.answer.words
-    is_plain = readings.is_listed(names, words) and not readings.is_ambiguous(names, words)
+    is_plain = readings.is_listed(lexicon, words) and not readings.is_ambiguous(lexicon, words)
     replied = mention.answer.replied()
     is_alone = mention.answer.followed_by.is_empty() and (replied.is_empty() or replied == [words])
     if is_plain and is_alone { mention.reading.coding.outcome != :asking }

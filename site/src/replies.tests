@@ -37,7 +37,7 @@ data Given { reply: Reply, places: List<Int>, passed_over: List<Text> }
 data Story {
   dice: random.Rng,
   home: Household,
-  names: Lexicon = Lexicon(at_first),
+  lexicon: Lexicon = Lexicon(at_first),
   given: Map<Text, Given> = Map(),
 }
 
@@ -53,7 +53,7 @@ fn Story.new(seed: u64) -> Story {
 
 fn Story.pick(edit self, choices: [Text]) -> Text { choices[@dice.below(choices.size)] }
 fn Story.words(self) -> Text { @home.answers[0].words }
-fn Story.mentioned(self) -> List<Mention> { mentions.in_household(@home, @names) }
+fn Story.mentioned(self) -> List<Mention> { mentions.in_household(@home, @lexicon) }
 fn Story.split(self) -> List<Text> { @mentioned().map(it => it.reading.name) }
 
 fn items_of(name: Str) -> List<Text> { spelling.list_items(name).map(it => it.words.trim()) }
@@ -69,7 +69,7 @@ fn Story.places(self, name: Str) -> List<Int> {
 }
 
 fn Story.edit_classification(edit self) {
-  var known = @names.known
+  var known = @lexicon.known
   label = @pick(languages)
   id = known.entries.first_where(it => it.label == label)?.id else ""
   items = spelling.list_items(@words())
@@ -90,7 +90,7 @@ fn Story.edit_classification(edit self) {
     panic("each of these edits is valid")
   }
 
-  @names = Lexicon(known)
+  @lexicon = Lexicon(known)
 }
 
 // Answers a name's follow-up, or else takes back its reply.
@@ -108,13 +108,13 @@ fn Story.respond(edit self) {
     passed_over =
       coded.meanings.map(it => it.id).filter(id => reply != :unsure and reply != :means(id))
     @given[name] = Given { reply, places: @places(name), passed_over }
-    add_note(edit @home, @names, mention, mention.reading.note_for(reply))
+    add_note(edit @home, @lexicon, mention, mention.reading.note_for(reply))
 
     // A reply doesn't change how the rest of its answer is read.
     expect @split() == all.map(it => it.reading.name)
   } else if @dice.below(3) == 0 {
     _ = @given.swap_remove(name)
-    add_note(edit @home, @names, mention, Note {})
+    add_note(edit @home, @lexicon, mention, Note {})
   }
 
   @home = json.decode<Household>(json.encode(@home)) catch _ { panic("it was just saved") }
@@ -123,12 +123,12 @@ fn Story.respond(edit self) {
 fn Story.expect_replies_stand(self) {
   // Each item that was written is in one name.
   expect @split().flat_map(name => items_of(name)) == items_of(@words())
-  if @given.is_empty() { expect @split() == @names.names_in(@words()) }
+  if @given.is_empty() { expect @split() == @lexicon.names_in(@words()) }
 
   counted = tally.languages(@mentioned())
   for name, it in @given {
     expect it.places.all(place => @places(name).has(place))
-    if it.reply is :means(id) and @names.known.find(id) is some(chosen) {
+    if it.reply is :means(id) and @lexicon.known.find(id) is some(chosen) {
       expect counted.count(code => code == chosen.code) == 1
     }
   }
@@ -142,10 +142,10 @@ fn Story.expect_fair_refusals(self) {
 
     // Once a chosen language has gone, all that's left of the reply is what she passed over.
     some(:means(id)) = @given.get(name)?.reply else continue
-    if @names.known.find(id) is not none { continue }
+    if @lexicon.known.find(id) is not none { continue }
 
-    later = mentions.later_items(@names, mention.answer, name)
-    afresh = readings.read_in_list(@names, name, later, Note {}).coding
+    later = mentions.later_items(@lexicon, mention.answer, name)
+    afresh = readings.read_in_list(@lexicon, name, later, Note {}).coding
     if afresh.meanings is [only] and passed_over.has(only.id) {
       expect coded.outcome == :rejected and coded.code is none
     } else {

@@ -13,11 +13,11 @@ import ./shelf
 
 pub live home = shelf.home
 pub live known = shelf.known
-pub live names = Lexicon(@known)
-pub live mentioned = mentions.in_household(@home, @names)
+pub live lexicon = Lexicon(@known)
+pub live mentioned = mentions.in_household(@home, @lexicon)
 
 // This is only worked out for the sections that read it, so answering doesn't wait for it.
-pub live all_homes = shelf.kept.coded(@names)
+pub live all_homes = shelf.kept.coded(@lexicon)
 
 pub live open_checks = Map.of(@home.residents, resident => {
   (resident.id, checks.for_resident(resident, @home, @mentioned))
@@ -30,11 +30,11 @@ pub fn apply(change: Change) { shelf.change(it => it.apply(change)) }
 pub fn checks_for(resident: Resident) -> List<Check> { @open_checks.get(resident.id) else [] }
 
 pub fn note(mention: Mention, added: Note) {
-  shelf.change(it => replies.add_note(edit it, @names, mention, added))
+  shelf.change(it => replies.add_note(edit it, @lexicon, mention, added))
 }
 
 pub fn write_again(mention: Mention, resident: Int, question: Question) {
-  shelf.change(it => copies.write_again(edit it, @names, mention, resident, question))
+  shelf.change(it => copies.write_again(edit it, @lexicon, mention, resident, question))
 }
 
 // Another tab may have begun a real household, and the example mustn't replace it.

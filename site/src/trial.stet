@@ -69,7 +69,7 @@ pub fn CodedHome.open_count(self) -> Int {
   @home.residents.sum(resident => checks.for_resident(resident, @home, @mentioned).size)
 }
 
-pub fn Trial.coded(self, names: Lexicon) -> List<CodedHome> {
+pub fn Trial.coded(self, lexicon: Lexicon) -> List<CodedHome> {
   // Each household that can be read is there once, and no other.
   claim every folder in @folders {
     if folder.contents is :kept(_) { result.any(it => it.number == folder.number) }
@@ -87,13 +87,13 @@ pub fn Trial.coded(self, names: Lexicon) -> List<CodedHome> {
   }
 
   claim every it in result {
-    it.mentioned == mentions.in_household(it.home, names)
+    it.mentioned == mentions.in_household(it.home, lexicon)
       and it.record == Record(it.home, it.mentioned)
   }
 
   @folders.filter_map(folder => {
     home = try folder.home()
-    mentioned = mentions.in_household(home, names)
+    mentioned = mentions.in_household(home, lexicon)
     CodedHome { number: folder.number, home, mentioned, record: Record(home, mentioned) }
   })
 }

@@ -78,7 +78,7 @@ view NamesField(entry: Entry, kind: NameKind) {
 view AmbiguousNames(entry: Entry) {
   live ambiguous = Set.of(entry.all_names())
     .keys()
-    .map(name => readings.read_name(saved.names, name))
+    .map(name => readings.read_name(saved.lexicon, name))
     .filter(reading => reading.coding.outcome == :asking)
 
   <div class="stack ambiguous">

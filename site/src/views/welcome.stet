@@ -35,7 +35,7 @@ view TryOut() {
     </div>
     <div class="verdicts">
       if not @words.is_blank() {
-        for at, reading in mentions.read_words(saved.names, @words) key at {
+        for at, reading in mentions.read_words(saved.lexicon, @words) key at {
           <p class="verdict"><Coded reading={reading}/><small>{explain(reading)}</small></p>
         }
       }

@@ -26,7 +26,7 @@ pub fn reply(mention: Mention) -> Text? {
 
 // Says what would be made of some words, while they're being typed.
 pub fn preview(words: Str) -> Text {
-  readings = mentions.read_words(saved.names, words)
+  readings = mentions.read_words(saved.lexicon, words)
   if readings.all(reading => reading.coding.outcome == :unlisted) {
     return "Not on our list so far. You can add it all the same."
   }
