@@ -1,5 +1,6 @@
 import ./fixtures { Person, household_of, standard_lexicon, three_households, trial_of }
-import ./household { Household, Note }
+import ./household { Household }
+import ./notes { Note }
 
 fn lines(homes: [Household]) -> List<Text> {
   uncoded_names(trial_of(homes).coded(standard_lexicon))

@@ -1,6 +1,6 @@
-import ./coding { Reply }
 import ./fixtures { Person, household_of, standard_lexicon }
-import ./household { Age, Note }
+import ./household { Age }
+import ./notes { Note, SavedReply }
 
 fn speaker(age: Age, at_home: Text) -> Person { Person { age, home: [at_home] } }
 
@@ -23,7 +23,10 @@ test "a home language is queried if nobody else has it, under any name" {
 test "a near spelling that nobody shares is queried once its follow-up is closed" {
   var home = household_of([speaker(40, "Dutch, Wakhi, Shina"), speaker(9, "wakhi")])
   expect queried(home) == ["Dutch"]
-  home.apply(:note(2, "Shina", Note { reply: each(Reply.unsure, Reply.none_of(["Shona"])) }))
+  home.apply(:note(2, "Shina", Note {
+    reply: each(SavedReply.unsure, SavedReply.none_of(["Shona"])),
+  }))
+
   expect queried(home) == ["Dutch", "Shina"]
 }
 
@@ -75,7 +78,7 @@ test "checks come in the order of the questions, with a follow-up before a query
 
 test "a near spelling could be any language that's offered, until they're turned down" {
   var home = household_of([speaker(40, "Serbian"), speaker(40, "Sorbian")])
-  (reply, expected): (Reply?, List<Text>) = each(
+  (reply, expected): (SavedReply?, List<Text>) = each(
     (none, []),
     (some(:unsure), []),
     (some(:means("Serbian")), []),

@@ -2,7 +2,6 @@
 import csv
 import ./classification { Classification, Entry }
 import ./codes
-import ./spelling { Spelling }
 
 type Kind = language | group
 
@@ -22,16 +21,6 @@ type InvalidCode { code: Text }
 const standard_rows: Str = embed "standard.csv"
 
 pub const standard = read(standard_rows) catch _ { panic("standard.csv has a mistake") }
-
-// Whether the standard classification lists a name for this language, or for a group that holds it.
-pub fn is_standard_meaning(name: Str, id: Str) -> Bool {
-  language = standard.find(id) else return false
-  written = Spelling(name)
-  standard.entries.any(holder => {
-    codes.contains(holder.code, language.code)
-      and holder.all_names().any(listed => written.matches(Spelling(listed)))
-  })
-}
 
 fn read(text: Str) -> Classification {
   var made = Classification()

@@ -1,12 +1,11 @@
 // Decides a name's code, and whether to ask about it. This starts from the entries that have the
 // name, so its rules hold however spellings are matched.
-import json { Json }
 import ./classification { Classification, Entry }
 import ./codes { Code }
 
-// What the respondent said about a name. Languages are given by their ids.
-pub type Reply = means(Text) | unsure | none_of(List<Text>)
-pub Reply is Json
+// What the respondent said about a name, with the languages that were on offer. Languages are given
+// by their ids.
+pub type Reply = means(chosen: Text, offered: List<Text>) | unsure | none_of(offered: List<Text>)
 
 pub type Outcome =
   | identified  // The name means one language.
@@ -25,6 +24,14 @@ pub fn Coding.is_language(self) -> Bool { @outcome is :identified | :clarified }
 // Returns the ids of the languages that a follow-up offers.
 pub fn Coding.offer(self) -> List<Text> { @meanings.map(entry => entry.id) }
 
+pub fn Coding.choice(self, id: Str) -> Reply {
+  claim result is :means(chosen, offered)
+    and chosen == id
+    and offered == @meanings.map(entry => entry.id)
+
+  :means(id, @offer())
+}
+
 pub fn Coding.rejection(self) -> Reply { :none_of(@offer()) }
 
 // Whether a language is one of these entries, or is in one that's a group.
@@ -35,26 +42,28 @@ pub spec fn covers(named: [Entry], entry: Entry) -> Bool {
 spec fn is_named(named: [Entry], entry: Entry) -> Bool { not entry.is_group and named.has(entry) }
 
 // Whether the respondent was shown a language, and answered with another or with none of them.
-pub spec fn passes_over(reply: Reply?, offered: [Text], entry: Entry) -> Bool {
+pub spec fn passes_over(reply: Reply?, entry: Entry) -> Bool {
   match reply {
     none | some(:unsure) => false
-    some(:none_of(ids)) => ids.has(entry.id)
-    some(:means(id)) => id != entry.id and offered.has(entry.id)
+    some(:none_of(offered)) => offered.has(entry.id)
+    some(:means(id, offered)) => id != entry.id and offered.has(entry.id)
   }
 }
 
+pub spec fn chooses(reply: Reply?, entry: Entry) -> Bool {
+  not entry.is_group and reply is some(:means(id, _)) and id == entry.id
+}
+
 pub spec fn is_choice(known: Classification, reply: Reply?) -> Bool {
-  any entry in known.entries { not entry.is_group and reply == some(:means(entry.id)) }
+  any entry in known.entries { chooses(reply, entry) }
 }
 
 // `named` has the entries that the name is listed for, and any that it has gained from its list. A
 // gain makes it ambiguous even if that's its only meaning, as it is for an empty group's name.
-// `offered` has the ids of the languages that a choice was made from.
 pub fn code_name(
   known: Classification,
   named: [Entry],
   reply: Reply?,
-  offered: [Text] = [],
   has_gained: Bool = false,
 ) -> Coding {
   require not has_gained or not named.is_empty()
@@ -67,7 +76,7 @@ pub fn code_name(
 
   // A language's name that could mean no other is identified, unless the respondent says otherwise.
   claim every entry in known.entries {
-    if is_named(named, entry) and is_plain and not passes_over(reply, offered, entry) {
+    if is_named(named, entry) and is_plain and not passes_over(reply, entry) {
       result.outcome == :identified and result.code == entry.code
     }
   }
@@ -75,9 +84,7 @@ pub fn code_name(
   // No other name is. A group's name isn't, even if just one of its languages is listed.
   claim if result.outcome == :identified {
     is_plain and any entry in known.entries {
-      is_named(named, entry)
-        and not passes_over(reply, offered, entry)
-        and result.code == entry.code
+      is_named(named, entry) and not passes_over(reply, entry) and result.code == entry.code
     }
   }
 
@@ -119,28 +126,24 @@ pub fn code_name(
 
   // Nobody turns down a language that they chose, or that they weren't offered.
   claim if result.outcome == :rejected {
-    every entry in result.meanings { passes_over(reply, offered, entry) }
+    every entry in result.meanings { passes_over(reply, entry) }
   }
 
   // The respondent's choice stands for as long as the classification has that language.
   claim every entry in known.entries {
-    if reply == some(:means(entry.id)) and not entry.is_group {
-      result.outcome == :clarified and result.code == entry.code
-    }
+    if chooses(reply, entry) { result.outcome == :clarified and result.code == entry.code }
   }
 
   meanings = known.entries.filter(entry => {
     not entry.is_group and named.any(holder => entry.code.starts_with(holder.code))
   })
 
-  if reply is some(:means(id)) and known.find(id) is some(chosen) and not chosen.is_group {
+  if reply is some(:means(id, _)) and known.find(id) is some(chosen) and not chosen.is_group {
     return Coding { outcome: :clarified, code: chosen.code, meanings }
   }
 
   if named.is_empty() { return Coding { outcome: :unlisted, code: none, meanings } }
-  if rules_out(reply, offered, meanings) {
-    return Coding { outcome: :rejected, code: none, meanings }
-  }
+  if rules_out(reply, meanings) { return Coding { outcome: :rejected, code: none, meanings } }
 
   if meanings is [only] and named.has(only) and not has_gained {
     return Coding { outcome: :identified, code: only.code, meanings }
@@ -154,15 +157,13 @@ pub fn code_name(
 
 // A near spelling may be a language that isn't listed, so it's asked about even if it's near just
 // one, and no group is known to hold it. `near` has the entries that it's one slip from.
-pub fn code_near(known: Classification, near: [Entry], reply: Reply?, offered: [Text]) -> Coding {
+pub fn code_near(known: Classification, near: [Entry], reply: Reply?) -> Coding {
   spec possible = known.entries.filter(entry => covers(near, entry))
   claim result.meanings == possible
 
   // It has the code of the language that the respondent chose, and otherwise none.
   claim every entry in known.entries {
-    if reply == some(:means(entry.id)) and not entry.is_group {
-      result.outcome == :clarified and result.code == entry.code
-    }
+    if chooses(reply, entry) { result.outcome == :clarified and result.code == entry.code }
   }
 
   claim if not is_choice(known, reply) { result.code is none and not result.is_language() }
@@ -178,10 +179,10 @@ pub fn code_near(known: Classification, near: [Entry], reply: Reply?, offered: [
   }
 
   claim if result.outcome == :rejected {
-    every entry in result.meanings { passes_over(reply, offered, entry) }
+    every entry in result.meanings { passes_over(reply, entry) }
   }
 
-  if_listed = code_name(known, near, reply, offered)
+  if_listed = code_name(known, near, reply)
   if if_listed.outcome is :clarified | :rejected { return if_listed }
 
   meanings = if_listed.meanings
@@ -195,13 +196,13 @@ pub proof fn a_choice_lapses(
   known: Classification,
   named: [Entry],
   id: Text,
-  offered: [Text],
+  offered: List<Text>,
   has_gained: Bool,
 ) {
-  require not is_choice(known, :means(id)) and (not has_gained or not named.is_empty())
+  require not is_choice(known, :means(id, offered)) and (not has_gained or not named.is_empty())
 
   spec afresh = code_name(known, named, none, has_gained: has_gained)
-  spec lapsed = code_name(known, named, :means(id), offered, has_gained: has_gained)
+  spec lapsed = code_name(known, named, :means(id, offered), has_gained: has_gained)
   spec is_passed_over = afresh.meanings is [only] and offered.has(only.id)
   claim if is_passed_over {
     lapsed.outcome == :rejected and lapsed.code is none
@@ -209,17 +210,17 @@ pub proof fn a_choice_lapses(
     lapsed == afresh
   }
 
-  spec near_afresh = code_near(known, named, none, [])
-  spec near_lapsed = code_near(known, named, :means(id), offered)
+  spec near_afresh = code_near(known, named, none)
+  spec near_lapsed = code_near(known, named, :means(id, offered))
   claim if is_passed_over { near_lapsed.outcome == :rejected } else { near_lapsed == near_afresh }
 }
 
-fn rules_out(reply: Reply?, offered: [Text], meanings: [Entry]) -> Bool {
+fn rules_out(reply: Reply?, meanings: [Entry]) -> Bool {
   match reply {
-    some(:none_of(ids)) => meanings.all(entry => ids.has(entry.id))
+    some(:none_of(offered)) => meanings.all(entry => offered.has(entry.id))
     // The chosen language has since been removed. The name mustn't fall to one that was passed
     // over.
-    some(:means(_)) => meanings is [only] and offered.has(only.id)
+    some(:means(_, offered)) => meanings is [only] and offered.has(only.id)
     else => false
   }
 }

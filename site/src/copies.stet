@@ -1,8 +1,9 @@
 // Gives a name that the household has already written as another answer, as "Named already" and
 // "… does too" do.
-import ./household { Household, Note, Question }
+import ./household { Household, Question }
 import ./lexicon { Lexicon }
 import ./mentions { Mention, later_items }
+import ./notes { Note }
 import ./readings
 import ./splits { names_of }
 import ./tally
@@ -39,12 +40,6 @@ pub fn write_again(
 
   name = mention.reading.name
   later = later_items(lexicon, mention.answer, name)
-  home.write_with_reply(
-    resident,
-    question,
-    name,
-    mention.note.reply,
-    mention.note.offered,
-    followed_by: later,
-  )
+  note = Note { ..mention.note, is_confirmed: false }
+  home.write_with_note(resident, question, name, note, followed_by: later)
 }

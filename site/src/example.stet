@@ -1,18 +1,19 @@
 // A made-up household that shows each thing the questionnaire does. Two questions are left open.
 import ./household { Age, Household, Question }
+import ./notes { Note }
 
 pub fn fill_in(edit home: Household) {
   home.apply(:set_left_out(true))
 
   mei = add(edit home, "Mei", 41)
-  home.write_with_reply(mei, :first, "Chinese", :means("Cantonese"))
+  choose(edit home, mei, :first, "Chinese", "Cantonese")
   write(edit home, mei, :home, ["Toisan", "cantonese", "English"])
   write(edit home, mei, :work, ["Chinese", "English"])
 
   andres = add(edit home, "Andrés", 43)
   write(edit home, andres, :first, ["runa simi", "castellano"])
   write(edit home, andres, :home, ["español, inglés", "runa simi"])
-  home.write_with_reply(andres, :work, "Englsh", :means("English"))
+  choose(edit home, andres, :work, "Englsh", "English")
 
   lucia = add(edit home, "Lucía", 9)
   write(edit home, lucia, :first, ["Spanish and Cantonese"])
@@ -34,4 +35,10 @@ fn add(edit home: Household, name: Str, age: Age) -> Int {
 
 fn write(edit home: Household, resident: Int, question: Question, answers: [Text]) {
   for words in answers { home.apply(:write(resident, question, words)) }
+}
+
+// The example is the same whatever the classification, and nobody was shown its follow-ups, so
+// there's no offer to save. Its choices are read as older ones are, by older_replies.stet.
+fn choose(edit home: Household, resident: Int, question: Question, name: Str, id: Str) {
+  home.write_with_note(resident, question, name, Note { reply: :means(id) })
 }

@@ -1,7 +1,8 @@
 // The households, trials and names that tests start from. Nothing here touches the page.
 import ./codebook { standard }
-import ./household { Age, Household, Note, Question }
+import ./household { Age, Household, Question }
 import ./lexicon { Lexicon }
+import ./notes { Note }
 import ./trial { Trial }
 
 pub const standard_lexicon = Lexicon(standard)

@@ -1,6 +1,6 @@
 // What the respondent has told us. It holds no codes: those are worked out from the words.
 import json { Json }
-import ./coding { Reply }
+import ./notes { Note }
 
 pub const max_age = 130
 
@@ -26,11 +26,6 @@ pub fn Resident.is_infant(self) -> Bool {
 
   not Question.all.any(question => @is_asked(question))
 }
-
-// What the respondent added about one name: a reply to its follow-up, and whether they've confirmed
-// that it's spoken at home though nobody else speaks it there. If the reply is a choice, `offered`
-// has the ids of the languages that it was made from.
-pub data Note { reply: Reply? = none, is_confirmed: Bool = false, offered: List<Text>? = none }
 
 // One thing that was written in. It may list several names, so its notes are kept by name. If the
 // page copied it out of a list, `followed_by` has that list's later items, which bear on its
@@ -205,16 +200,15 @@ pub fn Household.apply(edit self, change: Change) {
   }
 }
 
-pub fn Household.write_with_reply(
+pub fn Household.write_with_note(
   edit self,
   resident: Int,
   question: Question,
   name: Str,
-  reply: Reply?,
-  offered: List<Text>? = none,
+  note: Note,
   followed_by: [Text] = [],
 ) {
-  // The reply goes to the new answer alone, even if there's none because its resident has gone.
+  // The note goes to the new answer alone, even if there's none because its resident has gone.
   claim if (old self).resident(resident) is none {
     @answers == old @answers
   } else {
@@ -223,13 +217,13 @@ pub fn Household.write_with_reply(
       and (added.resident, added.question, added.words) == (resident, question, name)
       and added.followed_by == followed_by
       and added.notes.size == 1
-      and added.notes.get(name) == Note { reply, offered }
-      and (reply is none or added.keeps(name))
+      and added.notes.get(name) == note
+      and (note.reply is none or added.keeps(name))
   }
 
   id = @next_id
   @write(resident, question, name, followed_by)
-  @apply(:note(id, name, Note { reply, offered }))
+  @apply(:note(id, name, note))
   @apply(:set_split(id, [name]))
 }
 

@@ -1,11 +1,11 @@
 import ./codebook { standard }
-import ./coding { Reply }
 import ./fixtures {
   Person, household_of, mixed_households, mixed_table, standard_lexicon, trial_of,
 }
-import ./household { Household, Note }
+import ./household { Household }
 import ./lexicon { Lexicon }
 import ./model { Family }
+import ./notes { Note, SavedReply }
 
 fn table_of(homes: [Household], lexicon: Lexicon = standard_lexicon) -> List<Text> {
   rows(trial_of(homes).coded(lexicon))
@@ -43,7 +43,7 @@ test "a name is one language whatever the reply, unless it's turned down" {
   homes[1].apply(:note(2, "Chinese", each(Note {}, Note { reply: :means("Mandarin") })))
   expect table_of(homes) == mixed_table()
 
-  reply = Reply.none_of(["Mandarin", "Cantonese", "Min Nan", "Hakka", "Wu"])
+  reply = SavedReply.none_of(["Mandarin", "Cantonese", "Min Nan", "Hakka", "Wu"])
   homes[1].apply(:note(2, "Chinese", Note { reply }))
   expect table_of(homes) == mixed_table(one: "3 3 1 1", two: "0 2 1 0", not_known: "2 0 1 2")
 }

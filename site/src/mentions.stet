@@ -1,7 +1,10 @@
 // Reads each name in a household's answers, in its list and with its own note.
-import ./household { Answer, Household, Note }
+import ./coding { Reply }
+import ./household { Answer, Household }
 import ./lexicon { Lexicon }
-import ./readings { Reading }
+import ./notes { Note }
+import ./older_replies
+import ./readings { Reading, read_in_list }
 import ./splits { names_of }
 
 // A name in someone's answer.
@@ -16,6 +19,18 @@ fn items_after(items: [Text], name: Str) -> List<Text> {
 // The items that follow a name in its answer, or in the list that the answer was copied from.
 pub fn later_items(lexicon: Lexicon, answer: Answer, name: Str) -> List<Text> {
   items_after(names_of(lexicon, answer), name) + answer.followed_by
+}
+
+// The reply that a name is read with.
+pub fn reply_in(lexicon: Lexicon, name: Str, note: Note) -> Reply? {
+  claim if not note.is_older_choice() { result == note.whole_reply() }
+  claim if note.reply is some(:means(chosen)) { result is some(:means(id, _)) and id == chosen }
+
+  if note.is_older_choice() and note.reply is some(:means(chosen)) {
+    return older_replies.with_likely_offer(lexicon, name, chosen)
+  }
+
+  note.whole_reply()
 }
 
 // An answer is left out if its question is no longer asked, as when an age has been corrected.
@@ -58,22 +73,23 @@ pub fn in_household(home: Household, lexicon: Lexicon) -> List<Mention> {
 
 // `returns` says that these calls don't run out of memory, which a proof that uses this needs.
 spec fn is_read_from_answer(mention: Mention, lexicon: Lexicon) -> Bool {
-  name = mention.reading.name
-  names_of(lexicon, mention.answer) returns _
-    and later_items(lexicon, mention.answer, name) returns _
-    and readings.read_in_list(
+  (answer, name, note) = (mention.answer, mention.reading.name, mention.note)
+  names_of(lexicon, answer) returns _
+    and later_items(lexicon, answer, name) returns _
+    and reply_in(lexicon, name, note) returns _
+    and read_in_list(
       lexicon,
       name,
-      later_items(lexicon, mention.answer, name),
-      mention.note,
+      later_items(lexicon, answer, name),
+      reply_in(lexicon, name, note),
     ) returns _
-    and names_of(lexicon, mention.answer).has(name)
-    and mention.note == (mention.answer.notes.get(name) else Note {})
-    and mention.reading == readings.read_in_list(
+    and names_of(lexicon, answer).has(name)
+    and note == (answer.notes.get(name) else Note {})
+    and mention.reading == read_in_list(
       lexicon,
       name,
-      later_items(lexicon, mention.answer, name),
-      mention.note,
+      later_items(lexicon, answer, name),
+      reply_in(lexicon, name, note),
     )
 }
 
@@ -103,7 +119,8 @@ fn in_answer(answer: Answer, lexicon: Lexicon) -> List<Mention> {
 
     note = answer.notes.get(name) else Note {}
     later = items_after(items, name) + copy answer.followed_by
-    found.push(Mention { answer, reading: readings.read_in_list(lexicon, name, later, note), note })
+    reading = read_in_list(lexicon, name, later, reply_in(lexicon, name, note))
+    found.push(Mention { answer, reading, note })
   }
 
   found

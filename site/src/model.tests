@@ -1,7 +1,7 @@
 // A plain model of counting and sharing, written from README.md. It calls none of the rules: what
 // each sample means is written out by hand.
-import ./coding { Reply }
-import ./household { Age, Household, Note, Question }
+import ./household { Age, Household, Question }
+import ./notes { Note, SavedReply }
 
 // Samples that have the same `thing` count once, and `could_be` has a letter for each language.
 pub table Sample  | words: Str  | code: Str | status: Str  | thing: Str        | could_be: Str {
@@ -29,7 +29,7 @@ pub table Sample  | words: Str  | code: Str | status: Str  | thing: Str        |
   chin            | "Chin"      | ""        | "unsure"     | "Chin"            | "chmnw"
 }
 
-pub fn Sample.reply(self) -> Reply? {
+pub fn Sample.reply(self) -> SavedReply? {
   match self {
     :chose_cantonese => some(:means("Cantonese"))
     :chose_hakka => some(:means("Hakka"))

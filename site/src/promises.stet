@@ -2,9 +2,10 @@
 // join up the claims of the other files, and are never run.
 import ./codes
 import ./coding
-import ./household { Answer, Household, Note }
+import ./household { Answer, Household }
 import ./lexicon { Lexicon }
 import ./mentions
+import ./notes { Note }
 import ./readings { Reading }
 import ./record { Line, Record }
 import ./splits { names_of }
@@ -25,7 +26,12 @@ spec fn note_on(answer: Answer, name: Str) -> Note { answer.notes.get(name) else
 // This depends on nothing but the name, its list, the reply to it there, and the classification.
 spec fn own_reading(lexicon: Lexicon, answer: Answer, name: Str) -> Reading {
   later = mentions.later_items(lexicon, answer, name)
-  readings.read_in_list(lexicon, name, later, note_on(answer, name))
+  readings.read_in_list(
+    lexicon,
+    name,
+    later,
+    mentions.reply_in(lexicon, name, note_on(answer, name)),
+  )
 }
 
 spec fn own_code(lexicon: Lexicon, answer: Answer, name: Str) -> Text {
@@ -143,7 +149,7 @@ pub proof fn nobody_is_counted_on_a_guess(home: Household, lexicon: Lexicon) {
     later = mentions.later_items(lexicon, answer, name)
     if mention.reading.coding.is_language() {
       readings.is_beyond_doubt(lexicon, name, later, mention.reading.basis)
-        or coding.is_choice(lexicon.known, note_on(answer, name).reply)
+        or coding.is_choice(lexicon.known, note_on(answer, name).whole_reply())
     }
   }
 }
@@ -154,8 +160,10 @@ pub proof fn nobody_is_turned_down_unfairly(home: Household, lexicon: Lexicon) {
   spec all = mentions.in_household(home, lexicon)
 
   // Nobody is recorded as turning down a language that they chose, or that they weren't offered.
+  // That can't be known of an older choice.
   claim every mention in all {
-    readings.is_fair(mention.reading.coding, note_on(mention.answer, mention.reading.name))
+    note = note_on(mention.answer, mention.reading.name)
+    note.is_older_choice() or readings.is_fair(mention.reading.coding, note.whole_reply())
   }
 }
 

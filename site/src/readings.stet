@@ -1,9 +1,7 @@
 // Reads one written name, alone or in its list, and gives it a code.
 import ./classification { Entry }
-import ./codebook
 import ./codes { Code }
 import ./coding { Coding, Reply }
-import ./household { Note }
 import ./lexicon { Basis, Lexicon, lists, spell_label }
 import ./spelling { Spelling }
 
@@ -37,17 +35,13 @@ pub spec fn only_means(lexicon: Lexicon, name: Str, entry: Entry) -> Bool {
   not entry.is_group and lists(entry, name) and not is_ambiguous(lexicon, name)
 }
 
-// If a name is recorded as turned down, each language that it could mean was passed over. That
-// can't be known of an older choice.
-pub spec fn is_fair(coded: Coding, note: Note) -> Bool {
-  is_older_choice = note.reply is some(:means(_)) and note.offered is none
-  coded.outcome != :rejected
-    or is_older_choice
-    or every entry in coded.meanings { coding.passes_over(note.reply, note.offered else [], entry) }
+// If a name is recorded as turned down, each language that it could mean was passed over.
+pub spec fn is_fair(coded: Coding, reply: Reply?) -> Bool {
+  coded.outcome != :rejected or every entry in coded.meanings { coding.passes_over(reply, entry) }
 }
 
 // Reads a name that stands alone.
-pub fn read_name(lexicon: Lexicon, name: Str, note: Note = Note {}) -> Reading {
+pub fn read_name(lexicon: Lexicon, name: Str, reply: Reply? = none) -> Reading {
   claim result.name == name
   claim every entry in lexicon.known.entries {
     if result.coding.code == entry.code { result.label == entry.label }
@@ -55,7 +49,7 @@ pub fn read_name(lexicon: Lexicon, name: Str, note: Note = Note {}) -> Reading {
 
   // A name with one meaning is identified as that language, with no follow-up.
   claim every entry in lexicon.known.entries {
-    if only_means(lexicon, name, entry) and note.reply is none | some(:unsure) {
+    if only_means(lexicon, name, entry) and reply is none | some(:unsure) {
       result.coding.outcome == :identified and result.coding.code == entry.code
     }
   }
@@ -65,8 +59,8 @@ pub fn read_name(lexicon: Lexicon, name: Str, note: Note = Note {}) -> Reading {
   }
 
   // A name with several has a follow-up that offers them all, and a code that contains them all.
-  claim if is_ambiguous(lexicon, name) and note.reply is none | some(:unsure) {
-    result.coding.outcome == (if note.reply is none { :asking } else { :broad })
+  claim if is_ambiguous(lexicon, name) and reply is none | some(:unsure) {
+    result.coding.outcome == (if reply is none { :asking } else { :broad })
       and result.coding.meanings
         == lexicon.known.entries.filter(entry => could_mean(lexicon, name, entry))
       and result.coding.code is some(group)
@@ -77,33 +71,30 @@ pub fn read_name(lexicon: Lexicon, name: Str, note: Note = Note {}) -> Reading {
 
   // Only the respondent's choice makes it a language.
   claim if is_ambiguous(lexicon, name) and result.coding.outcome is :identified | :clarified {
-    any entry in lexicon.known.entries {
-      note.reply == some(:means(entry.id)) and not entry.is_group
-    }
+    coding.is_choice(lexicon.known, reply)
   }
 
   claim every entry in lexicon.known.entries {
-    if note.reply == some(:means(entry.id)) and not entry.is_group {
+    if coding.chooses(reply, entry) {
       result.coding.outcome == :clarified and result.coding.code == entry.code
     }
   }
 
-  claim is_fair(result.coding, note)
+  claim is_fair(result.coding, reply)
 
   // Unless the respondent chose it, a code rests on a name that's listed, or on two together.
-  claim if result.coding.code is not none and not coding.is_choice(lexicon.known, note.reply) {
+  claim if result.coding.code is not none and not coding.is_choice(lexicon.known, reply) {
     is_listed(lexicon, name) or result.basis is some(:combined)
   }
 
   // Any name that's recognized is coded from all the entries that it was taken for.
   claim if lexicon.look_up(name) is some(hit) {
-    offered_then = offer_behind(lexicon, name, hit.entries, note)
     result.basis == hit.basis
       and result.coding
         == if hit.basis is :near {
-          coding.code_near(lexicon.known, hit.entries, note.reply, offered_then)
+          coding.code_near(lexicon.known, hit.entries, reply)
         } else {
-          coding.code_name(lexicon.known, hit.entries, note.reply, offered_then)
+          coding.code_name(lexicon.known, hit.entries, reply)
         }
   } else {
     result.coding.outcome is :unlisted | :clarified
@@ -111,30 +102,17 @@ pub fn read_name(lexicon: Lexicon, name: Str, note: Note = Note {}) -> Reading {
 
   found = lexicon.look_up(name)
   named = found?.entries else []
-  offered = offer_behind(lexicon, name, named, note)
   proof has_same_meanings(lexicon, name, named)
   coded = if found?.basis is some(:near) {
-    coding.code_near(lexicon.known, named, note.reply, offered)
+    coding.code_near(lexicon.known, named, reply)
   } else {
-    coding.code_name(lexicon.known, named, note.reply, offered)
+    coding.code_name(lexicon.known, named, reply)
   }
 
   // An ambiguous name has several meanings to code from, so it isn't identified.
   prove if is_ambiguous(lexicon, name) { coded.meanings.size > 1 and coded.outcome != :identified }
 
   labeled(lexicon, name, found?.basis, coded)
-}
-
-// An older choice was saved without its offer, which only matters once its language has gone. A
-// meaning that the standard classification gives the name is taken to have been on offer.
-fn offer_behind(lexicon: Lexicon, name: Str, named: [Entry], note: Note) -> List<Text> {
-  if note.offered is some(offered) { return offered }
-
-  some(:means(id)) = note.reply else return []
-  if lexicon.known.find(id) is not none { return [] }
-
-  [only] = coding.code_name(lexicon.known, named, none).offer() else return []
-  if codebook.is_standard_meaning(name, only) { [only] } else { [] }
 }
 
 fn labeled(lexicon: Lexicon, name: Str, basis: Basis?, take coded: Coding) -> Reading {
@@ -181,7 +159,7 @@ fn is_read_as(lexicon: Lexicon, name: Str, entry: Entry) -> Bool {
 }
 
 // `later` has the items that come after the name in its list.
-pub fn read_in_list(lexicon: Lexicon, name: Str, later: [Text], note: Note) -> Reading {
+pub fn read_in_list(lexicon: Lexicon, name: Str, later: [Text], reply: Reply?) -> Reading {
   spec has_gained = is_ambiguous_in_list(lexicon, name, later)
   claim result.name == name
   claim every entry in lexicon.known.entries {
@@ -189,9 +167,9 @@ pub fn read_in_list(lexicon: Lexicon, name: Str, later: [Text], note: Note) -> R
   }
 
   // A name that gains nothing is read as if it stood alone.
-  claim if not has_gained { result == read_name(lexicon, name, note) }
+  claim if not has_gained { result == read_name(lexicon, name, reply) }
   claim every entry in lexicon.known.entries {
-    if only_means(lexicon, name, entry) and not has_gained and note.reply is none {
+    if only_means(lexicon, name, entry) and not has_gained and reply is none {
       result.coding.outcome == :identified and result.coding.code == entry.code
     }
   }
@@ -202,8 +180,8 @@ pub fn read_in_list(lexicon: Lexicon, name: Str, later: [Text], note: Note) -> R
 
   // A name that gains a meaning has a follow-up that offers its old meanings and its new ones, and
   // a code that contains them all.
-  claim if has_gained and note.reply is none | some(:unsure) {
-    result.coding.outcome == (if note.reply is none { :asking } else { :broad })
+  claim if has_gained and reply is none | some(:unsure) {
+    result.coding.outcome == (if reply is none { :asking } else { :broad })
       and result.coding.code is some(group)
       and every entry in lexicon.known.entries {
         result.coding.meanings.has(entry)
@@ -214,17 +192,16 @@ pub fn read_in_list(lexicon: Lexicon, name: Str, later: [Text], note: Note) -> R
 
   // Where there's any doubt, only the respondent's choice makes a name a language.
   claim if result.coding.is_language() {
-    is_beyond_doubt(lexicon, name, later, result.basis)
-      or coding.is_choice(lexicon.known, note.reply)
+    is_beyond_doubt(lexicon, name, later, result.basis) or coding.is_choice(lexicon.known, reply)
   }
 
   claim every entry in lexicon.known.entries {
-    if note.reply == some(:means(entry.id)) and not entry.is_group {
+    if coding.chooses(reply, entry) {
       result.coding.outcome == :clarified and result.coding.code == entry.code
     }
   }
 
-  claim is_fair(result.coding, note)
+  claim is_fair(result.coding, reply)
 
   if not later.is_empty() and lexicon.exact(name) is some(found) {
     gained = gained_meanings(lexicon, name, found.entries, later)
@@ -236,18 +213,12 @@ pub fn read_in_list(lexicon: Lexicon, name: Str, later: [Text], note: Note) -> R
           == (could_mean(lexicon, name, entry) or gained.has(entry))
       }
 
-      coded = coding.code_name(
-        lexicon.known,
-        found.entries + gained,
-        note.reply,
-        note.offered else [],
-        has_gained: true,
-      )
+      coded = coding.code_name(lexicon.known, found.entries + gained, reply, has_gained: true)
       return labeled(lexicon, name, found.basis, coded)
     }
   }
 
-  read_name(lexicon, name, note)
+  read_name(lexicon, name, reply)
 }
 
 // `named` has the entries that list the name.
@@ -271,14 +242,6 @@ fn gained_meanings(lexicon: Lexicon, name: Str, named: [Entry], later: [Text]) -
     label = Spelling(entry.label)
     later.any(item => label.is_spelled_by(name, item) and not is_read_as(lexicon, item, entry))
   })
-}
-
-// Returns the note to save, for a reply to this name's follow-up.
-pub fn Reading.note_for(self, reply: Reply) -> Note {
-  claim result.reply == reply
-  claim if reply is :means(_) { result.offered == @coding.meanings.map(entry => entry.id) }
-
-  Note { reply, offered: if reply is :means(_) { @coding.offer() } else { none } }
 }
 
 pub fn Reading.is_near_spelling(self) -> Bool { @basis is some(:near) }

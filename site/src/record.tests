@@ -1,5 +1,6 @@
 import ./example
 import ./fixtures { Person, household_of, standard_lexicon }
+import ./notes { Note }
 
 fn record_of(home: Household) -> Record {
   Record(home, mentions.in_household(home, standard_lexicon))
@@ -88,7 +89,7 @@ test "a spreadsheet won't take the code 1.10 for 1.1" {
 
 test "a guess at a group is marked as a guess, and doesn't get the group's code" {
   var home = household_of([Person {}])
-  home.write_with_reply(1, :first, "Chin", :unsure)
+  home.write_with_note(1, :first, "Chin", Note.of(:unsure))
   line = record_of(home).lines[0]
   expect line.label == "Not coded" and line.remarks == "near spelling · not sure"
 }

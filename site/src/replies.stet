@@ -1,7 +1,8 @@
 // Saves a reply, or a confirmation, about one name of an answer.
-import ./household { Household, Note }
+import ./household { Household }
 import ./lexicon { Lexicon }
 import ./mentions { Mention }
+import ./notes { Note }
 import ./splits { names_of }
 
 // Saves what the respondent has added about a name, in place of anything that they said before.

@@ -5,9 +5,10 @@ import random
 import ./classification { Classification }
 import ./codebook { standard }
 import ./coding { Reply }
-import ./household { Household, Note }
+import ./household { Household }
 import ./lexicon { Lexicon }
 import ./mentions { Mention }
+import ./notes { Note }
 import ./readings
 import ./spelling
 import ./tally
@@ -102,13 +103,17 @@ fn Story.respond(edit self) {
     reply: Reply = match @dice.below(5) {
       0 => :unsure
       1 => coded.rejection()
-      else => :means(@pick(coded.meanings.map(it => it.id)))
+      else => coded.choice(@pick(coded.meanings.map(it => it.id)))
     }
 
-    passed_over =
-      coded.meanings.map(it => it.id).filter(id => reply != :unsure and reply != :means(id))
+    passed_over = coded.meanings.map(it => it.id).filter(id => match reply {
+      :unsure => false
+      :none_of(_) => true
+      :means(chosen, _) => id != chosen
+    })
+
     @given[name] = Given { reply, places: @places(name), passed_over }
-    add_note(edit @home, @lexicon, mention, mention.reading.note_for(reply))
+    add_note(edit @home, @lexicon, mention, Note.of(reply))
 
     // A reply doesn't change how the rest of its answer is read.
     expect @split() == all.map(it => it.reading.name)
@@ -128,7 +133,7 @@ fn Story.expect_replies_stand(self) {
   counted = tally.languages(@mentioned())
   for name, it in @given {
     expect it.places.all(place => @places(name).has(place))
-    if it.reply is :means(id) and @lexicon.known.find(id) is some(chosen) {
+    if it.reply is :means(id, _) and @lexicon.known.find(id) is some(chosen) {
       expect counted.count(code => code == chosen.code) == 1
     }
   }
@@ -141,11 +146,11 @@ fn Story.expect_fair_refusals(self) {
     if coded.outcome == :rejected { expect coded.meanings.all(it => passed_over.has(it.id)) }
 
     // Once a chosen language has gone, all that's left of the reply is what she passed over.
-    some(:means(id)) = @given.get(name)?.reply else continue
+    some(:means(id, _)) = @given.get(name)?.reply else continue
     if @lexicon.known.find(id) is not none { continue }
 
     later = mentions.later_items(@lexicon, mention.answer, name)
-    afresh = readings.read_in_list(@lexicon, name, later, Note {}).coding
+    afresh = readings.read_in_list(@lexicon, name, later, none).coding
     if afresh.meanings is [only] and passed_over.has(only.id) {
       expect coded.outcome == :rejected and coded.code is none
     } else {

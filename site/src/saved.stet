@@ -5,9 +5,10 @@ import ./classification { NameKind }
 import ./codes { Code }
 import ./copies
 import ./example
-import ./household { Change, Note, Question, Resident }
+import ./household { Change, Question, Resident }
 import ./lexicon { Lexicon }
 import ./mentions { Mention }
+import ./notes { Note }
 import ./replies
 import ./shelf
 

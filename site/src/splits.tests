@@ -1,6 +1,6 @@
 import ./codebook { standard }
 import ./fixtures { standard_lexicon }
-import ./household { Note }
+import ./notes { Note }
 
 // Gives an answer's names, where Dari has some more names. Its replies were saved with no split.
 fn older(words: Text, replied: [Text], more_names: [Text] = []) -> List<Text> {

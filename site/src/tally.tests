@@ -1,8 +1,9 @@
 import ./codebook { standard }
 import ./fixtures { Person, household_of, standard_lexicon }
-import ./household { Household, Note }
+import ./household { Household }
 import ./lexicon { Lexicon }
 import ./mentions { in_household }
+import ./notes { Note }
 
 // Gives the number of languages, and the number of names that aren't identified.
 fn counts(home: Household) -> (Int, Int) {

@@ -1,9 +1,9 @@
 import json
 import test_tabs { css, open_tab }
 import /site/src/codebook { standard }
-import /site/src/coding { Reply }
 import /site/src/fixtures { Person, household_of }
 import /site/src/model { Sample }
+import /site/src/notes { Note, SavedReply }
 import /site/src/page_steps { choose, key_of, open_step, shown_codes, start_with, write }
 
 with test_tabs
@@ -148,7 +148,7 @@ test "a name that's offered again shows the reply that comes with it" {
 }
 
 // Besides the model's samples, these have replies that the classification has since overtaken.
-const overtaken: List<(Text, Reply?)> = [
+const overtaken: List<(Text, SavedReply?)> = [
   ("Hindustani", some(:means("Urdu"))),
   ("Welsh", some(:means("Gan"))),
   ("Welsh", some(:none_of(["Manx"]))),
@@ -167,7 +167,7 @@ test "whatever reply a name has, its button says just what the copy is then reco
   settled = Sample.all.filter(it => it.status != "asking")
   for (words, reply) in settled.map(it => (Text(it.words), it.reply())) + overtaken {
     var home = household_of([Person { age: 9 }, Person { name: "Bo", age: 9 }])
-    home.write_with_reply(1, :first, words, reply)
+    home.write_with_note(1, :first, words, Note { reply })
     tab.store(:local, key_of(tab, 1), json.encode(home))
     shown = tab.texts(css(".on-first .reuse button"))
     tab.click(css(".on-first .reuse button"))

@@ -2,8 +2,8 @@
 import /site/src/checks { Check }
 import /site/src/classification { Entry }
 import /site/src/coding { Reply }
-import /site/src/household { Note }
 import /site/src/mentions { Mention }
+import /site/src/notes { Note }
 import /site/src/saved
 import ./wording
 
@@ -16,7 +16,7 @@ pub view Prompt(check: Check) {
 }
 
 view FollowUp(mention: Mention) {
-  fn answer(reply: Reply) { saved.note(mention, mention.reading.note_for(reply)) }
+  fn answer(reply: Reply) { saved.note(mention, Note.of(reply)) }
 
   reading = mention.reading
 
@@ -31,7 +31,7 @@ view FollowUp(mention: Mention) {
     </p>
     <div class="meanings">
       for entry in reading.coding.meanings {
-        <button class="plain meaning" on.click={answer(:means(entry.id))}>
+        <button class="plain meaning" on.click={answer(reading.coding.choice(entry.id))}>
           <strong>{entry.label}</strong>
           <small>{familiar_names(entry, reading.coding.meanings)}</small>
         </button>
@@ -101,7 +101,7 @@ pub view SecondThoughts(mention: Mention) {
       "Change reply"
     </button>
   } else if mention.reading.basis is some(:combined) {
-    <button class="link small" on.click={saved.note(mention, Note { reply: coding.rejection() })}>
+    <button class="link small" on.click={saved.note(mention, Note.of(coding.rejection()))}>
       "Not {mention.reading.label}"
     </button>
   }
