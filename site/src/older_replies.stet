@@ -1,11 +1,13 @@
-// Makes up for what the replies in older trials didn't save. Nothing here is needed for a reply
-// that's given today.
+// Makes up for the two things that replies in older trials didn't save: what was on offer, and
+// where the name stood. A reply that's given today needs none of this.
 import ./codebook { standard }
 import ./codes
 import ./coding { Reply }
+import ./household { Answer }
 import ./lexicon { Lexicon }
 import ./readings
-import ./spelling { Spelling }
+import ./spelling { Item, Spelling }
+import ./splits
 
 // An older choice doesn't say what else was on offer. That only matters once its language has gone
 // and the name has one meaning left, which it would then fall to, as "Hindustani" would to Hindi.
@@ -33,4 +35,54 @@ fn is_standard_meaning(name: Str, id: Str) -> Bool {
     codes.contains(holder.code, language.code)
       and holder.all_names().any(listed => written.matches(Spelling(listed)))
   })
+}
+
+// An older reply doesn't say where its name stood, and an edit may since have split that name or
+// joined it to another. If the answer isn't split into it today, it's looked for by its exact
+// words.
+pub fn mended_split(lexicon: Lexicon, answer: Answer) -> List<Text> {
+  claim not result.is_empty()
+  claim every name: Text {
+    if answer.keeps(name) { result.has(name) }
+  }
+
+  // An answer can have older replies beside a later one, which saved its split.
+  split = answer.split else lexicon.names_in(answer.words)
+  replied = answer.replied()
+  lost = replied.filter(name => not split.has(name))
+  found = splits.around_replies(
+    answer.words,
+    split,
+    replied,
+    items => names_between(lexicon, items, lost),
+  )
+  prove every name: Text {
+    if answer.keeps(name) { replied.has(name) and found.has(name) }
+  }
+
+  // If no reply is about whole items of this answer, as after an edit by hand to what's stored,
+  // none holds it apart as a list. It's then read as if it had no replies.
+  if found.any(name => replied.has(name)) { found } else { lexicon.names_in(answer.words) }
+}
+
+// Reads a part of a list by today's classification, apart from any of the `lost` names in it. Of
+// two that start together, this takes the later one.
+fn names_between(lexicon: Lexicon, items: [Item], lost: [Text]) -> List<Text> {
+  var found = List<Text>(), from = 0, at = 0
+  while at < items.size {
+    if lost.last_where(name => begin_with(items[at..], name)) is some(name) {
+      found += lexicon.names_among(items[from..at]) + [name]
+      at += splits.item_count(name)
+      from = at
+    } else {
+      at += 1
+    }
+  }
+
+  found + lexicon.names_among(items[from..])
+}
+
+fn begin_with(items: [Item], name: Str) -> Bool {
+  size = splits.item_count(name)
+  1 <= size <= items.size and spelling.rejoin(items[..size]) == name
 }

@@ -2,6 +2,7 @@
 // about one name, so a name that has a reply stays as it was when that was given.
 import ./household { Answer }
 import ./lexicon { Lexicon }
+import ./older_replies
 import ./spelling { Item }
 
 pub fn names_of(lexicon: Lexicon, answer: Answer) -> List<Text> {
@@ -20,52 +21,38 @@ pub fn names_of(lexicon: Lexicon, answer: Answer) -> List<Text> {
   if replied.is_empty() { return lexicon.names_in(answer.words) }
   if replied == [answer.words] { return [answer.words] }
 
-  // A reply that was saved before splits were may be about a name that an edit has since undone.
-  split = answer.split else lexicon.names_in(answer.words)
-  undone = replied.filter(name => not split.has(name))
+  if answer.split is some(split) and replied.all(name => split.has(name)) {
+    return around_replies(answer.words, split, replied, items => lexicon.names_among(items))
+  }
 
-  items = spelling.list_items(answer.words)
+  older_replies.mended_split(lexicon, answer)
+}
+
+// Keeps each name of `split` that has a reply where it stands. `read_between` reads the parts of
+// the list that are left.
+pub fn around_replies(
+  words: Str,
+  split: [Text],
+  replied: [Text],
+  read_between: fn([Item]) -> List<Text>,
+) -> List<Text> {
+  claim every name in split { not replied.has(name) or result.has(name) }
+
+  items = spelling.list_items(words)
   var found = List<Text>(), from = 0, at = 0
   for done, name in split {
     invariant every kept in split[..done] { not replied.has(kept) or found.has(kept) }
 
     end = at + items[at..].first_items(item_count(name)).size
     if replied.has(name) {
-      found += names_between(lexicon, items[from..at], undone) + [name]
+      found += read_between(items[from..at]) + [name]
       from = end
     }
 
     at = end
   }
 
-  found += names_between(lexicon, items[from..], undone)
-  prove every name: Text {
-    if answer.keeps(name) { replied.has(name) and found.has(name) }
-  }
-
-  if found.any(name => replied.has(name)) { found } else { lexicon.names_in(answer.words) }
+  found + read_between(items[from..])
 }
 
-// Reads a part of a list by today's classification, apart from any of the `undone` names in it. Of
-// two that start together, this takes the later one.
-fn names_between(lexicon: Lexicon, items: [Item], undone: [Text]) -> List<Text> {
-  var found = List<Text>(), from = 0, at = 0
-  while at < items.size {
-    if undone.last_where(name => begin_with(items[at..], name)) is some(name) {
-      found += lexicon.names_among(items[from..at]) + [name]
-      at += item_count(name)
-      from = at
-    } else {
-      at += 1
-    }
-  }
-
-  found + lexicon.names_among(items[from..])
-}
-
-fn begin_with(items: [Item], name: Str) -> Bool {
-  size = item_count(name)
-  1 <= size <= items.size and spelling.rejoin(items[..size]) == name
-}
-
-fn item_count(name: Str) -> Int { spelling.list_items(name).size }
+pub fn item_count(name: Str) -> Int { spelling.list_items(name).size }

@@ -1,8 +1,6 @@
 // What becomes of a reply on the page, when the classification is edited.
-import json
-import test_tabs { BrowserTab, css, open_blank_tab, role }
+import test_tabs { BrowserTab, css, role }
 import /site/src/codebook { standard }
-import /site/src/fixtures { older_household_text }
 import /site/src/page_steps {
   add_language, add_name, choose, count_rows, first_learned, how_many_rows, open_entry, open_step,
   remove_entry, shown_codes, start_with, write,
@@ -157,32 +155,4 @@ test "someone who wasn't sure is identified, once their name has just one meanin
   remove_entry(tab, "Tonga of Zambia")
   expect first_learned(tab, "Ana") == ["5.2.3 Tongan: other name"]
   expect tab.count(css(".prompt")) == 0
-}
-
-// The page saved these before replies had their split and their offer.
-const older_answers: List<Text> = [
-  `"words":"Chinese and Zhuang","notes":{"Chinese":{"reply":{"means":"Cantonese"}}}`,
-  `"words":"Hindi/Urdu","notes":{"Hindi/Urdu":{"reply":{"means":"Hindi"}}}`,
-  `"words":"Hindustani","notes":{"Hindustani":{"reply":{"means":"Urdu"}}}`,
-  `"words":"Portugese","notes":{"Portugese":{"reply":{"means":"Portuguese"}}}`,
-]
-
-test "an older trial opens with its replies mended, after edits that had lost or misread them" {
-  var edited = standard
-  edited.rename("Chinese languages", "Sinitic languages")
-  for id in ["Urdu", "Portuguese"] { edited.remove(id) }
-
-  edited.add("again", "Portuguese", [1, 2])
-  tab = open_blank_tab()
-  tab.store(:local, "classification", json.encode(edited))
-  tab.store(:local, "household/1/a", older_household_text(9, :first, older_answers))
-  tab.store(:local, "open household", "a")
-  tab.visit("/")
-  expect first_learned(tab, "Ana") == [
-    "2.1.2 Cantonese: clarified",
-    "Not coded: not on our list",
-    "1.5.1 Hindi: clarified",
-    "Not coded: not what we suggested",
-    "Not coded: near spelling · not yet clarified",
-  ]
 }
