@@ -2,6 +2,7 @@
 import csv
 import ./classification { Classification, Entry }
 import ./codes
+import ./spreadsheet
 
 type Kind = language | group
 
@@ -63,5 +64,5 @@ pub fn write(written: Classification) -> Text {
     ])
   }
 
-  "\u{feff}{sheet.take_text()}"
+  spreadsheet.file_text(sheet)
 }

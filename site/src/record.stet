@@ -6,6 +6,7 @@ import ./codes
 import ./household { Household, Question, Resident }
 import ./mentions { Mention }
 import ./remarks
+import ./spreadsheet
 import ./tally
 
 // There's a line for each name that was written, and for each question that has none.
@@ -276,15 +277,4 @@ fn coded_lines(blank: Line, given: [Mention]) -> List<Line> {
 
 pub fn Record.json_text(self) -> Text { json.pretty(json.encode(self)) }
 
-pub fn Record.csv_text(self) -> Text { sheet_of(@lines) }
-
-// A cell that a spreadsheet would run as a formula, or take for a date, gets a ' before it.
-pub fn sheet_of<T: csv.Csv>(rows: [T]) -> Text {
-  var sheet = csv.Writer.for_people(',')
-  sheet.write_header<T>()
-  for row in rows {
-    sheet.write_record(row) catch _ { panic("any line can be written") }
-  }
-
-  "\u{feff}{sheet.take_text()}"
-}
+pub fn Record.csv_text(self) -> Text { spreadsheet.of_rows(@lines) }

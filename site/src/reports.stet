@@ -5,6 +5,7 @@ import json { Json }
 import ./counts { Counts }
 import ./how_many
 import ./record { Line, Total }
+import ./spreadsheet
 import ./trial { CodedHome }
 
 // The figures come after the table, in the columns of their questions.
@@ -27,7 +28,7 @@ pub fn counts_csv(made: Counts) -> Text {
   ]
   for (label, cells) in others { sheet.write_row(["figure", "", label] + cells) }
 
-  "\u{feff}{sheet.take_text()}"
+  spreadsheet.file_text(sheet)
 }
 
 pub fn how_many_csv(rows: [how_many.Row]) -> Text {
@@ -38,7 +39,7 @@ pub fn how_many_csv(rows: [how_many.Row]) -> Text {
     sheet.write_row([row.band.label] + figures.map(it => "{it}"))
   }
 
-  "\u{feff}{sheet.take_text()}"
+  spreadsheet.file_text(sheet)
 }
 
 // Lines and people are numbered within their household, as they are in its own record.
@@ -79,4 +80,4 @@ pub fn TrialRecord.new(all: [CodedHome]) -> TrialRecord {
 
 pub fn TrialRecord.json_text(self) -> Text { json.pretty(json.encode(self)) }
 
-pub fn TrialRecord.csv_text(self) -> Text { record.sheet_of(@lines) }
+pub fn TrialRecord.csv_text(self) -> Text { spreadsheet.of_rows(@lines) }
