@@ -31,7 +31,8 @@ pub fn Entry.names(self, kind: NameKind) -> edit List<Text> {
 
 pub fn Entry.all_names(self) -> List<Text> { [@label] + @other_names + @local_names + @dialects }
 
-pub table Problem | message: Str {
+// Why an edit is refused.
+pub table Refusal | message: Str {
   blank_name      | "A name needs at least one letter."
   label_taken     | "Another entry already has that name."
   no_group        | "There's no such group to put it in."
@@ -84,7 +85,7 @@ pub fn Classification.insert(edit self, take entry: Entry) {
   @check_label(entry.id, entry.label)
   @check_group(codes.parent(entry.code))
   if not @entries.all(other => are_distinct(entry, other) and are_distinct(other, entry)) {
-    fail Problem.clash
+    fail Refusal.clash
   }
 
   @entries.push(entry)
@@ -217,7 +218,7 @@ fn Classification.next_code(self, group: [Int]) -> Code {
 
 // No answer could match a name with no letters.
 fn check_name(name: Str) {
-  if Spelling(name).letters.is_empty() { fail Problem.blank_name }
+  if Spelling(name).letters.is_empty() { fail Refusal.blank_name }
 }
 
 // A follow-up offers languages by their labels, so no two can have the same one.
@@ -225,10 +226,10 @@ fn Classification.check_label(self, id: Str, label: Str) {
   check_name(label)
   trimmed = unicode.trim(label)
   if @entries.any(other => other.id != id and unicode.equals_no_case(other.label, trimmed)) {
-    fail Problem.label_taken
+    fail Refusal.label_taken
   }
 }
 
 fn Classification.check_group(self, code: [Int]) {
-  if not code.is_empty() and @at(code)?.is_group != true { fail Problem.no_group }
+  if not code.is_empty() and @at(code)?.is_group != true { fail Refusal.no_group }
 }

@@ -34,12 +34,12 @@ test "a language that's moved keeps its id and its names" {
 
 test "an edit that would spoil the classification is refused" {
   var edited = small()
-  expect edited.add("new", each(" ? ", "?, !"), []) fails Problem.blank_name
-  expect edited.add("new", "IRISH ", []) fails Problem.label_taken
-  expect edited.add("new", "Munster", [1, 1]) fails Problem.no_group
-  expect edited.add("irish", "Manx", [1]) fails Problem.clash
-  expect edited.rename("welsh", "Irish") fails Problem.label_taken
-  expect edited.move("welsh", [7]) fails Problem.no_group
+  expect edited.add("new", each(" ? ", "?, !"), []) fails Refusal.blank_name
+  expect edited.add("new", "IRISH ", []) fails Refusal.label_taken
+  expect edited.add("new", "Munster", [1, 1]) fails Refusal.no_group
+  expect edited.add("irish", "Manx", [1]) fails Refusal.clash
+  expect edited.rename("welsh", "Irish") fails Refusal.label_taken
+  expect edited.move("welsh", [7]) fails Refusal.no_group
   expect edited == small()
   edited.rename("welsh", "WELSH")
   expect edited.label_at([1, 2]) == "WELSH"
@@ -66,7 +66,7 @@ test "a language can be moved into any group, and added to any" {
 test "a name with no letters is refused, along with any that come with it" {
   var edited = small()
   (kind, name) = (each(NameKind.all), each("🤟", "?!", " ", "the language"))
-  expect edited.set_names("welsh", kind, ["Cymraeg", name]) fails Problem.blank_name
+  expect edited.set_names("welsh", kind, ["Cymraeg", name]) fails Refusal.blank_name
   expect edited == small()
 }
 
@@ -75,7 +75,7 @@ test "an entry that was saved with such a name can still be edited, but not give
     `{"entries":[{"id":"signs","code":[1],"label":"Signs","is_group":true},`
       + `{"id":"asl","code":[2],"label":"ASL","other_names":["🤟"]}]}`
   )
-  expect edited.set_names("asl", :other, ["🤟", "🤟"]) fails Problem.blank_name
+  expect edited.set_names("asl", :other, ["🤟", "🤟"]) fails Refusal.blank_name
   edited.set_names("asl", :other, ["🤟", "Ameslan"])
   edited.move("asl", [1])
   expect edited.at([1, 1])?.other_names == some(["🤟", "Ameslan"])

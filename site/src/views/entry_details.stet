@@ -7,7 +7,7 @@ import /site/src/codes
 import /site/src/readings
 import /site/src/saved
 import ./entry_dialog { EntryDialog }
-import ./resident_form { Problem }
+import ./forms { Problem }
 
 action remove(entry: Entry) {
   skip if running

@@ -4,7 +4,7 @@ import widgets/dialog
 import /site/src/classification { Entry }
 import /site/src/codes
 import /site/src/saved
-import ./resident_form { Problem, if_changed }
+import ./forms { Problem, if_changed }
 
 // `entry` is none for a new one. `on.save` is given the id of the entry that was saved.
 pub view EntryDialog(entry: Entry? = none, first_label: Str = "", on.save: Text, on.close) {

@@ -33,19 +33,9 @@ fn parse_age(written: Str) -> Age? {
 expect parse_age(each("42", " 042 ", "٤٢", "४२")) == 42
 expect parse_age(each("", "-1", "1.5", "131", "6 months")) is none
 
-// A dialog saves only the fields that were changed in it, since another tab may have changed the
-// rest.
-pub fn if_changed<T: Equal + Copy>(now: T, at_first: T) -> T? {
-  if now == at_first { none } else { now }
-}
-
 pub view DetailFields(edit details: Details, name_id: HtmlName) {
   <label>
     "Name" <input id={name_id} dir="auto" autocomplete="off" value={edit @details.name}/>
   </label>
   <label>"Age" <input inputmode="numeric" autocomplete="off" value={edit @details.age}/></label>
-}
-
-pub view Problem(text: Str) {
-  if not text.is_empty() { <p class="danger problem" role="alert">{text}</p> }
 }

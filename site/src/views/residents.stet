@@ -6,8 +6,9 @@ import /site/src/household { Question, Resident }
 import /site/src/navigation
 import /site/src/saved
 import /site/src/shelf
+import ./forms { Problem, if_changed }
 import ./household_buttons { ExampleButton, NewHouseholdButton }
-import ./resident_form { DetailFields, Details, Problem, if_changed }
+import ./resident_form { DetailFields, Details }
 
 // This is outside the view, so that a half-filled form is still there after a look elsewhere.
 var newcomer = Details {}

@@ -5,7 +5,7 @@ import widgets/combobox
 import /site/src/backlog
 import /site/src/classification { Entry }
 import /site/src/saved
-import ./resident_form { Problem }
+import ./forms { Problem }
 import ./wording { Words }
 
 // `on.add` is given a name that should be a new language, and `on.file` the id of an entry that has
