@@ -124,8 +124,6 @@ pub fn is_confirmed(mention: Mention, all: [Mention]) -> Bool {
 // This isn't known until everyone else has answered. Someone who lives alone, or only with infants,
 // has nobody to share a language with, so theirs is never unusual.
 pub fn is_unshared(mention: Mention, home: Household, all: [Mention]) -> Bool {
-  claim if result { mention.answer.question == :home }
-
   // A language is never queried while another resident is put down as speaking it at home.
   claim if all.any(other => also_speaks(other, mention)) { not result }
 

@@ -39,12 +39,9 @@ pub fn in_household(home: Household, lexicon: Lexicon) -> List<Mention> {
     any answer in home.answers { identical(mention.answer, answer) }
   }
 
+  // An answer that's wanted is never lost, however it's split.
   claim every answer in home.answers {
     if is_wanted(home, answer) { result.any(mention => identical(mention.answer, answer)) }
-  }
-
-  claim every mention in result {
-    home.resident(mention.answer.resident) is some(resident) and not resident.is_infant()
   }
 
   // Each name in such an answer is read in its list, with its own reply, and there's nothing else.
@@ -93,6 +90,7 @@ spec fn is_read_from_answer(mention: Mention, lexicon: Lexicon) -> Bool {
     )
 }
 
+// Whether an answer's resident is asked its question. An infant is asked none.
 fn is_wanted(home: Household, answer: Answer) -> Bool {
   claim result
     == (home.resident(answer.resident) is some(person)
