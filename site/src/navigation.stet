@@ -1,7 +1,7 @@
 // Where the respondent is, and what they've typed there but not yet added.
 import unicode
+import ./edits
 import ./household { Question, Resident }
-import ./saved
 import ./shelf
 
 pub table Section | title: Str {
@@ -21,7 +21,7 @@ var wanted: (Text, Step) = ("", :residents)
 var drafts = Map<(Text, Int, Question), Text>()
 
 pub live has_drafts = @drafts.any((_, words) => not words.is_blank())
-pub live steps = steps_for(saved.home.residents)
+pub live steps = steps_for(shelf.home.residents)
 
 // Another tab may remove the person whose step this is.
 pub live step = if @wanted.0 == shelf.open_id and @steps.has(@wanted.1) {
@@ -56,7 +56,7 @@ pub fn go_to(next: Step) {
 // With the id "", this gives an empty questionnaire.
 pub fn open_household(id: Str) {
   add_drafts()
-  shelf.open_household(id)
+  shelf.set_open(id)
   go_to(:residents)
 }
 
@@ -65,7 +65,7 @@ pub fn step_after(distance: Int) -> Step? { @steps.get((try @steps.find(@step)) 
 pub fn title(of: Step) -> Text {
   match of {
     :residents => "Who lives here"
-    :person(id) => saved.home.resident(id)?.name else ""
+    :person(id) => shelf.home.resident(id)?.name else ""
     :review => "Final check"
   }
 }
@@ -80,7 +80,7 @@ pub fn set_draft(resident: Int, question: Question, words: Str) {
 
 pub fn add_draft(resident: Int, question: Question) {
   words = @drafts.swap_remove((shelf.open_id, resident, question)) else return
-  if not unicode.trim(words).is_empty() { saved.apply(:write(resident, question, words)) }
+  if not unicode.trim(words).is_empty() { edits.apply(:write(resident, question, words)) }
 }
 
 fn add_drafts() {

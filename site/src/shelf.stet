@@ -1,5 +1,5 @@
 // Keeps the trial and its classification in the browser, and knows which of its households this tab
-// has open.
+// has open. Views read those here, but change them through edits.stet.
 import codec
 import sha256
 import storage
@@ -38,7 +38,7 @@ pub live home = @open?.home() else Household()
 pub live has_unsaved =
   @is_classification_unsaved or @kept.folders.any(folder => not folder.is_saved)
 
-task settle_in { open_household(@open_id) }
+task settle_in { set_open(@open_id) }
 
 fn all_stored() -> List<Stored> {
   Storage.keys(:local)
@@ -82,58 +82,57 @@ fn save() {
   }
 }
 
-// Another tab may have made room for what this one couldn't save.
-fn sync() {
+// Every change to the trial is made to its newest saved version, and is then saved.
+fn update(make_change: fn()) {
   @kept.catch_up(all_stored())
+  make_change()
   save()
 }
 
-pub fn open_household(id: Str) {
+// Another tab may have made room for what this one couldn't save.
+fn sync() {
+  update(() => {})
+}
+
+pub fn try_again() {
+  if @has_unsaved { sync() }
+}
+
+pub fn set_open(id: Str) {
   @open_id = id
   _ = Storage.set(:local, open_key, id)
   sync()
 }
 
-// Changes the newest saved version of the open household. With none open, a change that adds a
-// resident starts one.
-pub fn change(make_change: fn(edit Household)) {
-  @kept.catch_up(all_stored())
-  var changed = @home
-  make_change(edit changed)
-  if @open is not none {
-    @kept.put(@open_id, :kept(changed))
-  } else if not changed.residents.is_empty() {
-    id = "{uuid.v4(Random.bytes(16))}"
-    @kept.add(id, :kept(changed))
-    open_household(id)
-  }
+pub fn change_trial(make_change: fn(edit Trial)) { update(() => make_change(edit @kept)) }
 
-  save()
+// Changes the open household. With none open, a change that adds a resident starts one.
+pub fn change_home(make_change: fn(edit Household)) {
+  update(() => {
+    var changed = @home
+    make_change(edit changed)
+    if @open is not none {
+      @kept.put(@open_id, :kept(changed))
+    } else if not changed.residents.is_empty() {
+      id = "{uuid.v4(Random.bytes(16))}"
+      @kept.add(id, :kept(changed))
+      set_open(id)
+    }
+  })
 }
 
-pub fn set_left_out(id: Str, is_left_out: Bool) {
-  @kept.catch_up(all_stored())
-  var changed = @kept.find(id)?.home() else return
-  changed.apply(:set_left_out(is_left_out))
-  @kept.put(id, :kept(changed))
-  save()
-}
-
-pub fn remove(id: Str) {
-  @kept.catch_up(all_stored())
-  @kept.put(id, :removed)
-  save()
-
-  // That may have made room for an earlier household's changes.
-  if @has_unsaved { save() }
+// The slot saves the classification by itself. A change to it counts as a later change, like any
+// other, for whatever couldn't be saved before.
+fn update_classification<E>(make_change: fn() fails E) fails E {
+  make_change()
+  try_again()
 }
 
 pub fn change_classification<E>(make_change: pure fn(edit Classification) fails E) fails E {
-  @classification_slot.change(make_change)
-  if @has_unsaved { sync() }
+  update_classification(() => @classification_slot.change(make_change))
 }
 
-pub fn restore_standard() {
-  @classification_slot.set(codebook.standard)
-  if @has_unsaved { sync() }
+// Unlike a change, this overwrites whatever another tab has saved.
+pub fn replace_classification(next: Classification) {
+  update_classification(() => @classification_slot.set(next))
 }

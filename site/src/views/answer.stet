@@ -1,25 +1,27 @@
 // Something that was written in, beside what's been made of it.
 import icons { Icon }
 import /site/src/checks
+import /site/src/derived
+import /site/src/edits
 import /site/src/household { Answer }
 import /site/src/remarks
-import /site/src/saved
+import /site/src/shelf
 import ./prompts { Prompt, SecondThoughts }
 import ./wording { Coded, Words }
 
 pub view AnswerRow(answer: Answer) {
   fn erase() {
-    saved.apply(:erase(answer.id))
+    edits.apply(:erase(answer.id))
     Window.focus("write-{answer.question.name}")
   }
 
   <li class="answer" tabindex="-1">
     <div class="written"><Words text={answer.words}/></div>
     <div class="readings">
-      for position, mention in saved.mentioned if mention.answer.id == answer.id key position {
+      for position, mention in derived.mentioned if mention.answer.id == answer.id key position {
         <div class="reading">
           <Coded reading={mention.reading}/>
-          <small>{remarks.on_mention(saved.mentioned, position).join(" · ")}</small>
+          <small>{remarks.on_mention(derived.mentioned, position).join(" · ")}</small>
           <SecondThoughts mention={mention}/>
         </div>
       }
@@ -31,8 +33,8 @@ pub view AnswerRow(answer: Answer) {
     >
       <Icon name={icons.x}/>
     </button>
-    for position, mention in saved.mentioned if mention.answer.id == answer.id key position {
-      if checks.for_mention(saved.home, saved.mentioned, position) is some(check) {
+    for position, mention in derived.mentioned if mention.answer.id == answer.id key position {
+      if checks.for_mention(shelf.home, derived.mentioned, position) is some(check) {
         <Prompt check={check}/>
       }
     }

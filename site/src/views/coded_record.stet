@@ -2,9 +2,10 @@
 import browser
 import icons { Icon }
 import extra/data_table { DataTable }
+import /site/src/derived
 import /site/src/navigation
 import /site/src/record { Line, Record }
-import /site/src/saved
+import /site/src/shelf
 import ./household_buttons { ExampleButton }
 import ./notices { OpenHousehold }
 import ./review
@@ -21,9 +22,9 @@ const columns = [
 ]
 
 pub view CodedRecord() {
-  live coded = Record(saved.home, saved.mentioned)
+  live coded = Record(shelf.home, derived.mentioned)
 
-  if saved.home.residents.is_empty() {
+  if shelf.home.residents.is_empty() {
     <section class="sheet nothing-yet">
       <OpenHousehold/>
       <h2 id="step-title" tabindex="-1">"There's no record yet"</h2>
@@ -35,7 +36,7 @@ pub view CodedRecord() {
 
   <div class="sheets">
     <OpenHousehold/>
-    if review.open_count > 0 { <Provisional/> }
+    if review.left_to_answer > 0 { <Provisional/> }
     <Threads/>
     <section class="sheet">
       <header class="row">
@@ -58,7 +59,7 @@ pub view CodedRecord() {
 view Provisional() {
   <p class="alert warning provisional">
     <span>
-      "This record is provisional, with {review.open_count.with_noun("question", "questions")} left to answer."
+      "This record is provisional, with {review.left_to_answer.with_noun("question", "questions")} left to answer."
     </span>
     <button class="link" on.click={navigation.go_to(:review)}>"Go to the final check"</button>
   </p>

@@ -4,10 +4,11 @@ import icons { Icon }
 import extra/data_table
 import /site/src/codes
 import /site/src/counts { Counts, Heading, Response, Row }
+import /site/src/derived
 import /site/src/household { Question }
 import /site/src/how_many
 import /site/src/reports { TrialRecord }
-import /site/src/saved
+import /site/src/shelf
 
 fn figure(field: Str, label: Str) -> data_table.Column {
   data_table.column(field, label, sortable: false, numeric: true)
@@ -27,7 +28,7 @@ const columns = [title_column("heading", "Language or group")]
   + [figure("households", "Households")]
 
 pub view CountTable() {
-  live made = Counts(saved.known, saved.all_homes)
+  live made = Counts(shelf.known, derived.all_homes)
 
   <section class="sheet counts">
     <header class="row">
@@ -41,11 +42,11 @@ pub view CountTable() {
       <Download label="Counts as CSV" on.click={save("counts.csv", reports.counts_csv(@made))}/>
       <Download
         label="Record as CSV"
-        on.click={save("trial-record.csv", TrialRecord(saved.all_homes).csv_text())}
+        on.click={save("trial-record.csv", TrialRecord(derived.all_homes).csv_text())}
       />
       <Download
         label="Record as JSON"
-        on.click={save("trial-record.json", TrialRecord(saved.all_homes).json_text())}
+        on.click={save("trial-record.json", TrialRecord(derived.all_homes).json_text())}
       />
     </header>
     <dl class="responses">
@@ -79,7 +80,7 @@ view Figures(response: Response, without_work: Int) {
 }
 
 view HowMany() {
-  live rows = how_many.rows(saved.all_homes)
+  live rows = how_many.rows(derived.all_homes)
   live table = data_table.table(@rows, row => "{row.band.name}", band_columns)
 
   <section class="how-many">

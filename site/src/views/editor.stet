@@ -3,7 +3,7 @@ import browser
 import icons { Icon }
 import widgets/dialog
 import /site/src/codebook
-import /site/src/saved
+import /site/src/edits
 import /site/src/shelf
 import ./entry_details { EntryDetails }
 import ./entry_dialog { EntryDialog }
@@ -23,7 +23,7 @@ action restore() {
     accept: "Restore",
     is_destructive: true,
   ) {
-    shelf.restore_standard()
+    edits.restore_standard()
   }
 }
 
@@ -36,7 +36,7 @@ pub view Editor() {
     <div class="editor">
       <section class="sheet"><Outline selected={@selected} on.select={@selected = value}/></section>
       <section class="sheet details" tabindex="-1">
-        if saved.known.find(@selected) is some(entry) {
+        if shelf.known.find(@selected) is some(entry) {
           <EntryDetails key={entry.id} entry={entry}/>
         } else {
           <p class="muted">"Choose a language or a group to see its names."</p>
@@ -50,8 +50,8 @@ pub view Editor() {
 }
 
 view Heading(on.add) {
-  groups = saved.known.entries.count(entry => entry.is_group)
-  languages = saved.known.entries.size - groups
+  groups = shelf.known.entries.count(entry => entry.is_group)
+  languages = shelf.known.entries.size - groups
 
   <header class="row">
     <hgroup>
@@ -63,14 +63,14 @@ view Heading(on.add) {
         " A change recodes every answer at once."
       </p>
     </hgroup>
-    if saved.known != codebook.standard {
+    if shelf.known != codebook.standard {
       <button class="ghost" on.click={restore()}>
         <Icon name={icons.rotate_ccw}/>"Restore standard"
       </button>
     }
     <button
       class="ghost"
-      on.click={Files.download(File([codebook.write(saved.known)], "codebook.csv"))}
+      on.click={Files.download(File([codebook.write(shelf.known)], "codebook.csv"))}
     >
       <Icon name={icons.download}/>"Codebook"
     </button>

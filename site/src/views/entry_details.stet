@@ -4,8 +4,10 @@ import widgets/combobox { Option }
 import widgets/dialog
 import /site/src/classification { Entry, NameKind }
 import /site/src/codes
+import /site/src/derived
+import /site/src/edits
 import /site/src/readings
-import /site/src/saved
+import /site/src/shelf
 import ./entry_dialog { EntryDialog }
 import ./forms { Problem }
 
@@ -20,7 +22,7 @@ action remove(entry: Entry) {
 
   detail = "Answers keep their wording, and are coded again without it."
   if await dialog.confirm(title, detail: detail, accept: "Remove", is_destructive: true) {
-    saved.remove_entry(entry.id)
+    edits.remove_entry(entry.id)
   }
 }
 
@@ -34,7 +36,7 @@ pub view EntryDetails(entry: Entry) {
       <h3>{entry.label}</h3>
       <p class="place">
         <code class.group={entry.is_group}>{codes.text(entry.code)}</code>
-        " {kind} in {saved.known.label_at(codes.parent(entry.code))}"
+        " {kind} in {shelf.known.label_at(codes.parent(entry.code))}"
       </p>
     </hgroup>
     <button class="ghost end" on.click={@is_editing = true}>
@@ -57,7 +59,7 @@ view NamesField(entry: Entry, kind: NameKind) {
 
   fn save(given: [Text]) {
     @problem = ""
-    saved.set_names(entry.id, kind, given) catch refusal { @problem = refusal.message }
+    edits.set_names(entry.id, kind, given) catch refusal { @problem = refusal.message }
   }
 
   <div class="stack names-{kind.name}">
@@ -78,7 +80,7 @@ view NamesField(entry: Entry, kind: NameKind) {
 view AmbiguousNames(entry: Entry) {
   live ambiguous = Set.of(entry.all_names())
     .keys()
-    .map(name => readings.read_name(saved.lexicon, name))
+    .map(name => readings.read_name(derived.lexicon, name))
     .filter(reading => reading.coding.outcome == :asking)
 
   <div class="stack ambiguous">

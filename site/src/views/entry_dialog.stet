@@ -3,7 +3,8 @@ import unicode
 import widgets/dialog
 import /site/src/classification { Entry }
 import /site/src/codes
-import /site/src/saved
+import /site/src/edits
+import /site/src/shelf
 import ./forms { Problem, if_changed }
 
 // `entry` is none for a new one. `on.save` is given the id of the entry that was saved.
@@ -20,14 +21,14 @@ pub view EntryDialog(entry: Entry? = none, first_label: Str = "", on.save: Text,
     place = codes.parse(@group) else []
     id = (if @opened is some(it) {
       name: Text = unicode.trim(@label)
-      saved.revise_entry(
+      edits.revise_entry(
         it.id,
         if_changed(name, it.label),
         if_changed(place, codes.parent(it.code)),
       )
       it.id
     } else {
-      saved.add_entry(@label, place, @is_group)
+      edits.add_entry(@label, place, @is_group)
     }) catch refusal {
       @problem = refusal.message
       return
@@ -60,8 +61,8 @@ view GroupChoice(edit code: Text) {
   <label>
     "Belongs to"
     <select value={edit @code}>
-      <option value={codes.text([])}>{saved.known.label_at([])}</option>
-      for group in saved.known.in_order() if group.is_group {
+      <option value={codes.text([])}>{shelf.known.label_at([])}</option>
+      for group in shelf.known.in_order() if group.is_group {
         <option value={codes.text(group.code)}>"{codes.text(group.code)} {group.label}"</option>
       }
     </select>

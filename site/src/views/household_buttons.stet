@@ -1,14 +1,14 @@
 // The buttons that go on to another household.
 import icons { Icon }
 import widgets/dialog
+import /site/src/edits
 import /site/src/navigation
-import /site/src/saved
 import /site/src/shelf
 import ./residents
 
 // This is only drawn while there's nobody in the household.
 pub view ExampleButton() {
-  <button on.click={saved.fill_in_example()}>
+  <button on.click={edits.fill_in_example()}>
     <Icon name={icons.users}/>"Try an example household"
   </button>
 }

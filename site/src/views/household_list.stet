@@ -3,7 +3,8 @@ import fields
 import icons { Icon }
 import extra/data_table { DataTable }
 import widgets/dialog
-import /site/src/saved
+import /site/src/derived
+import /site/src/edits
 import /site/src/shelf
 import ./household_buttons { NewHouseholdButton }
 import ./residents
@@ -29,7 +30,7 @@ const columns = [
 ]
 
 fn summaries() -> List<Summary> {
-  open_counts = Map.of(saved.all_homes, coded => (coded.number, coded.open_count()))
+  open_counts = Map.of(derived.all_homes, coded => (coded.number, coded.open_count()))
   shelf.kept.folders.filter_map(folder => match folder.contents {
     :kept(home) => Summary {
       id: folder.id,
@@ -60,7 +61,7 @@ action remove(household: Summary) {
     is_destructive: true,
   ) {
     if is_open { residents.drop_newcomer() }
-    shelf.remove(household.id)
+    edits.remove_household(household.id)
   }
 }
 
@@ -112,7 +113,7 @@ view Counted(household: Summary) {
       role="switch"
       aria-label="Count household {household.number}"
       checked={household.is_counted}
-      on.change={shelf.set_left_out(household.id, not checked)}
+      on.change={edits.set_left_out(household.id, not checked)}
     />
     if household.is_counted { "Counted" } else { "Left out" }
   </label>

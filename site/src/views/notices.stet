@@ -1,6 +1,5 @@
 // Says which household is open, and what has gone wrong with storage.
 import icons { Icon }
-import /site/src/saved
 import /site/src/shelf
 
 pub view OpenHousehold() {
@@ -9,7 +8,7 @@ pub view OpenHousehold() {
     <strong>
       if shelf.open is some(folder) { "Household {folder.number}" } else { "New household" }
     </strong>
-    if saved.home.is_left_out { <span class="badge">"Left out of the counts"</span> }
+    if shelf.home.is_left_out { <span class="badge">"Left out of the counts"</span> }
   </p>
 }
 

@@ -3,7 +3,7 @@ import text_search
 import extra/tree_view { Item }
 import /site/src/classification { Entry }
 import /site/src/codes
-import /site/src/saved
+import /site/src/shelf
 
 // Keeps the entries that have a matching name, and the groups that they're in.
 fn search(entries: [Entry], query: Str) -> List<Entry> {
@@ -23,7 +23,7 @@ fn items_in(group: [Int], entries: [Entry]) -> List<Item> {
 
 pub view Outline(selected: Str?, on.select: Text) {
   var query = ""
-  live all = saved.known.in_order()
+  live all = shelf.known.in_order()
   live shown = if @query.is_blank() { @all } else { search(@all, @query.trim()) }
   live items = items_in([], @shown)
   live groups = @shown.filter(entry => entry.is_group).map(entry => entry.id)

@@ -1,9 +1,11 @@
 // One resident's questions.
 import icons { Icon }
 import /site/src/copies
+import /site/src/derived
+import /site/src/edits
 import /site/src/household { Question, Resident }
 import /site/src/navigation
-import /site/src/saved
+import /site/src/shelf
 import ./answer { AnswerRow }
 import ./step_footer { StepFooter }
 import ./wording
@@ -42,7 +44,7 @@ pub view Person(resident: Resident) {
 }
 
 view QuestionBlock(resident: Resident, question: Question) {
-  live answers = saved.home.answers.filter(
+  live answers = shelf.home.answers.filter(
     answer => answer.resident == resident.id and answer.question == question
   )
   live is_empty = @answers.is_empty() and navigation.draft(resident.id, question).is_blank()
@@ -61,7 +63,7 @@ view QuestionBlock(resident: Resident, question: Question) {
         <input
           type="checkbox"
           checked={resident.has_no_work}
-          on.change={saved.apply(:set_no_work(resident.id, checked))}
+          on.change={edits.apply(:set_no_work(resident.id, checked))}
         />
         "{resident.name} hasn't worked in the past year"
       </label>
@@ -100,14 +102,14 @@ view WriteIn(resident: Int, question: Question) {
 
 // Saves typing a name twice. These are the household's own words, and never the classification's.
 view Reuse(resident: Int, question: Question) {
-  offered = copies.reusable(saved.mentioned, resident, question)
+  offered = copies.reusable(derived.mentioned, resident, question)
 
   if offered.is_empty() { return }
 
   <div class="reuse">
     <small>"Named already:"</small>
     for mention in offered key "{mention.answer.id} {mention.reading.name}" {
-      <button class="small" on.click={saved.write_again(mention, resident, question)}>
+      <button class="small" on.click={edits.write_again(mention, resident, question)}>
         <bdi>{mention.reading.name}</bdi>
         if wording.reply(mention) is some(reply) { " ({reply})" }
       </button>

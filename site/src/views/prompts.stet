@@ -2,9 +2,10 @@
 import /site/src/checks { Check }
 import /site/src/classification { Entry }
 import /site/src/coding { Reply }
+import /site/src/edits
 import /site/src/mentions { Mention }
 import /site/src/notes { Note }
-import /site/src/saved
+import /site/src/shelf
 import ./wording
 
 pub view Prompt(check: Check) {
@@ -16,7 +17,7 @@ pub view Prompt(check: Check) {
 }
 
 view FollowUp(mention: Mention) {
-  fn answer(reply: Reply) { saved.note(mention, Note.of(reply)) }
+  fn answer(reply: Reply) { edits.set_note(mention, Note.of(reply)) }
 
   reading = mention.reading
 
@@ -57,8 +58,8 @@ fn familiar_names(entry: Entry, choices: [Entry]) -> Text {
 }
 
 view UnsharedQuery(mention: Mention) {
-  speaker = saved.home.resident(mention.answer.resident) else return
-  others = saved.home.residents.filter(other => other.id != speaker.id and other.is_asked(:home))
+  speaker = shelf.home.resident(mention.answer.resident) else return
+  others = shelf.home.residents.filter(other => other.id != speaker.id and other.is_asked(:home))
 
   <div class="prompt unshared" role="group" aria-label="Query on {mention.reading.name}">
     <p class="asked">
@@ -70,12 +71,12 @@ view UnsharedQuery(mention: Mention) {
     <div class="row">
       <button
         class="small"
-        on.click={saved.note(mention, Note { ..mention.note, is_confirmed: true })}
+        on.click={edits.set_note(mention, Note { ..mention.note, is_confirmed: true })}
       >
         "Yes, only {speaker.name}"
       </button>
       for other in others {
-        <button class="small" on.click={saved.write_again(mention, other.id, :home)}>
+        <button class="small" on.click={edits.write_again(mention, other.id, :home)}>
           "{other.name} does too"
         </button>
       }
@@ -96,12 +97,12 @@ pub view SecondThoughts(mention: Mention) {
     <button
       class="link small"
       aria-label="Change reply on {name}"
-      on.click={saved.note(mention, Note {})}
+      on.click={edits.set_note(mention, Note {})}
     >
       "Change reply"
     </button>
   } else if mention.reading.basis is some(:combined) {
-    <button class="link small" on.click={saved.note(mention, Note.of(coding.rejection()))}>
+    <button class="link small" on.click={edits.set_note(mention, Note.of(coding.rejection()))}>
       "Not {mention.reading.label}"
     </button>
   }

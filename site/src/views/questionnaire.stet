@@ -1,9 +1,10 @@
 // The questionnaire's steps, and the one that's open.
 import avatar { Avatar }
 import icons { Icon }
+import /site/src/derived
 import /site/src/household { Resident }
 import /site/src/navigation { Step }
-import /site/src/saved
+import /site/src/shelf
 import ./notices { OpenHousehold }
 import ./person { Person }
 import ./residents { Residents }
@@ -17,7 +18,7 @@ pub view Questionnaire() {
     match navigation.step {
       :residents => <Residents/>
       :review => <Review/>
-      :person(id) => if saved.home.resident(id) is some(resident) {
+      :person(id) => if shelf.home.resident(id) is some(resident) {
         <Person key={id} resident={resident}/>
       }
     }
@@ -26,14 +27,14 @@ pub view Questionnaire() {
 
 view Steps() {
   <nav class="steps" aria-label="Steps">
-    <StepButton step={:residents} detail={saved.home.residents.size.with_noun("person", "people")}>
+    <StepButton step={:residents} detail={shelf.home.residents.size.with_noun("person", "people")}>
       <span class="mark"><Icon name={icons.house}/></span>
     </StepButton>
-    for resident in saved.home.residents {
+    for resident in shelf.home.residents {
       <StepButton
         step={:person(resident.id)}
         detail={progress(resident)}
-        is_open={not saved.checks_for(resident).is_empty()}
+        is_open={not derived.checks_for(resident).is_empty()}
       >
         <Avatar name={resident.name}/>
       </StepButton>
@@ -46,7 +47,7 @@ view Steps() {
 
 fn progress(resident: Resident) -> Text {
   if resident.is_infant() { return "Infant, skipped" }
-  open = saved.checks_for(resident).size
+  open = derived.checks_for(resident).size
   if open == 0 { "Complete" } else { "{open} to answer" }
 }
 

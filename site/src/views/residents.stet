@@ -2,9 +2,9 @@
 import avatar { Avatar }
 import icons { Icon }
 import widgets/dialog
+import /site/src/edits
 import /site/src/household { Question, Resident }
 import /site/src/navigation
-import /site/src/saved
 import /site/src/shelf
 import ./forms { Problem, if_changed }
 import ./household_buttons { ExampleButton, NewHouseholdButton }
@@ -19,14 +19,14 @@ pub fn drop_newcomer() { @newcomer = Details {} }
 // Returns false if the form has a mistake.
 fn add_newcomer() -> Bool {
   (name, age) = @newcomer.check() else return false
-  saved.apply(:add_resident(name, age))
+  edits.apply(:add_resident(name, age))
   @newcomer = Details {}
   true
 }
 
 // Someone whose details are still in the form is added first.
 fn go_on() {
-  if (saved.home.residents.is_empty() or @has_newcomer) and not add_newcomer() { return }
+  if (shelf.home.residents.is_empty() or @has_newcomer) and not add_newcomer() { return }
   @newcomer = Details {}
   if navigation.step_after(1) is some(next) { navigation.go_to(next) }
 }
@@ -41,7 +41,7 @@ action remove(resident: Resident) {
     accept: "Remove",
     is_destructive: true,
   ) {
-    saved.apply(:remove_resident(resident.id))
+    edits.apply(:remove_resident(resident.id))
   }
 }
 
@@ -52,7 +52,7 @@ pub view Residents() {
       <p>"List everyone who usually lives in this home, including yourself and any babies."</p>
     </hgroup>
     <ul class="residents" tabindex="-1">
-      for resident in saved.home.residents { <ResidentRow resident={resident}/> }
+      for resident in shelf.home.residents { <ResidentRow resident={resident}/> }
     </ul>
     <form class="newcomer" on.submit={if add_newcomer() { Window.focus("new-name") }}>
       <DetailFields details={edit @newcomer} name_id="new-name"/>
@@ -61,7 +61,7 @@ pub view Residents() {
     <Problem text={@newcomer.problem}/>
     <footer class="row">
       if shelf.open is not none { <NewHouseholdButton class="ghost"/> }
-      if saved.home.residents.is_empty() { <ExampleButton/> }
+      if shelf.home.residents.is_empty() { <ExampleButton/> }
       <button class="primary end" on.click={go_on()}>
         "That's everyone"<Icon name={icons.arrow_right}/>
       </button>
@@ -103,7 +103,7 @@ view Correction(resident: Resident, on.close) {
 
   fn save() {
     (name, age) = @details.check() else return
-    saved.apply(
+    edits.apply(
       :correct_resident(resident.id, if_changed(name, @opened.name), if_changed(age, @opened.age))
     )
     on.close()

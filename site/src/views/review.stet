@@ -1,30 +1,32 @@
 // The last step, which gathers all that's still open. A query on one person's home language often
 // arises only after later people have answered, so this is where it's first seen.
 import icons { Icon }
+import /site/src/derived
 import /site/src/household { Resident }
 import /site/src/navigation
-import /site/src/saved
+import /site/src/shelf
 import ./prompts { Prompt }
 import ./residents
 import ./step_footer { StepFooter }
 
-pub live open_count = saved.open_count + if residents.has_newcomer { 1 } else { 0 }
+// Someone who's left in the form is a question too, though nothing of them is saved.
+pub live left_to_answer = derived.open_count + if residents.has_newcomer { 1 } else { 0 }
 
 pub view Review() {
   <section class="sheet" tabindex="-1">
     <hgroup>
       <h2 id="step-title" tabindex="-1">"Final check"</h2>
       <p role="status">
-        if @open_count == 0 {
+        if @left_to_answer == 0 {
           "There's nothing left to answer."
         } else {
-          "{@open_count.with_noun("question", "questions")} left to answer."
+          "{@left_to_answer.with_noun("question", "questions")} left to answer."
         }
       </p>
     </hgroup>
     if residents.has_newcomer { <Newcomer/> }
-    for resident in saved.home.residents { <OpenChecks resident={resident}/> }
-    if @open_count == 0 {
+    for resident in shelf.home.residents { <OpenChecks resident={resident}/> }
+    if @left_to_answer == 0 {
       <div class="thanks">
         <Icon name={icons.circle_check}/>
         <h3>"Thank you"</h3>
@@ -48,7 +50,7 @@ view Newcomer() {
 }
 
 view OpenChecks(resident: Resident) {
-  open = saved.checks_for(resident)
+  open = derived.checks_for(resident)
 
   if open.is_empty() { return }
 

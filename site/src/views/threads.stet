@@ -1,9 +1,10 @@
 // Draws the household's portrait.
 import avatar { Avatar }
+import /site/src/derived
 import /site/src/household { Question, Resident }
 import /site/src/mentions { Mention }
 import /site/src/portrait { Language, Portrait, Thread }
-import /site/src/saved
+import /site/src/shelf
 import /site/src/tally
 import ./wording { Coded, Words }
 
@@ -27,18 +28,18 @@ fn totals(all: [Mention]) -> Text {
 
 fn totals_for(resident: Resident) -> Text {
   if resident.is_infant() { return "Infant, not asked" }
-  totals(mentions.of_resident(saved.mentioned, resident.id))
+  totals(mentions.of_resident(derived.mentioned, resident.id))
 }
 
 pub view Threads() {
   var spot: Spot? = none
-  live drawn = Portrait(saved.home.residents, saved.mentioned)
+  live drawn = Portrait(shelf.home.residents, derived.mentioned)
 
   <section class="sheet">
     <header class="row">
       <hgroup>
         <h2 id="step-title" tabindex="-1">"The languages of this home"</h2>
-        <p class="total">{totals(saved.mentioned)}</p>
+        <p class="total">{totals(derived.mentioned)}</p>
       </hgroup>
       <ul class="legend end">
         for question in Question.all { <li class="on-{question.name}">{question.title}</li> }
@@ -46,7 +47,7 @@ pub view Threads() {
     </header>
     <div class="portrait">
       <ul class="people">
-        for at, resident in saved.home.residents {
+        for at, resident in shelf.home.residents {
           <Node own={:person(at)} spot={edit @spot}>
             <Avatar name={resident.name} class="wide-only"/>
             <span class="lines">

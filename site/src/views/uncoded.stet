@@ -4,14 +4,16 @@ import unicode
 import widgets/combobox
 import /site/src/backlog
 import /site/src/classification { Entry }
-import /site/src/saved
+import /site/src/derived
+import /site/src/edits
+import /site/src/shelf
 import ./forms { Problem }
 import ./wording { Words }
 
 // `on.add` is given a name that should be a new language, and `on.file` the id of an entry that has
 // just been given a name.
 pub view UncodedNames(on.add: Text, on.file: Text) {
-  live uncoded = backlog.uncoded_names(saved.all_homes)
+  live uncoded = backlog.uncoded_names(derived.all_homes)
 
   if @uncoded.is_empty() { return }
 
@@ -38,7 +40,7 @@ view UncodedName(written: Str, people: Int, on.add: Text, on.file: Text) {
   live name: Text = unicode.trim(written)
 
   fn file_under(entry: Entry) {
-    saved.set_names(entry.id, :other, entry.other_names + [@name]) catch refusal {
+    edits.set_names(entry.id, :other, entry.other_names + [@name]) catch refusal {
       @problem = refusal.message
       return
     }
@@ -61,7 +63,7 @@ view UncodedName(written: Str, people: Int, on.add: Text, on.file: Text) {
 
 view EntryPicker(name: Str, on.pick: Entry) {
   var query = ""
-  live offered = saved.known.in_order().filter(entry => text_search.contains(entry.label, @query))
+  live offered = shelf.known.in_order().filter(entry => text_search.contains(entry.label, @query))
 
   <combobox.Combobox
     aria-label="{name} is another name for"

@@ -1,8 +1,9 @@
 // Introduces the questionnaire, with a field for trying a name before anyone is listed.
 import /site/src/codes
+import /site/src/derived
 import /site/src/mentions
 import /site/src/readings { Reading }
-import /site/src/saved
+import /site/src/shelf
 import ./wording { Coded }
 
 const samples: List<Text> = ["Gaelic", "Ελληνικά", "Québécois", "Portugese", "عربي", "Tonga"]
@@ -35,7 +36,7 @@ view TryOut() {
     </div>
     <div class="verdicts">
       if not @words.is_blank() {
-        for at, reading in mentions.read_words(saved.lexicon, @words) key at {
+        for at, reading in mentions.read_words(derived.lexicon, @words) key at {
           <p class="verdict"><Coded reading={reading}/><small>{explain(reading)}</small></p>
         }
       }
@@ -48,7 +49,7 @@ fn explain(reading: Reading) -> Text {
 
   code = reading.coding.code
     else return "It isn't on our list, so it would be kept for a person to code."
-  "Matched by {reading.basis?.label else "name"}, in {saved.known.label_at(codes.parent(code))}."
+  "Matched by {reading.basis?.label else "name"}, in {shelf.known.label_at(codes.parent(code))}."
 }
 
 fn follow_up(reading: Reading) -> Text {

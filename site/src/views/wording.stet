@@ -1,7 +1,7 @@
 // How a respondent's words and their codes look, wherever they're shown.
+import /site/src/derived
 import /site/src/mentions { Mention }
 import /site/src/readings { Reading }
-import /site/src/saved
 
 pub view Words(text: Str) { <bdi class="words" translate="no">{text}</bdi> }
 
@@ -26,7 +26,7 @@ pub fn reply(mention: Mention) -> Text? {
 
 // Says what would be made of some words, while they're being typed.
 pub fn preview(words: Str) -> Text {
-  readings = mentions.read_words(saved.lexicon, words)
+  readings = mentions.read_words(derived.lexicon, words)
   if readings.all(reading => reading.coding.outcome == :unlisted) {
     return "Not on our list so far. You can add it all the same."
   }
