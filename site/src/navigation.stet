@@ -17,8 +17,8 @@ pub var section = Section.questionnaire
 
 // Every household has a resident with the id 1, so these also have the id of their household.
 // Otherwise, if another tab removed it, they'd pass to the next one that's started here.
-var wanted: (Text, Step) = ("", :residents)
-var drafts = Map<(Text, Int, Question), Text>()
+var wanted: (Text?, Step) = (none, :residents)
+var drafts = Map<(Text?, Int, Question), Text>()
 
 pub live has_drafts = @drafts.any((_, words) => not words.is_blank())
 pub live steps = steps_for(shelf.home.residents)
@@ -53,8 +53,8 @@ pub fn go_to(next: Step) {
   Window.focus("step-title")
 }
 
-// With the id "", this gives an empty questionnaire.
-pub fn open_household(id: Str) {
+// With none, this gives an empty questionnaire.
+pub fn open_household(id: Text?) {
   add_drafts()
   shelf.set_open(id)
   go_to(:residents)

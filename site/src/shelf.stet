@@ -1,6 +1,7 @@
 // Keeps the trial and its classification in the browser, and knows which of its households this tab
 // has open. Views read those here, but change them through edits.stet.
 import codec
+import page
 import sha256
 import storage
 import uuid
@@ -11,6 +12,9 @@ import ./trial { Contents, Stored, Trial, key_prefix }
 
 const earlier_key = "household"
 const open_key = "open household"
+
+// A new household is stored as this, since with no key a tab would take another tab's household.
+const stored_for_new = ""
 
 // The page kept its one household here, before it had trials.
 live earlier_slot = storage.slot(earlier_key, Household())
@@ -23,12 +27,8 @@ pub live is_classification_unsaved = @classification_slot.has_failed
 
 pub var kept = load()
 
-// This names no household while the questionnaire is empty. A new tab starts on the last one that
-// was opened in any.
-pub var open_id: Text = earlier_household().map(((id, _)) => id)
-  else Storage.get(:session, open_key)
-  else Storage.get(:local, open_key)
-  else ""
+// This is none for a new household, which has no id until it has a resident.
+pub var open_id = if earlier_household() is some((id, _)) { some(id) } else { last_opened() }
 
 live other_tabs = storage.watch(key_prefix, on.outside_change: sync())
 
@@ -39,6 +39,16 @@ pub live has_unsaved =
   @is_classification_unsaved or @kept.folders.any(folder => not folder.is_saved)
 
 task settle_in { set_open(@open_id) }
+
+// A new tab starts on the household that was last opened in any.
+fn last_opened() -> Text? {
+  stored = Storage.get(:session, open_key) else Storage.get(:local, open_key) else return none
+  if stored == stored_for_new { none } else { stored }
+}
+
+fn remember_open(area: page.StorageArea) {
+  _ = Storage.set(area, open_key, @open_id else stored_for_new)
+}
 
 fn all_stored() -> List<Stored> {
   Storage.keys(:local)
@@ -65,7 +75,7 @@ fn earlier_household() -> (Text, Contents)? {
 
 // This also tries again with whatever couldn't be saved before.
 fn save() {
-  _ = Storage.set(:session, open_key, @open_id)
+  remember_open(:session)
   for folder in copy @kept.folders {
     if folder.unsaved() is some(next) and Storage.set(:local, next.key, next.text) {
       @kept.mark_saved(folder.id, next)
@@ -98,9 +108,9 @@ pub fn try_again() {
   if @has_unsaved { sync() }
 }
 
-pub fn set_open(id: Str) {
+pub fn set_open(id: Text?) {
   @open_id = id
-  _ = Storage.set(:local, open_key, id)
+  remember_open(:local)
   sync()
 }
 
@@ -111,8 +121,8 @@ pub fn change_home(make_change: fn(edit Household)) {
   update(() => {
     var changed = @home
     make_change(edit changed)
-    if @open is not none {
-      @kept.put(@open_id, :kept(changed))
+    if @open?.id is some(id) {
+      @kept.put(id, :kept(changed))
     } else if not changed.residents.is_empty() {
       id = "{uuid.v4(Random.bytes(16))}"
       @kept.add(id, :kept(changed))

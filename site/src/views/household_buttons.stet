@@ -13,11 +13,11 @@ pub view ExampleButton() {
   </button>
 }
 
-// With the id "", this starts a new household.
-pub action switch_to(id: Text) {
+// With none, this starts a new household, even in place of one that has yet to get a resident.
+pub action switch_to(id: Text?) {
   skip if running
 
-  is_leaving = shelf.open?.id != id
+  is_leaving = id is none or shelf.open?.id != id
   if is_leaving and residents.has_newcomer {
     detail = "Someone's details are still in the form, and will be dropped."
     if not await dialog.confirm(
@@ -35,7 +35,7 @@ pub action switch_to(id: Text) {
 }
 
 pub view NewHouseholdButton(...button) {
-  <button ... on.click={switch_to("")}>
+  <button ... on.click={switch_to(none)}>
     <Icon name={icons.house_plus}/>"Start a new household"
   </button>
 }
