@@ -1,4 +1,3 @@
-// The one household that the page kept before it had trials.
 import json
 import test_tabs { BrowserTab, css, open_blank_tab, role }
 import ./fixtures { older_household_text, three_households }

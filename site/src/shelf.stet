@@ -1,23 +1,18 @@
 // Keeps the trial and its classification in the browser, and knows which of its households this tab
 // has open. Views read those here, but change them through edits.stet.
-import codec
 import page
-import sha256
 import storage
 import uuid
 import ./classification { Classification }
 import ./codebook
 import ./household { Household }
-import ./trial { Contents, Stored, Trial, key_prefix }
+import ./older_household
+import ./trial { Stored, Trial, key_prefix }
 
-const earlier_key = "household"
 const open_key = "open household"
 
 // A new household is stored as this, since with no key a tab would take another tab's household.
 const stored_for_new = ""
-
-// The page kept its one household here, before it had trials.
-live earlier_slot = storage.slot(earlier_key, Household())
 
 live classification_slot = storage.slot("classification", codebook.standard, shows_notice: false)
 
@@ -28,7 +23,7 @@ pub live is_classification_unsaved = @classification_slot.has_failed
 pub var kept = load()
 
 // This is none for a new household, which has no id until it has a resident.
-pub var open_id = if earlier_household() is some((id, _)) { some(id) } else { last_opened() }
+pub var open_id = last_opened()
 
 live other_tabs = storage.watch(key_prefix, on.outside_change: sync())
 
@@ -38,7 +33,10 @@ pub live home = @open?.home() else Household()
 pub live has_unsaved =
   @is_classification_unsaved or @kept.folders.any(folder => not folder.is_saved)
 
-task settle_in { set_open(@open_id) }
+task settle_in {
+  if older_household.bring_into(edit @kept) is some(id) { @open_id = id }
+  set_open(@open_id)
+}
 
 // A new tab starts on the household that was last opened in any.
 fn last_opened() -> Text? {
@@ -59,18 +57,7 @@ fn all_stored() -> List<Stored> {
 fn load() -> Trial {
   var found = Trial()
   found.catch_up(all_stored())
-  if earlier_household() is some((id, contents)) and found.find(id) is none {
-    found.add(id, contents)
-  }
-
   found
-}
-
-// Its id comes from its text, so that tabs that open together bring in the same household.
-fn earlier_household() -> (Text, Contents)? {
-  text = try Storage.get(:local, earlier_key)
-  if @earlier_slot.found is some(found) and found.residents.is_empty() { return none }
-  (codec.hex(sha256.sha256(text)), Contents.read(text))
 }
 
 // This also tries again with whatever couldn't be saved before.
@@ -82,9 +69,7 @@ fn save() {
     }
   }
 
-  if earlier_household() is some((id, _)) and @kept.find(id)?.stored is not none {
-    _ = Storage.set(:local, earlier_key, none)
-  }
+  older_household.clear_once_saved(@kept)
 
   // Unlike `set`, this goes on failing if another tab has saved a classification since.
   if @is_classification_unsaved {
