@@ -1,7 +1,37 @@
 import test_tabs { css, open_tab, role }
-import ./page_steps { open_example, open_step, start_with, write }
+import ./page_steps { choose, open_example, open_step, start_with, write }
 
 with test_tabs
+
+test "README.md's example goes from a first resident to the record that it shows" {
+  tab = start_with([("Ana", 40), ("Bo", 9)])
+  tab.type("First learned", "Chinese")
+  tab.click("Add to First learned")
+  expect tab.is_visible("For now it's coded as 2.1 Chinese languages.")
+  choose(tab, "Cantonese")
+  write(tab, "Spoken at home", "Toisan and English")
+  write(tab, "Used at work", "English")
+  tab.click("Next: Bo")
+  write(tab, "First learned", "English")
+  write(tab, "Spoken at home", "inglés")
+  tab.click("Next: Final check")
+  expect tab.texts(css(".asked")) == ["Nobody else here speaks “Toisan” at home. Is that right?"]
+  tab.click("Yes, only Ana")
+  tab.click("See the coded record")
+  expect tab.texts(css(".people small")) == ["2 languages", "1 language"]
+  tab.click("CSV")
+  expect tab.downloads().map(it => it.name) == ["record.csv"]
+  expect tab.downloads()[0].text().lines() == [
+    `number,person,resident,age,question,words,name,code,label,status,is_language,is_repeat,remarks`,
+    `"1","1","Ana","40","first","Chinese","Chinese","'2.1.2","Cantonese","clarified","true","false","clarified"`,
+    `"2","1","Ana","40","home","Toisan and English","Toisan","'2.1.2","Cantonese","identified","true","false","dialect · confirmed"`,
+    `"3","1","Ana","40","home","Toisan and English","English","'1.1.1","English","identified","true","false",""`,
+    `"4","1","Ana","40","work","English","English","'1.1.1","English","identified","true","false",""`,
+    `"5","2","Bo","9","first","English","English","'1.1.1","English","identified","true","false",""`,
+    `"6","2","Bo","9","home","inglés","inglés","'1.1.1","English","identified","true","false","other name"`,
+    `7,2,Bo,9,work,,,,,skipped,false,false,not asked under 15`,
+  ]
+}
 
 test "every screen fits a phone, even with very long names" {
   set_time_limit(120s)
