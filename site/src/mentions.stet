@@ -1,5 +1,4 @@
 // Reads each name in a household's answers, in its list and with its own note.
-import ./coding { Reply }
 import ./household { Answer, Household }
 import ./lexicon { Lexicon }
 import ./notes { Note }
@@ -21,16 +20,18 @@ pub fn later_items(lexicon: Lexicon, answer: Answer, name: Str) -> List<Text> {
   items_after(names_of(lexicon, answer), name) + answer.followed_by
 }
 
-// The reply that a name is read with.
-pub fn reply_in(lexicon: Lexicon, name: Str, note: Note) -> Reply? {
-  claim if not note.is_older_choice() { result == note.whole_reply() }
-  claim if note.reply is some(:means(chosen)) { result is some(:means(id, _)) and id == chosen }
-
-  if note.is_older_choice() and note.reply is some(:means(chosen)) {
-    return older_replies.with_likely_offer(lexicon, name, chosen)
+// Every name is read by today's rule. Only an older choice may then be mended.
+pub fn read_with_note(lexicon: Lexicon, name: Str, later: [Text], note: Note) -> Reading {
+  claim if not note.is_older_choice() {
+    result == read_in_list(lexicon, name, later, note.whole_reply())
   }
 
-  note.whole_reply()
+  reading = read_in_list(lexicon, name, later, note.whole_reply())
+  if note.is_older_choice() and note.reply is some(:means(chosen)) {
+    return older_replies.mended_reading(lexicon, reading, chosen)
+  }
+
+  reading
 }
 
 // An answer is left out if its question is no longer asked, as when an age has been corrected.
@@ -73,21 +74,10 @@ spec fn is_read_from_answer(mention: Mention, lexicon: Lexicon) -> Bool {
   (answer, name, note) = (mention.answer, mention.reading.name, mention.note)
   names_of(lexicon, answer) returns _
     and later_items(lexicon, answer, name) returns _
-    and reply_in(lexicon, name, note) returns _
-    and read_in_list(
-      lexicon,
-      name,
-      later_items(lexicon, answer, name),
-      reply_in(lexicon, name, note),
-    ) returns _
+    and read_with_note(lexicon, name, later_items(lexicon, answer, name), note) returns _
     and names_of(lexicon, answer).has(name)
     and note == (answer.notes.get(name) else Note {})
-    and mention.reading == read_in_list(
-      lexicon,
-      name,
-      later_items(lexicon, answer, name),
-      reply_in(lexicon, name, note),
-    )
+    and mention.reading == read_with_note(lexicon, name, later_items(lexicon, answer, name), note)
 }
 
 // Whether an answer's resident is asked its question. An infant is asked none.
@@ -117,7 +107,7 @@ fn in_answer(answer: Answer, lexicon: Lexicon) -> List<Mention> {
 
     note = answer.notes.get(name) else Note {}
     later = items_after(items, name) + copy answer.followed_by
-    reading = read_in_list(lexicon, name, later, reply_in(lexicon, name, note))
+    reading = read_with_note(lexicon, name, later, note)
     found.push(Mention { answer, reading, note })
   }
 

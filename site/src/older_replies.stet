@@ -2,29 +2,32 @@
 // where the name stood. A reply that's given today needs none of this.
 import ./codebook { standard }
 import ./codes
-import ./coding { Reply }
 import ./household { Answer }
 import ./lexicon { Lexicon }
-import ./readings
+import ./readings { Reading }
 import ./spelling { Item, Spelling }
 import ./splits
 
-// An older choice doesn't say what else was on offer. That only matters once its language has gone
-// and the name has one meaning left, which it would then fall to, as "Hindustani" would to Hindi.
-// If the standard classification gives the name that meaning, it's taken to have been on offer.
-//
-// The name is read here as if it stood alone. A meaning that it gains from its list always brings a
-// follow-up, so the name can't fall to that one, and nothing needs to be guessed about it.
-pub fn with_likely_offer(lexicon: Lexicon, name: Str, chosen: Str) -> Reply {
-  claim result is :means(id, _) and id == chosen
+// An older choice doesn't say what else was on offer, so `reading` was made as if nothing was. That
+// only matters once its language has gone and the name has one meaning left, which it would fall
+// to, as "Hindustani" would to Hindi. If the standard classification gives the name that meaning,
+// it's taken to have been passed over.
+pub fn mended_reading(lexicon: Lexicon, take reading: Reading, chosen: Str) -> Reading {
+  // The guess can only turn a name down, and never while its chosen language is listed.
+  claim result == reading
+    or (result.name == reading.name
+      and result.coding.outcome == :rejected
+      and result.coding.code is none)
+  claim if lexicon.known.find(chosen) is not none { result == reading }
 
-  if lexicon.known.find(chosen) is none
-      and readings.read_name(lexicon, name).coding.offer() is [only]
-      and is_standard_meaning(name, only) {
-    return :means(chosen, [only])
-  }
+  if lexicon.known.find(chosen) is not none { return reading }
+  [only] = reading.coding.offer() else return reading
 
-  :means(chosen, [])
+  // A name can't fall to a meaning that it has from its list alone, since that gets a follow-up. So
+  // nothing needs to be guessed about it.
+  is_from_list = reading.coding.outcome == :asking and not reading.is_near_spelling()
+  if is_from_list or not is_standard_meaning(reading.name, only) { return reading }
+  reading.turned_down()
 }
 
 // Whether the standard classification lists a name for this language, or for a group that holds it.

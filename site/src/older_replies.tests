@@ -29,6 +29,13 @@ test "an older choice is taken to have passed over the name's standard meaning, 
   expect older_choice("Portugese", "Portuguese", known) == "identified"
 }
 
+test "an older choice has passed over the standard meaning even if the name is now a near spelling" {
+  var known = standard
+  known.remove("Urdu")
+  known.set_names("Hindi", :other, ["Hindustanni"])
+  expect older_choice("Hindustani", "Urdu", known) == "rejected"
+}
+
 test "an older choice isn't taken to have passed over a meaning that only its list gives the name" {
   var known = standard
   known.remove("Sorani")

@@ -26,12 +26,7 @@ spec fn note_on(answer: Answer, name: Str) -> Note { answer.notes.get(name) else
 // This depends on nothing but the name, its list, the reply to it there, and the classification.
 spec fn own_reading(lexicon: Lexicon, answer: Answer, name: Str) -> Reading {
   later = mentions.later_items(lexicon, answer, name)
-  readings.read_in_list(
-    lexicon,
-    name,
-    later,
-    mentions.reply_in(lexicon, name, note_on(answer, name)),
-  )
+  mentions.read_with_note(lexicon, name, later, note_on(answer, name))
 }
 
 spec fn own_code(lexicon: Lexicon, answer: Answer, name: Str) -> Text {

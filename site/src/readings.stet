@@ -5,6 +5,8 @@ import ./coding { Coding, Reply }
 import ./lexicon { Basis, Lexicon, lists, spell_label }
 import ./spelling { Spelling }
 
+const uncoded_label = "Not coded"
+
 // What's made of one name. `label` is that of its code.
 pub type Reading {
   pub readonly name: Text,
@@ -118,7 +120,7 @@ pub fn read_name(lexicon: Lexicon, name: Str, reply: Reply? = none) -> Reading {
 fn labeled(lexicon: Lexicon, name: Str, basis: Basis?, take coded: Coding) -> Reading {
   proved require not coded.is_language() or coded.code is not none
 
-  label = coded.code.map(code => lexicon.known.label_at(code)) else "Not coded"
+  label = coded.code.map(code => lexicon.known.label_at(code)) else uncoded_label
   Reading { name, spelling: Spelling(name), basis, coding: coded, label }
 }
 
@@ -242,6 +244,14 @@ fn gained_meanings(lexicon: Lexicon, name: Str, named: [Entry], later: [Text]) -
     label = Spelling(entry.label)
     later.any(item => label.is_spelled_by(name, item) and not is_read_as(lexicon, item, entry))
   })
+}
+
+pub fn Reading.turned_down(self) -> Reading {
+  Reading {
+    ..self,
+    coding: Coding { ..@coding, outcome: :rejected, code: none },
+    label: uncoded_label,
+  }
 }
 
 pub fn Reading.is_near_spelling(self) -> Bool { @basis is some(:near) }
