@@ -1,6 +1,5 @@
 // What becomes of a reply on the page, when the classification is edited.
 import test_tabs { BrowserTab, css, role }
-import /site/src/codebook { standard }
 import /site/src/page_steps {
   add_language, add_name, choose, count_rows, first_learned, how_many_rows, open_entry, open_step,
   remove_entry, shown_codes, start_with, write,
